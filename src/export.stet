@@ -1,0 +1,102 @@
+// Reads the charity's gift list. One bad row refuses the whole file, because a row that was skipped
+// would look like a gift that had been withdrawn.
+import csv
+import time { Date }
+import unicode
+import ./gifts { Addressee, Gift, GiftId, Status }
+import ./money { Money }
+
+// Every mistake that was found, so that they can all be mended at once.
+pub data BadExport { mistakes: List<Text> }
+
+data BadCell { column: Text, reason: Text }
+
+const required_columns: List<Text> = ["gift_id", "date", "amount", "status", "donor_id", "name"]
+
+// The gifts have distinct ids, and their total fits in a Money, so any total of some of them does.
+pub fn parse(text: Str, currency: Str, today: Date) -> List<Gift> {
+  read_rows(text, currency, today) catch csv.ParseError(e) { fail BadExport { mistakes: ["{e}"] } }
+}
+
+fn read_rows(text: Str, currency: Str, today: Date) -> List<Gift> {
+  var reader = csv.named_reader(text, ',')
+  reader.rename_columns(name => name.trim().lower_ascii().replace(" ", "_"))
+  check_columns(reader.names)
+
+  var found = List<Gift>()
+  var mistakes = List<Text>()
+  var lines = Map<GiftId, Int>()
+  var total = Money.units(0)
+  while reader.next() {
+    if reader.row.all(value => value.is_blank()) { continue }
+    gift = read_gift(reader, currency, today) catch bad {
+      mistakes.push("line {reader.line}: {bad.column} {bad.reason}")
+      continue
+    }
+
+    if lines.get(gift.id) is some(first) {
+      mistakes.push("line {reader.line}: gift {gift.id} is already on line {first}")
+    } else if total.checked_add(gift.amount) is some(sum) {
+      total = sum
+      lines[gift.id] = reader.line
+      found.push(gift)
+    } else {
+      mistakes.push("line {reader.line}: amount makes the total too large to count")
+    }
+  }
+
+  if not mistakes.is_empty() { fail BadExport { mistakes } }
+  found
+}
+
+fn check_columns(names: [Text]) {
+  missing = required_columns.filter(column => not names.has(column))
+  if not missing.is_empty() {
+    fail BadExport { mistakes: missing.map(column => "there's no column called {column}") }
+  }
+}
+
+fn read_gift(row: csv.Reader, currency: Str, today: Date) -> Gift {
+  gift = Gift {
+    id: filled_cell(row, "gift_id"),
+    date: Date.parse(cell(row, "date")) else fail expected("date", "a date such as 2026-12-31"),
+    amount: money.parse(cell(row, "amount"), currency)
+      else fail expected("amount", "an amount such as 25.00 or {currency}1,250.00"),
+    status: Status.from_name(cell(row, "status").lower_ascii())
+      else fail expected("status", "paid, pending, bounced, refunded or void"),
+    donor: filled_cell(row, "donor_id"),
+    addressee: Addressee { name: filled_cell(row, "name"), address: address_cell(row, "address") },
+  }
+
+  if gift.stands() and gift.date > today {
+    fail BadCell { column: "date", reason: "is after today, {today}, but the gift is marked paid" }
+  }
+
+  gift
+}
+
+fn expected(column: Str, what: Str) -> BadCell { BadCell { column, reason: "must be {what}" } }
+
+// A column that the export doesn't have reads as empty.
+fn cell(row: csv.Reader, column: Str) -> Text { tidy(row.get(column) else "", column) }
+
+fn filled_cell(row: csv.Reader, column: Str) -> Text {
+  text = cell(row, column)
+  if text.is_empty() { fail BadCell { column, reason: "is empty" } }
+  text
+}
+
+fn address_cell(row: csv.Reader, column: Str) -> Text {
+  lines = (row.get(column) else "").lines().map(line => tidy(line, column))
+  lines.filter(line => not line.is_empty()).join("\n")
+}
+
+// Puts text on one line with single spaces, so that a stray space isn't taken for a change.
+fn tidy(text: Str, column: Str) -> Text {
+  line = unicode.words(text).join(" ")
+  if line.bytes.any(byte => byte < ' ' or byte == 0x7f) {
+    fail BadCell { column, reason: "has a control character" }
+  }
+
+  unicode.nfc(line)
+}

@@ -1,0 +1,75 @@
+import tasks
+import ./samples { day }
+
+const header = "gift_id,date,amount,status,donor_id,name\n"
+
+fn mistakes_in(text: Str) -> List<Text> {
+  _ = parse(text, "$", day(10)) catch bad { return bad.mistakes }
+  []
+}
+
+test "columns are found by name, and cells are tidied" {
+  text = "\u{feff}Name,Fund,Gift ID,Donor ID,Date,Amount,Status,Address\r\n"
+    + "  Ann   Lee ,roof,g1,d1,2026-12-01,\"$1,250.50\",Paid,\" 1 Elm St \r\n\r\nSalem\"\r\n"
+    + ",,,,,,,\r\n"
+
+  expect parse(text, "$", day(10)) == [
+    Gift {
+      id: "g1",
+      date: day(1),
+      amount: Money.units(125_050),
+      donor: "d1",
+      addressee: Addressee { name: "Ann Lee", address: "1 Elm St\nSalem" },
+    },
+  ]
+}
+
+test "only a paid gift of some money stands" {
+  rows = ["5,paid", "0,paid", "5,pending", "5,bounced", "5,refunded", "5,void"]
+  var text = copy header
+  for index, row in rows { text += "g{index},2026-12-01,{row},d1,Ann\n" }
+
+  expect parse(text, "$", day(10)).filter(gift => gift.stands()).map(gift => gift.id) == ["g0"]
+}
+
+test "every bad row is reported" {
+  rows = """
+    g1,2026-12-10,5,paid,d1,Ann
+    g1,2026-12-01,5,paid,d1,Ann
+    g2,2026-02-30,5,paid,d1,Ann
+    g3,2026-12-01,-5,paid,d1,Ann
+    g4,2026-12-01,5,,d1,Ann
+    g5,2026-12-01,5,paid, ,Ann
+    g6,2026-12-11,5,paid,d1,Ann
+    g7,2026-12-11,5,pending,d1,Ann
+    g8,2026-12-01,5,paid,d1,A\u{1b}nn
+    g9,2026-12-01,92233720368547758.00,paid,d1,Ann
+    """
+
+  expect mistakes_in(header + rows) == [
+    "line 3: gift g1 is already on line 2",
+    "line 4: date must be a date such as 2026-12-31",
+    "line 5: amount must be an amount such as 25.00 or $1,250.00",
+    "line 6: status must be paid, pending, bounced, refunded or void",
+    "line 7: donor_id is empty",
+    "line 8: date is after today, 2026-12-10, but the gift is marked paid",
+    "line 10: name has a control character",
+    "line 11: amount makes the total too large to count",
+  ]
+}
+
+test "a file that isn't a gift list is refused" {
+  expect mistakes_in("gift_id,date,amount,donor_id,name\n") == ["there's no column called status"]
+  expect mistakes_in(header + "g1,2026-12-01,5").size == 1
+  expect not mistakes_in("").is_empty()
+}
+
+test "a damaged export is read or refused, without a panic" (position: u16, new_byte: u8?) {
+  var input = (header + "g1,2026-12-01,\"$1,250.50\",paid,d1,Ann\n").into_bytes()
+  index = Int(position) % input.size
+  if new_byte is some(byte) { input[index] = byte } else { input.truncate(index) }
+  _ = tasks.isolated(
+    limits: tasks.Limits { cpu: :total(1s) },
+    () => mistakes_in(input.utf8_lossy()),
+  )
+}

@@ -1,0 +1,22 @@
+// Sample values that the tests share.
+import time { Date }
+import ./gifts { Addressee, Gift }
+import ./money { Money }
+
+pub fn date(text: Str) -> Date { Date.parse(text) else panic("the test's date is valid") }
+
+// Day 1 is the first of December 2026, so day 32 is New Year's Day.
+pub fn day(number: Int) -> Date {
+  date("2026-11-30").plus_days(number) else panic("the test's day is in range")
+}
+
+// A paid gift from a donor whose name and address follow from their id.
+pub fn gift(id: Str, donor: Str, on: Int, dollars: Int) -> Gift {
+  Gift {
+    id,
+    date: day(on),
+    amount: Money.units(dollars * 100),
+    donor,
+    addressee: Addressee { name: "Name of {donor}", address: "Home of {donor}" },
+  }
+}
