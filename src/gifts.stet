@@ -21,3 +21,29 @@ pub data Gift {
 
 // A gift stands if the charity has the money.
 pub fn Gift.stands(self) -> Bool { @status == :paid and @amount > 0 }
+
+pub fn total(gifts: [Gift]) -> Money { gifts.sum(gift => gift.amount) }
+
+// Splits gifts into groups in order of date. A group takes in every gift that was made up to `days`
+// after its first, so a steady trickle of gifts can't keep one open forever.
+pub fn close_together(gifts: [Gift], days: Size) -> List<List<Gift>> {
+  // No group is empty, or spans more than `days`.
+  claim every group in result {
+    group.size > 0 and every gift in group { is_close(group[0].date, gift.date, days) }
+  }
+
+  var groups = List<List<Gift>>()
+  for gift in gifts.sorted_by(each => each.date) {
+    if edit groups.last() is some(group) and is_close(group[0].date, gift.date, days) {
+      group.push(gift)
+    } else {
+      groups.push([gift])
+    }
+  }
+
+  groups
+}
+
+fn is_close(first: Date, later: Date, days: Size) -> Bool {
+  0 <= time.days_between(first, later) <= days
+}

@@ -1,0 +1,23 @@
+// Where to reach each donor. The export repeats this on every row, and the rows may disagree.
+import ./gifts { Addressee, DonorId, Gift }
+
+pub data Contact { addressee: Addressee }
+
+pub type Contacts { by_donor: Map<DonorId, Contact> }
+
+// A donor's latest gift has the last word, unless it leaves a detail blank. A gift that doesn't
+// stand may have been entered by mistake, so it only fills in what the others leave out.
+pub fn Contacts.new(gifts: [Gift]) -> Contacts {
+  var by_donor = Map<DonorId, Contact>()
+  for gift in gifts.sorted_by(each => (each.stands(), each.date)) {
+    edit contact = by_donor.get_or_insert(gift.donor, Contact { addressee: gift.addressee })
+    contact.addressee.name = gift.addressee.name
+    if not gift.addressee.address.is_empty() { contact.addressee.address = gift.addressee.address }
+  }
+
+  Contacts { by_donor }
+}
+
+pub fn Contacts.of_giver(self, gift: Gift) -> Contact {
+  @by_donor.get(gift.donor) else panic("the contacts come from the same export as the gift")
+}
