@@ -21,3 +21,6 @@ pub fn Contacts.new(gifts: [Gift]) -> Contacts {
 pub fn Contacts.of_giver(self, gift: Gift) -> Contact {
   @by_donor.get(gift.donor) else panic("the contacts come from the same export as the gift")
 }
+
+// Returns none for a donor who's no longer in the export.
+pub fn Contacts.get(self, donor: DonorId) -> Contact? { @by_donor.get(donor) }

@@ -1,0 +1,78 @@
+// All that's remembered between runs, and the day's step from one ledger to the next.
+import json { Json }
+import time { Date }
+import ./audit
+import ./cancellations { Cancellation }
+import ./charity { Charity }
+import ./contacts { Contacts }
+import ./gifts { Gift, GiftId }
+import ./receipts { Receipt }
+
+pub data Ledger { receipts: List<Receipt> = [] }
+
+pub Ledger is Json { is_saved = true }
+
+pub data Day { today: Date, missing_are_void: Bool = false }
+
+// What a run has to send, and what it has to tell the staff.
+pub data Work {
+  receipts: List<Receipt>,
+  cancellations: List<Cancellation>,
+  gifts_before_appeal: Size,
+}
+
+pub data Outcome { ledger: Ledger, work: Work }
+
+pub type Refusal = missing_gifts(List<GiftId>) | failed_audit
+
+pub fn Ledger.advance(self, export: [Gift], charity: Charity, day: Day) -> Outcome {
+  // Receipts that fail the audit never leave this function.
+  claim if succeeds {
+    audit.passes(@receipts, result.ledger.receipts, @split(export, charity).appeal)
+  }
+
+  missing = @missing_from(export)
+  if not missing.is_empty() and not day.missing_are_void { fail Refusal.missing_gifts(missing) }
+
+  contacts = Contacts(export)
+  gifts = @split(export, charity)
+  all = receipts.reconcile(@receipts, gifts.appeal, contacts, charity.combine_days, day.today)
+  if not audit.passes(@receipts, all, gifts.appeal) { fail Refusal.failed_audit }
+
+  work = Work {
+    receipts: copy all[@receipts.size..],
+    cancellations: cancellations.owed(@receipts, all, contacts),
+    gifts_before_appeal: gifts.earlier.size,
+  }
+
+  Outcome { ledger: Ledger { receipts: all }, work }
+}
+
+// The gifts that are on a valid receipt, but not in the export.
+fn Ledger.missing_from(self, export: [Gift]) -> List<GiftId> {
+  listed = Set.of(export.map(gift => gift.id))
+  var missing = List<GiftId>()
+  for receipt in @receipts {
+    if not receipt.is_valid() { continue }
+    for line in receipt.lines {
+      if not listed.has(line.gift) { missing.push(line.gift) }
+    }
+  }
+
+  missing
+}
+
+data Split { appeal: List<Gift>, earlier: List<Gift> }
+
+// A gift that has had a receipt stays in the appeal, even if its date or the appeal's is changed.
+fn Ledger.split(self, export: [Gift], charity: Charity) -> Split {
+  receipted = receipts.latest_numbers(@receipts)
+  var split = Split { appeal: [], earlier: [] }
+  for gift in export {
+    is_earlier =
+      charity.appeal_start is some(start) and gift.date < start and not receipted.has(gift.id)
+    if is_earlier { split.earlier.push(gift) } else { split.appeal.push(gift) }
+  }
+
+  split
+}

@@ -1,0 +1,63 @@
+import ./gifts { Addressee }
+import ./samples { day, gift }
+
+fn shelter() -> Charity { Charity { name: "Shelter", appeal_start: day(1) } }
+
+// Runs on each export in turn, ten days apart, and returns the last run's work.
+fn last_work(exports: [List<Gift>], missing_are_void: Bool = false) -> Work {
+  var ledger = Ledger {}, work: Work? = none
+  for index, rows in exports {
+    outcome =
+      ledger.advance(rows, shelter(), Day { today: day(10 * (index + 1)), missing_are_void })
+    ledger = outcome.ledger
+    work = outcome.work
+  }
+
+  work else panic("there's at least one export")
+}
+
+fn anns() -> Gift { gift("a", "ann", 1, 10) }
+
+fn told_to_ann(replaced_by: List<receipts.Number>) -> List<Cancellation> {
+  [Cancellation { number: 1, to: anns().addressee, replaced_by }]
+}
+
+test "the holder is told once of a receipt that has no replacement" {
+  bounced = Gift { ..anns(), status: :bounced }
+  expect last_work([[anns()], [bounced]]).cancellations == told_to_ann([])
+  expect last_work([[anns()], [bounced], [bounced]]).cancellations.is_empty()
+}
+
+test "the holder is told of a replacement that goes to someone else" {
+  expect last_work([[anns()], [gift("a", "bob", 1, 10)]]).cancellations == told_to_ann([2])
+}
+
+test "a replacement that reaches the holder is notice enough" {
+  merged = Gift {
+    ..anns(),
+    donor: "ann2",
+    addressee: Addressee { name: "A", address: "HOME OF ANN" },
+  }
+
+  work = last_work([[anns()], [each(merged, gift("a", "ann", 1, 11))]])
+  expect work.cancellations.is_empty() and work.receipts.size == 1
+}
+
+test "an export that has lost a gift is refused, unless the gift is declared void" {
+  expect last_work([[anns()], []]) fails :missing_gifts(["a"])
+  expect last_work([[anns()], []], missing_are_void: true).cancellations == told_to_ann([])
+  expect last_work([[anns()], [Gift { ..anns(), status: :void }], []]).cancellations.is_empty()
+}
+
+test "a gift from before the appeal gets no receipt, unless it has had one" {
+  backdated = gift("a", "ann", 0, 10)
+  expect last_work([[backdated]]).receipts.is_empty()
+  expect last_work([[backdated]]).gifts_before_appeal == 1
+  expect last_work([[anns()], [backdated]]).receipts.map(receipt => receipt.replaces) == [some(1)]
+}
+
+test "a ledger that fails the audit stops the run" {
+  var ledger = Ledger {}.advance([anns()], shelter(), Day { today: day(1) }).ledger
+  ledger.receipts.push(Receipt { ..ledger.receipts[0], number: 2 })
+  expect ledger.advance([anns()], shelter(), Day { today: day(2) }) fails :failed_audit
+}
