@@ -1,6 +1,7 @@
 // The settings that a charity edits by hand, in its office's settings.json.
 import json { Json }
 import time { Date }
+import ./layout
 import ./money { Money }
 
 pub type Name = Text where not it.is_blank(), "can't be blank"
@@ -24,3 +25,7 @@ pub Charity is Json {
 }
 
 pub fn Charity.show(self, amount: Money) -> Text { money.show(amount, @currency) }
+
+pub fn Charity.letterhead(self) -> Text { layout.lines([@name, @address, @registration]) }
+
+pub fn Charity.signature(self) -> Text { layout.lines(["Sincerely,", @signed_by, @name]) }

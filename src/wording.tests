@@ -1,0 +1,82 @@
+import ./samples { day }
+
+fn shelter() -> Charity {
+  Charity {
+    name: "Harbor Shelter",
+    address: "1 Quay St",
+    registration: "EIN 12-345",
+    signed_by: "Pat Kim",
+  }
+}
+
+fn ann() -> Addressee { Addressee { name: "Ann Lee", address: "2 Elm St\nSalem" } }
+
+test "a replacement receipt gives every cent, and names the one that it cancels" {
+  receipt = Receipt {
+    number: 12,
+    issued: day(9),
+    donor: "d1",
+    addressee: ann(),
+    lines: [
+      Line { gift: "g1", date: day(1), amount: 1000.07 },
+      Line { gift: "g22", date: day(2), amount: 0.5 },
+    ],
+    replaces: 7,
+  }
+
+  expect receipt_text(receipt, shelter()) == """
+    Harbor Shelter
+    1 Quay St
+    EIN 12-345
+
+    RECEIPT 000012
+    Issued December 9, 2026
+
+    This cancels and replaces receipt 000007, which is no longer valid.
+
+    Received with thanks from:
+    Ann Lee
+    2 Elm St
+    Salem
+
+    Date        Gift     Amount
+    2026-12-01  g1    $1,000.07
+    2026-12-02  g22       $0.50
+    Total             $1,000.57
+
+    No goods or services were provided in return.
+
+    Pat Kim
+
+    """
+}
+
+test "a cancellation names the receipt, and any that took its place" {
+  notice = Cancellation { number: 7, to: ann(), replaced_by: [] }
+  expect cancellation_text(notice, shelter(), day(9)) == """
+    Harbor Shelter
+    1 Quay St
+    EIN 12-345
+
+    December 9, 2026
+
+    Ann Lee
+    2 Elm St
+    Salem
+
+    Dear Ann Lee,
+
+    We have cancelled receipt 000007, so please don't use it. Our records no
+    longer show a completed payment for it.
+
+    If this seems wrong, please let us know and we will put it right.
+
+    Sincerely,
+    Pat Kim
+    Harbor Shelter
+
+    """
+
+  moved = cancellation_text(Cancellation { ..notice, replaced_by: [8, 9] }, shelter(), day(9))
+  expect moved.replace("\n", " ").contains("issued 000008 and 000009 in its place")
+}
