@@ -8,7 +8,10 @@ import ./contacts { Contacts }
 import ./gifts { Gift, GiftId }
 import ./receipts { Receipt }
 
-pub data Ledger { receipts: List<Receipt> = [] }
+pub data Ledger {
+  batches: Size = 0,  // How many folders of mail have been written.
+  receipts: List<Receipt> = [],
+}
 
 pub Ledger is Json { is_saved = true }
 
@@ -45,7 +48,7 @@ pub fn Ledger.advance(self, export: [Gift], charity: Charity, day: Day) -> Outco
     gifts_before_appeal: gifts.earlier.size,
   }
 
-  Outcome { ledger: Ledger { receipts: all }, work }
+  Outcome { ledger: Ledger { ..self, receipts: all }, work }
 }
 
 // The gifts that are on a valid receipt, but not in the export.

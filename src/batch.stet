@@ -1,0 +1,42 @@
+// Turns a run's work into files to print, and a summary for the staff.
+import time { Date }
+import ./charity { Charity }
+import ./ledger { Work }
+import ./wording { receipt_number }
+
+// File names hold nothing from the export. The label is the document's line in the summary.
+pub data Document { file_name: Text, label: Text, text: Text }
+
+pub data Batch { documents: List<Document>, summary: Text }
+
+pub fn prepare(work: Work, charity: Charity, today: Date) -> Batch {
+  documents = receipt_documents(work, charity) + cancellation_documents(work, charity, today)
+
+  var summary = ""
+  for document in documents { summary += "{document.file_name}: {document.label}\n" }
+  if work.gifts_before_appeal > 0 {
+    summary += "Counted only as history: {work.gifts_before_appeal.with_noun("gift", "gifts")} from before the appeal\n"
+  }
+
+  Batch { documents, summary }
+}
+
+fn receipt_documents(work: Work, charity: Charity) -> List<Document> {
+  work.receipts.map(receipt => {
+    var label = "{receipt.addressee.name}, {charity.show(receipt.total())}"
+    if receipt.replaces is some(number) { label += ", replaces {receipt_number(number)}" }
+    Document {
+      file_name: "receipt-{receipt_number(receipt.number)}.txt",
+      label,
+      text: wording.receipt_text(receipt, charity),
+    }
+  })
+}
+
+fn cancellation_documents(work: Work, charity: Charity, today: Date) -> List<Document> {
+  work.cancellations.map(notice => Document {
+    file_name: "cancelled-{receipt_number(notice.number)}.txt",
+    label: notice.to.name,
+    text: wording.cancellation_text(notice, charity, today),
+  })
+}

@@ -1,0 +1,114 @@
+// The folder that holds a charity's settings, its ledger and its outgoing mail.
+//
+// Saving the ledger is what makes a run count. Its mail is written to .staging before that, and is
+// moved to the outbox after. So the outbox never has mail that the ledger doesn't know of, and the
+// next run can tell from the ledger whether to publish what a crash left behind, or to discard it.
+import error
+import file_trees
+import io
+import json
+import system
+import ./batch { Batch }
+import ./charity { Charity }
+import ./ledger { Ledger }
+
+pub type Problem =
+  | not_set_up
+  | already_there
+  | bad_settings(Text)
+  | bad_ledger(Text)
+  | ledger_is_behind(Text)
+  | unwritten(Text)
+
+// Holding one keeps other runs out of the folder.
+pub unique type Office { folder: Path, lock: io.Lock, pub readonly ledger: Ledger }
+
+pub fn create(folder: Path, charity: Charity) {
+  if io.exists("{folder}/ledger.json") { fail Problem.already_there }
+  save_folder(folder, add => {
+    add("settings.json", json.pretty(json.encode(charity)) + "\n")
+    add("ledger.json", json.encode(Ledger {}))
+  })
+}
+
+// A missing ledger is never taken for an empty one, since every receipt would be issued again.
+pub fn open(folder: Path) -> Office {
+  if not io.exists("{folder}/ledger.json") { fail Problem.not_set_up }
+  lock = io.lock("{folder}/")
+  saved = io.read("{folder}/ledger.json")
+  ledger = json.decode_saved<Ledger>(saved) catch e { fail Problem.bad_ledger("{e}") }
+
+  // A ledger from an old backup would use receipt numbers a second time.
+  sent = io.list_names("{folder}/outbox") catch io.Error { reason: :missing, .. } { [] }
+  for name in sent {
+    if name.to_int() is some(number) and number > ledger.batches {
+      fail Problem.ledger_is_behind(name)
+    }
+  }
+
+  Office { folder, lock, ledger }
+}
+
+pub fn Office.charity(self) -> Charity {
+  text = io.read("{@folder}/settings.json")
+  json.decode_strict<Charity>(text) catch e { fail Problem.bad_settings("{e}") }
+}
+
+// Finishes or undoes a run that was interrupted. Returns the name of a batch that it published.
+pub fn Office.recover(self) -> Text? {
+  io.sync(@folder)  // The last run may have died before its ledger was safely on the disk.
+  published = if io.exists("{@folder}/.staging/{@last_batch()}") { some(@publish()) } else { none }
+  io.remove_tree("{@folder}/.staging")
+  published
+}
+
+// Returns the name of the batch's folder in the outbox, or none if it has no mail.
+pub fn Office.commit(edit self, take ledger: Ledger, batch: Batch) -> Text? {
+  if batch.documents.is_empty() {
+    if ledger != @ledger { @save(ledger) }
+    return none
+  }
+
+  number = @ledger.batches + 1
+  io.make_folders("{@folder}/.staging")
+  save_folder("{@folder}/.staging/{batch_name(number)}", add => {
+    add("summary.txt", batch.summary)
+    for document in batch.documents { add(document.file_name, document.text) }
+  })
+
+  @save(Ledger { ..ledger, batches: number })
+  @publish()
+}
+
+fn Office.save(edit self, take ledger: Ledger) {
+  io.save("{@folder}/ledger.json", json.encode(ledger))
+  @ledger = ledger
+}
+
+fn Office.publish(self) -> Text {
+  name = @last_batch()
+  io.make_folders("{@folder}/outbox")
+  io.rename_new("{@folder}/.staging/{name}", "{@folder}/outbox/{name}")
+  io.remove("{@folder}/.staging")
+  name
+}
+
+fn Office.last_batch(self) -> Text { batch_name(@ledger.batches) }
+
+fn batch_name(number: Size) -> Text { number.zero_pad(4) }
+
+// Makes a folder that appears whole or not at all.
+fn save_folder(folder: Path, fill: fn(fn(Str, Str) fails error.Error) fails error.Error) {
+  options = system.TreeOptions {
+    max_total_bytes: Size.largest(),
+    max_entries: Size.largest(),
+    mode: 0o666,
+    allow_empty_target: true,
+  }
+
+  file_trees.save_tree_with(folder, options, tree => {
+    fill((name, text) => tree.add_file(name, fill: write => write(text)))
+  }) catch e {
+    fail Problem.unwritten("{e.detail()}")
+  }
+}
