@@ -9,6 +9,7 @@ import ./charity { Charity }
 import ./export
 import ./ledger { Day }
 import ./office
+import ./register
 
 // Writes the thank-you letters, receipts and memorial notices that a charity's gift list calls for.
 data Options {
@@ -19,12 +20,14 @@ data Options {
 type Command =
   | init(charity: charity.Name, Init)  // set up an office for the charity of this name
   | run(export: cli.File, Run)         // write all that's owed for this CSV gift list
+  | receipts                           // list every receipt, as CSV
 
 data Init {
   appeal_start: Date?,  // count gifts before this date only as history
 }
 
 data Run {
+  dry_run: Bool,           // say what's owed, and change nothing
   today: Date?,            // use this date in place of the clock's
   missing_are_void: Bool,  // cancel the receipts of gifts that are no longer listed
 }
@@ -39,9 +42,14 @@ fn init(folder: Path, name: charity.Name, options: Init) {
 }
 
 fn run(folder: Path, export_file: Path, options: Run) {
+  // A dry run neither saves nor publishes anything.
+  claim if options.dry_run {
+    office.Office.commit never called and office.Office.recover never called
+  }
+
   today = options.today else zone.local(system.time_zone()).to_local(Clock.now()).date
   var desk = office.open(folder)
-  if desk.recover() is some(name) {
+  if not options.dry_run and desk.recover() is some(name) {
     Console.print("Finished an interrupted run: see outbox/{name}")
   }
 
@@ -51,12 +59,20 @@ fn run(folder: Path, export_file: Path, options: Run) {
   outcome = desk.ledger.advance(gifts, settings, day)
   mail = batch.prepare(outcome.work, settings, today)
 
+  count = mail.documents.size.with_noun("document", "documents")
+  if options.dry_run { return Console.print("{mail.summary}Would write {count}") }
+
   ending = match desk.commit(outcome.ledger, mail) {
-    some(name) => "Wrote {mail.documents.size.with_noun("document", "documents")} to outbox/{name}"
+    some(name) => "Wrote {count} to outbox/{name}"
     none => "Nothing to send"
   }
 
   Console.print(mail.summary + ending)
+}
+
+fn list_receipts(folder: Path) {
+  table = register.to_csv(office.open(folder).ledger.receipts)
+  io.with_stdout(add => add(table))
 }
 
 fn main() -> u8 {
@@ -65,6 +81,7 @@ fn main() -> u8 {
   match options.command {
     :init(name, init_options) => init(folder, name, init_options)
     :run(file, run_options) => run(folder, file.path(), run_options)
+    :receipts => list_receipts(folder)
   } catch e {
     return match e {
       export.BadExport(bad) => report(1, bad.mistakes)

@@ -1,5 +1,8 @@
 // These tests run the real main on a simulated machine.
-import server/scenarios { CommandResult, read_file, remove_file, run_command, write_file }
+import server/scenarios {
+  CommandResult, check_all_or_nothing, check_concurrent, read_file, remove_file, run_command,
+  write_file,
+}
 
 const header = "gift_id,date,amount,status,donor_id,name\n"
 const first_rows = "g1,2026-12-01,10,paid,d1,Ann\ng2,2026-12-01,20,paid,d2,Bob\n"
@@ -83,4 +86,52 @@ test "settings are read on each run, and a misspelled one is refused" with scena
     write_file("office/settings.json", `{"name": "Shelter", "currency": "£"}`)
     expect run_command(run_first).stdout.contains("Ann, £10.00")
   })
+}
+
+test "the register lists valid and cancelled receipts, and can't run a formula" with scenarios {
+  in_new_office(() => {
+    _ = run_command(run_first)
+    write_file("second.csv", header + second_rows + "g3,2026-12-02,1,paid,d3,=1+1\n")
+    _ = run_command(run_second)
+    expect run_command("receipts").stdout == """
+      receipt,issued,donor_id,name,gift_id,date,amount,replaces,cancelled
+      000001,2026-12-01,d1,Ann,g1,2026-12-01,10.00,,2026-12-02
+      000002,2026-12-01,d2,Bob,g2,2026-12-01,20.00,,2026-12-02
+      000003,2026-12-02,d1,Ann,g1,2026-12-01,15.00,000001,
+      "000004","2026-12-02","d3","'=1+1","g3","2026-12-02","1.00","",""
+
+      """
+  })
+}
+
+test "a dry run says what a real one would write, and writes nothing" with scenarios {
+  in_new_office(() => {
+    before = text_of("office/ledger.json")
+    preview = run_command("{run_first} --dry-run").stdout
+    expect text_of("office/ledger.json") == before
+    expect read_file("office/outbox/0001/summary.txt") is none
+
+    _ = run_command(run_first)
+    expect preview == text_of("office/outbox/0001/summary.txt") + "Would write 2 documents\n"
+  })
+}
+
+test "whatever fails, running again writes the same mail, once" with scenarios {
+  in_new_office(() => {
+    _ = run_command(run_first)
+    check_all_or_nothing(run_second, reads: ["receipts"])
+  })
+}
+
+table Concurrent | arguments: Str {
+  first          | run_first
+  second         | run_second
+  list           | "receipts"
+}
+
+test "two commands at once act as if one ran after the other" with scenarios {
+  set_time_limit(120s)
+  first = each(Concurrent.all)
+  second = each(Concurrent.all)
+  in_new_office(() => check_concurrent(first.arguments, second.arguments))
 }
