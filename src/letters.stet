@@ -1,0 +1,198 @@
+// Decides who is owed a thank-you, and of which kind.
+import json { Json }
+import time { Date }
+import ./charity { Charity }
+import ./gifts { DonorId, Gift, GiftId, close_together }
+import ./money { Money }
+
+pub table Kind | label: Str {
+  welcome      | "welcome"
+  welcome_back | "welcome-back"
+  thank_you    | "thank-you"
+  call         | "call"
+}
+
+// `previous` is the date of the latest gift that the donor had already been thanked for.
+pub data Letter { number: Size, kind: Kind, donor: DonorId, gifts: List<Gift>, previous: Date? }
+
+data SentLetter { date: Date, kind: Kind, donor: DonorId, gifts: List<GiftId> }
+
+pub type Memory {
+  sent: List<SentLetter> = [],
+  // The date of each donor's latest thanked gift, including those of records merged into theirs.
+  known: Map<DonorId, Date> = Map(),
+  // Who each gift belonged to at the last run. A merge shows up as a difference from this.
+  owners: Map<GiftId, DonorId> = Map(),
+}
+
+pub Memory is Json
+pub Memory is Equal
+
+pub fn Memory.new() -> Memory { Memory {} }
+
+// The export, split at the start of the appeal. The earlier gifts count only as history.
+pub data Rows { appeal: List<Gift>, earlier: List<Gift> }
+
+// Each of `waiting` is a donor's recent gifts, which others may yet join.
+pub data Owed { letters: List<Letter>, waiting: List<List<Gift>> }
+
+// Returns the letters that are due, and remembers them as sent.
+pub fn Memory.take_owed(
+  edit self,
+  rows: Rows,
+  charity: Charity,
+  today: Date,
+  may_wait: Bool,
+) -> Owed {
+  // No welcome goes to a donor who was known, or who has taken over a gift from one who was.
+  claim every letter in result.letters {
+    if letter.kind == :welcome {
+      not (old @known).has(letter.donor) and every gift in rows.appeal + rows.earlier {
+        if gift.donor == letter.donor { not was_from_known(gift, old @owners, old @known) }
+      }
+    }
+  }
+
+  // Nor does one go to a donor who has had any letter earlier in this run.
+  claim welcomes_come_first(result.letters)
+
+  // Whoever gets a letter or takes over a known donor's gift is known, and nobody is ever
+  // forgotten.
+  claim every letter in result.letters { @known.has(letter.donor) }
+  claim every gift in rows.appeal + rows.earlier {
+    if was_from_known(gift, old @owners, old @known) { @known.has(gift.donor) }
+  }
+
+  claim every donor: DonorId {
+    if (old @known).has(donor) { @known.has(donor) }
+  }
+
+  // Each gift's donor is remembered, so that the next run can see a merge.
+  claim has_owners(@owners, rows.appeal + rows.earlier)
+
+  @follow_merges(rows.appeal + rows.earlier)
+  var due = List<List<Gift>>(), waiting = List<List<Gift>>()
+  for _, own in @unthanked(rows.appeal).group_by(gift => gift.donor) {
+    for group in close_together(own, charity.combine_days) {
+      is_open = time.days_between(group[0].date, today) <= charity.combine_days
+      if may_wait and is_open { waiting.push(group) } else { due.push(group) }
+    }
+  }
+
+  Owed { letters: @thank(due, latest_dates(rows.earlier), charity, today), waiting }
+}
+
+spec fn was_from_known(
+  gift: Gift,
+  owners: Map<GiftId, DonorId>,
+  known: Map<DonorId, Date>,
+) -> Bool {
+  owners.get(gift.id) is some(owner) and known.has(owner)
+}
+
+// If an id is listed twice, which no accepted export does, its last row counts.
+spec fn has_owners(owners: Map<GiftId, DonorId>, export: [Gift]) -> Bool {
+  every at, gift in export {
+    owners.get(gift.id) == gift.donor
+      or any after in at + 1..export.size { export[after].id == gift.id }
+  }
+}
+
+spec fn welcomes_come_first(letters: [Letter]) -> Bool {
+  every at, letter in letters {
+    every before in 0..at {
+      if letter.kind == :welcome { letters[before].donor != letter.donor }
+    }
+  }
+}
+
+// A donor who takes over a gift takes on the history of the donor that it came from.
+fn Memory.follow_merges(edit self, export: [Gift]) {
+  claim every gift in export {
+    if was_from_known(gift, old @owners, old @known) { @known.has(gift.donor) }
+  }
+
+  claim every donor: DonorId {
+    if (old @known).has(donor) { @known.has(donor) }
+  }
+
+  claim has_owners(@owners, export)
+
+  var known = copy @known
+  for gift in export {
+    if @owners.get(gift.id) is some(owner) and @known.get(owner) is some(date) {
+      note_date(edit known, gift.donor, date)
+    }
+  }
+
+  @known = known
+  for at, gift in export {
+    invariant has_owners(@owners, export[..at])
+
+    @owners[gift.id] = gift.donor
+  }
+}
+
+fn Memory.unthanked(self, appeal: [Gift]) -> List<Gift> {
+  var thanked = Set<GiftId>()
+  for letter in @sent { thanked.extend(letter.gifts) }
+  appeal.filter(gift => gift.stands() and not thanked.has(gift.id))
+}
+
+// Each group is one donor's gifts, in order of date.
+fn Memory.thank(
+  edit self,
+  groups: [List<Gift>],
+  history: Map<DonorId, Date>,
+  charity: Charity,
+  today: Date,
+) -> List<Letter> {
+  claim every letter in result {
+    @known.has(letter.donor) and if letter.kind == :welcome { not (old @known).has(letter.donor) }
+  }
+
+  claim welcomes_come_first(result)
+  claim every donor: DonorId {
+    if (old @known).has(donor) { @known.has(donor) }
+  }
+
+  var letters = List<Letter>()
+  for group in groups {
+    donor = group[0].donor
+    previous = later(@known.get(donor), history.get(donor))
+    kind = choose(previous, group[0].date, gifts.total(group), charity)
+    note_date(edit @known, donor, group[group.size - 1].date)
+    @sent.push(SentLetter { date: today, kind, donor, gifts: group.map(gift => gift.id) })
+    letters.push(Letter { number: @sent.size, kind, donor, gifts: group, previous })
+  }
+
+  letters
+}
+
+fn choose(previous: Date?, date: Date, total: Money, charity: Charity) -> Kind {
+  // Large gifts always get a call, and any other first gift gets a welcome.
+  claim (result == :call) == (total >= charity.call_from)
+  claim (result == :welcome) == (previous is none and total < charity.call_from)
+
+  if total >= charity.call_from { return :call }
+  last = previous else return :welcome
+  has_lapsed = last.plus_months(charity.lapsed_months) is some(lapse) and date >= lapse
+  if has_lapsed { :welcome_back } else { :thank_you }
+}
+
+fn latest_dates(rows: [Gift]) -> Map<DonorId, Date> {
+  var dates = Map<DonorId, Date>()
+  for gift in rows {
+    if gift.stands() { note_date(edit dates, gift.donor, gift.date) }
+  }
+
+  dates
+}
+
+fn note_date(edit latest: Map<DonorId, Date>, donor: DonorId, date: Date) {
+  if not (latest.get(donor) is some(noted) and noted >= date) { latest[donor] = date }
+}
+
+fn later(one: Date?, other: Date?) -> Date? {
+  if one is some(a) and other is some(b) and a < b { other } else { one else other }
+}

@@ -1,0 +1,60 @@
+import ./samples { date, day, gift }
+
+// Runs on a day, and describes the letters that are due.
+fn Memory.run(edit self, on: Int, appeal: List<Gift>, earlier: List<Gift> = []) -> List<Text> {
+  owed = @take_owed(Rows { appeal, earlier }, Charity { name: "Shelter" }, day(on), may_wait: true)
+  owed.letters.map(
+    letter => "{letter.kind.label} {letter.donor} {letter.gifts.map(each => each.id).join("+")}"
+  )
+}
+
+fn long_ago(donor: Str, on: Str) -> Gift {
+  Gift { ..gift("old {donor}", donor, 1, 5), date: date(on) }
+}
+
+test "a letter waits for gifts that may follow, and is sent once" {
+  var memory = Memory()
+  rows: List<Gift> = [gift("a", "ann", 1, 10), gift("b", "ann", 4, 10), gift("c", "ann", 5, 10)]
+  expect memory.run(1, copy rows[..1]).is_empty()
+  expect memory.run(4, copy rows[..2]).is_empty()
+  expect memory.run(5, rows) == ["welcome ann a+b"]
+  expect memory.run(8, rows).is_empty()
+  expect memory.run(9, rows) == ["thank-you ann c"]
+  expect memory.run(20, rows).is_empty()
+}
+
+test "a donor is welcomed back once, after 18 months away" {
+  var memory = Memory()
+  earlier: List<Gift> = [long_ago("ann", "2025-06-02"), long_ago("bob", "2025-06-03")]
+  var rows: List<Gift> = [gift("a", "ann", 2, 10), gift("b", "bob", 2, 10)]
+  expect memory.run(9, rows, earlier) == ["welcome-back ann a", "thank-you bob b"]
+
+  rows.push(gift("entered late", "ann", 1, 10))
+  expect memory.run(10, rows, earlier) == ["thank-you ann entered late"]
+}
+
+test "gifts that together reach the threshold get a call, which takes the welcome's place" {
+  rows: List<Gift> = [gift("a", "ann", 1, 600), gift("b", "ann", 2, 400), gift("c", "ann", 9, 999)]
+  expect Memory().run(20, rows) == ["call ann a+b", "thank-you ann c"]
+}
+
+test "a payment that never stood is neither thanked nor counted as history" {
+  rows: List<Gift> = [Gift { ..gift("a", "ann", 1, 10), status: :bounced }, gift("b", "ann", 2, 10)]
+  expect Memory().run(9, rows, [Gift { ..long_ago("ann", "2026-01-01"), status: :refunded }])
+    == ["welcome ann b"]
+}
+
+test "a merge brings no second welcome, whichever record survives" {
+  var memory = Memory()
+  expect memory.run(9, [gift("a", "ann", 5, 10)]) == ["welcome ann a"]
+  survivor = each("ann", "ann2")
+  merged = Gift { ..gift("a", survivor, 5, 10), status: each(gifts.Status.all) }
+  expect memory.run(10, [merged, gift("b", survivor, 1, 10)]) == ["thank-you {survivor} b"]
+}
+
+test "a welcome is remembered through merges after its gift has left the export" {
+  var memory = Memory()
+  expect memory.run(9, [gift("a", "ann", 1, 10), gift("b", "ann", 9, 10)]) == ["welcome ann a"]
+  expect memory.run(10, [gift("b", "ann2", 9, 10)]).is_empty()
+  expect memory.run(20, [gift("b", "ann3", 9, 10)]) == ["thank-you ann3 b"]
+}
