@@ -1,6 +1,7 @@
 // Turns a run's work into files to print, and a summary for the staff.
 import time { Date }
 import ./charity { Charity }
+import ./gifts
 import ./ledger { Work }
 import ./wording { receipt_number }
 
@@ -10,10 +11,17 @@ pub data Document { file_name: Text, label: Text, text: Text }
 pub data Batch { documents: List<Document>, summary: Text }
 
 pub fn prepare(work: Work, charity: Charity, today: Date) -> Batch {
-  documents = receipt_documents(work, charity) + cancellation_documents(work, charity, today)
+  documents = receipt_documents(work, charity)
+    + cancellation_documents(work, charity, today)
+    + thanks_documents(work, charity, today)
 
   var summary = ""
   for document in documents { summary += "{document.file_name}: {document.label}\n" }
+  for group in work.waiting {
+    name = work.contacts.of_giver(group[0]).addressee.name
+    summary += "Waiting for more gifts: {name}, {charity.show(gifts.total(group))} since {group[0].date}\n"
+  }
+
   if work.gifts_before_appeal > 0 {
     summary += "Counted only as history: {work.gifts_before_appeal.with_noun("gift", "gifts")} from before the appeal\n"
   }
@@ -38,5 +46,16 @@ fn cancellation_documents(work: Work, charity: Charity, today: Date) -> List<Doc
     file_name: "cancelled-{receipt_number(notice.number)}.txt",
     label: notice.to.name,
     text: wording.cancellation_text(notice, charity, today),
+  })
+}
+
+fn thanks_documents(work: Work, charity: Charity, today: Date) -> List<Document> {
+  work.letters.map(letter => {
+    contact = work.contacts.of_giver(letter.gifts[0])
+    Document {
+      file_name: "thanks-{letter.number.zero_pad(6)}-{letter.kind.label}.txt",
+      label: "{contact.addressee.name}, {charity.show(gifts.total(letter.gifts))}",
+      text: wording.thanks_text(letter, contact, charity, today),
+    }
   })
 }

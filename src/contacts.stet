@@ -1,7 +1,7 @@
 // Where to reach each donor. The export repeats this on every row, and the rows may disagree.
 import ./gifts { Addressee, DonorId, Gift }
 
-pub data Contact { addressee: Addressee }
+pub data Contact { addressee: Addressee, phone: Text = "" }
 
 pub type Contacts { by_donor: Map<DonorId, Contact> }
 
@@ -13,6 +13,7 @@ pub fn Contacts.new(gifts: [Gift]) -> Contacts {
     edit contact = by_donor.get_or_insert(gift.donor, Contact { addressee: gift.addressee })
     contact.addressee.name = gift.addressee.name
     if not gift.addressee.address.is_empty() { contact.addressee.address = gift.addressee.address }
+    if not gift.phone.is_empty() { contact.phone = gift.phone }
   }
 
   Contacts { by_donor }

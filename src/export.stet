@@ -66,6 +66,7 @@ fn read_gift(row: csv.Reader, currency: Str, today: Date) -> Gift {
       else fail expected("status", "paid, pending, bounced, refunded or void"),
     donor: filled_cell(row, "donor_id"),
     addressee: Addressee { name: filled_cell(row, "name"), address: address_cell(row, "address") },
+    phone: cell(row, "phone"),
   }
 
   if gift.stands() and gift.date > today {

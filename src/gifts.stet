@@ -17,6 +17,7 @@ pub data Gift {
   status: Status = :paid,
   donor: DonorId,
   addressee: Addressee,
+  phone: Text = "",
 }
 
 // A gift stands if the charity has the money.

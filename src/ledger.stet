@@ -6,22 +6,29 @@ import ./cancellations { Cancellation }
 import ./charity { Charity }
 import ./contacts { Contacts }
 import ./gifts { Gift, GiftId }
+import ./letters { Letter, Memory, Rows }
 import ./receipts { Receipt }
 
 pub data Ledger {
   batches: Size = 0,  // How many folders of mail have been written.
   receipts: List<Receipt> = [],
+  letters: Memory,
 }
 
 pub Ledger is Json { is_saved = true }
 
-pub data Day { today: Date, missing_are_void: Bool = false }
+pub fn Ledger.new() -> Ledger { Ledger { letters: Memory() } }
+
+pub data Day { today: Date, may_wait: Bool = true, missing_are_void: Bool = false }
 
 // What a run has to send, and what it has to tell the staff.
 pub data Work {
   receipts: List<Receipt>,
   cancellations: List<Cancellation>,
+  letters: List<Letter>,
+  waiting: List<List<Gift>>,
   gifts_before_appeal: Size,
+  contacts: Contacts,
 }
 
 pub data Outcome { ledger: Ledger, work: Work }
@@ -42,13 +49,19 @@ pub fn Ledger.advance(self, export: [Gift], charity: Charity, day: Day) -> Outco
   all = receipts.reconcile(@receipts, gifts.appeal, contacts, charity.combine_days, day.today)
   if not audit.passes(@receipts, all, gifts.appeal) { fail Refusal.failed_audit }
 
+  var memory = @letters
+  owed = memory.take_owed(gifts, charity, day.today, day.may_wait)
+
   work = Work {
     receipts: copy all[@receipts.size..],
     cancellations: cancellations.owed(@receipts, all, contacts),
+    letters: owed.letters,
+    waiting: owed.waiting,
     gifts_before_appeal: gifts.earlier.size,
+    contacts,
   }
 
-  Outcome { ledger: Ledger { ..self, receipts: all }, work }
+  Outcome { ledger: Ledger { ..self, receipts: all, letters: memory }, work }
 }
 
 // The gifts that are on a valid receipt, but not in the export.
@@ -65,12 +78,10 @@ fn Ledger.missing_from(self, export: [Gift]) -> List<GiftId> {
   missing
 }
 
-data Split { appeal: List<Gift>, earlier: List<Gift> }
-
 // A gift that has had a receipt stays in the appeal, even if its date or the appeal's is changed.
-fn Ledger.split(self, export: [Gift], charity: Charity) -> Split {
+fn Ledger.split(self, export: [Gift], charity: Charity) -> Rows {
   receipted = receipts.latest_numbers(@receipts)
-  var split = Split { appeal: [], earlier: [] }
+  var split = Rows { appeal: [], earlier: [] }
   for gift in export {
     is_earlier =
       charity.appeal_start is some(start) and gift.date < start and not receipted.has(gift.id)

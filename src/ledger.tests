@@ -5,7 +5,7 @@ fn shelter() -> Charity { Charity { name: "Shelter", appeal_start: day(1) } }
 
 // Runs on each export in turn, ten days apart, and returns the last run's work.
 fn last_work(exports: [List<Gift>], missing_are_void: Bool = false) -> Work {
-  var ledger = Ledger {}, work: Work? = none
+  var ledger = Ledger(), work: Work? = none
   for index, rows in exports {
     outcome =
       ledger.advance(rows, shelter(), Day { today: day(10 * (index + 1)), missing_are_void })
@@ -57,7 +57,7 @@ test "a gift from before the appeal gets no receipt, unless it has had one" {
 }
 
 test "a ledger that fails the audit stops the run" {
-  var ledger = Ledger {}.advance([anns()], shelter(), Day { today: day(1) }).ledger
+  var ledger = Ledger().advance([anns()], shelter(), Day { today: day(1) }).ledger
   ledger.receipts.push(Receipt { ..ledger.receipts[0], number: 2 })
   expect ledger.advance([anns()], shelter(), Day { today: day(2) }) fails :failed_audit
 }

@@ -29,6 +29,7 @@ data Init {
 data Run {
   dry_run: Bool,           // say what's owed, and change nothing
   today: Date?,            // use this date in place of the clock's
+  no_wait: Bool,           // thank recent gifts now, without waiting for more
   missing_are_void: Bool,  // cancel the receipts of gifts that are no longer listed
 }
 
@@ -55,7 +56,7 @@ fn run(folder: Path, export_file: Path, options: Run) {
 
   settings = desk.charity()
   gifts = export.parse(io.read_text(export_file), settings.currency, today)
-  day = Day { today, missing_are_void: options.missing_are_void }
+  day = Day { today, may_wait: not options.no_wait, missing_are_void: options.missing_are_void }
   outcome = desk.ledger.advance(gifts, settings, day)
   mail = batch.prepare(outcome.work, settings, today)
 

@@ -8,7 +8,7 @@ const header = "gift_id,date,amount,status,donor_id,name\n"
 const first_rows = "g1,2026-12-01,10,paid,d1,Ann\ng2,2026-12-01,20,paid,d2,Bob\n"
 const second_rows = "g1,2026-12-01,15,paid,d1,Ann\ng2,2026-12-01,20,bounced,d2,Bob\n"
 const run_first = "run first.csv --today 2026-12-01"
-const run_second = "run second.csv --today 2026-12-02"
+const run_second = "run second.csv --today 2026-12-02 --no-wait"
 
 // Runs a test's commands in an office that has just been set up.
 fn in_new_office(scene: fn()) {
@@ -31,13 +31,16 @@ test "each run writes only what's new" with scenarios {
     expect run_command(run_first).stdout == """
       receipt-000001.txt: Ann, $10.00
       receipt-000002.txt: Bob, $20.00
+      Waiting for more gifts: Ann, $10.00 since 2026-12-01
+      Waiting for more gifts: Bob, $20.00 since 2026-12-01
       Wrote 2 documents to outbox/0001
 
       """
     expect run_command(run_second).stdout == """
       receipt-000003.txt: Ann, $15.00, replaces 000001
       cancelled-000002.txt: Bob
-      Wrote 2 documents to outbox/0002
+      thanks-000001-welcome.txt: Ann, $15.00
+      Wrote 3 documents to outbox/0002
 
       """
     expect run_command(run_second).stdout == "Nothing to send\n"

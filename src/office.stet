@@ -27,7 +27,7 @@ pub fn create(folder: Path, charity: Charity) {
   if io.exists("{folder}/ledger.json") { fail Problem.already_there }
   save_folder(folder, add => {
     add("settings.json", json.pretty(json.encode(charity)) + "\n")
-    add("ledger.json", json.encode(Ledger {}))
+    add("ledger.json", json.encode(Ledger()))
   })
 }
 

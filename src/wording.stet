@@ -3,8 +3,10 @@ import time { Date }
 import unicode
 import ./cancellations { Cancellation }
 import ./charity { Charity }
-import ./gifts { Addressee }
+import ./contacts { Contact }
+import ./gifts { Addressee, Gift }
 import ./layout { address_block, in_words, long_date, page, paragraph }
+import ./letters { Letter }
 import ./money { Money }
 import ./receipts { Line, Number, Receipt }
 
@@ -49,6 +51,55 @@ pub fn cancellation_text(notice: Cancellation, charity: Charity, today: Date) ->
     "We have cancelled receipt {receipt_number(notice.number)}, so please don't use it. {reason}",
     "If this seems wrong, please let us know and we will put it right.",
   ])
+}
+
+pub fn thanks_text(thanks: Letter, contact: Contact, charity: Charity, today: Date) -> Text {
+  given = describe(thanks.gifts, charity)
+  body: List<Text> = match thanks.kind {
+    :call => return call_sheet(thanks, contact, charity, today)
+    :welcome => [
+      "Welcome to {charity.name}, and thank you for {given}.",
+      "It means a great deal that you have chosen to join us. We look forward to showing you what your support makes possible.",
+    ]
+    :welcome_back => [
+      "Welcome back! Thank you for {given}.",
+      "It has been a while, and we are so glad that you thought of us again.",
+    ]
+    :thank_you => [
+      "Thank you for {given}.",
+      "We can only do our work because friends like you keep giving, and we are grateful.",
+    ]
+  }
+
+  letter(
+    charity,
+    today,
+    contact.addressee,
+    body + ["We issue receipts separately, for you to keep with your tax records."],
+  )
+}
+
+fn call_sheet(thanks: Letter, contact: Contact, charity: Charity, today: Date) -> Text {
+  history =
+    thanks.previous.map(date => "They have given before, most recently on {long_date(date)}.")
+  page([
+    "PERSONAL CALL (for staff: don't mail this)\n{long_date(today)}",
+    "{address_block(contact.addressee)}\nDonor {thanks.donor}",
+    if contact.phone.is_empty() {
+      "There's no phone number on file."
+    } else {
+      "Phone {contact.phone}"
+    },
+    paragraph("Please call to say: thank you for {describe(thanks.gifts, charity)}."),
+    history else "They are a new donor, so please welcome them too.",
+  ])
+}
+
+// As in "your gift of $10.00 on December 1, 2026".
+fn describe(given: [Gift], charity: Charity) -> Text {
+  each_gift = in_words(given.map(gift => "{charity.show(gift.amount)} on {long_date(gift.date)}"))
+  if given.size == 1 { return "your gift of {each_gift}" }
+  "your gifts of {each_gift}, which come to {charity.show(gifts.total(given))}"
 }
 
 fn letter(charity: Charity, today: Date, to: Addressee, body: [Text]) -> Text {

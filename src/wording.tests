@@ -1,4 +1,4 @@
-import ./samples { day }
+import ./samples { day, gift }
 
 fn shelter() -> Charity {
   Charity {
@@ -79,4 +79,43 @@ test "a cancellation names the receipt, and any that took its place" {
 
   moved = cancellation_text(Cancellation { ..notice, replaced_by: [8, 9] }, shelter(), day(9))
   expect moved.replace("\n", " ").contains("issued 000008 and 000009 in its place")
+}
+
+fn thanks_of(kind: letters.Kind, given: List<Gift>, previous: Date? = none) -> Text {
+  thanks = Letter { number: 1, kind, donor: "d1", gifts: given, previous }
+  thanks_text(thanks, Contact { addressee: ann(), phone: "555-0101" }, shelter(), day(9))
+}
+
+test "each kind of letter has its own words, and gives the gifts" {
+  (kind, opening) = each(
+    (letters.Kind.welcome, "Welcome to Harbor Shelter, and thank"),
+    (letters.Kind.welcome_back, "Welcome back! Thank"),
+    (letters.Kind.thank_you, "Thank"),
+  )
+
+  expect thanks_of(kind, [gift("a", "d1", 1, 10)])
+    .replace("\n", " ")
+    .contains("Dear Ann Lee,  {opening} you for your gift of $10.00 on December 1, 2026.")
+}
+
+test "a call sheet has the number, the gifts and the donor's history" {
+  given: List<Gift> = [gift("a", "d1", 1, 600), gift("b", "d1", 2, 500)]
+  expect thanks_of(:call, given).contains("They are a new donor")
+  expect thanks_of(:call, given, previous: day(-30)) == """
+    PERSONAL CALL (for staff: don't mail this)
+    December 9, 2026
+
+    Ann Lee
+    2 Elm St
+    Salem
+    Donor d1
+
+    Phone 555-0101
+
+    Please call to say: thank you for your gifts of $600.00 on December 1,
+    2026 and $500.00 on December 2, 2026, which come to $1,100.00.
+
+    They have given before, most recently on October 31, 2026.
+
+    """
 }
