@@ -3,7 +3,7 @@
 import csv
 import time { Date }
 import unicode
-import ./gifts { Addressee, Gift, GiftId, Status }
+import ./gifts { Addressee, Gift, GiftId, Memorial, Status }
 import ./money { Money }
 
 // Every mistake that was found, so that they can all be mended at once.
@@ -50,7 +50,10 @@ fn read_rows(text: Str, currency: Str, today: Date) -> List<Gift> {
 }
 
 fn check_columns(names: [Text]) {
-  missing = required_columns.filter(column => not names.has(column))
+  var missing = required_columns.filter(column => not names.has(column))
+
+  // Otherwise a misspelled heading would name every anonymous donor to the families.
+  if names.has("in_memory_of") and not names.has("anonymous") { missing.push("anonymous") }
   if not missing.is_empty() {
     fail BadExport { mistakes: missing.map(column => "there's no column called {column}") }
   }
@@ -67,6 +70,8 @@ fn read_gift(row: csv.Reader, currency: Str, today: Date) -> Gift {
     donor: filled_cell(row, "donor_id"),
     addressee: Addressee { name: filled_cell(row, "name"), address: address_cell(row, "address") },
     phone: cell(row, "phone"),
+    is_anonymous: yes_or_no_cell(row, "anonymous"),
+    memorial: read_memorial(row),
   }
 
   if gift.stands() and gift.date > today {
@@ -74,6 +79,23 @@ fn read_gift(row: csv.Reader, currency: Str, today: Date) -> Gift {
   }
 
   gift
+}
+
+fn read_memorial(row: csv.Reader) -> Memorial? {
+  honoree = cell(row, "in_memory_of")
+  name = cell(row, "family_name")
+  address = address_cell(row, "family_address")
+  has_family = not name.is_empty() or not address.is_empty()
+  if honoree.is_empty() {
+    if has_family {
+      fail BadCell { column: "in_memory_of", reason: "is empty, but there's a family to notify" }
+    }
+
+    return none
+  }
+
+  family = Addressee { name: if name.is_empty() { "Family of {honoree}" } else { name }, address }
+  Memorial { honoree, family: if has_family { some(family) } else { none } }
 }
 
 fn expected(column: Str, what: Str) -> BadCell { BadCell { column, reason: "must be {what}" } }
@@ -85,6 +107,14 @@ fn filled_cell(row: csv.Reader, column: Str) -> Text {
   text = cell(row, column)
   if text.is_empty() { fail BadCell { column, reason: "is empty" } }
   text
+}
+
+fn yes_or_no_cell(row: csv.Reader, column: Str) -> Bool {
+  match cell(row, column).lower_ascii() {
+    "yes" | "y" | "true" | "1" => true
+    "no" | "n" | "false" | "0" | "" => false
+    else => fail expected(column, "yes or no")
+  }
 }
 
 fn address_cell(row: csv.Reader, column: Str) -> Text {

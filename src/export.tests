@@ -73,3 +73,28 @@ test "a damaged export is read or refused, without a panic" (position: u16, new_
     () => mistakes_in(input.utf8_lossy()),
   )
 }
+
+const memorial_header =
+  "gift_id,date,amount,status,donor_id,name,anonymous,in_memory_of,family_name,family_address\n"
+
+fn with_memorial(cells: Str) -> Text { "{memorial_header}g1,2026-12-01,5,paid,d1,Ann,{cells}" }
+
+fn memorial_in(cells: Str) -> Memorial? { parse(with_memorial(cells), "$", day(10))[0].memorial }
+
+test "a memorial may give the family's name, their address, both or neither" {
+  expect memorial_in(",,,") is none
+  expect memorial_in(",Joe,,") == Memorial { honoree: "Joe", family: none }
+  expect memorial_in(",Joe,Sue,Elm St")?.family == Addressee { name: "Sue", address: "Elm St" }
+  expect memorial_in(",Joe,,Elm St")?.family
+    == Addressee { name: "Family of Joe", address: "Elm St" }
+  expect mistakes_in(with_memorial(",,Sue,"))
+    == ["line 2: in_memory_of is empty, but there's a family to notify"]
+}
+
+test "anonymity is never guessed" {
+  expect parse(with_memorial("{each("Yes", "y", "TRUE", "1")},,,"), "$", day(10))[0].is_anonymous
+  expect not parse(with_memorial("{each("No", "")},,,"), "$", day(10))[0].is_anonymous
+  expect mistakes_in(with_memorial("x,,,")) == ["line 2: anonymous must be yes or no"]
+  expect mistakes_in(memorial_header.replace("anonymous", "anon"))
+    == ["there's no column called anonymous"]
+}

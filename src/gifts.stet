@@ -10,6 +10,9 @@ pub type Status = paid | pending | bounced | refunded | void
 // A name, and an address that may be empty or have several lines.
 pub data Addressee { name: Text, address: Text = "" }
 
+// `family` is none if the donor gave nobody to notify.
+pub data Memorial { honoree: Text, family: Addressee? }
+
 pub data Gift {
   id: GiftId,
   date: Date,
@@ -18,6 +21,8 @@ pub data Gift {
   donor: DonorId,
   addressee: Addressee,
   phone: Text = "",
+  is_anonymous: Bool = false,
+  memorial: Memorial? = none,
 }
 
 // A gift stands if the charity has the money.
