@@ -1,6 +1,6 @@
 // Sample values that the tests share.
 import time { Date }
-import ./gifts { Addressee, Gift }
+import ./gifts { Addressee, Gift, Memorial }
 import ./money { Money }
 
 pub fn date(text: Str) -> Date { Date.parse(text) else panic("the test's date is valid") }
@@ -18,5 +18,13 @@ pub fn gift(id: Str, donor: Str, on: Int, dollars: Int) -> Gift {
     amount: Money.units(dollars * 100),
     donor,
     addressee: Addressee { name: "Name of {donor}", address: "Home of {donor}" },
+  }
+}
+
+// The same gift, made in memory of someone whose family is to be told.
+pub fn in_memory(of: Str, plain: Gift, family: Str = "Sue") -> Gift {
+  Gift {
+    ..plain,
+    memorial: Memorial { honoree: of, family: Addressee { name: family, address: "Elm St" } },
   }
 }
