@@ -14,12 +14,17 @@ pub fn prepare(work: Work, charity: Charity, today: Date) -> Batch {
   documents = receipt_documents(work, charity)
     + cancellation_documents(work, charity, today)
     + thanks_documents(work, charity, today)
+    + notice_documents(work, charity, today)
 
   var summary = ""
   for document in documents { summary += "{document.file_name}: {document.label}\n" }
   for group in work.waiting {
     name = work.contacts.of_giver(group[0]).addressee.name
     summary += "Waiting for more gifts: {name}, {charity.show(gifts.total(group))} since {group[0].date}\n"
+  }
+
+  if not work.memorials_without_family.is_empty() {
+    summary += "Memorial gifts with no family to notify: {work.memorials_without_family.join(", ")}\n"
   }
 
   if work.gifts_before_appeal > 0 {
@@ -58,4 +63,17 @@ fn thanks_documents(work: Work, charity: Charity, today: Date) -> List<Document>
       text: wording.thanks_text(letter, contact, charity, today),
     }
   })
+}
+
+fn notice_documents(work: Work, charity: Charity, today: Date) -> List<Document> {
+  var documents = List<Document>()
+  for at, notice in work.notices {
+    documents.push(Document {
+      file_name: "memorial-{(at + 1).zero_pad(3)}.txt",
+      label: "{notice.family.name}, in memory of {notice.honoree}",
+      text: wording.notice_text(notice, charity, today),
+    })
+  }
+
+  documents
 }

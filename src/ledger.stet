@@ -7,12 +7,14 @@ import ./charity { Charity }
 import ./contacts { Contacts }
 import ./gifts { Gift, GiftId }
 import ./letters { Letter, Memory, Rows }
+import ./memorials { Notice, Told }
 import ./receipts { Receipt }
 
 pub data Ledger {
   batches: Size = 0,  // How many folders of mail have been written.
   receipts: List<Receipt> = [],
   letters: Memory,
+  families_told: Set<Told> = Set(),
 }
 
 pub Ledger is Json { is_saved = true }
@@ -27,6 +29,8 @@ pub data Work {
   cancellations: List<Cancellation>,
   letters: List<Letter>,
   waiting: List<List<Gift>>,
+  notices: List<Notice>,
+  memorials_without_family: List<GiftId>,
   gifts_before_appeal: Size,
   contacts: Contacts,
 }
@@ -49,19 +53,22 @@ pub fn Ledger.advance(self, export: [Gift], charity: Charity, day: Day) -> Outco
   all = receipts.reconcile(@receipts, gifts.appeal, contacts, charity.combine_days, day.today)
   if not audit.passes(@receipts, all, gifts.appeal) { fail Refusal.failed_audit }
 
-  var memory = @letters
+  var memory = @letters, families_told = @families_told
   owed = memory.take_owed(gifts, charity, day.today, day.may_wait)
+  notices = memorials.take_notices(memorials.tributes(gifts.appeal, export), edit families_told)
 
   work = Work {
     receipts: copy all[@receipts.size..],
     cancellations: cancellations.owed(@receipts, all, contacts),
     letters: owed.letters,
     waiting: owed.waiting,
+    notices,
+    memorials_without_family: memorials.without_family(gifts.appeal),
     gifts_before_appeal: gifts.earlier.size,
     contacts,
   }
 
-  Outcome { ledger: Ledger { ..self, receipts: all, letters: memory }, work }
+  Outcome { ledger: Ledger { ..self, receipts: all, letters: memory, families_told }, work }
 }
 
 // The gifts that are on a valid receipt, but not in the export.

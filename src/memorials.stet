@@ -98,3 +98,11 @@ fn audience_of(tribute: Tribute) -> Audience {
     address: unicode.name_key(tribute.family.address),
   }
 }
+
+// The standing memorial gifts that nobody can be told about.
+pub fn without_family(appeal: [Gift]) -> List<GiftId> {
+  unsent = appeal.filter(
+    gift => gift.stands() and gift.memorial is some(memorial) and memorial.family is none
+  )
+  unsent.map(gift => gift.id)
+}

@@ -1,4 +1,4 @@
-// The words of all that goes to a donor.
+// The words of all that goes to a donor or a family.
 import time { Date }
 import unicode
 import ./cancellations { Cancellation }
@@ -7,6 +7,7 @@ import ./contacts { Contact }
 import ./gifts { Addressee, Gift }
 import ./layout { address_block, in_words, long_date, page, paragraph }
 import ./letters { Letter }
+import ./memorials { Notice }
 import ./money { Money }
 import ./receipts { Line, Number, Receipt }
 
@@ -48,7 +49,9 @@ pub fn cancellation_text(notice: Cancellation, charity: Charity, today: Date) ->
   }
 
   letter(charity, today, notice.to, [
-    "We have cancelled receipt {receipt_number(notice.number)}, so please don't use it. {reason}",
+    paragraph(
+      "We have cancelled receipt {receipt_number(notice.number)}, so please don't use it. {reason}"
+    ),
     "If this seems wrong, please let us know and we will put it right.",
   ])
 }
@@ -75,7 +78,8 @@ pub fn thanks_text(thanks: Letter, contact: Contact, charity: Charity, today: Da
     charity,
     today,
     contact.addressee,
-    body + ["We issue receipts separately, for you to keep with your tax records."],
+    body.map(text => paragraph(text))
+      + ["We issue receipts separately, for you to keep with your tax records."],
   )
 }
 
@@ -97,9 +101,28 @@ fn call_sheet(thanks: Letter, contact: Contact, charity: Charity, today: Date) -
 
 // As in "your gift of $10.00 on December 1, 2026".
 fn describe(given: [Gift], charity: Charity) -> Text {
-  each_gift = in_words(given.map(gift => "{charity.show(gift.amount)} on {long_date(gift.date)}"))
+  each_gift = in_words(given.map(gift => {
+    dedication = gift.memorial.map(memorial => " in memory of {memorial.honoree}") else ""
+    "{charity.show(gift.amount)} on {long_date(gift.date)}{dedication}"
+  }))
+
   if given.size == 1 { return "your gift of {each_gift}" }
   "your gifts of {each_gift}, which come to {charity.show(gifts.total(given))}"
+}
+
+pub fn notice_text(notice: Notice, charity: Charity, today: Date) -> Text {
+  var givers = notice.givers.map(name => "  {name}")
+  if notice.has_anonymous {
+    givers.push("  One or more friends who asked not to be named")
+  }
+
+  letter(charity, today, notice.family, [
+    paragraph(
+      "We are writing to let you know that {notice.honoree} has been remembered with a gift to {charity.name} from:"
+    ),
+    givers.join("\n"),
+    "We are honored to be a part of this tribute. Our thoughts are with you.",
+  ])
 }
 
 fn letter(charity: Charity, today: Date, to: Addressee, body: [Text]) -> Text {
@@ -108,7 +131,7 @@ fn letter(charity: Charity, today: Date, to: Addressee, body: [Text]) -> Text {
     long_date(today),
     address_block(to),
     "Dear {to.name},",
-    body.map(text => paragraph(text)).join("\n\n"),
+    body.join("\n\n"),
     charity.signature(),
   ])
 }

@@ -1,0 +1,89 @@
+import ./gifts { Addressee, Gift, Memorial }
+import ./ledger { Day, Ledger }
+import ./money { Money }
+import ./samples { day, gift, in_memory }
+import ./story { Cents, Donor }
+
+fn first_batch(rows: [Gift]) -> Batch {
+  shelter = Charity { name: "Shelter", appeal_start: day(1) }
+  prepare(Ledger().advance(rows, shelter, Day { today: day(9) }).work, shelter, day(9))
+}
+
+fn notices_in(batch: Batch) -> List<Document> {
+  batch.documents.filter(document => document.file_name.starts_with("memorial"))
+}
+
+test "memorial gifts bring a notice for the family, and thanks that name the honoree" {
+  batch = first_batch([
+    in_memory("Joe", gift("a", "ann", 1, 10)),
+    in_memory("Joe", gift("b", "bob", 8, 20)),
+    Gift { ..gift("c", "cat", 8, 30), memorial: Memorial { honoree: "Kim", family: none } },
+    Gift { ..in_memory("Joe", gift("d", "bob", 0, 40)), is_anonymous: true },
+  ])
+
+  expect batch.summary == """
+    receipt-000001.txt: Name of ann, $10.00
+    receipt-000002.txt: Name of bob, $20.00
+    receipt-000003.txt: Name of cat, $30.00
+    thanks-000001-welcome.txt: Name of ann, $10.00
+    memorial-001.txt: Sue, in memory of Joe
+    Waiting for more gifts: Name of bob, $20.00 since 2026-12-08
+    Waiting for more gifts: Name of cat, $30.00 since 2026-12-08
+    Memorial gifts with no family to notify: c
+    Counted only as history: 1 gift from before the appeal
+
+    """
+  expect batch.documents[3].text.replace("\n", " ").contains("2026 in memory of Joe.")
+  expect batch.documents[4].text == """
+    Shelter
+
+    December 9, 2026
+
+    Sue
+    Elm St
+
+    Dear Sue,
+
+    We are writing to let you know that Joe has been remembered with a gift
+    to Shelter from:
+
+      Name of ann
+      One or more friends who asked not to be named
+
+    We are honored to be a part of this tribute. Our thoughts are with you.
+
+    Sincerely,
+    Shelter
+
+    """
+}
+
+data Row { donor: Donor, is_anonymous: Bool, is_memorial: Bool, cents: Cents, other_cents: Cents }
+
+test "the printed notices don't depend on amounts, or on who the anonymous donors are" (
+  rows: List<Row>,
+) {
+  var one = List<Gift>(), other = List<Gift>()
+  for at, row in rows {
+    plain = Gift {
+      ..gift("g{at}", row.donor.name, 1, 0),
+      amount: Money.units(row.cents),
+      is_anonymous: row.is_anonymous,
+    }
+
+    var given = if row.is_memorial { in_memory("Joe", plain) } else { plain }
+    one.push(given)
+
+    given.amount = Money.units(row.other_cents)
+    if rows.any(each => each.donor == row.donor and each.is_anonymous) {
+      given.donor = "secret {row.donor}"
+      given.addressee = Addressee { name: "Someone else" }
+    }
+
+    other.push(given)
+  }
+
+  notices = notices_in(first_batch(one))
+  expect notices == notices_in(first_batch(other))
+  expect notices.size == Int(rows.any(row => row.is_memorial))
+}
