@@ -1,0 +1,87 @@
+#!/usr/bin/env python3
+"""Runs a large appeal through the built program, and checks the printed receipts against the export.
+
+GIFTS sets how many gifts there are.
+"""
+import csv
+import os
+import random
+import re
+import subprocess
+import time
+from pathlib import Path
+
+COUNT = int(os.environ.get("GIFTS", 10_000))
+rng = random.Random(1)
+
+
+def thanks(*arguments):
+    command = [os.environ["PROGRAM"], *arguments]
+    return subprocess.run(command, check=True, capture_output=True, text=True).stdout
+
+
+def new_gift(number, first_day):
+    donor = rng.randrange(COUNT // 2)
+    is_memorial = rng.random() < 0.1
+    return {
+        "gift_id": f"g{number}",
+        "date": f"2026-12-{first_day + rng.randrange(10):02}",
+        "amount": f"{rng.randrange(1, 1100)}.{rng.randrange(100):02}",
+        "status": "paid",
+        "donor_id": f"d{donor}",
+        "name": f"{'Secret' if donor % 7 == 0 else 'Donor'} {donor}",
+        "anonymous": "yes" if donor % 7 == 0 else "",
+        "in_memory_of": "Joe" if is_memorial else "",
+        "family_name": "Sue" if is_memorial else "",
+    }
+
+
+def run(gifts, today):
+    with open("gifts.csv", "w", newline="") as file:
+        writer = csv.DictWriter(file, gifts[0].keys())
+        writer.writeheader()
+        writer.writerows(gifts)
+    started = time.monotonic()
+    last_line = thanks("run", "gifts.csv", "--today", today).splitlines()[-1]
+    print(f"{len(gifts)} gifts, {time.monotonic() - started:.1f} s: {last_line}")
+    return last_line
+
+
+def check_mail(gifts):
+    valid = {}
+    for path in sorted(Path("office/outbox").glob("*/receipt-*")):
+        text = path.read_text()
+        name = re.search(r"from:\n(.*)", text)[1]
+        lines = re.findall(r"^(\d{4}-\d\d-\d\d) +(\S+) +\$(\S+)$", text, re.M)
+        valid[re.search(r"RECEIPT (\d+)", text)[1]] = [
+            (gift, name, date, amount.replace(",", "")) for date, gift, amount in lines
+        ]
+        for cancelled in re.findall(r"replaces receipt (\d+)", text):
+            valid.pop(cancelled, None)
+    for path in Path("office/outbox").glob("*/cancelled-*"):
+        valid.pop(re.search(r"cancelled receipt (\d+)", path.read_text())[1], None)
+
+    printed = sorted(line for lines in valid.values() for line in lines)
+    paid = [gift for gift in gifts if gift["status"] == "paid"]
+    assert printed == sorted((g["gift_id"], g["name"], g["date"], g["amount"]) for g in paid)
+
+    notices = [path.read_text() for path in Path("office/outbox").glob("*/memorial-*")]
+    assert notices and not any("$" in text or "Secret" in text for text in notices)
+
+
+thanks("init", "Harbor Shelter")
+gifts = [new_gift(number, 1) for number in range(COUNT * 9 // 10)]
+run(gifts, "2026-12-10")
+check_mail(gifts)
+
+for gift in rng.sample(gifts, COUNT // 50):
+    gift["status"] = "bounced"
+for gift in rng.sample(gifts, COUNT // 50):
+    gift["amount"] = "12.34"
+for gift in gifts:
+    if gift["donor_id"].endswith("13"):
+        gift["donor_id"] = "merged " + gift["donor_id"]
+gifts += [new_gift(number, 11) for number in range(len(gifts), COUNT)]
+run(gifts, "2026-12-24")
+check_mail(gifts)
+assert run(gifts, "2026-12-25") == "Nothing to send"
