@@ -45,6 +45,9 @@ pub fn Ledger.advance(self, export: [Gift], charity: Charity, day: Day) -> Outco
     audit.passes(@receipts, result.ledger.receipts, @split(export, charity).appeal)
   }
 
+  // Receipts are looked up by number, so a ledger that has had one cut out can't be used.
+  if not audit.keeps_history([], @receipts) { fail Refusal.failed_audit }
+
   missing = @missing_from(export)
   if not missing.is_empty() and not day.missing_are_void { fail Refusal.missing_gifts(missing) }
 

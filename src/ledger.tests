@@ -61,3 +61,10 @@ test "a ledger that fails the audit stops the run" {
   ledger.receipts.push(Receipt { ..ledger.receipts[0], number: 2 })
   expect ledger.advance([anns()], shelter(), Day { today: day(2) }) fails :failed_audit
 }
+
+test "a ledger that has lost a receipt stops the run" {
+  rows = [anns(), gift("b", "bob", 1, 20)]
+  var ledger = Ledger().advance(rows, shelter(), Day { today: day(1) }).ledger
+  _ = ledger.receipts.remove(0)
+  expect ledger.advance(rows, shelter(), Day { today: day(2) }) fails :failed_audit
+}
