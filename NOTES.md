@@ -21,3 +21,23 @@
 4. Nobody is welcomed twice, even when their records are merged.
 5. Every standing gift is thanked once: none is forgotten, and running again sends nothing again.
 6. A crash, or two runs at once, never loses a letter or a receipt, and never writes one twice.
+
+## Other rules
+- A receipt is replaced when one of its gifts stops standing, or changes its amount, its date, its
+  `donor_id` or its `name`. A new address replaces nothing.
+- Gifts share a receipt only if they are close together, come in the same run, and have the same
+  donor, name and calendar year. A replacement takes in no gifts but those of the receipt it cancels.
+- A payment that clears after bouncing gets a receipt that names its cancelled one.
+- The holder of a cancelled receipt gets a notice, unless a replacement goes to the same donor or the
+  same address.
+- A gift that has had a receipt stays in the appeal, even if it's later dated before `appeal_start`.
+- A correction or a merge brings no second thank-you, and a bounce takes back no letter or notice.
+- A call counts as a new donor's welcome. So does a welcome for a gift that later bounces.
+- A merge can't be seen if none of the old record's gifts is still in the export.
+- Mail goes to the address on the donor's latest standing gift that has one. A receipt is made out to
+  the name on its own gifts, and a letter to the name on the latest. With no address, it's still written.
+- A family is told of a gift once. If the honoree, or the family's name or address, is corrected in
+  more than its capitals, they're told again. Those three are printed just as they were typed.
+- One bad row refuses the whole export, as does a paid gift that's dated after today.
+- The export is believed. An older one that lists the same gifts undoes the corrections made since.
+- A ledger that's missing, damaged or older than the outbox stops the run.
