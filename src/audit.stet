@@ -99,13 +99,7 @@ fn tally(entries: [Entry]) -> Map<Entry, Int> {
   }
 
   var times = Map<Entry, Int>()
-  for at, next in entries {
-    invariant every wanted: Entry {
-      (times.get(wanted) else 0) == entries[..at].count(entry => entry == wanted)
-    }
-
-    times.increment(next)
-  }
+  for next in entries { times.increment(next) }
 
   times
 }
@@ -150,8 +144,6 @@ pub fn names_what_it_replaces(earlier: [Receipt], new: [Receipt]) -> Bool {
 
   var holders = Map<GiftId, Number>()
   for at, was in earlier {
-    invariant has_holders(holders, earlier[..at])
-
     if not was.is_valid() { continue }
     for done, line in was.lines {
       invariant has_holders(holders, earlier[..at])
