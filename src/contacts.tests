@@ -15,3 +15,13 @@ test "mail goes to the latest address that came with a standing gift" {
   expect Contacts(rows).of_giver(rows[2]).addressee
     == Addressee { name: "Ann B. Lee", address: "New Road" }
 }
+
+test "a call goes to the latest phone number that was given" {
+  rows = [
+    Gift { ..from("Ann", "", 2), phone: "555-0102" },
+    from("Ann", "", 3),
+    Gift { ..from("Ann", "", 1), phone: "555-0101" },
+  ]
+
+  expect Contacts(rows).of_giver(rows[1]).phone == "555-0102"
+}

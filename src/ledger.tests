@@ -32,6 +32,24 @@ test "the holder is told of a replacement that goes to someone else" {
   expect last_work([[anns()], [gift("a", "bob", 1, 10)]]).cancellations == told_to_ann([2])
 }
 
+fn at_address(address: Str, row: Gift) -> Gift {
+  Gift { ..row, addressee: Addressee { ..row.addressee, address } }
+}
+
+test "two donors with no address aren't taken to live together" {
+  work = last_work([[at_address("", anns())], [at_address("", gift("a", "bob", 1, 10))]])
+  expect work.cancellations
+    == [Cancellation { number: 1, to: Addressee { name: "Name of ann" }, replaced_by: [2] }]
+}
+
+test "a holder who has moved is told at their new address" {
+  later = at_address("New Road", gift("b", "ann", 2, 10))
+  bounced = Gift { ..anns(), status: :bounced }
+  given_by_next_tenant = at_address("Home of ann", gift("a", "bob", 1, 10))
+  work = last_work([[anns()], [each(bounced, given_by_next_tenant), later]])
+  expect work.cancellations.map(notice => notice.to) == [later.addressee]
+}
+
 test "a replacement that reaches the holder is notice enough" {
   merged = Gift {
     ..anns(),

@@ -48,6 +48,22 @@ test "each run writes only what's new" with scenarios {
   })
 }
 
+test "a merge that's seen on a day with no mail is remembered" with scenarios {
+  in_new_office(() => {
+    run = "run gifts.csv --today 2026-12-09"
+    write_file("gifts.csv", header + "g1,2026-12-01,10,paid,d1,Ann\n")
+    expect run_command(run).stdout.contains("thanks-000001-welcome.txt: Ann")
+    write_file("gifts.csv", header + "g1,2026-12-01,10,bounced,d1,Ann\n")
+    expect run_command(run).stdout.starts_with("cancelled-000001.txt")
+
+    // The bounced gift is all that shows the merge, and it's then dropped from the list.
+    write_file("gifts.csv", header + "g1,2026-12-01,10,bounced,d9,Ann\n")
+    expect run_command(run).stdout == "Nothing to send\n"
+    write_file("gifts.csv", header + "g2,2026-12-02,10,paid,d9,Ann\n")
+    expect run_command(run).stdout.contains("thanks-000002-thank-you.txt: Ann")
+  })
+}
+
 test "a bad or incomplete export changes nothing" with scenarios {
   in_new_office(() => {
     _ = run_command(run_first)
@@ -88,6 +104,44 @@ test "settings are read on each run, and a misspelled one is refused" with scena
     expect result.exit_code == 2 and result.stderr.contains("curency")
     write_file("office/settings.json", `{"name": "Shelter", "currency": "£"}`)
     expect run_command(run_first).stdout.contains("Ann, £10.00")
+  })
+}
+
+test "the settings decide what's combined, who has lapsed and who is called" with scenarios {
+  in_new_office(() => {
+    write_file(
+      "office/settings.json",
+      """
+        \{"name": "Shelter", "appeal_start": "2026-12-01",
+          "combine_days": 5, "lapsed_months": 2, "call_from": "50.00"}
+        """,
+    )
+    write_file(
+      "gifts.csv",
+      header + """
+        old1,2026-10-01,5,paid,d1,Ann
+        old2,2026-10-02,5,paid,d2,Bob
+        g1,2026-12-01,10,paid,d1,Ann
+        g2,2026-12-06,39.99,paid,d1,Ann
+        g3,2026-12-01,10,paid,d2,Bob
+        g4,2026-12-07,10,paid,d2,Bob
+        g5,2026-12-06,50,paid,d3,Cat
+        """,
+    )
+
+    expect run_command("run gifts.csv --today 2026-12-12").stdout == """
+      receipt-000001.txt: Ann, $49.99
+      receipt-000002.txt: Bob, $10.00
+      receipt-000003.txt: Bob, $10.00
+      receipt-000004.txt: Cat, $50.00
+      thanks-000001-welcome-back.txt: Ann, $49.99
+      thanks-000002-thank-you.txt: Bob, $10.00
+      thanks-000003-call.txt: Cat, $50.00
+      Waiting for more gifts: Bob, $10.00 since 2026-12-07
+      Counted only as history: 2 gifts from before the appeal
+      Wrote 7 documents to outbox/0001
+
+      """
   })
 }
 

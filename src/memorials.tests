@@ -1,3 +1,4 @@
+import ./gifts { Memorial }
 import ./samples { gift, in_memory }
 
 fn news(rows: [Gift], edit told: Set<Told>) -> List<Text> {
@@ -22,6 +23,36 @@ test "a family gets one notice for a run's gifts, and hears of each gift once" {
   expect news(rows, edit told).is_empty()
   rows[4] = in_memory("Joe", rows[4])
   expect news(rows, edit told) == ["Sue on Joe: Name of dan"]
+}
+
+fn for_sue_at(address: Str, plain: Gift) -> Gift {
+  Gift {
+    ..plain,
+    memorial: Memorial { honoree: "Joe", family: Addressee { name: "Sue", address } },
+  }
+}
+
+test "two families of one name each get their own notice" {
+  var told = Set<Told>()
+  rows = [
+    for_sue_at("Elm St", gift("a", "ann", 1, 10)),
+    for_sue_at("Oak Ave", gift("b", "bob", 1, 10)),
+  ]
+
+  notices = take_notices(tributes(rows, rows), edit told)
+  expect notices.map(notice => "{notice.family.address}: {notice.givers.join("+")}")
+    == ["Elm St: Name of ann", "Oak Ave: Name of bob"]
+}
+
+test "a correction is told again, unless only its capitals differ" {
+  var told = Set<Told>()
+  plain = gift("a", "ann", 1, 10)
+  expect news([for_sue_at("Elm St", plain)], edit told).size == 1
+  expect news([for_sue_at("ELM ST", plain)], edit told).is_empty()
+
+  corrected =
+    each(for_sue_at("Oak Ave", plain), in_memory("Jo", plain), in_memory("Joe", plain, "Susan"))
+  expect news([corrected], edit told).size == 1
 }
 
 test "a family isn't told of a gift until it stands" {
