@@ -29,7 +29,7 @@
   donor, name and calendar year. A replacement takes in no gifts but those of the receipt it cancels.
 - A payment that clears after bouncing gets a receipt that names its cancelled one.
 - The holder of a cancelled receipt gets a notice, unless a replacement goes to the same donor or the
-  same address.
+  same address. If the export no longer has an address for them, the one on the receipt is used.
 - A gift that has had a receipt stays in the appeal, even if it's later dated before `appeal_start`.
 - A correction or a merge brings no second thank-you, and a bounce takes back no letter or notice.
 - A call counts as a new donor's welcome. So does a welcome for a gift that later bounces.

@@ -13,7 +13,7 @@ pub fn owed(before: [Receipt], after: [Receipt], contacts: Contacts) -> List<Can
   var notices = List<Cancellation>()
   for at, was in before {
     if not was.is_valid() or after[at].is_valid() { continue }
-    address = contacts.get(was.donor)?.addressee.address else was.addressee.address
+    address = holders_address(was, contacts)
     successors = replacements.get(was.number) else []
     if successors.any(
       new => new.donor == was.donor or is_same_place(new.addressee.address, address)
@@ -29,6 +29,12 @@ pub fn owed(before: [Receipt], after: [Receipt], contacts: Contacts) -> List<Can
   }
 
   notices
+}
+
+// The export may no longer have the donor, or the gift that gave their address.
+fn holders_address(receipt: Receipt, contacts: Contacts) -> Text {
+  current = contacts.get(receipt.donor)?.addressee.address else ""
+  if current.is_empty() { receipt.addressee.address } else { current }
 }
 
 fn is_same_place(one: Str, other: Str) -> Bool {

@@ -50,6 +50,12 @@ test "a holder who has moved is told at their new address" {
   expect work.cancellations.map(notice => notice.to) == [later.addressee]
 }
 
+test "a holder whose remaining gifts have no address is told at the receipt's" {
+  unaddressed = at_address("", gift("b", "ann", 9, 10))
+  work = last_work([[anns(), unaddressed], [gift("a", "bob", 1, 10), unaddressed]])
+  expect work.cancellations == told_to_ann([3])
+}
+
 test "a replacement that reaches the holder is notice enough" {
   merged = Gift {
     ..anns(),
