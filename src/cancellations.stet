@@ -9,6 +9,25 @@ pub data Cancellation { number: Number, to: Addressee, replaced_by: List<Number>
 
 // A replacement says what it cancels, so a holder who's getting one needs no separate notice.
 pub fn owed(before: [Receipt], after: [Receipt], contacts: Contacts) -> List<Cancellation> {
+  // The holder of each receipt that this run cancelled gets a notice, or a replacement.
+  claim every at, was in before {
+    if was.cancelled is none and after[at].cancelled is not none {
+      (any notice in result {
+        notice.number == was.number and is_for_holder(notice, was, contacts)
+      })
+        or any new in after[before.size..] {
+          new.replaces == was.number and reaches_holder(new, was, contacts)
+        }
+    }
+  }
+
+  // Nobody is told to stop using any other receipt.
+  claim every notice in result {
+    any at, was in before {
+      notice.number == was.number and was.cancelled is none and after[at].cancelled is not none
+    }
+  }
+
   replacements = after[before.size..].group_by(receipt => receipt.replaces)
   var notices = List<Cancellation>()
   for at, was in before {
@@ -31,6 +50,14 @@ pub fn owed(before: [Receipt], after: [Receipt], contacts: Contacts) -> List<Can
   notices
 }
 
+spec fn is_for_holder(notice: Cancellation, was: Receipt, contacts: Contacts) -> Bool {
+  notice.to.name == was.addressee.name and notice.to.address == holders_address(was, contacts)
+}
+
+spec fn reaches_holder(new: Receipt, was: Receipt, contacts: Contacts) -> Bool {
+  new.donor == was.donor or is_same_place(new.addressee.address, holders_address(was, contacts))
+}
+
 // The export may no longer have the donor, or the gift that gave their address.
 fn holders_address(receipt: Receipt, contacts: Contacts) -> Text {
   current = contacts.get(receipt.donor)?.addressee.address else ""
@@ -38,5 +65,8 @@ fn holders_address(receipt: Receipt, contacts: Contacts) -> Text {
 }
 
 fn is_same_place(one: Str, other: Str) -> Bool {
+  // An address that's missing could be anywhere.
+  claim if result { one != "" }
+
   not one.is_empty() and unicode.name_key(one) == unicode.name_key(other)
 }
