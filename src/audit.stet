@@ -36,7 +36,14 @@ spec fn records(receipt: Receipt, line: Line, gift: Gift) -> Bool {
     and receipt.addressee.name == gift.addressee.name
 }
 
-spec fn times_receipted(gift: Gift, all: [Receipt]) -> Int {
+// A line is true while it records a gift that stands.
+pub spec fn is_true(receipt: Receipt, line: Line, gifts: [Gift]) -> Bool {
+  any gift in gifts {
+    gift.status == :paid and gift.amount > 0 and records(receipt, line, gift)
+  }
+}
+
+pub spec fn times_receipted(gift: Gift, all: [Receipt]) -> Int {
   all.sum(receipt => if receipt.cancelled is none {
     times_on(gift, receipt, receipt.lines)
   } else {
@@ -48,7 +55,7 @@ spec fn times_on(gift: Gift, receipt: Receipt, lines: [Line]) -> Int {
   lines.count(line => records(receipt, line, gift))
 }
 
-pub fn covers_exactly(all: [Receipt], gifts: [Gift]) -> Bool {
+fn covers_once(all: [Receipt], gifts: [Gift]) -> Bool {
   // Every standing gift is on exactly one valid receipt, to the cent and in its donor's name.
   claim if result {
     every gift in gifts {
@@ -56,22 +63,56 @@ pub fn covers_exactly(all: [Receipt], gifts: [Gift]) -> Bool {
     }
   }
 
-  // No valid receipt shows money that the charity doesn't have.
+  times = tally(valid_entries(all))
+  gifts.all(gift => not gift.stands() or times.get(entry_for(gift)) == 1)
+}
+
+fn is_valid_just_if_true(before: [Receipt], after: [Receipt], gifts: [Gift]) -> Bool {
+  // A valid receipt lists at least one gift, and only gifts that stand.
   claim if result {
-    every receipt in all {
-      every line in receipt.lines {
-        if receipt.cancelled is none {
-          any gift in gifts { gift.status == :paid and records(receipt, line, gift) }
-        }
+    every receipt in after {
+      if receipt.cancelled is none {
+        receipt.lines.size > 0 and every line in receipt.lines { is_true(receipt, line, gifts) }
       }
     }
   }
 
-  standing = Set.of(gifts.filter(gift => gift.stands()).map(gift => entry_for(gift)))
-  times = tally(valid_entries(all))
-  gifts.all(gift => not gift.stands() or times.get(entry_for(gift)) == 1) and all.all(receipt => {
-    not receipt.is_valid() or receipt.lines.all(line => standing.has(entry_on(receipt, line)))
-  })
+  // A receipt that's still true isn't cancelled, and none is issued already cancelled.
+  claim if result {
+    every at, receipt in after {
+      if receipt.cancelled is not none {
+        at < before.size
+          and (before[at].cancelled is not none
+            or any line in receipt.lines { not is_true(receipt, line, gifts) })
+      }
+    }
+  }
+
+  standing = standing_entries(gifts)
+  for at, receipt in after {
+    if receipt.is_valid() {
+      if receipt.lines.is_empty() or not lists_only(standing, receipt) { return false }
+    } else {
+      was = before.get(at) else return false
+      if was.is_valid() and lists_only(standing, receipt) { return false }
+    }
+  }
+
+  true
+}
+
+fn standing_entries(gifts: [Gift]) -> Set<Entry> {
+  claim every receipt: Receipt {
+    every line: Line {
+      result.has(entry_on(receipt, line)) == is_true(receipt, line, gifts)
+    }
+  }
+
+  Set.of(gifts.filter(gift => gift.stands()).map(gift => entry_for(gift)))
+}
+
+fn lists_only(entries: Set<Entry>, receipt: Receipt) -> Bool {
+  receipt.lines.all(line => entries.has(entry_on(receipt, line)))
 }
 
 fn valid_entries(all: [Receipt]) -> List<Entry> {
@@ -191,16 +232,43 @@ fn replaces_only_cancelled(all: [Receipt]) -> Bool {
   true
 }
 
+fn replaces_only_its_own(earlier: [Receipt], new: [Receipt]) -> Bool {
+  // A replacement has no gifts but those of the receipt that it names.
+  claim if result {
+    every receipt in new {
+      every line in receipt.lines {
+        if receipt.replaces is some(number) {
+          any was in earlier {
+            was.number == number and any old_line in was.lines { old_line.gift == line.gift }
+          }
+        }
+      }
+    }
+  }
+
+  named = Set.of(new.filter_map(receipt => receipt.replaces))
+  replaced = earlier.filter(was => named.has(was.number))
+  listed = Set.of(replaced.flat_map(was => was.lines.map(line => (was.number, line.gift))))
+  new.all(receipt => {
+    number = receipt.replaces else return true
+    receipt.lines.all(line => listed.has((number, line.gift)))
+  })
+}
+
 pub fn passes(before: [Receipt], after: [Receipt], gifts: [Gift]) -> Bool {
   claim if result {
     keeps_history(before, after)
-      and covers_exactly(after, gifts)
+      and covers_once(after, gifts)
+      and is_valid_just_if_true(before, after, gifts)
       and names_what_it_replaces(before, after[before.size..])
       and replaces_only_cancelled(after)
+      and replaces_only_its_own(before, after[before.size..])
   }
 
   keeps_history(before, after)
-    and covers_exactly(after, gifts)
+    and covers_once(after, gifts)
+    and is_valid_just_if_true(before, after, gifts)
     and names_what_it_replaces(before, after[before.size..])
     and replaces_only_cancelled(after)
+    and replaces_only_its_own(before, after[before.size..])
 }
