@@ -30,6 +30,13 @@ pub fn Gift.stands(self) -> Bool { @status == :paid and @amount > 0 }
 
 pub fn total(gifts: [Gift]) -> Money { gifts.sum(gift => gift.amount) }
 
+// How many of the gifts have this id.
+pub spec fn times_listed(id: GiftId, gifts: [Gift]) -> Int { gifts.count(gift => gift.id == id) }
+
+pub spec fn times_grouped(id: GiftId, groups: [List<Gift>]) -> Int {
+  groups.sum(group => times_listed(id, group))
+}
+
 // Splits gifts into groups in order of date. A group takes in every gift that was made up to `days`
 // after its first, so a steady trickle of gifts can't keep one open forever.
 pub fn close_together(gifts: [Gift], days: Size) -> List<List<Gift>> {
@@ -38,8 +45,19 @@ pub fn close_together(gifts: [Gift], days: Size) -> List<List<Gift>> {
     group.size > 0 and every gift in group { is_close(group[0].date, gift.date, days) }
   }
 
+  // No gift is lost, repeated or made up.
+  claim every id: GiftId { times_grouped(id, result) == times_listed(id, gifts) }
+  claim every group in result {
+    every gift in group { gifts.has(gift) }
+  }
+
   var groups = List<List<Gift>>()
-  for gift in gifts.sorted_by(each => each.date) {
+  in_order = gifts.sorted_by(each => each.date)
+  for at, gift in in_order {
+    invariant every id: GiftId {
+      times_grouped(id, groups) == times_listed(id, in_order[..at])
+    }
+
     if edit groups.last() is some(group) and is_close(group[0].date, gift.date, days) {
       group.push(gift)
     } else {

@@ -2,7 +2,7 @@
 import json { Json }
 import time { Date }
 import ./charity { Charity }
-import ./gifts { DonorId, Gift, GiftId, close_together }
+import ./gifts { DonorId, Gift, GiftId, close_together, times_grouped, times_listed }
 import ./money { Money }
 
 pub table Kind | label: Str {
@@ -29,6 +29,19 @@ pub Memory is Json
 pub Memory is Equal
 
 pub fn Memory.new() -> Memory { Memory {} }
+
+// How many of the letters that were ever sent have thanked this gift.
+pub spec fn Memory.times_thanked(self, id: GiftId) -> Int {
+  @sent.sum(letter => letter.gifts.count(each => each == id))
+}
+
+pub spec fn times_in(id: GiftId, letters: [Letter]) -> Int {
+  letters.sum(letter => times_listed(id, letter.gifts))
+}
+
+pub spec fn times_standing(id: GiftId, rows: [Gift]) -> Int {
+  rows.count(gift => gift.id == id and gift.status == :paid and gift.amount > 0)
+}
 
 // The export, split at the start of the appeal. The earlier gifts count only as history.
 pub data Rows { appeal: List<Gift>, earlier: List<Gift> }
@@ -70,16 +83,72 @@ pub fn Memory.take_owed(
   // Each gift's donor is remembered, so that the next run can see a merge.
   claim has_owners(@owners, rows.appeal + rows.earlier)
 
+  // Each standing gift that hasn't been thanked is in a letter or is waiting, and no other is.
+  claim every id: GiftId {
+    times_in(id, result.letters) + times_grouped(id, result.waiting)
+      == if (old self).times_thanked(id) == 0 { times_standing(id, rows.appeal) } else { 0 }
+  }
+
+  // Just the gifts in those letters are remembered as thanked, and none is forgotten.
+  claim every id: GiftId {
+    @times_thanked(id) == (old self).times_thanked(id) + times_in(id, result.letters)
+  }
+
+  // A gift only waits while it's recent.
+  claim every group in result.waiting {
+    may_wait and every gift in group { time.days_between(gift.date, today) <= charity.combine_days }
+  }
+
+  // A letter goes to the donor who made its gifts.
+  claim every letter in result.letters {
+    letter.gifts.size > 0
+      and every gift in letter.gifts { gift.donor == letter.donor and rows.appeal.has(gift) }
+  }
+
   @follow_merges(rows.appeal + rows.earlier)
+  groups = by_donor_and_date(@unthanked(rows.appeal), charity.combine_days)
   var due = List<List<Gift>>(), waiting = List<List<Gift>>()
-  for _, own in @unthanked(rows.appeal).group_by(gift => gift.donor) {
-    for group in close_together(own, charity.combine_days) {
-      is_open = time.days_between(group[0].date, today) <= charity.combine_days
-      if may_wait and is_open { waiting.push(group) } else { due.push(group) }
+  for at, group in groups {
+    invariant every id: GiftId {
+      times_grouped(id, due) + times_grouped(id, waiting) == times_grouped(id, groups[..at])
     }
+
+    is_open = time.days_between(group[0].date, today) <= charity.combine_days
+    if may_wait and is_open { waiting.push(group) } else { due.push(group) }
   }
 
   Owed { letters: @thank(due, latest_dates(rows.earlier), charity, today), waiting }
+}
+
+// Each group is the gifts that one letter would cover.
+fn by_donor_and_date(rows: [Gift], days: Size) -> List<List<Gift>> {
+  claim every id: GiftId { times_grouped(id, result) == times_listed(id, rows) }
+  claim every group in result {
+    group.size > 0 and every gift in group {
+      rows.has(gift)
+        and gift.donor == group[0].donor
+        and time.days_between(group[0].date, gift.date) >= 0
+    }
+  }
+
+  var groups = List<List<Gift>>()
+  by_donor = rows.group_by(gift => gift.donor)
+  prove every id: GiftId {
+    by_donor.entry_list().sum(entry => times_listed(id, entry.value)) == times_listed(id, rows)
+  } by {
+    sum_by_groups(rows, gift => gift.donor, by_donor, gift => if gift.id == id { 1 } else { 0 })
+  }
+
+  for _, own in by_donor {
+    invariant every id: GiftId {
+      times_grouped(id, groups) + _rest.entry_list().sum(entry => times_listed(id, entry.value))
+        == times_listed(id, rows)
+    }
+
+    groups.append(close_together(own, days))
+  }
+
+  groups
 }
 
 spec fn was_from_known(
@@ -134,8 +203,21 @@ fn Memory.follow_merges(edit self, export: [Gift]) {
 }
 
 fn Memory.unthanked(self, appeal: [Gift]) -> List<Gift> {
+  claim every id: GiftId {
+    times_listed(id, result) == if @times_thanked(id) == 0 { times_standing(id, appeal) } else { 0 }
+  }
+
+  claim every gift in result { appeal.has(gift) }
+
   var thanked = Set<GiftId>()
-  for letter in @sent { thanked.extend(letter.gifts) }
+  for at, letter in @sent {
+    invariant every id: GiftId {
+      thanked.has(id) == (@sent[..at].sum(sent => sent.gifts.count(each => each == id)) > 0)
+    }
+
+    thanked.extend(letter.gifts)
+  }
+
   appeal.filter(gift => gift.stands() and not thanked.has(gift.id))
 }
 
@@ -156,8 +238,31 @@ fn Memory.thank(
     if (old @known).has(donor) { @known.has(donor) }
   }
 
+  claim result.size == groups.size and every at, letter in result {
+    letter.gifts == groups[at] and letter.donor == groups[at][0].donor
+  }
+
+  claim every id: GiftId { times_in(id, result) == times_grouped(id, groups) }
+  claim every id: GiftId {
+    @times_thanked(id) == (old self).times_thanked(id) + times_in(id, result)
+  }
+
   var letters = List<Letter>()
-  for group in groups {
+  for at, group in groups {
+    invariant every donor: DonorId {
+      if (old @known).has(donor) { @known.has(donor) }
+    }
+
+    invariant every letter in letters {
+      @known.has(letter.donor) and if letter.kind == :welcome { not (old @known).has(letter.donor) }
+    }
+
+    invariant welcomes_come_first(letters)
+    invariant every id: GiftId { times_in(id, letters) == times_grouped(id, groups[..at]) }
+    invariant every id: GiftId {
+      @times_thanked(id) == (old self).times_thanked(id) + times_in(id, letters)
+    }
+
     donor = group[0].donor
     previous = later(@known.get(donor), history.get(donor))
     kind = choose(previous, group[0].date, gifts.total(group), charity)
