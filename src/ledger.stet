@@ -45,6 +45,43 @@ pub fn Ledger.advance(self, export: [Gift], charity: Charity, day: Day) -> Outco
     audit.passes(@receipts, result.ledger.receipts, @split(export, charity).appeal)
   }
 
+  // Every standing gift in the appeal is on exactly one valid receipt, and nothing else is on one.
+  claim if succeeds {
+    every gift in export {
+      if gift.status == :paid and gift.amount > 0 and @is_in_appeal(gift, charity) {
+        audit.times_receipted(gift, result.ledger.receipts) == 1
+      }
+    }
+  }
+
+  claim if succeeds {
+    every receipt in result.ledger.receipts {
+      if receipt.cancelled is none {
+        receipt.lines.size > 0
+          and every line in receipt.lines { audit.is_true(receipt, line, export) }
+      }
+    }
+  }
+
+  // The receipts to print are the new ones that were audited, and the holders of those that were
+  // cancelled are told.
+  claim if succeeds {
+    result.work.receipts == result.ledger.receipts[@receipts.size..]
+      and result.work.cancellations
+        == cancellations.owed(@receipts, result.ledger.receipts, Contacts(export))
+  }
+
+  // An export that has lost a receipted gift is refused, unless the user says that it's void.
+  claim if succeeds and not day.missing_are_void {
+    every receipt in @receipts {
+      every line in receipt.lines {
+        if receipt.cancelled is none {
+          any gift in export { gift.id == line.gift }
+        }
+      }
+    }
+  }
+
   // Receipts are looked up by number, so a ledger that has had one cut out can't be used.
   if not audit.keeps_history([], @receipts) { fail Refusal.failed_audit }
 
@@ -76,6 +113,14 @@ pub fn Ledger.advance(self, export: [Gift], charity: Charity, day: Day) -> Outco
 
 // The gifts that are on a valid receipt, but not in the export.
 fn Ledger.missing_from(self, export: [Gift]) -> List<GiftId> {
+  claim result.is_empty() == every receipt in @receipts {
+    every line in receipt.lines {
+      if receipt.cancelled is none {
+        any gift in export { gift.id == line.gift }
+      }
+    }
+  }
+
   listed = Set.of(export.map(gift => gift.id))
   var missing = List<GiftId>()
   for receipt in @receipts {
@@ -89,7 +134,15 @@ fn Ledger.missing_from(self, export: [Gift]) -> List<GiftId> {
 }
 
 // A gift that has had a receipt stays in the appeal, even if its date or the appeal's is changed.
+spec fn Ledger.is_in_appeal(self, gift: Gift, charity: Charity) -> Bool {
+  start = charity.appeal_start else return true
+  gift.date >= start or receipts.ever_lists(@receipts, gift.id)
+}
+
 fn Ledger.split(self, export: [Gift], charity: Charity) -> Rows {
+  claim result.appeal == export.filter(gift => @is_in_appeal(gift, charity))
+  claim result.earlier == export.filter(gift => not @is_in_appeal(gift, charity))
+
   receipted = receipts.latest_numbers(@receipts)
   var split = Rows { appeal: [], earlier: [] }
   for gift in export {

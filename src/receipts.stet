@@ -61,8 +61,16 @@ pub fn reconcile(
   receipts
 }
 
+pub spec fn ever_lists(receipts: [Receipt], id: GiftId) -> Bool {
+  any receipt in receipts {
+    any line in receipt.lines { line.gift == id }
+  }
+}
+
 // For each gift that has ever been on a receipt, the last one that it was on.
 pub fn latest_numbers(receipts: [Receipt]) -> Map<GiftId, Number> {
+  claim every id: GiftId { result.has(id) == ever_lists(receipts, id) }
+
   var latest = Map<GiftId, Number>()
   for receipt in receipts {
     for line in receipt.lines { latest[line.gift] = receipt.number }
