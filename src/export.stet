@@ -15,10 +15,14 @@ const required_columns: List<Text> = ["gift_id", "date", "amount", "status", "do
 
 // The gifts have distinct ids, and their total fits in a Money, so any total of some of them does.
 pub fn parse(text: Str, currency: Str, today: Date) -> List<Gift> {
+  claim if succeeds { gifts.has_distinct_ids(result) }
+
   read_rows(text, currency, today) catch csv.ParseError(e) { fail BadExport { mistakes: ["{e}"] } }
 }
 
 fn read_rows(text: Str, currency: Str, today: Date) -> List<Gift> {
+  claim if succeeds { gifts.has_distinct_ids(result) }
+
   var reader = csv.named_reader(text, ',')
   reader.rename_columns(name => name.trim().lower_ascii().replace(" ", "_"))
   check_columns(reader.names)
@@ -28,6 +32,10 @@ fn read_rows(text: Str, currency: Str, today: Date) -> List<Gift> {
   var lines = Map<GiftId, Int>()
   var total = Money.units(0)
   while reader.next() {
+    invariant every id: GiftId {
+      gifts.times_listed(id, found) == if lines.has(id) { 1 } else { 0 }
+    }
+
     if reader.row.all(value => value.is_blank()) { continue }
     gift = read_gift(reader, currency, today) catch bad {
       mistakes.push("line {reader.line}: {bad.column} {bad.reason}")

@@ -30,6 +30,28 @@ pub fn Gift.stands(self) -> Bool { @status == :paid and @amount > 0 }
 
 pub fn total(gifts: [Gift]) -> Money { gifts.sum(gift => gift.amount) }
 
+pub spec fn has_distinct_ids(gifts: [Gift]) -> Bool {
+  every id: GiftId { times_listed(id, gifts) <= 1 }
+}
+
+pub proof fn id_picks_one(gifts: [Gift]) {
+  require has_distinct_ids(gifts)
+  claim every one in gifts {
+    every other in gifts {
+      if one.id == other.id { one == other }
+    }
+  }
+
+  prove every i in 0..gifts.size {
+    every j in 0..i { gifts[i].id != gifts[j].id }
+  } by {
+    prove times_listed(gifts[j].id, gifts[..i]) >= 1
+    prove times_listed(gifts[i].id, gifts[i..]) >= 1
+    prove times_listed(gifts[i].id, gifts)
+      == times_listed(gifts[i].id, gifts[..i]) + times_listed(gifts[i].id, gifts[i..])
+  }
+}
+
 // How many of the gifts have this id.
 pub spec fn times_listed(id: GiftId, gifts: [Gift]) -> Int { gifts.count(gift => gift.id == id) }
 

@@ -5,8 +5,10 @@ import ./audit
 import ./cancellations { Cancellation }
 import ./charity { Charity }
 import ./contacts { Contacts }
-import ./gifts { Gift, GiftId }
-import ./letters { Letter, Memory, Rows }
+import ./gifts {
+  DonorId, Gift, GiftId, has_distinct_ids, id_picks_one, times_grouped, times_listed,
+}
+import ./letters { Letter, Memory, Rows, times_in }
 import ./memorials { Notice, Told }
 import ./receipts { Receipt }
 
@@ -82,6 +84,80 @@ pub fn Ledger.advance(self, export: [Gift], charity: Charity, day: Day) -> Outco
     }
   }
 
+  // No welcome goes to a donor who was known, who has a gift that was a known donor's, who gave
+  // before the appeal, or who has had a letter earlier in this run.
+  claim if succeeds {
+    letters.welcomes_come_first(result.work.letters) and every letter in result.work.letters {
+      if letter.kind == :welcome {
+        not @letters.knows(letter.donor) and every gift in export {
+          if gift.donor == letter.donor {
+            not @letters.knows_owner_of(gift.id)
+              and (@is_in_appeal(gift, charity) or gift.status != :paid or gift.amount <= 0)
+          }
+        }
+      }
+    }
+  }
+
+  // The new ledger knows all of those who were known, got a letter or took over a known donor's
+  // gift.
+  claim if succeeds {
+    (every donor: DonorId {
+      if @letters.knows(donor) { result.ledger.letters.knows(donor) }
+    })
+      and (every letter in result.work.letters { result.ledger.letters.knows(letter.donor) })
+      and every gift in export {
+        if @letters.knows_owner_of(gift.id) { result.ledger.letters.knows(gift.donor) }
+      }
+  }
+
+  // It has the donor of every gift, even one that has left the export, so as to see later merges.
+  claim if succeeds and has_distinct_ids(export) {
+    every gift in export { result.ledger.letters.owner_of(gift.id) == gift.donor }
+  }
+
+  claim if succeeds {
+    every id: GiftId {
+      (any gift in export { gift.id == id })
+        or result.ledger.letters.owner_of(id) == @letters.owner_of(id)
+    }
+  }
+
+  // A standing gift in the appeal that hasn't been thanked is in one letter, or else is waiting.
+  claim if succeeds and has_distinct_ids(export) {
+    every gift in export {
+      if @is_in_appeal(gift, charity) and @letters.is_unthanked(gift) {
+        times_in(gift.id, result.work.letters) + times_grouped(gift.id, result.work.waiting) == 1
+      }
+    }
+  }
+
+  // It only waits while it's recent.
+  claim if succeeds {
+    every group in result.work.waiting {
+      day.may_wait and every gift in group {
+        time.days_between(gift.date, day.today) <= charity.combine_days
+      }
+    }
+  }
+
+  // A letter thanks a donor only for standing gifts of their own that haven't been thanked.
+  claim if succeeds {
+    every letter in result.work.letters {
+      letter.gifts.size > 0 and every gift in letter.gifts {
+        export.has(gift) and gift.donor == letter.donor and @letters.is_unthanked(gift)
+      }
+    }
+  }
+
+  // The new ledger adds just those gifts to the ones that have been thanked.
+  claim if succeeds {
+    every id: GiftId {
+      result.ledger.letters.times_thanked(id)
+        == @letters.times_thanked(id) + times_in(id, result.work.letters)
+    }
+  }
+
   // Receipts are looked up by number, so a ledger that has had one cut out can't be used.
   if not audit.keeps_history([], @receipts) { fail Refusal.failed_audit }
 
@@ -96,6 +172,24 @@ pub fn Ledger.advance(self, export: [Gift], charity: Charity, day: Day) -> Outco
   var memory = @letters, families_told = @families_told
   owed = memory.take_owed(gifts, charity, day.today, day.may_wait)
   notices = memorials.take_notices(memorials.tributes(gifts.appeal, export), edit families_told)
+
+  prove if has_distinct_ids(export) {
+    every gift in export { memory.owner_of(gift.id) == gift.donor }
+  } by {
+    id_picks_one(export)
+    prove every gift in export { (gifts.appeal + gifts.earlier).has(gift) }
+    prove every row in gifts.appeal + gifts.earlier { export.has(row) }
+  }
+
+  prove every gift in export {
+    if has_distinct_ids(export) and @is_in_appeal(gift, charity) and gift.stands() {
+      letters.times_standing(gift.id, gifts.appeal) == 1
+    }
+  } by {
+    prove gifts.appeal.has(gift)
+    prove letters.times_standing(gift.id, gifts.appeal) >= 1
+    prove letters.times_standing(gift.id, gifts.appeal) <= times_listed(gift.id, export)
+  }
 
   work = Work {
     receipts: copy all[@receipts.size..],

@@ -30,9 +30,23 @@ pub Memory is Equal
 
 pub fn Memory.new() -> Memory { Memory {} }
 
+// True if the donor has had a letter or a call, under this record or one that was merged into it.
+pub spec fn Memory.knows(self, donor: DonorId) -> Bool { @known.has(donor) }
+
+// Who the gift belonged to when it was last seen.
+pub spec fn Memory.owner_of(self, id: GiftId) -> DonorId? { @owners.get(id) }
+
+pub spec fn Memory.knows_owner_of(self, id: GiftId) -> Bool {
+  @owner_of(id) is some(owner) and @knows(owner)
+}
+
 // How many of the letters that were ever sent have thanked this gift.
 pub spec fn Memory.times_thanked(self, id: GiftId) -> Int {
   @sent.sum(letter => letter.gifts.count(each => each == id))
+}
+
+pub spec fn Memory.is_unthanked(self, gift: Gift) -> Bool {
+  gift.status == :paid and gift.amount > 0 and @times_thanked(gift.id) == 0
 }
 
 pub spec fn times_in(id: GiftId, letters: [Letter]) -> Int {
@@ -82,6 +96,25 @@ pub fn Memory.take_owed(
 
   // Each gift's donor is remembered, so that the next run can see a merge.
   claim has_owners(@owners, rows.appeal + rows.earlier)
+  claim every gift in rows.appeal + rows.earlier {
+    any row in rows.appeal + rows.earlier {
+      row.id == gift.id and @owners.get(gift.id) == row.donor
+    }
+  }
+
+  claim every id: GiftId {
+    (any gift in rows.appeal + rows.earlier { gift.id == id })
+      or @owners.get(id) == (old @owners).get(id)
+  }
+
+  // Nor is anyone welcomed who gave before the appeal.
+  claim every letter in result.letters {
+    every gift in rows.earlier {
+      if letter.kind == :welcome and gift.status == :paid and gift.amount > 0 {
+        gift.donor != letter.donor
+      }
+    }
+  }
 
   // Each standing gift that hasn't been thanked is in a letter or is waiting, and no other is.
   claim every id: GiftId {
@@ -99,10 +132,11 @@ pub fn Memory.take_owed(
     may_wait and every gift in group { time.days_between(gift.date, today) <= charity.combine_days }
   }
 
-  // A letter goes to the donor who made its gifts.
+  // A letter thanks a donor only for standing gifts of their own that haven't been thanked.
   claim every letter in result.letters {
-    letter.gifts.size > 0
-      and every gift in letter.gifts { gift.donor == letter.donor and rows.appeal.has(gift) }
+    letter.gifts.size > 0 and every gift in letter.gifts {
+      gift.donor == letter.donor and rows.appeal.has(gift) and (old self).is_unthanked(gift)
+    }
   }
 
   @follow_merges(rows.appeal + rows.earlier)
@@ -113,8 +147,16 @@ pub fn Memory.take_owed(
       times_grouped(id, due) + times_grouped(id, waiting) == times_grouped(id, groups[..at])
     }
 
+    invariant every each in due { groups.has(each) }
+
     is_open = time.days_between(group[0].date, today) <= charity.combine_days
     if may_wait and is_open { waiting.push(group) } else { due.push(group) }
+  }
+
+  prove every group in due {
+    every gift in group {
+      gift.donor == group[0].donor and rows.appeal.has(gift) and (old self).is_unthanked(gift)
+    }
   }
 
   Owed { letters: @thank(due, latest_dates(rows.earlier), charity, today), waiting }
@@ -167,7 +209,7 @@ spec fn has_owners(owners: Map<GiftId, DonorId>, export: [Gift]) -> Bool {
   }
 }
 
-spec fn welcomes_come_first(letters: [Letter]) -> Bool {
+pub spec fn welcomes_come_first(letters: [Letter]) -> Bool {
   every at, letter in letters {
     every before in 0..at {
       if letter.kind == :welcome { letters[before].donor != letter.donor }
@@ -186,6 +228,13 @@ fn Memory.follow_merges(edit self, export: [Gift]) {
   }
 
   claim has_owners(@owners, export)
+  claim every gift in export {
+    any row in export { row.id == gift.id and @owners.get(gift.id) == row.donor }
+  }
+
+  claim every id: GiftId {
+    (any gift in export { gift.id == id }) or @owners.get(id) == (old @owners).get(id)
+  }
 
   var known = copy @known
   for gift in export {
@@ -207,7 +256,7 @@ fn Memory.unthanked(self, appeal: [Gift]) -> List<Gift> {
     times_listed(id, result) == if @times_thanked(id) == 0 { times_standing(id, appeal) } else { 0 }
   }
 
-  claim every gift in result { appeal.has(gift) }
+  claim every gift in result { appeal.has(gift) and @is_unthanked(gift) }
 
   var thanked = Set<GiftId>()
   for at, letter in @sent {
@@ -231,6 +280,10 @@ fn Memory.thank(
 ) -> List<Letter> {
   claim every letter in result {
     @known.has(letter.donor) and if letter.kind == :welcome { not (old @known).has(letter.donor) }
+  }
+
+  claim every letter in result {
+    if letter.kind == :welcome { not history.has(letter.donor) }
   }
 
   claim welcomes_come_first(result)
@@ -257,6 +310,10 @@ fn Memory.thank(
       @known.has(letter.donor) and if letter.kind == :welcome { not (old @known).has(letter.donor) }
     }
 
+    invariant every letter in letters {
+      if letter.kind == :welcome { not history.has(letter.donor) }
+    }
+
     invariant welcomes_come_first(letters)
     invariant every id: GiftId { times_in(id, letters) == times_grouped(id, groups[..at]) }
     invariant every id: GiftId {
@@ -279,6 +336,12 @@ fn choose(previous: Date?, date: Date, total: Money, charity: Charity) -> Kind {
   claim (result == :call) == (total >= charity.call_from)
   claim (result == :welcome) == (previous is none and total < charity.call_from)
 
+  // A donor is welcomed back once they've been away for as long as the settings say.
+  claim if total < charity.call_from and previous is some(last) {
+    (result == :welcome_back)
+      == (last.plus_months(charity.lapsed_months) is some(lapse) and lapse <= date)
+  }
+
   if total >= charity.call_from { return :call }
   last = previous else return :welcome
   has_lapsed = last.plus_months(charity.lapsed_months) is some(lapse) and date >= lapse
@@ -286,6 +349,10 @@ fn choose(previous: Date?, date: Date, total: Money, charity: Charity) -> Kind {
 }
 
 fn latest_dates(rows: [Gift]) -> Map<DonorId, Date> {
+  claim every gift in rows {
+    if gift.status == :paid and gift.amount > 0 { result.has(gift.donor) }
+  }
+
   var dates = Map<DonorId, Date>()
   for gift in rows {
     if gift.stands() { note_date(edit dates, gift.donor, gift.date) }
