@@ -1,7 +1,7 @@
 // Decides what families are told. Gifts are first cut down to tributes, which have no amount and no
 // anonymous donor's name, and notices are made from those alone.
 import unicode
-import ./gifts { Addressee, Gift, GiftId }
+import ./gifts { Addressee, DonorId, Gift, GiftId, Memorial }
 import ./money { Money }
 
 // All that a family may learn from one gift. `giver` is none for an anonymous donor.
@@ -13,6 +13,51 @@ pub data Notice { honoree: Text, family: Addressee, givers: List<Text>, has_anon
 pub data Audience { honoree: Text, name: Text, address: Text }
 
 pub data Told { gift: GiftId, audience: Audience }
+
+pub spec fn is_unnamed(donor: DonorId, export: [Gift]) -> Bool {
+  any row in export { row.donor == donor and row.is_anonymous }
+}
+
+// What a family may learn from a gift in this export, or none if there's nothing to tell them.
+pub spec fn tribute_in(export: [Gift], gift: Gift) -> Tribute? {
+  if gift.status != :paid or gift.amount <= 0 { return none }
+  some(Memorial { honoree, family: some(family) }) = gift.memorial else return none
+  giver = if is_unnamed(gift.donor, export) { none } else { some(gift.addressee.name) }
+  Tribute { gift: gift.id, honoree, family, giver }
+}
+
+// Only claims use this, to check `audience_of`. It's optional because a proof can't tell that
+// `name_key` returns.
+fn fold_names(honoree: Str, family: Addressee) -> Audience? {
+  Audience {
+    honoree: unicode.name_key(honoree),
+    name: unicode.name_key(family.name),
+    address: unicode.name_key(family.address),
+  }
+}
+
+spec fn readers(honoree: Text, family: Addressee) -> Audience? {
+  opaque
+  fold_names(honoree, family)
+}
+
+// The notice is about the tribute's honoree, and goes to its family at their address.
+pub spec fn Notice.is_for(self, tribute: Tribute) -> Bool {
+  readers(@honoree, @family) is some(audience)
+    and readers(tribute.honoree, tribute.family) == audience
+}
+
+pub spec fn Told.is_of(self, tribute: Tribute) -> Bool {
+  @gift == tribute.gift and readers(tribute.honoree, tribute.family) == @audience
+}
+
+pub spec fn Tribute.is_in(self, told: Set<Told>) -> Bool {
+  readers(@honoree, @family) is some(audience) and told.has(Told { gift: @gift, audience })
+}
+
+pub spec fn Notice.tells_of(self, tribute: Tribute) -> Bool {
+  @is_for(tribute) and if tribute.giver is some(name) { @givers.has(name) } else { @has_anonymous }
+}
 
 // `export` is every row, since a donor may have asked for anonymity on any of them.
 pub fn tributes(appeal: [Gift], export: [Gift]) -> List<Tribute> {
@@ -27,7 +72,15 @@ pub fn tributes(appeal: [Gift], export: [Gift]) -> List<Tribute> {
     }
   }
 
+  // The tributes are those of the standing gifts that have a family to notify, in order.
+  claim result == appeal.filter_map(gift => tribute_in(export, gift))
+
   anonymous = Set.of(export.filter(row => row.is_anonymous).map(row => row.donor))
+  prove every gift in appeal { anonymous.has(gift.donor) == is_unnamed(gift.donor, export) }
+  prove every gift in appeal {
+    tribute_for(gift, anonymous.has(gift.donor)) == tribute_in(export, gift)
+  }
+
   appeal.filter_map(gift => tribute_for(gift, anonymous.has(gift.donor)))
 }
 
@@ -56,17 +109,48 @@ pub proof fn anonymous_donors_are_hidden(one: Gift, other: Gift) {
 
 // Returns one notice for each family that has news, and adds that news to `told`.
 pub fn take_notices(all: [Tribute], edit told: Set<Told>) -> List<Notice> {
-  // A notice has no names but those on the tributes.
+  // A notice has no names but those on its own family's tributes.
   claim every notice in result {
     every name in notice.givers {
-      any tribute in all { tribute.giver == name }
+      any tribute in all { tribute.giver == name and notice.is_for(tribute) }
     }
   }
 
+  // Each tribute that's news is in a notice, and each notice has some news.
+  claim if has_one_for_each_gift(all) {
+    every tribute in all {
+      tribute.is_in(old told) or any notice in result { notice.tells_of(tribute) }
+    }
+  }
+
+  claim every notice in result {
+    any tribute in all { notice.tells_of(tribute) and not tribute.is_in(old told) }
+  }
+
+  // Just those tributes are added to what has been told.
+  claim every item: Told {
+    told.has(item) == ((old told).has(item) or any tribute in all { item.is_of(tribute) })
+  }
+
   var news = Map<Audience, List<Tribute>>()
-  for tribute in all {
-    invariant every _, group in news {
-      every each in group { all.has(each) }
+  for at, tribute in all {
+    invariant every key, group in news {
+      group.size > 0 and every each in group {
+        all.has(each) and readers(each.honoree, each.family) == key and not each.is_in(old told)
+      }
+    }
+
+    invariant every item: Told {
+      told.has(item) == ((old told).has(item) or any each in all[..at] { item.is_of(each) })
+    }
+
+    invariant if has_one_for_each_gift(all) {
+      every each in all[..at] {
+        each.is_in(old told)
+          or (readers(each.honoree, each.family) is some(key)
+            and news.get(key) is some(group)
+            and group.has(each))
+      }
     }
 
     audience = audience_of(tribute)
@@ -75,10 +159,49 @@ pub fn take_notices(all: [Tribute], edit told: Set<Told>) -> List<Notice> {
     }
   }
 
-  news.values().map(group => notice_for(group))
+  var notices = List<Notice>()
+  for key, group in news {
+    invariant every notice in notices {
+      every name in notice.givers {
+        any each in all { each.giver == name and notice.is_for(each) }
+      }
+    }
+
+    invariant every notice in notices {
+      any each in all { notice.tells_of(each) and not each.is_in(old told) }
+    }
+
+    invariant every done, listed in news {
+      every each in listed {
+        _rest.has(done) or any notice in notices { notice.tells_of(each) }
+      }
+    }
+
+    notice = notice_for(group)
+    prove readers(notice.honoree, notice.family) == key
+    prove every each in group { notice.tells_of(each) }
+    prove notice.tells_of(group[0]) and all.has(group[0]) and not group[0].is_in(old told)
+    notices.push(notice)
+  }
+
+  notices
+}
+
+pub spec fn has_one_for_each_gift(all: [Tribute]) -> Bool {
+  every one in all {
+    every other in all {
+      if one.gift == other.gift { one == other }
+    }
+  }
 }
 
 fn notice_for(group: [Tribute]) -> Notice {
+  require group.size > 0
+  claim result.honoree == group[0].honoree and result.family == group[0].family
+  claim every tribute in group {
+    if tribute.giver is some(name) { result.givers.has(name) } else { result.has_anonymous }
+  }
+
   claim every name in result.givers {
     any tribute in group { tribute.giver == name }
   }
@@ -92,6 +215,8 @@ fn notice_for(group: [Tribute]) -> Notice {
 }
 
 fn audience_of(tribute: Tribute) -> Audience {
+  claim readers(tribute.honoree, tribute.family) == result
+
   Audience {
     honoree: unicode.name_key(tribute.honoree),
     name: unicode.name_key(tribute.family.name),
