@@ -9,7 +9,7 @@ import ./gifts {
   DonorId, Gift, GiftId, has_distinct_ids, id_picks_one, times_grouped, times_listed,
 }
 import ./letters { Letter, Memory, Rows, times_in }
-import ./memorials { Notice, Told }
+import ./memorials { Notice, Told, Tribute, is_unnamed, tribute_in }
 import ./receipts { Receipt }
 
 pub data Ledger {
@@ -158,6 +158,50 @@ pub fn Ledger.advance(self, export: [Gift], charity: Charity, day: Day) -> Outco
     }
   }
 
+  // A notice names only donors who gave for its own family, and have no anonymous row.
+  claim if succeeds {
+    every notice in result.work.notices {
+      every name in notice.givers {
+        any gift in export {
+          gift.addressee.name == name
+            and not is_unnamed(gift.donor, export)
+            and tribute_in(export, gift) is some(tribute)
+            and notice.is_for(tribute)
+        }
+      }
+    }
+  }
+
+  // The notices are made from the tributes alone, which have no amounts.
+  claim if succeeds {
+    result.work.notices == memorials.notices_owed(@tributes(export, charity), @families_told)
+  }
+
+  // A family is told of each gift that's news to them, and gets no notice without some news.
+  claim if succeeds and has_distinct_ids(export) {
+    every tribute in @tributes(export, charity) {
+      tribute.is_in(@families_told)
+        or any notice in result.work.notices { notice.tells_of(tribute) }
+    }
+  }
+
+  claim if succeeds {
+    every notice in result.work.notices {
+      any tribute in @tributes(export, charity) {
+        notice.tells_of(tribute) and not tribute.is_in(@families_told)
+      }
+    }
+  }
+
+  // The new ledger adds just those gifts to what families have been told.
+  claim if succeeds {
+    every told: Told {
+      result.ledger.families_told.has(told)
+        == (@families_told.has(told)
+          or any tribute in @tributes(export, charity) { told.is_of(tribute) })
+    }
+  }
+
   // Receipts are looked up by number, so a ledger that has had one cut out can't be used.
   if not audit.keeps_history([], @receipts) { fail Refusal.failed_audit }
 
@@ -171,7 +215,17 @@ pub fn Ledger.advance(self, export: [Gift], charity: Charity, day: Day) -> Outco
 
   var memory = @letters, families_told = @families_told
   owed = memory.take_owed(gifts, charity, day.today, day.may_wait)
-  notices = memorials.take_notices(memorials.tributes(gifts.appeal, export), edit families_told)
+  tributes = memorials.tributes(gifts.appeal, export)
+  prove tributes == @tributes(export, charity)
+  prove every tribute in tributes {
+    any gift in export { tribute_in(export, gift) == tribute }
+  }
+
+  prove if has_distinct_ids(export) { memorials.has_one_for_each_gift(tributes) } by {
+    id_picks_one(export)
+  }
+
+  notices = memorials.take_notices(tributes, edit families_told)
 
   prove if has_distinct_ids(export) {
     every gift in export { memory.owner_of(gift.id) == gift.donor }
@@ -205,6 +259,47 @@ pub fn Ledger.advance(self, export: [Gift], charity: Charity, day: Day) -> Outco
   Outcome { ledger: Ledger { ..self, receipts: all, letters: memory, families_told }, work }
 }
 
+// Two exports bring the same notices if they differ only in what was given, and in who the
+// anonymous donors are.
+pub proof fn notices_hide_amounts_and_anonymous_donors(
+  ledger: Ledger,
+  one: [Gift],
+  other: [Gift],
+  charity: Charity,
+  day: Day,
+) {
+  require one.size == other.size
+  require every at, gift in one {
+    gift.id == other[at].id
+      and gift.date == other[at].date
+      and gift.memorial == other[at].memorial
+      and gift.stands() == other[at].stands()
+      and is_unnamed(gift.donor, one) == is_unnamed(other[at].donor, other)
+      and (is_unnamed(gift.donor, one) or gift.addressee.name == other[at].addressee.name)
+  }
+
+  claim if ledger.advance(one, charity, day) returns first
+      and ledger.advance(other, charity, day) returns second {
+    first.work.notices == second.work.notices
+  }
+
+  prove every at, gift in one {
+    tribute_in(one, gift) == tribute_in(other, other[at])
+      and ledger.is_in_appeal(gift, charity) == ledger.is_in_appeal(other[at], charity)
+  }
+
+  prove every n in 0..=one.size {
+    one[..n]
+        .filter(gift => ledger.is_in_appeal(gift, charity))
+        .filter_map(gift => tribute_in(one, gift))
+      == other[..n]
+        .filter(gift => ledger.is_in_appeal(gift, charity))
+        .filter_map(gift => tribute_in(other, gift))
+  }
+
+  prove ledger.tributes(one, charity) == ledger.tributes(other, charity)
+}
+
 // The gifts that are on a valid receipt, but not in the export.
 fn Ledger.missing_from(self, export: [Gift]) -> List<GiftId> {
   claim result.is_empty() == every receipt in @receipts {
@@ -231,6 +326,10 @@ fn Ledger.missing_from(self, export: [Gift]) -> List<GiftId> {
 spec fn Ledger.is_in_appeal(self, gift: Gift, charity: Charity) -> Bool {
   start = charity.appeal_start else return true
   gift.date >= start or receipts.ever_lists(@receipts, gift.id)
+}
+
+spec fn Ledger.tributes(self, export: [Gift], charity: Charity) -> [Tribute] {
+  export.filter(gift => @is_in_appeal(gift, charity)).filter_map(gift => tribute_in(export, gift))
 }
 
 fn Ledger.split(self, export: [Gift], charity: Charity) -> Rows {

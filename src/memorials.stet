@@ -187,6 +187,12 @@ pub fn take_notices(all: [Tribute], edit told: Set<Told>) -> List<Notice> {
   notices
 }
 
+// The notices that `take_notices` would return. A claim can't call that, since it edits `told`.
+pub fn notices_owed(all: [Tribute], told: Set<Told>) -> List<Notice> {
+  var scratch = copy told
+  take_notices(all, edit scratch)
+}
+
 pub spec fn has_one_for_each_gift(all: [Tribute]) -> Bool {
   every one in all {
     every other in all {
