@@ -3,6 +3,7 @@ import time { Date }
 import ./charity { Charity }
 import ./gifts
 import ./ledger { Work }
+import ./memorials { Notice }
 import ./wording { receipt_number }
 
 // File names hold nothing from the export. The label is the document's line in the summary.
@@ -11,10 +12,14 @@ pub data Document { file_name: Text, label: Text, text: Text }
 pub data Batch { documents: List<Document>, summary: Text }
 
 pub fn prepare(work: Work, charity: Charity, today: Date) -> Batch {
+  // There are as many documents as things to send.
+  claim result.documents.size
+    == work.receipts.size + work.cancellations.size + work.letters.size + work.notices.size
+
   documents = receipt_documents(work, charity)
     + cancellation_documents(work, charity, today)
     + thanks_documents(work, charity, today)
-    + notice_documents(work, charity, today)
+    + notice_documents(work.notices, charity, today)
 
   var summary = ""
   for document in documents { summary += "{document.file_name}: {document.label}\n" }
@@ -65,9 +70,10 @@ fn thanks_documents(work: Work, charity: Charity, today: Date) -> List<Document>
   })
 }
 
-fn notice_documents(work: Work, charity: Charity, today: Date) -> List<Document> {
+// This is given the notices alone, so that it has no amount or hidden name to print.
+fn notice_documents(notices: [Notice], charity: Charity, today: Date) -> List<Document> {
   var documents = List<Document>()
-  for at, notice in work.notices {
+  for at, notice in notices {
     documents.push(Document {
       file_name: "memorial-{(at + 1).zero_pad(3)}.txt",
       label: "{notice.family.name}, in memory of {notice.honoree}",

@@ -48,6 +48,22 @@ fn run(folder: Path, export_file: Path, options: Run) {
     office.Office.commit never called and office.Office.recover never called
   }
 
+  // The ledger is advanced through the export that was read, so no gift is in it twice.
+  claim before ledger.Ledger.advance(_, rows, _, _) {
+    last export.parse returned parsed and identical(parsed, rows)
+  }
+
+  // What's saved is the ledger that came of that, along with the mail for its work.
+  claim before office.Office.commit(_, saved, sent) {
+    last ledger.Ledger.advance returned outcome
+      and identical(saved, outcome.ledger)
+      and last batch.prepare(work, _, _) returned prepared
+      and identical(work, outcome.work)
+      and identical(sent, prepared)
+  }
+
+  claim if succeeds and not options.dry_run { office.Office.commit returned _ }
+
   today = options.today else zone.local(system.time_zone()).to_local(Clock.now()).date
   var desk = office.open(folder)
   if not options.dry_run and desk.recover() is some(name) {

@@ -64,6 +64,15 @@ pub fn Office.recover(self) -> Text? {
 
 // Returns the name of the batch's folder in the outbox, or none if it has no mail.
 pub fn Office.commit(edit self, take ledger: Ledger, batch: Batch) -> Text? {
+  // The new ledger is saved even if there's no mail, since it may have seen a merge.
+  claim if succeeds { @ledger == Ledger { ..ledger, batches: @ledger.batches } }
+  claim if succeeds { @ledger == old @ledger or Office.save returned _ }
+
+  // Mail is staged before the ledger counts it as sent, and only reaches the outbox after that.
+  claim before Office.save(_, _) { batch.documents.is_empty() or save_folder returned _ }
+  claim before Office.publish(_) { Office.save returned _ }
+  claim if succeeds { batch.documents.is_empty() or Office.publish returned _ }
+
   if batch.documents.is_empty() {
     if ledger != @ledger { @save(ledger) }
     return none
@@ -81,6 +90,10 @@ pub fn Office.commit(edit self, take ledger: Ledger, batch: Batch) -> Text? {
 }
 
 fn Office.save(edit self, take ledger: Ledger) {
+  claim if succeeds {
+    @ledger == ledger and any io.save(_, bytes, _) returned _ { json.spells(bytes, ledger) }
+  }
+
   io.save("{@folder}/ledger.json", json.encode(ledger))
   @ledger = ledger
 }
