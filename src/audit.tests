@@ -1,17 +1,20 @@
 import ./contacts { Contacts }
 import ./samples { day, gift }
-import ./story { Event }
+import ./story { Days, Event }
 
-fn issue(before: [Receipt], rows: [Gift]) -> List<Receipt> {
-  receipts.reconcile(before, rows, Contacts(rows), 3, day(5))
+fn issue(before: [Receipt], rows: [Gift], combine_days: Size = 3) -> List<Receipt> {
+  receipts.reconcile(before, rows, Contacts(rows), combine_days, day(5))
 }
 
-test "the audit passes every honest run, and a second run changes nothing" (events: List<Event>) {
+test "the audit passes every honest run, and a second run changes nothing" (
+  combine_days: Days,
+  events: List<Event>,
+) {
   var before = List<Receipt>()
   for export in story.exports(events) {
-    after = issue(before, export.rows)
+    after = issue(before, export.rows, combine_days)
     expect passes(before, after, export.rows)
-    expect issue(after, export.rows) == after
+    expect issue(after, export.rows, combine_days) == after
     before = after
   }
 }

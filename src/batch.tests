@@ -2,7 +2,7 @@ import ./gifts { Addressee, Gift, Memorial }
 import ./ledger { Day, Ledger }
 import ./money { Money }
 import ./samples { day, gift, in_memory }
-import ./story { Cents, Donor }
+import ./story { Donor }
 
 fn first_batch(rows: [Gift]) -> Batch {
   shelter = Charity { name: "Shelter", appeal_start: day(1) }
@@ -57,6 +57,8 @@ test "memorial gifts bring a notice for the family, and thanks that name the hon
 
     """
 }
+
+type Cents = Int where 1 <= it <= 150_000
 
 data Row { donor: Donor, is_anonymous: Bool, is_memorial: Bool, cents: Cents, other_cents: Cents }
 

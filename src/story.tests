@@ -1,12 +1,27 @@
 // Generated stories of an appeal. There are few donors and gifts, so that events often overlap.
-import ./gifts { Gift, Status }
+import ./charity { Charity }
+import ./gifts { Addressee, Gift, Memorial, Status }
 import ./money { Money }
-import ./samples { day, gift }
+import ./samples { date, day, gift, in_memory }
 
 pub type Donor = ann | bob | cat
 pub type Pick = Int where 0 <= it < 6
 pub type Days = Int where 0 <= it < 6
-pub type Cents = Int where 1 <= it <= 150_000
+pub type Cents = Int where 0 <= it <= 150_000
+
+pub table Address | text: Str {
+  blank           | ""
+  elm             | "Elm St"
+  loud_elm        | "ELM ST"
+  oak             | "Oak Ave"
+}
+
+pub table Dedication | honoree: Str | family: Str {
+  joe                | "Joe"        | "Sue"
+  loud_joe           | "JOE"        | "SUE"
+  kim                | "Kim"        | "Sue"
+  toms_joe           | "Joe"        | "Tom"
+}
 
 pub type Event =
   | give(Donor, Cents, days_ago: Days)
@@ -16,14 +31,53 @@ pub type Event =
   | move_gift(Pick, to: Donor)
   | merge(Donor, into: Donor)
   | run_after(Days)
+  | correct_name(Pick)
+  | set_address(Pick, Address)
+  | dedicate(Pick, Dedication, family_at: Address?)
+  | toggle_anonymous(Pick)
+  | vanish_or_return(Pick)
+
+pub table Lapse | months: Size {
+  usual         | 18
+  at_once       | 0
+  year          | 12
+  ten_years     | 120
+}
+
+pub table Call | dollars: Int {
+  usual        | 1000
+  small        | 20
+}
+
+pub data Settings { combine_days: Days, lapse: Lapse, call: Call, starts_late: Bool }
+
+// An appeal that starts late has gifts that are dated into it and out of it.
+pub fn Settings.charity(self) -> Charity {
+  Charity {
+    name: "Shelter",
+    appeal_start: day(if @starts_late { 27 } else { 1 }),
+    combine_days: @combine_days,
+    lapsed_months: @lapse.months,
+    call_from: Money.units(@call.dollars * 100),
+  }
+}
+
+// Ann is new, Bob gave long ago, and Cat gave just a year before the story begins.
+pub fn before_the_appeal() -> List<Gift> {
+  [
+    Gift { ..gift("old1", "bob", 1, 5), date: date("2020-01-01") },
+    Gift { ..gift("old2", "cat", 1, 5), date: date("2025-12-28") },
+  ]
+}
 
 pub data Export { day: Int, rows: List<Gift> }
 
 // The export on each day that the command is run. The story begins just before the year's end.
 pub fn exports(events: [Event]) -> List<Export> {
-  var today = 28, rows: List<Gift> = [gift("g0", "ann", 27, 10), gift("g1", "bob", 28, 20)]
+  var today = 28, vanished = Set<Text>()
+  var rows: List<Gift> = [in_memory("Joe", gift("g0", "ann", 27, 10)), gift("g1", "bob", 28, 20)]
   var found: List<Export> = [Export { day: today, rows }]
-  for event in events {
+  for event in events + [Event.run_after(0)] {
     match event {
       :give(donor, cents, days_ago) => {
         new = gift("g{rows.size}", donor.name, today - days_ago, 0)
@@ -38,16 +92,32 @@ pub fn exports(events: [Event]) -> List<Export> {
       }
       :run_after(days) => {
         today += days
-        found.push(Export { day: today, rows })
+        found.push(Export { day: today, rows: rows.filter(row => not vanished.has(row.id)) })
+      }
+      :correct_name(pick) => rows[pick % rows.size].addressee.name += " Jr"
+      :set_address(pick, address) => rows[pick % rows.size].addressee.address = address.text
+      :dedicate(pick, to, family_at) => rows[pick % rows.size].memorial = Memorial {
+        honoree: to.honoree,
+        family: family_at.map(address => Addressee { name: to.family, address: address.text }),
+      }
+      :toggle_anonymous(pick) => {
+        edit row = rows[pick % rows.size]
+        row.is_anonymous = not row.is_anonymous
+      }
+      :vanish_or_return(pick) => {
+        id = rows[pick % rows.size].id
+        if not vanished.add(id) { _ = vanished.swap_remove(id) }
       }
     }
   }
 
-  found.push(Export { day: today, rows })
   found
 }
 
+// A row that had an address of its own keeps it, so two donors may share one, or both have none.
 fn hand_over(edit row: Gift, to: Donor) {
+  usual = gift("", to.name, 1, 0).addressee
   row.donor = to.name
-  row.addressee = gift("", to.name, 1, 0).addressee
+  row.addressee.name = usual.name
+  if row.addressee.address.starts_with("Home of") { row.addressee.address = usual.address }
 }
