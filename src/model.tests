@@ -1,10 +1,11 @@
 // Follows generated appeals through the ledger, beside a slow and obvious account of the rules.
 import time { Date }
+import ./cancellations { Cancellation }
 import ./charity { Charity }
-import ./gifts { Gift }
+import ./gifts { Addressee, Gift }
 import ./ledger { Day, Ledger }
 import ./letters { Kind }
-import ./receipts { Receipt }
+import ./receipts { Line, Receipt }
 import ./samples { day }
 import ./story { Event, Settings, before_the_appeal }
 
@@ -16,6 +17,7 @@ type Model {
   thanked: List<Text> = [],
   greeted: List<(Text, Date)> = [],  // A donor, and the date of a gift that they were thanked for.
   seen: List<Gift> = [],
+  told: List<(Text, Text)> = [],  // A gift, and the family that has heard of it.
 }
 
 // Returns the standing gifts that are in the appeal.
@@ -106,6 +108,128 @@ fn holders_address(held: Receipt, rows: [Gift]) -> Text {
 fn reaches_holder(new: Receipt, held: Receipt, rows: [Gift]) -> Bool {
   home = holders_address(held, rows).lower_ascii()
   new.donor == held.donor or (home != "" and new.addressee.address.lower_ascii() == home)
+}
+
+fn line_for(row: Gift) -> Line { Line { gift: row.id, date: row.date, amount: row.amount } }
+
+fn is_on(receipt: Receipt, row: Gift) -> Bool {
+  receipt.donor == row.donor
+    and receipt.addressee.name == row.addressee.name
+    and receipt.lines.has(line_for(row))
+}
+
+fn is_true(receipt: Receipt, standing: [Gift]) -> Bool {
+  standing.count(row => is_on(receipt, row)) == receipt.lines.size
+}
+
+fn last_number(row: Gift, before: [Receipt]) -> receipts.Number? {
+  before.last_where(receipt => receipt.lines.any(line => line.gift == row.id))?.number
+}
+
+// The rules don't say what order receipts come in, so these all have the number 1.
+fn Model.new_receipts(edit self, before: [Receipt], rows: [Gift], today: Date) -> List<Receipt> {
+  standing = @take_in(rows)
+  kept = before.filter(receipt => receipt.cancelled is none and is_true(receipt, standing))
+  var owed = standing.filter(row => not kept.any(receipt => is_on(receipt, row)))
+  owed.sort_by(row => row.date)
+
+  var found = List<Receipt>()
+  while owed.size > 0 {
+    first = copy owed[0]
+    group = owed.filter(row => {
+      row.donor == first.donor
+        and row.addressee.name == first.addressee.name
+        and row.date.year == first.date.year
+        and last_number(row, before) == last_number(first, before)
+        and time.days_between(first.date, row.date) <= @charity.combine_days
+    })
+
+    owed.retain(row => not group.has(row))
+    found.push(Receipt {
+      number: 1,
+      issued: today,
+      donor: first.donor,
+      addressee: Addressee {
+        name: first.addressee.name,
+        address: address_of(first.donor, rows) else "",
+      },
+      lines: group.map(row => line_for(row)),
+      replaces: last_number(first, before),
+    })
+  }
+
+  found
+}
+
+fn cancellations_for(before: [Receipt], new: [Receipt], rows: [Gift]) -> List<Cancellation> {
+  standing = rows.filter(row => is_paid(row))
+  before.filter_map(held => {
+    if held.cancelled is not none or is_true(held, standing) { return none }
+    successors = new.filter(receipt => receipt.replaces == held.number)
+    if successors.any(receipt => reaches_holder(receipt, held, rows)) { return none }
+    some(Cancellation {
+      number: held.number,
+      to: Addressee { name: held.addressee.name, address: holders_address(held, rows) },
+      replaced_by: successors.map(receipt => receipt.number),
+    })
+  })
+}
+
+test "the receipts and cancellations are those of a plain model" (
+  settings: Settings,
+  events: List<Event>,
+) {
+  shelter = settings.charity()
+  var ledger = Ledger(), model = Model { charity: shelter }
+  for export in story.exports(events) {
+    today = day(export.day)
+    rows = before_the_appeal() + export.rows
+    outcome = ledger.advance(rows, shelter, Day { today, missing_are_void: true })
+    new = outcome.work.receipts
+    expect new
+        .map(receipt => Receipt { ..receipt, number: 1 })
+        .sorted_by(each => each.lines[0].gift[..])
+      == model.new_receipts(ledger.receipts, rows, today).sorted_by(each => each.lines[0].gift[..])
+    expect outcome.work.cancellations == cancellations_for(ledger.receipts, new, rows)
+    ledger = outcome.ledger
+  }
+}
+
+fn heading(honoree: Str, family: Addressee) -> Text {
+  "{family.name} at {family.address} on {honoree}".lower_ascii()
+}
+
+// For each family that has news, the givers, with "?" for any who are anonymous.
+fn Model.notices(edit self, rows: [Gift]) -> List<(Text, List<Text>)> {
+  var givers = Map<Text, List<Text>>()
+  for row in @take_in(rows) {
+    memorial = row.memorial else continue
+    family = memorial.family else continue
+    to = heading(memorial.honoree, family)
+    if @told.has((row.id, to)) { continue }
+    @told.push((row.id, to))
+    is_anonymous = rows.any(each => each.donor == row.donor and each.is_anonymous)
+    givers.get_or_insert(to, []).push_unique(if is_anonymous { "?" } else { row.addressee.name })
+  }
+
+  givers.map((to, names) => (to, names.sorted()))
+}
+
+test "the memorial notices are those of a plain model" (settings: Settings, events: List<Event>) {
+  shelter = settings.charity()
+  var ledger = Ledger(), model = Model { charity: shelter }
+  for export in story.exports(events) {
+    rows = before_the_appeal() + export.rows
+    outcome = ledger.advance(rows, shelter, Day { today: day(export.day), missing_are_void: true })
+    ledger = outcome.ledger
+    written = outcome.work.notices.map(notice => {
+      var givers = copy notice.givers
+      if notice.has_anonymous { givers.push("?") }
+      (heading(notice.honoree, notice.family), givers.sorted())
+    })
+
+    expect written.sorted() == model.notices(rows).sorted()
+  }
 }
 
 test "the mail alone tells each donor what they have given, and thanks them once" (
