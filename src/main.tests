@@ -1,8 +1,14 @@
 // These tests run the real main on a simulated machine.
+import csv
+import json
 import server/scenarios {
   CommandResult, check_all_or_nothing, check_concurrent, read_file, remove_file, run_command,
   write_file,
 }
+import ./gifts { Gift }
+import ./ledger { Ledger }
+import ./samples
+import ./story { Event, Settings }
 
 const header = "gift_id,date,amount,status,donor_id,name\n"
 const first_rows = "g1,2026-12-01,10,paid,d1,Ann\ng2,2026-12-01,20,paid,d2,Bob\n"
@@ -170,6 +176,110 @@ test "a dry run says what a real one would write, and writes nothing" with scena
 
     _ = run_command(run_first)
     expect preview == text_of("office/outbox/0001/summary.txt") + "Would write 2 documents\n"
+  })
+}
+
+fn to_csv(rows: [Gift]) -> Text {
+  var out = csv.Writer.for_programs(',')
+  out.write_row([
+    "gift_id", "date", "amount", "status", "donor_id", "name", "address", "anonymous",
+    "in_memory_of", "family_name", "family_address",
+  ])
+  for row in rows {
+    family = row.memorial?.family
+    out.write_row([
+      row.id,
+      "{row.date}",
+      row.amount.text(),
+      row.status.name,
+      row.donor,
+      row.addressee.name,
+      row.addressee.address,
+      "{row.is_anonymous}",
+      row.memorial?.honoree else "",
+      family?.name else "",
+      family?.address else "",
+    ])
+  }
+
+  out.take_text()
+}
+
+type ShortStory = List<Event> where it.size <= 12
+
+test "files carry a story from run to run just as memory does" (
+  settings: Settings,
+  events: ShortStory,
+) with scenarios {
+  set_time_limit(120s)
+  in_new_office(() => {
+    shelter = settings.charity()
+    write_file("office/settings.json", json.encode(shelter))
+    var in_memory = Ledger()
+    for listed in story.exports(events) {
+      today = samples.day(listed.day)
+      write_file("gifts.csv", to_csv(listed.rows))
+      printed = run_command("run gifts.csv --today {today} --missing-are-void").stdout
+
+      outcome = in_memory.advance(listed.rows, shelter, Day { today, missing_are_void: true })
+      mail = batch.prepare(outcome.work, shelter, today)
+      in_memory = outcome.ledger
+      if not mail.documents.is_empty() { in_memory.batches += 1 }
+
+      expect printed.starts_with(mail.summary)
+      expect json.decode_saved<Ledger>(text_of("office/ledger.json")) == in_memory
+      for document in mail.documents {
+        expect text_of("office/outbox/{in_memory.batches.zero_pad(4)}/{document.file_name}")
+          == document.text
+      }
+    }
+  })
+}
+
+test "a ledger that fails the audit is reported, and nothing is written" with scenarios {
+  in_new_office(() => {
+    _ = run_command(run_first)
+    edited = text_of("office/ledger.json").replace(`"number":2`, `"number":1`)
+    write_file("office/ledger.json", edited)
+    expect run_command(run_second) == refused(
+      2,
+      "the receipts failed their audit, so nothing was written. Was ledger.json edited?",
+    )
+    expect text_of("office/ledger.json") == edited
+  })
+}
+
+test "mail that a crash left behind is published only if the ledger counts it" with scenarios {
+  in_new_office(() => {
+    _ = run_command(run_first)
+    expect run_command("--office crashed init Shelter").exit_code == 0
+    write_file("crashed/.staging/0001/summary.txt", "left behind")
+    was_saved = each(true, false)
+    if was_saved {
+      write_file("crashed/ledger.json", text_of("office/ledger.json"))
+    }
+
+    _ = run_command("--office crashed {run_second} --dry-run")
+    expect text_of("crashed/.staging/0001/summary.txt") == "left behind"
+
+    // The export has changed since the crash.
+    result = run_command("--office crashed {run_second}")
+    expect result.exit_code == 0
+    expect result.stdout.starts_with("Finished an interrupted run: see outbox/0001") == was_saved
+    expect result.stdout.ends_with(if was_saved { "outbox/0002\n" } else { "outbox/0001\n" })
+    expect (text_of("crashed/outbox/0001/summary.txt") == "left behind") == was_saved
+  })
+}
+
+test "whatever fails in the first run, running again writes the same mail, once" with scenarios {
+  in_new_office(() => check_all_or_nothing(run_first, reads: ["receipts"]))
+}
+
+test "whatever fails on a day with no mail, running again leaves the same ledger" with scenarios {
+  in_new_office(() => {
+    _ = run_command(run_first)
+    write_file("first.csv", header + first_rows + "g3,2026-12-01,5,pending,d3,Cat\n")
+    check_all_or_nothing(run_first, reads: ["receipts"])
   })
 }
 
