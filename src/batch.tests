@@ -58,6 +58,46 @@ test "memorial gifts bring a notice for the family, and thanks that name the hon
     """
 }
 
+test "each family's notice is a file of its own, with just its own givers" {
+  notices = notices_in(first_batch([
+    in_memory("Joe", gift("a", "ann", 1, 10)),
+    Gift { ..in_memory("Kim", gift("b", "bob", 1, 20), family: "Tom"), is_anonymous: true },
+  ]))
+
+  expect notices.map(notice => notice.file_name) == ["memorial-001.txt", "memorial-002.txt"]
+  expect notices[0].text.contains("Dear Sue,")
+    and notices[0].text.contains("from:\n\n  Name of ann\n\n")
+  expect notices[1].text.contains("Dear Tom,")
+  expect notices[1].text.contains("from:\n\n  One or more friends who asked not to be named\n\n")
+}
+
+test "a letter goes to the latest name and address, and a call sheet has the donor's history" {
+  batch = first_batch([
+    gift("a", "ann", 1, 10),
+    Gift {
+      ..gift("b", "ann", 7, 20),
+      addressee: Addressee { name: "Ann Roy", address: "New Road" },
+    },
+    Gift { ..gift("c", "ann", 8, 30), addressee: Addressee { name: "Ann Roy" } },
+    gift("d", "bob", 0, 5),
+    gift("e", "bob", 1, 1000),
+    Gift {
+      ..gift("f", "cat", 1, 5),
+      status: :pending,
+      memorial: Memorial { honoree: "Kim", family: none },
+    },
+  ])
+
+  [.., welcome, call] = batch.documents else panic("the thanks come last")
+  expect welcome.text.contains("Ann Roy\nNew Road\n\nDear Ann Roy,\n\nWelcome")
+  expect call.text.contains("Donor bob") and call.text.contains("recently on November 30, 2026")
+  expect batch.summary.ends_with("""
+    Waiting for more gifts: Ann Roy, $50.00 since 2026-12-07
+    Counted only as history: 1 gift from before the appeal
+
+    """)
+}
+
 type Cents = Int where 1 <= it <= 150_000
 
 data Row { donor: Donor, is_anonymous: Bool, is_memorial: Bool, cents: Cents, other_cents: Cents }

@@ -24,6 +24,11 @@ test "columns are found by name, and cells are tidied" {
   ]
 }
 
+test "an accent is the same however it was typed, so it isn't taken for a corrected name" {
+  row = "g1,2026-12-01,5,paid,d1,{each("Ren\u{e9}", "Rene\u{301}")}"
+  expect parse(header + row, "$", day(10))[0].addressee.name == "Ren\u{e9}"
+}
+
 test "only a paid gift of some money stands" {
   rows = ["5,paid", "0,paid", "5,pending", "5,bounced", "5,refunded", "5,void"]
   var text = copy header

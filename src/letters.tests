@@ -33,6 +33,18 @@ test "a donor is welcomed back once, after 18 months away" {
   expect memory.run(10, rows, earlier) == ["thank-you ann entered late"]
 }
 
+test "time away is counted from the last of the gifts that shared a letter" {
+  var memory = Memory()
+  var rows: List<Gift> = [
+    Gift { ..gift("a", "ann", 1, 10), date: date("2025-06-01") },
+    Gift { ..gift("b", "ann", 1, 10), date: date("2025-06-03") },
+  ]
+
+  expect memory.run(1, rows) == ["welcome ann a+b"]
+  rows.push(gift("c", "ann", 2, 10))
+  expect memory.run(9, rows) == ["thank-you ann c"]
+}
+
 test "gifts that together reach the threshold get a call, which takes the welcome's place" {
   rows: List<Gift> = [gift("a", "ann", 1, 600), gift("b", "ann", 2, 400), gift("c", "ann", 9, 999)]
   expect Memory().run(20, rows) == ["call ann a+b", "thank-you ann c"]

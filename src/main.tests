@@ -109,6 +109,7 @@ test "settings are read on each run, and a misspelled one is refused" with scena
     result = run_command(run_first)
     expect result.exit_code == 2 and result.stderr.contains("curency")
     write_file("office/settings.json", `{"name": "Shelter", "currency": "£"}`)
+    write_file("first.csv", header + first_rows.replace(",20,", ",£20,"))
     expect run_command(run_first).stdout.contains("Ann, £10.00")
   })
 }
@@ -148,6 +149,13 @@ test "the settings decide what's combined, who has lapsed and who is called" wit
       Wrote 7 documents to outbox/0001
 
       """
+  })
+}
+
+test "without --today, a run is dated by the clock" with scenarios {
+  in_new_office(() => {
+    expect run_command("run first.csv").exit_code == 0
+    expect text_of("office/outbox/0001/receipt-000001.txt").contains("Issued March 1, 2027")
   })
 }
 

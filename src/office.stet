@@ -56,6 +56,11 @@ pub fn Office.charity(self) -> Charity {
 
 // Finishes or undoes a run that was interrupted. Returns the name of a batch that it published.
 pub fn Office.recover(self) -> Text? {
+  // Mail is only published once the ledger that counts it would survive a power cut.
+  claim before Office.publish(_) {
+    any io.sync(synced) returned _ { synced == @folder }
+  }
+
   io.sync(@folder)  // The last run may have died before its ledger was safely on the disk.
   published = if io.exists("{@folder}/.staging/{@last_batch()}") { some(@publish()) } else { none }
   io.remove_tree("{@folder}/.staging")
