@@ -259,6 +259,44 @@ pub fn Ledger.advance(self, export: [Gift], charity: Charity, day: Day) -> Outco
   Outcome { ledger: Ledger { ..self, receipts: all, letters: memory, families_told }, work }
 }
 
+// This is the donor's side of the claims above, and doesn't mention what the ledger remembers.
+// After a letter, the next run doesn't thank its gifts again, or welcome whoever has them by then.
+pub proof fn nobody_hears_twice(
+  ledger: Ledger,
+  monday: [Gift],
+  tuesday: [Gift],
+  charity: Charity,
+  one: Day,
+  next: Day,
+) {
+  require has_distinct_ids(monday)
+
+  claim if ledger.advance(monday, charity, one) returns first
+      and first.ledger.advance(tuesday, charity, next) returns second {
+    every sent in first.work.letters {
+      every thanked in sent.gifts {
+        every letter in second.work.letters {
+          not letter.gifts.any(gift => gift.id == thanked.id)
+            and if letter.kind == :welcome {
+              letter.donor != sent.donor
+                and every gift in tuesday { gift.id != thanked.id or gift.donor != letter.donor }
+            }
+        }
+      }
+    }
+  }
+
+  if ledger.advance(monday, charity, one) returns first {
+    prove every sent in first.work.letters {
+      every thanked in sent.gifts { first.ledger.letters.times_thanked(thanked.id) > 0 }
+    } by {
+      prove times_listed(thanked.id, sent.gifts) > 0
+      prove times_in(thanked.id, first.work.letters) > 0
+      prove ledger.letters.times_thanked(thanked.id) >= 0
+    }
+  }
+}
+
 // Two exports bring the same notices if they differ only in what was given, and in who the
 // anonymous donors are.
 pub proof fn notices_hide_amounts_and_anonymous_donors(
