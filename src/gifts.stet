@@ -46,9 +46,6 @@ pub proof fn id_picks_one(gifts: [Gift]) {
     every j in 0..i { gifts[i].id != gifts[j].id }
   } by {
     prove times_listed(gifts[j].id, gifts[..i]) >= 1
-    prove times_listed(gifts[i].id, gifts[i..]) >= 1
-    prove times_listed(gifts[i].id, gifts)
-      == times_listed(gifts[i].id, gifts[..i]) + times_listed(gifts[i].id, gifts[i..])
   }
 }
 

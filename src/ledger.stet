@@ -216,7 +216,6 @@ pub fn Ledger.advance(self, export: [Gift], charity: Charity, day: Day) -> Outco
   var memory = @letters, families_told = @families_told
   owed = memory.take_owed(gifts, charity, day.today, day.may_wait)
   tributes = memorials.tributes(gifts.appeal, export)
-  prove tributes == @tributes(export, charity)
   prove every tribute in tributes {
     any gift in export { tribute_in(export, gift) == tribute }
   }
@@ -240,7 +239,6 @@ pub fn Ledger.advance(self, export: [Gift], charity: Charity, day: Day) -> Outco
       letters.times_standing(gift.id, gifts.appeal) == 1
     }
   } by {
-    prove gifts.appeal.has(gift)
     prove letters.times_standing(gift.id, gifts.appeal) >= 1
     prove letters.times_standing(gift.id, gifts.appeal) <= times_listed(gift.id, export)
   }
@@ -292,7 +290,6 @@ pub proof fn nobody_hears_twice(
     } by {
       prove times_listed(thanked.id, sent.gifts) > 0
       prove times_in(thanked.id, first.work.letters) > 0
-      prove ledger.letters.times_thanked(thanked.id) >= 0
     }
   }
 }

@@ -244,11 +244,7 @@ fn Memory.follow_merges(edit self, export: [Gift]) {
   }
 
   @known = known
-  for at, gift in export {
-    invariant has_owners(@owners, export[..at])
-
-    @owners[gift.id] = gift.donor
-  }
+  for gift in export { @owners[gift.id] = gift.donor }
 }
 
 fn Memory.unthanked(self, appeal: [Gift]) -> List<Gift> {
@@ -301,23 +297,9 @@ fn Memory.thank(
   }
 
   var letters = List<Letter>()
-  for at, group in groups {
+  for group in groups {
     invariant every donor: DonorId {
       if (old @known).has(donor) { @known.has(donor) }
-    }
-
-    invariant every letter in letters {
-      @known.has(letter.donor) and if letter.kind == :welcome { not (old @known).has(letter.donor) }
-    }
-
-    invariant every letter in letters {
-      if letter.kind == :welcome { not history.has(letter.donor) }
-    }
-
-    invariant welcomes_come_first(letters)
-    invariant every id: GiftId { times_in(id, letters) == times_grouped(id, groups[..at]) }
-    invariant every id: GiftId {
-      @times_thanked(id) == (old self).times_thanked(id) + times_in(id, letters)
     }
 
     donor = group[0].donor

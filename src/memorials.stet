@@ -76,7 +76,6 @@ pub fn tributes(appeal: [Gift], export: [Gift]) -> List<Tribute> {
   claim result == appeal.filter_map(gift => tribute_in(export, gift))
 
   anonymous = Set.of(export.filter(row => row.is_anonymous).map(row => row.donor))
-  prove every gift in appeal { anonymous.has(gift.donor) == is_unnamed(gift.donor, export) }
   prove every gift in appeal {
     tribute_for(gift, anonymous.has(gift.donor)) == tribute_in(export, gift)
   }
@@ -160,28 +159,14 @@ pub fn take_notices(all: [Tribute], edit told: Set<Told>) -> List<Notice> {
   }
 
   var notices = List<Notice>()
-  for key, group in news {
-    invariant every notice in notices {
-      every name in notice.givers {
-        any each in all { each.giver == name and notice.is_for(each) }
-      }
-    }
-
-    invariant every notice in notices {
-      any each in all { notice.tells_of(each) and not each.is_in(old told) }
-    }
-
+  for _, group in news {
     invariant every done, listed in news {
       every each in listed {
         _rest.has(done) or any notice in notices { notice.tells_of(each) }
       }
     }
 
-    notice = notice_for(group)
-    prove readers(notice.honoree, notice.family) == key
-    prove every each in group { notice.tells_of(each) }
-    prove notice.tells_of(group[0]) and all.has(group[0]) and not group[0].is_in(old told)
-    notices.push(notice)
+    notices.push(notice_for(group))
   }
 
   notices
