@@ -41,6 +41,8 @@ pub data Outcome { ledger: Ledger, work: Work }
 
 pub type Refusal = missing_gifts(List<GiftId>) | failed_audit
 
+// Rules 1 to 5 of NOTES.md are claimed here, since this is what main calls. The claims cover the
+// receipts, the welcomes, the thanks and the memorial notices, in that order.
 pub fn Ledger.advance(self, export: [Gift], charity: Charity, day: Day) -> Outcome {
   // Receipts that fail the audit never leave this function.
   claim if succeeds {
@@ -99,8 +101,7 @@ pub fn Ledger.advance(self, export: [Gift], charity: Charity, day: Day) -> Outco
     }
   }
 
-  // The new ledger knows all of those who were known, got a letter or took over a known donor's
-  // gift.
+  // The new ledger knows everyone who was known, got a letter or took over a known donor's gift.
   claim if succeeds {
     (every donor: DonorId {
       if @letters.knows(donor) { result.ledger.letters.knows(donor) }
@@ -141,11 +142,14 @@ pub fn Ledger.advance(self, export: [Gift], charity: Charity, day: Day) -> Outco
     }
   }
 
-  // A letter thanks a donor only for standing gifts of their own that haven't been thanked.
+  // A letter thanks a donor only for their own standing, unthanked gifts in the appeal.
   claim if succeeds {
     every letter in result.work.letters {
       letter.gifts.size > 0 and every gift in letter.gifts {
-        export.has(gift) and gift.donor == letter.donor and @letters.is_unthanked(gift)
+        export.has(gift)
+          and @is_in_appeal(gift, charity)
+          and gift.donor == letter.donor
+          and @letters.is_unthanked(gift)
       }
     }
   }

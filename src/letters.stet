@@ -102,12 +102,13 @@ pub fn Memory.take_owed(
     }
   }
 
+  // So is the last donor of a gift that has left the export, since it may come back.
   claim every id: GiftId {
     (any gift in rows.appeal + rows.earlier { gift.id == id })
       or @owners.get(id) == (old @owners).get(id)
   }
 
-  // Nor is anyone welcomed who gave before the appeal.
+  // Nobody is welcomed who gave before the appeal.
   claim every letter in result.letters {
     every gift in rows.earlier {
       if letter.kind == :welcome and gift.status == :paid and gift.amount > 0 {

@@ -36,6 +36,7 @@ fn fold_names(honoree: Str, family: Addressee) -> Audience? {
   }
 }
 
+// It's opaque so that proofs don't get lost inside `name_key`.
 spec fn readers(honoree: Text, family: Addressee) -> Audience? {
   opaque
   fold_names(honoree, family)
