@@ -52,22 +52,48 @@ It's the whole list so far, as UTF-8 CSV with a row for each gift. Other columns
 | `lapsed_months` | 18 | A donor who's been away at least this long is welcomed back |
 
 ## How sure it is
+Most of the claims are on `Ledger.advance`, in src/ledger.stet. They start from the gifts that were
+read, and stop at the list of things to send. A run that's refused or panics meets them all, so it's
+only tested that an honest run goes through.
+
 **Checked on every run,** before anything is saved, by an audit that's proved to pass only if:
 - Every standing gift in the appeal is on exactly one valid receipt, to the cent and in its donor's
-  name, and valid receipts list only paid gifts.
-- A new receipt names the valid receipt that its gifts were on, and that one is cancelled.
-- Numbers have no gaps or repeats, and an old receipt changes only by being cancelled.
+  name. A valid receipt lists at least one gift, and only gifts that stand.
+- A new receipt names the valid receipt that its gifts were on. Any receipt that it names is
+  cancelled, and had all of its gifts.
+- Numbers have no gaps or repeats. An old receipt changes only by being cancelled, and only once
+  it's no longer true.
+
+It's proved that the receipts which are handed on to be printed are just the new ones that passed.
+Which gifts share a receipt, its address, and that a payment which clears after bouncing names its
+old receipt are only tested.
 
 **Proved:**
-- No welcome is chosen for a donor who is remembered as having had a letter or a call, or who has
-  taken over a gift from such a donor. Both are then remembered, and no run forgets anyone.
-- What's taken from a standing gift for a memorial notice doesn't depend on its amount, or on who gave
-  it if they're anonymous. No donor who has an anonymous row is among the givers that a notice lists.
-- A dry run never reaches the code that saves a run or finishes an interrupted one.
+- **The export** is refused if it has a gift's id twice. So is one that has lost a gift on a valid
+  receipt, unless you pass `--missing-are-void`.
+- **Cancellations.** The holder of a receipt that a run cancels gets a notice, unless a replacement
+  goes to the same donor or to their address. A blank address matches none. Finding that address is
+  only tested.
+- **Thanks.** A standing gift in the appeal that hasn't been thanked is in exactly one letter or call
+  sheet, for its own donor, or else is waiting. It waits no more than `combine_days` past its date,
+  and not at all with `--no-wait`. The new ledger remembers it, and a gift that's remembered is never
+  thanked again. Which gifts share a letter is only tested.
+- **Welcomes.** None goes to a donor who has had a letter or a call, who has taken over a gift from
+  such a donor, or who has a standing gift from before the appeal. No run forgets who has had one. A
+  merge that moves no listed gift can't be seen. That a new donor does get a welcome, and that the
+  right history is used to choose among the other kinds, are only tested.
+- **Memorial notices** are the same whatever the standing gifts' amounts were, and whoever the
+  anonymous donors are. A notice lists only donors who gave for its own honoree, family and address,
+  and who have no anonymous row. A family is told of each standing gift in the appeal that's new to
+  them, and gets no notice without one. The honoree and the family are printed as typed, so a name or
+  an amount that was typed into those cells isn't hidden.
+- **Saving.** A real run that succeeds has saved the ledger that it worked out, if that has changed,
+  even on a day with no mail. It stages its mail before that, and moves it to the outbox after. A dry
+  run never reaches the code that saves a run or finishes an interrupted one.
 
-**Only tested:** reading the export, carrying the ledger from run to run, which rows are handed to
-the proved parts, that honest runs pass the audit, that each gift is thanked once and with the right
-kind of letter, that families and holders of cancelled receipts are told, the printed words of every
-document, and surviving crashes and simultaneous runs.
+**Only tested,** besides what's named above: reading the export's cells and the settings, reading the
+ledger back, the printed words and file name of every document, and surviving crashes and simultaneous
+runs. Generated appeals, with varied settings, are compared with plain models of the receipts, the
+letters and the notices, and are also run through the whole command.
 
 On 200,000 gifts, a run took 1 to 6 seconds, and one with nothing to send took 400 MB.
