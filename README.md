@@ -72,8 +72,8 @@ old receipt are only tested.
 - **The export** is refused if it has a gift's id twice. So is one that has lost a gift on a valid
   receipt, unless you pass `--missing-are-void`.
 - **Cancellations.** The holder of a receipt that a run cancels gets a notice, unless a replacement
-  goes to the same donor or to their address. A blank address matches none. Finding that address is
-  only tested.
+  goes to the same donor or to their address. A blank address matches none. Finding that address, and
+  comparing two that aren't blank, are only tested.
 - **Thanks.** A standing gift in the appeal that hasn't been thanked is in exactly one letter or call
   sheet, for its own donor, or else is waiting. It waits no more than `combine_days` past its date,
   and not at all with `--no-wait`. The new ledger remembers it, and a gift that's remembered is never
