@@ -1,5 +1,5 @@
 import ./gifts { Addressee }
-import ./samples { day, gift }
+import ./samples { day, gift, in_memory }
 
 fn shelter() -> Charity { Charity { name: "Shelter", appeal_start: day(1) } }
 
@@ -91,4 +91,27 @@ test "a ledger that has lost a receipt stops the run" {
   var ledger = Ledger().advance(rows, shelter(), Day { today: day(1) }).ledger
   _ = ledger.receipts.remove(0)
   expect ledger.advance(rows, shelter(), Day { today: day(2) }) fails :failed_audit
+}
+
+fn anonymous_bounce() -> Gift { Gift { ..anns(), status: :bounced, is_anonymous: true } }
+
+fn names_told(exports: [List<Gift>]) -> List<List<Text>> {
+  last_work(exports).notices.map(notice => notice.givers)
+}
+
+test "a donor isn't named once their anonymous row has left the export" {
+  for_joe = in_memory("Joe", gift("b", "ann", 2, 10))
+  corrected = in_memory("Joseph", for_joe)
+  expect names_told([[anonymous_bounce(), for_joe], [corrected]]) == [[]]
+
+  // Their record is merged into another, on the day that the row leaves or on a later one.
+  merged = Gift { ..corrected, donor: "ann2" }
+  expect names_told([[anonymous_bounce(), for_joe], [merged]]) == [[]]
+  expect names_told([[anonymous_bounce(), for_joe], [for_joe], [merged]]) == [[]]
+}
+
+test "a row that was marked anonymous by mistake can be corrected while it's listed" {
+  unmarked = Gift { ..anonymous_bounce(), is_anonymous: false }
+  for_joe = in_memory("Joe", gift("b", "ann", 2, 10))
+  expect names_told([[anonymous_bounce()], [unmarked], [for_joe]]) == [["Name of ann"]]
 }
