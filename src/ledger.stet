@@ -298,6 +298,42 @@ pub proof fn nobody_hears_twice(
   }
 }
 
+// A donor who asked not to be named isn't named just because the row that said so has gone, even if
+// their record has been merged into another. Only a correction to that row can undo their wish.
+pub proof fn anonymity_outlasts_its_row(
+  ledger: Ledger,
+  monday: [Gift],
+  tuesday: [Gift],
+  charity: Charity,
+  one: Day,
+  next: Day,
+) {
+  require has_distinct_ids(monday)
+
+  claim if ledger.advance(monday, charity, one) returns first
+      and first.ledger.advance(tuesday, charity, next) returns second {
+    every notice in second.work.notices {
+      every name in notice.givers {
+        any gift in tuesday {
+          gift.addressee.name == name and every asked in monday {
+            if asked.is_anonymous and is_same_donor(asked.donor, monday, gift.donor, tuesday) {
+              any row in tuesday { row.id == asked.id }
+            }
+          }
+        }
+      }
+    }
+  }
+}
+
+spec fn is_same_donor(was: DonorId, before: [Gift], now: DonorId, after: [Gift]) -> Bool {
+  was == now or any old_row in before {
+    any row in after {
+      row.id == old_row.id and old_row.donor == was and row.donor == now
+    }
+  }
+}
+
 // Two exports bring the same notices if they differ only in what was given, and in who the
 // anonymous donors are.
 pub proof fn notices_hide_amounts_and_anonymous_donors(

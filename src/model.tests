@@ -18,6 +18,7 @@ type Model {
   greeted: List<(Text, Date)> = [],  // A donor, and the date of a gift that they were thanked for.
   seen: List<Gift> = [],
   told: List<(Text, Text)> = [],  // A gift, and the family that has heard of it.
+  never_named: List<Text> = [],
 }
 
 // Returns the standing gifts that are in the appeal.
@@ -199,8 +200,24 @@ fn heading(honoree: Str, family: Addressee) -> Text {
   "{family.name} at {family.address} on {honoree}".lower_ascii()
 }
 
+// Nobody can take back the wish on a row that has gone, and it follows the donor through merges.
+fn Model.follow_wishes(edit self, rows: [Gift]) {
+  last_seen = Map.of(@seen, row => (row.id, row)).values()
+  for was in last_seen {
+    if was.is_anonymous and not rows.any(row => row.id == was.id) { @never_named.push(was.donor) }
+  }
+
+  theirs = last_seen.filter(was => @never_named.has(was.donor))
+  for row in rows {
+    if theirs.any(was => was.id == row.id) { @never_named.push(row.donor) }
+  }
+
+  @seen.extend(rows)
+}
+
 // For each family that has news, the givers, with "?" for any who are anonymous.
 fn Model.notices(edit self, rows: [Gift]) -> List<(Text, List<Text>)> {
+  @follow_wishes(rows)
   var givers = Map<Text, List<Text>>()
   for row in @take_in(rows) {
     memorial = row.memorial else continue
@@ -208,7 +225,8 @@ fn Model.notices(edit self, rows: [Gift]) -> List<(Text, List<Text>)> {
     to = heading(memorial.honoree, family)
     if @told.has((row.id, to)) { continue }
     @told.push((row.id, to))
-    is_anonymous = rows.any(each => each.donor == row.donor and each.is_anonymous)
+    is_anonymous =
+      @never_named.has(row.donor) or rows.any(each => each.donor == row.donor and each.is_anonymous)
     givers.get_or_insert(to, []).push_unique(if is_anonymous { "?" } else { row.addressee.name })
   }
 
