@@ -38,6 +38,8 @@
   the name on its own gifts, and a letter to the name on the latest. With no address, it's still written.
 - A family is told of a gift once. If the honoree, or the family's name or address, is corrected in
   more than its capitals, they're told again. Those three are printed just as they were typed.
+- An anonymous mark can be corrected while its row is listed. If the row leaves the export still marked,
+  its donor is anonymous for good, and so is anyone who takes over one of their gifts.
 - One bad row refuses the whole export, as does a paid gift that's dated after today.
 - The export is believed. An older one that lists the same gifts undoes the corrections made since.
 - A ledger that's missing, damaged or older than the outbox stops the run.

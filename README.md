@@ -84,9 +84,10 @@ old receipt are only tested.
   right history is used to choose among the other kinds, are only tested.
 - **Memorial notices** are the same whatever the standing gifts' amounts were, and whoever the
   anonymous donors are. A notice lists only donors who gave for its own honoree, family and address,
-  and who have no anonymous row. A family is told of each standing gift in the appeal that's new to
-  them, and gets no notice without one. The honoree and the family are printed as typed, so a name or
-  an amount that was typed into those cells isn't hidden.
+  and who have no anonymous row. A donor stays unnamed when that row leaves the export, even through a
+  merge. A family is told of each standing gift in the appeal that's new to them, and gets no notice
+  without one. The honoree and the family are printed as typed, so a name or an amount that was typed
+  into those cells isn't hidden.
 - **Saving.** A real run that succeeds has saved the ledger that it worked out, if that has changed,
   even on a day with no mail. It stages its mail before that, and moves it to the outbox after. A dry
   run never reaches the code that saves a run or finishes an interrupted one.

@@ -1,6 +1,7 @@
 // All that's remembered between runs, and the day's step from one ledger to the next.
 import json { Json }
 import time { Date }
+import ./anonymity { Anonymity }
 import ./audit
 import ./cancellations { Cancellation }
 import ./charity { Charity }
@@ -9,7 +10,7 @@ import ./gifts {
   DonorId, Gift, GiftId, has_distinct_ids, id_picks_one, times_grouped, times_listed,
 }
 import ./letters { Letter, Memory, Rows, times_in }
-import ./memorials { Notice, Told, Tribute, is_unnamed, tribute_in }
+import ./memorials { Notice, Told, Tribute }
 import ./receipts { Receipt }
 
 pub data Ledger {
@@ -17,6 +18,7 @@ pub data Ledger {
   receipts: List<Receipt> = [],
   letters: Memory,
   families_told: Set<Told> = Set(),
+  anonymity: Anonymity = Anonymity {},
 }
 
 pub Ledger is Json { is_saved = true }
@@ -162,14 +164,19 @@ pub fn Ledger.advance(self, export: [Gift], charity: Charity, day: Day) -> Outco
     }
   }
 
-  // A notice names only donors who gave for its own family, and have no anonymous row.
+  // The new ledger remembers who has asked not to be named.
+  claim if succeeds {
+    result.ledger.anonymity == @anonymity.after(export, @letters)
+  }
+
+  // A notice names only donors who gave for its own family, and aren't anonymous.
   claim if succeeds {
     every notice in result.work.notices {
       every name in notice.givers {
         any gift in export {
           gift.addressee.name == name
-            and not is_unnamed(gift.donor, export)
-            and tribute_in(export, gift) is some(tribute)
+            and not @is_unnamed(gift.donor, export)
+            and @tribute_in(export, gift) is some(tribute)
             and notice.is_for(tribute)
         }
       }
@@ -219,9 +226,10 @@ pub fn Ledger.advance(self, export: [Gift], charity: Charity, day: Day) -> Outco
 
   var memory = @letters, families_told = @families_told
   owed = memory.take_owed(gifts, charity, day.today, day.may_wait)
-  tributes = memorials.tributes(gifts.appeal, export)
+  wishes = @anonymity.after(export, @letters)
+  tributes = memorials.tributes(gifts.appeal, export, wishes.for_good)
   prove every tribute in tributes {
-    any gift in export { tribute_in(export, gift) == tribute }
+    any gift in export { @tribute_in(export, gift) == tribute }
   }
 
   prove if has_distinct_ids(export) { memorials.has_one_for_each_gift(tributes) } by {
@@ -258,7 +266,10 @@ pub fn Ledger.advance(self, export: [Gift], charity: Charity, day: Day) -> Outco
     contacts,
   }
 
-  Outcome { ledger: Ledger { ..self, receipts: all, letters: memory, families_told }, work }
+  Outcome {
+    ledger: Ledger { ..self, receipts: all, letters: memory, families_told, anonymity: wishes },
+    work,
+  }
 }
 
 // This is the donor's side of the claims above, and doesn't mention what the ledger remembers.
@@ -324,6 +335,23 @@ pub proof fn anonymity_outlasts_its_row(
       }
     }
   }
+
+  if ledger.advance(monday, charity, one) returns first {
+    prove every asked in monday {
+      if asked.is_anonymous and every row in tuesday { row.id != asked.id } {
+        first.ledger.anonymity.has_lost_mark(asked.donor, tuesday)
+      }
+    }
+
+    prove every gift in tuesday {
+      every asked in monday {
+        if first.ledger.anonymity.has_lost_mark(asked.donor, tuesday)
+            and is_same_donor(asked.donor, monday, gift.donor, tuesday) {
+          first.ledger.is_unnamed(gift.donor, tuesday)
+        }
+      }
+    }
+  }
 }
 
 spec fn is_same_donor(was: DonorId, before: [Gift], now: DonorId, after: [Gift]) -> Bool {
@@ -349,8 +377,8 @@ pub proof fn notices_hide_amounts_and_anonymous_donors(
       and gift.date == other[at].date
       and gift.memorial == other[at].memorial
       and gift.stands() == other[at].stands()
-      and is_unnamed(gift.donor, one) == is_unnamed(other[at].donor, other)
-      and (is_unnamed(gift.donor, one) or gift.addressee.name == other[at].addressee.name)
+      and ledger.is_unnamed(gift.donor, one) == ledger.is_unnamed(other[at].donor, other)
+      and (ledger.is_unnamed(gift.donor, one) or gift.addressee.name == other[at].addressee.name)
   }
 
   claim if ledger.advance(one, charity, day) returns first
@@ -359,17 +387,17 @@ pub proof fn notices_hide_amounts_and_anonymous_donors(
   }
 
   prove every at, gift in one {
-    tribute_in(one, gift) == tribute_in(other, other[at])
+    ledger.tribute_in(one, gift) == ledger.tribute_in(other, other[at])
       and ledger.is_in_appeal(gift, charity) == ledger.is_in_appeal(other[at], charity)
   }
 
   prove every n in 0..=one.size {
     one[..n]
         .filter(gift => ledger.is_in_appeal(gift, charity))
-        .filter_map(gift => tribute_in(one, gift))
+        .filter_map(gift => ledger.tribute_in(one, gift))
       == other[..n]
         .filter(gift => ledger.is_in_appeal(gift, charity))
-        .filter_map(gift => tribute_in(other, gift))
+        .filter_map(gift => ledger.tribute_in(other, gift))
   }
 
   prove ledger.tributes(one, charity) == ledger.tributes(other, charity)
@@ -403,8 +431,16 @@ spec fn Ledger.is_in_appeal(self, gift: Gift, charity: Charity) -> Bool {
   gift.date >= start or receipts.ever_lists(@receipts, gift.id)
 }
 
+spec fn Ledger.is_unnamed(self, donor: DonorId, export: [Gift]) -> Bool {
+  memorials.is_unnamed(donor, export, @anonymity.after(export, @letters).for_good)
+}
+
+spec fn Ledger.tribute_in(self, export: [Gift], gift: Gift) -> Tribute? {
+  memorials.tribute_in(export, @anonymity.after(export, @letters).for_good, gift)
+}
+
 spec fn Ledger.tributes(self, export: [Gift], charity: Charity) -> [Tribute] {
-  export.filter(gift => @is_in_appeal(gift, charity)).filter_map(gift => tribute_in(export, gift))
+  export.filter(gift => @is_in_appeal(gift, charity)).filter_map(gift => @tribute_in(export, gift))
 }
 
 fn Ledger.split(self, export: [Gift], charity: Charity) -> Rows {

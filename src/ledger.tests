@@ -115,3 +115,9 @@ test "a row that was marked anonymous by mistake can be corrected while it's lis
   for_joe = in_memory("Joe", gift("b", "ann", 2, 10))
   expect names_told([[anonymous_bounce()], [unmarked], [for_joe]]) == [["Name of ann"]]
 }
+
+test "a ledger from before anonymity was remembered is still read" {
+  saved =
+    `{"batches":0,"receipts":[],"letters":{"sent":[],"known":{},"owners":{}},"families_told":[]}`
+  expect json.decode_saved<Ledger>(saved) == Ledger()
+}

@@ -34,7 +34,7 @@ pub fn Memory.new() -> Memory { Memory {} }
 pub spec fn Memory.knows(self, donor: DonorId) -> Bool { @known.has(donor) }
 
 // Who the gift belonged to when it was last seen.
-pub spec fn Memory.owner_of(self, id: GiftId) -> DonorId? { @owners.get(id) }
+pub fn Memory.owner_of(self, id: GiftId) -> DonorId? { @owners.get(id) }
 
 pub spec fn Memory.knows_owner_of(self, id: GiftId) -> Bool {
   @owner_of(id) is some(owner) and @knows(owner)

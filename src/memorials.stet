@@ -14,15 +14,16 @@ pub data Audience { honoree: Text, name: Text, address: Text }
 
 pub data Told { gift: GiftId, audience: Audience }
 
-pub spec fn is_unnamed(donor: DonorId, export: [Gift]) -> Bool {
-  any row in export { row.donor == donor and row.is_anonymous }
+// `for_good` is the donors who asked for anonymity on a row that has left the export.
+pub spec fn is_unnamed(donor: DonorId, export: [Gift], for_good: Set<DonorId>) -> Bool {
+  for_good.has(donor) or any row in export { row.donor == donor and row.is_anonymous }
 }
 
 // What a family may learn from a gift in this export, or none if there's nothing to tell them.
-pub spec fn tribute_in(export: [Gift], gift: Gift) -> Tribute? {
+pub spec fn tribute_in(export: [Gift], for_good: Set<DonorId>, gift: Gift) -> Tribute? {
   if gift.status != :paid or gift.amount <= 0 { return none }
   some(Memorial { honoree, family: some(family) }) = gift.memorial else return none
-  giver = if is_unnamed(gift.donor, export) { none } else { some(gift.addressee.name) }
+  giver = if is_unnamed(gift.donor, export, for_good) { none } else { some(gift.addressee.name) }
   Tribute { gift: gift.id, honoree, family, giver }
 }
 
@@ -61,7 +62,7 @@ pub spec fn Notice.tells_of(self, tribute: Tribute) -> Bool {
 }
 
 // `export` is every row, since a donor may have asked for anonymity on any of them.
-pub fn tributes(appeal: [Gift], export: [Gift]) -> List<Tribute> {
+pub fn tributes(appeal: [Gift], export: [Gift], for_good: Set<DonorId>) -> List<Tribute> {
   // A tribute names only its own gift's donor, and only if none of their rows is anonymous.
   claim every tribute in result {
     if tribute.giver is some(name) {
@@ -74,11 +75,11 @@ pub fn tributes(appeal: [Gift], export: [Gift]) -> List<Tribute> {
   }
 
   // The tributes are those of the standing gifts that have a family to notify, in order.
-  claim result == appeal.filter_map(gift => tribute_in(export, gift))
+  claim result == appeal.filter_map(gift => tribute_in(export, for_good, gift))
 
-  anonymous = Set.of(export.filter(row => row.is_anonymous).map(row => row.donor))
+  anonymous = Set.of(export.filter(row => row.is_anonymous).map(row => row.donor)).union(for_good)
   prove every gift in appeal {
-    tribute_for(gift, anonymous.has(gift.donor)) == tribute_in(export, gift)
+    tribute_for(gift, anonymous.has(gift.donor)) == tribute_in(export, for_good, gift)
   }
 
   appeal.filter_map(gift => tribute_for(gift, anonymous.has(gift.donor)))
