@@ -2,8 +2,8 @@
 import csv
 import json
 import server/scenarios {
-  CommandResult, check_all_or_nothing, check_concurrent, read_file, remove_file, run_command,
-  write_file,
+  CommandResult, check_all_or_nothing, check_concurrent, main_host, read_file, remove_file,
+  run_command, write_file,
 }
 import ./gifts { Gift }
 import ./ledger { Ledger }
@@ -100,6 +100,26 @@ test "a lost, damaged or outdated ledger never restarts the numbering" with scen
     remove_file("office/ledger.json")
     expect run_command(run_first).stderr.starts_with("thanks: the office has no ledger.json")
     expect run_command("init Shelter").exit_code == 2
+  })
+}
+
+fn clear_outbox() {
+  main_host().edit_disk(disk => {
+    disk.files.retain((path, _) => not path.contains("office/outbox"))
+    disk.folders.retain((path, _) => not path.contains("office/outbox"))
+  })
+}
+
+test "an outdated ledger is refused even when the later mail has been cleared away" with scenarios {
+  in_new_office(() => {
+    _ = run_command(run_first)
+    backup = text_of("office/ledger.json")
+    _ = run_command(run_second)
+    clear_outbox()
+
+    write_file("office/ledger.json", backup)
+    expect run_command(run_second)
+      == refused(2, "ledger.json is older than outbox/0002, so restore a later one")
   })
 }
 
