@@ -123,6 +123,38 @@ test "an outdated ledger is refused even when the later mail has been cleared aw
   })
 }
 
+type Chore = take_gift | post_mail | restore(runs_ago: story.Pick)
+type Chores = List<Chore> where it.size <= 8
+
+test "whatever is posted or restored, no receipt number is used twice" (chores: Chores)
+    with scenarios {
+  in_new_office(() => {
+    var rows = copy header, issued = 0, is_current = true
+    var backups: List<Text> = [text_of("office/ledger.json")]
+    for chore in chores + [Chore.take_gift] {
+      match chore {
+        :post_mail => clear_outbox()
+        :restore(runs_ago) => {
+          write_file("office/ledger.json", backups[max(issued - runs_ago, 0)])
+          is_current = runs_ago == 0 or issued == 0
+        }
+        :take_gift => {
+          row = "g{issued},2026-12-01,10,paid,d1,Ann\n"
+          write_file("first.csv", rows + row)
+          result = run_command(run_first)
+          expect result.exit_code == if is_current { 0 } else { 2 }
+          if not is_current { continue }
+
+          rows += row
+          issued += 1
+          backups.push(text_of("office/ledger.json"))
+          expect result.stdout.starts_with("receipt-{issued.zero_pad(6)}.txt")
+        }
+      }
+    }
+  })
+}
+
 test "settings are read on each run, and a misspelled one is refused" with scenarios {
   in_new_office(() => {
     write_file("office/settings.json", `{"name": "Shelter", "curency": "£"}`)
