@@ -42,4 +42,5 @@
   its donor is anonymous for good, and so is anyone who takes over one of their gifts.
 - One bad row refuses the whole export, as does a paid gift that's dated after today.
 - The export is believed. An older one that lists the same gifts undoes the corrections made since.
-- A ledger that's missing, damaged or older than the outbox stops the run.
+- A ledger that's missing, damaged or older than the last mail stops the run. That mail is the latest
+  in the outbox, or the one that last-batch.txt names, so restoring a whole old office isn't noticed.

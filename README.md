@@ -15,7 +15,9 @@ the families of people who are remembered with a gift.
 `init` makes the folder office/, or the one that `--office DIR` names. Each `run` that has something
 to send adds a folder of text files, such as office/outbox/0002, with a summary.txt for the staff.
 Move or delete those once they're mailed, but **keep and back up office/ledger.json**, which remembers
-what was sent. `receipts` lists every gift on every receipt, as CSV.
+what was sent. Back it up after every run, since an older copy would reuse receipt numbers. To catch
+that, a run checks it against office/last-batch.txt, so leave that file alone when you restore one.
+`receipts` lists every gift on every receipt, as CSV.
 
 Receipts and memorial notices are written at once. A thank-you waits a few days, to cover any gifts
 that follow. `run` takes:

@@ -128,6 +128,7 @@ fn office_message(problem: office.Problem) -> Text {
     :already_there => "that office is already set up"
     :bad_settings(reason) => "settings.json: {reason}"
     :bad_ledger(reason) => "ledger.json is damaged, so restore it from a backup: {reason}"
+    :bad_last_batch => "last-batch.txt is damaged. It should hold the latest outbox folder's number"
     :ledger_is_behind(name) => "ledger.json is older than outbox/{name}, so restore a later one"
     :unwritten(reason) => "couldn't make a folder: {reason}"
   }

@@ -123,6 +123,21 @@ test "an outdated ledger is refused even when the later mail has been cleared aw
   })
 }
 
+test "an office without its note of the last batch still checks the outbox" with scenarios {
+  in_new_office(() => {
+    empty = text_of("office/ledger.json")
+    _ = run_command(run_first)
+    write_file("office/last-batch.txt", each("", "one", "-1"))
+    expect run_command(run_first).stderr.starts_with("thanks: last-batch.txt is damaged")
+
+    remove_file("office/last-batch.txt")
+    expect run_command(run_first).exit_code == 0
+    write_file("office/ledger.json", empty)
+    expect run_command(run_first)
+      == refused(2, "ledger.json is older than outbox/0001, so restore a later one")
+  })
+}
+
 type Chore = take_gift | post_mail | restore(runs_ago: story.Pick)
 type Chores = List<Chore> where it.size <= 8
 

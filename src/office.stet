@@ -17,6 +17,7 @@ pub type Problem =
   | already_there
   | bad_settings(Text)
   | bad_ledger(Text)
+  | bad_last_batch
   | ledger_is_behind(Text)
   | unwritten(Text)
 
@@ -39,6 +40,10 @@ pub fn open(folder: Path) -> Office {
   ledger = json.decode_saved<Ledger>(saved) catch e { fail Problem.bad_ledger("{e}") }
 
   // A ledger from an old backup would use receipt numbers a second time.
+  noted = last_published(folder)
+  if noted > ledger.batches { fail Problem.ledger_is_behind(batch_name(noted)) }
+
+  // The note may have come from that backup too.
   sent = io.list_names("{folder}/outbox") catch io.Error { reason: :missing, .. } { [] }
   for name in sent {
     if name.to_int() is some(number) and number > ledger.batches {
@@ -47,6 +52,14 @@ pub fn open(folder: Path) -> Office {
   }
 
   Office { folder, lock, ledger }
+}
+
+// This is noted apart from the ledger and the outbox, since the staff restore one and clear the
+// other.
+fn last_published(folder: Path) -> Size {
+  note = io.read("{folder}/last-batch.txt") catch io.Error { reason: :missing, .. } { return 0 }
+  number = note.trim().to_int() else fail Problem.bad_last_batch
+  Size.of(number) else fail Problem.bad_last_batch
 }
 
 pub fn Office.charity(self) -> Charity {
@@ -105,6 +118,7 @@ fn Office.save(edit self, take ledger: Ledger) {
 
 fn Office.publish(self) -> Text {
   name = @last_batch()
+  io.save("{@folder}/last-batch.txt", "{name}\n")
   io.make_folders("{@folder}/outbox")
   io.rename_new("{@folder}/.staging/{name}", "{@folder}/outbox/{name}")
   io.remove("{@folder}/.staging")
