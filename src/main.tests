@@ -138,6 +138,14 @@ test "an office without its note of the last batch still checks the outbox" with
   })
 }
 
+test "mail that's filed by year in the outbox isn't taken for a later run's" with scenarios {
+  in_new_office(() => {
+    _ = run_command(run_first)
+    write_file("office/outbox/2026/0001/summary.txt", "posted")
+    expect run_command(run_second).exit_code == 0
+  })
+}
+
 type Chore = take_gift | post_mail | restore(runs_ago: story.Pick)
 type Chores = List<Chore> where it.size <= 8
 
