@@ -146,7 +146,8 @@ test "mail that's filed by year in the outbox isn't taken for a later run's" wit
   })
 }
 
-type Chore = take_gift | post_mail | restore(runs_ago: story.Pick)
+type Chore = take_gift | post_mail | file_away(under: u8) | restore(runs_ago: story.Pick)
+
 type Chores = List<Chore> where it.size <= 8
 
 test "whatever is posted or restored, no receipt number is used twice" (chores: Chores)
@@ -157,6 +158,10 @@ test "whatever is posted or restored, no receipt number is used twice" (chores: 
     for chore in chores + [Chore.take_gift] {
       match chore {
         :post_mail => clear_outbox()
+        :file_away(number) => {
+          write_file("office/outbox/{number}/0001/summary.txt", "posted")
+          write_file("office/outbox/2026{number}", "a note")
+        }
         :restore(runs_ago) => {
           write_file("office/ledger.json", backups[max(issued - runs_ago, 0)])
           is_current = runs_ago == 0 or issued == 0
