@@ -43,10 +43,11 @@ pub fn open(folder: Path) -> Office {
   noted = last_published(folder)
   if noted > ledger.batches { fail Problem.ledger_is_behind(batch_name(noted)) }
 
-  // The note may have come from that backup too.
+  // The note may have come from that backup too. A name such as 2026 may be the staff's own.
   sent = io.list_names("{folder}/outbox") catch io.Error { reason: :missing, .. } { [] }
   for name in sent {
-    if name.to_int() is some(number) and number > ledger.batches {
+    is_later = name.to_int() is some(number) and number > ledger.batches
+    if is_later and io.exists("{folder}/outbox/{name}/summary.txt") {
       fail Problem.ledger_is_behind(name)
     }
   }
