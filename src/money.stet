@@ -38,6 +38,11 @@ test "a doubtful amount is refused" {
   expect parse(text, "$") is none
 }
 
+test "a point that may mark thousands is refused" {
+  expect parse(each("€2.500", "1.000"), "€") is none
+  expect parse("25.0000", "€") == Money.units(2_500)
+}
+
 test "an amount that's shown reads back" (cents: Size) {
   expect parse(show(Money.units(cents), "£"), "£") == Money.units(cents)
 }
