@@ -46,3 +46,14 @@ test "a point that may mark thousands is refused" {
 test "an amount that's shown reads back" (cents: Size) {
   expect parse(show(Money.units(cents), "£"), "£") == Money.units(cents)
 }
+
+type Euros = Int where 0 <= it <= 100_000
+
+test "an amount with its point and commas swapped is never misread" (euros: Euros, cents: u8) {
+  whole = euros * each(1, 10, 1000)
+  fraction = each(0, Int(cents) % 100)
+  ending = if fraction == 0 { each("", ",00") } else { ",{fraction.zero_pad(2)}" }
+  if parse(whole.with_commas().replace(",", ".") + ending, "€") is some(amount) {
+    expect amount == Money.units(whole * 100 + fraction)
+  }
+}
