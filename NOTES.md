@@ -40,6 +40,7 @@
   more than its capitals, they're told again. Those three are printed just as they were typed.
 - An anonymous mark can be corrected while its row is listed. If the row leaves the export still marked,
   its donor is anonymous for good, and so is anyone who takes over one of their gifts.
+- An amount with three places, such as 2.500, is refused, since its point may mark thousands.
 - One bad row refuses the whole export, as does a paid gift that's dated after today.
 - The export is believed. An older one that lists the same gifts undoes the corrections made since.
 - A ledger that's missing, damaged or older than the last mail stops the run. That mail is the latest

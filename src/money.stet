@@ -3,11 +3,12 @@
 pub type Money = Decimal(2)
 
 // Reads an amount such as 25, 25.5 or $1,250.00. Signs, exponents, fractions of a cent and commas
-// that don't mark thousands are refused, since "12,50" could be misread by a factor of 100.
+// that don't mark thousands are refused, since "12,50" could be misread by a factor of 100. So are
+// three places, since "2.500" may mean 2,500.
 pub fn parse(text: Str, currency: Str) -> Money? {
   number = text.trim_prefix(currency)
   (whole, fraction) = number.cut('.')
-  if fraction is some(cents) and not is_digits(cents) { return none }
+  if fraction is some(cents) and (not is_digits(cents) or cents.size == 3) { return none }
   if not is_digits(whole) and not has_thousands_commas(whole) { return none }
 
   Money.read(number.replace(",", ""))
