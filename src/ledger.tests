@@ -50,6 +50,12 @@ test "a holder who has moved is told at their new address" {
   expect work.cancellations.map(notice => notice.to) == [later.addressee]
 }
 
+test "a holder whose payment fails isn't told at an address that they had left" {
+  long_ago = at_address("Old Road", gift("b", "ann", -2000, 10))
+  failed = Gift { ..anns(), status: each(gifts.Status.bounced, gifts.Status.refunded) }
+  expect last_work([[long_ago, anns()], [long_ago, failed]]).cancellations == told_to_ann([])
+}
+
 test "a holder whose remaining gifts have no address is told at the receipt's" {
   unaddressed = at_address("", gift("b", "ann", 9, 10))
   work = last_work([[anns(), unaddressed], [gift("a", "bob", 1, 10), unaddressed]])
