@@ -1,4 +1,5 @@
 import ./samples { gift }
+import ./story { Event }
 
 fn from(name: Str, address: Str, on: Int) -> Gift {
   Gift { ..gift("g{on}", "ann", on, 5), addressee: Addressee { name, address } }
@@ -24,4 +25,16 @@ test "a call goes to the latest phone number that was given" {
   ]
 
   expect Contacts(rows).of_giver(rows[1]).phone == "555-0102"
+}
+
+test "a bounce or a refund doesn't change where anyone is reached" (events: List<Event>) {
+  status = each(gifts.Status.bounced, gifts.Status.refunded)
+  for export in story.exports(events) {
+    for at, row in export.rows {
+      if not row.stands() { continue }
+      var after = copy export.rows
+      after[at].status = status
+      expect Contacts(after).of_giver(row) == Contacts(export.rows).of_giver(row)
+    }
+  }
 }
