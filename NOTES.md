@@ -34,8 +34,9 @@
 - A correction or a merge brings no second thank-you, and a bounce takes back no letter or notice.
 - A call counts as a new donor's welcome. So does a welcome for a gift that later bounces.
 - A merge can't be seen if none of the old record's gifts is still in the export.
-- Mail goes to the address on the donor's latest standing gift that has one. A receipt is made out to
-  the name on its own gifts, and a letter to the name on the latest. With no address, it's still written.
+- Mail goes to the address on the donor's latest payment that has one, even if it bounced or was
+  refunded. A receipt is made out to the name on its own gifts, and a letter to the name on the latest
+  payment. With no address, it's still written.
 - A family is told of a gift once. If the honoree, or the family's name or address, is corrected in
   more than its capitals, they're told again. Those three are printed just as they were typed.
 - An anonymous mark can be corrected while its row is listed. If the row leaves the export still marked,

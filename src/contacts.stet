@@ -5,11 +5,13 @@ pub data Contact { addressee: Addressee, phone: Text = "" }
 
 pub type Contacts { by_donor: Map<DonorId, Contact> }
 
-// A donor's latest gift has the last word, unless it leaves a detail blank. A gift that doesn't
-// stand may have been entered by mistake, so it only fills in what the others leave out.
+// A donor's latest gift has the last word, unless it leaves a detail blank. A row on which no
+// payment was ever made may be a mistake, so it only fills in what the others leave out.
 pub fn Contacts.new(gifts: [Gift]) -> Contacts {
   var by_donor = Map<DonorId, Contact>()
-  for gift in gifts.sorted_by(each => (each.stands(), each.date)) {
+  for gift in gifts.sorted_by(
+    each => (each.stands() or each.status is :bounced | :refunded, each.date)
+  ) {
     edit contact = by_donor.get_or_insert(gift.donor, Contact { addressee: gift.addressee })
     contact.addressee.name = gift.addressee.name
     if not gift.addressee.address.is_empty() { contact.addressee.address = gift.addressee.address }

@@ -95,10 +95,11 @@ test "the letters are those of a plain model" (settings: Settings, events: List<
   }
 }
 
-// The address on the donor's latest standing gift that has one, or else on any of their rows.
+// The address on the donor's latest payment that has one, or else on any of their rows.
 fn address_of(donor: Str, rows: [Gift]) -> Text? {
   own = rows.filter(row => row.donor == donor and row.addressee.address != "").reversed()
-  latest = own.filter(row => is_paid(row)).max_by(row => row.date) else own.max_by(row => row.date)
+  payments = own.filter(row => is_paid(row) or row.status == :bounced or row.status == :refunded)
+  latest = payments.max_by(row => row.date) else own.max_by(row => row.date)
   latest?.addressee.address
 }
 
