@@ -98,6 +98,19 @@ test "a letter goes to the latest name and address, and a call sheet has the don
     """)
 }
 
+test "a call sheet doesn't count a bounced payment as a gift" {
+  shelter = Charity { name: "Shelter" }
+  check = gift("a", "ann", 1, 5000)
+  called = Ledger().advance([check], shelter, Day { today: day(5) }).ledger
+  rows = [Gift { ..check, status: :bounced }, gift("b", "ann", 10, 5000)]
+  batch = prepare(called.advance(rows, shelter, Day { today: day(20) }).work, shelter, day(20))
+
+  [.., call] = batch.documents else panic("the thanks come last")
+  expect call.text.ends_with(
+    "\n\nThey have no earlier gift that stands, but don't need a welcome.\n"
+  )
+}
+
 type Cents = Int where 1 <= it <= 150_000
 
 data Row { donor: Donor, is_anonymous: Bool, is_memorial: Bool, cents: Cents, other_cents: Cents }

@@ -45,6 +45,13 @@ test "time away is counted from the last of the gifts that shared a letter" {
   expect memory.run(9, rows) == ["thank-you ann c"]
 }
 
+test "a donor isn't welcomed back on the strength of a date that has been corrected" {
+  var memory = Memory()
+  expect memory.run(5, [Gift { ..gift("a", "ann", 1, 10), date: date("2016-12-01") }])
+    == ["welcome ann a"]
+  expect memory.run(20, [gift("a", "ann", 1, 10), gift("b", "ann", 10, 10)]) == ["thank-you ann b"]
+}
+
 test "gifts that together reach the threshold get a call, which takes the welcome's place" {
   rows: List<Gift> = [gift("a", "ann", 1, 600), gift("b", "ann", 2, 400), gift("c", "ann", 9, 999)]
   expect Memory().run(20, rows) == ["call ann a+b", "thank-you ann c"]
