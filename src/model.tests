@@ -46,22 +46,26 @@ fn has_lapsed(last: Date, date: Date, months: Int) -> Bool {
   away > months or (away == months and (date.day >= last.day or date.plus_days(1)?.day == 1))
 }
 
+// The dates that today's export gives for the donor's gifts that need no more thanks.
+fn Model.given_before(self, donor: Str, rows: [Gift]) -> List<Date> {
+  own = rows.filter(row => row.donor == donor and is_paid(row))
+  own.filter(row => @thanked.has(row.id) or not @receipted.has(row.id)).map(row => row.date)
+}
+
 fn Model.kind_for(self, group: [Gift], first: Gift, rows: [Gift]) -> Kind {
   if group.sum(row => row.amount.units) >= @charity.call_from.units { return :call }
-  history =
-    rows.filter(row => row.donor == first.donor and is_paid(row) and not @receipted.has(row.id))
-  dates = history.map(row => row.date)
+  dates = @given_before(first.donor, rows)
     + @greeted.filter(each => each.0 == first.donor).map(each => each.1)
   last = dates.max() else return :welcome
   if has_lapsed(last, first.date, @charity.lapsed_months) { :welcome_back } else { :thank_you }
 }
 
-fn Model.letters(edit self, rows: [Gift], today: Date) -> List<(Text, Kind, List<Text>)> {
+fn Model.letters(edit self, rows: [Gift], today: Date) -> List<(Text, Kind, List<Text>, Date?)> {
   standing = @take_in(rows)
   @follow_merges(rows)
 
   days = @charity.combine_days
-  var found = List<(Text, Kind, List<Text>)>()
+  var found = List<(Text, Kind, List<Text>, Date?)>()
   loop {
     open = standing.filter(row => not @thanked.has(row.id))
     first = open.min_by(row => row.date) else break
@@ -70,7 +74,9 @@ fn Model.letters(edit self, rows: [Gift], today: Date) -> List<(Text, Kind, List
       row => row.donor == first.donor and time.days_between(first.date, row.date) <= days
     )
 
-    found.push((first.donor, @kind_for(group, first, rows), group.map(row => row.id).sorted()))
+    ids = group.map(row => row.id).sorted()
+    previous = @given_before(first.donor, rows).max()
+    found.push((first.donor, @kind_for(group, first, rows), ids, previous))
     for row in group {
       @thanked.push(row.id)
       @greeted.push((row.donor, row.date))
@@ -89,7 +95,12 @@ test "the letters are those of a plain model" (settings: Settings, events: List<
     outcome = ledger.advance(rows, shelter, Day { today, missing_are_void: true })
     ledger = outcome.ledger
     written = outcome.work.letters.map(
-      letter => (letter.donor, letter.kind, letter.gifts.map(row => row.id).sorted())
+      letter => (
+        letter.donor,
+        letter.kind,
+        letter.gifts.map(row => row.id).sorted(),
+        letter.previous,
+      )
     )
     expect written.sorted_by(each => each.2) == model.letters(rows, today).sorted_by(each => each.2)
   }

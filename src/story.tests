@@ -36,6 +36,7 @@ pub type Event =
   | dedicate(Pick, Dedication, family_at: Address?)
   | toggle_anonymous(Pick)
   | vanish_or_return(Pick)
+  | mistype_year(Pick)
 
 pub table Lapse | months: Size {
   usual         | 18
@@ -86,6 +87,7 @@ pub fn exports(events: [Event]) -> List<Export> {
       :set_status(pick, status) => rows[pick % rows.size].status = status
       :set_amount(pick, cents) => rows[pick % rows.size].amount = Money.units(cents)
       :set_date(pick, days_ago) => rows[pick % rows.size].date = day(today - days_ago)
+      :mistype_year(pick) => rows[pick % rows.size].date = date("2016-12-28")
       :move_gift(pick, to) => hand_over(edit rows[pick % rows.size], to)
       :merge(from, into) => for edit row in rows {
         if row.donor == from.name { hand_over(edit row, into) }
