@@ -33,6 +33,8 @@
 - A gift that has had a receipt stays in the appeal, even if it's later dated before `appeal_start`.
 - A correction or a merge brings no second thank-you, and a bounce takes back no letter or notice.
 - A call counts as a new donor's welcome. So does a welcome for a gift that later bounces.
+- Time away is counted from the donor's last earlier gift as the export dates it, or from the date in
+  their last letter if that's later. A call sheet gives only the first of those.
 - A merge can't be seen if none of the old record's gifts is still in the export.
 - Mail goes to the address on the donor's latest payment that has one, even if it bounced or was
   refunded. A receipt is made out to the name on its own gifts, and a letter to the name on the latest

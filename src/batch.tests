@@ -98,6 +98,11 @@ test "a letter goes to the latest name and address, and a call sheet has the don
     """)
 }
 
+test "a new donor's call sheet asks for a welcome" {
+  [.., call] = first_batch([gift("a", "ann", 1, 1000)]).documents else panic("the thanks come last")
+  expect call.text.contains("They are a new donor")
+}
+
 test "a call sheet doesn't count a bounced payment as a gift" {
   shelter = Charity { name: "Shelter" }
   check = gift("a", "ann", 1, 5000)

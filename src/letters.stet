@@ -12,8 +12,14 @@ pub table Kind | label: Str {
   call         | "call"
 }
 
-// `previous` is the date of the latest gift that the donor had already been thanked for.
-pub data Letter { number: Size, kind: Kind, donor: DonorId, gifts: List<Gift>, previous: Date? }
+pub data Letter {
+  number: Size,
+  kind: Kind,
+  donor: DonorId,
+  gifts: List<Gift>,
+  is_new: Bool,     // The donor has no history, and has had no letter or call.
+  previous: Date?,  // The date of their latest standing gift that needs no more thanks.
+}
 
 data SentLetter { date: Date, kind: Kind, donor: DonorId, gifts: List<GiftId> }
 
@@ -160,7 +166,7 @@ pub fn Memory.take_owed(
     }
   }
 
-  Owed { letters: @thank(due, latest_dates(rows.earlier), charity, today), waiting }
+  Owed { letters: @thank(due, @history(rows), charity, today), waiting }
 }
 
 // Each group is the gifts that one letter would cover.
@@ -255,6 +261,24 @@ fn Memory.unthanked(self, appeal: [Gift]) -> List<Gift> {
 
   claim every gift in result { appeal.has(gift) and @is_unthanked(gift) }
 
+  thanked = @thanked_ids()
+  appeal.filter(gift => gift.stands() and not thanked.has(gift.id))
+}
+
+// When each donor last gave, apart from the gifts that are still to be thanked. It's read from the
+// export, since a gift may have bounced or had its date corrected after its letter.
+fn Memory.history(self, rows: Rows) -> Map<DonorId, Date> {
+  claim every gift in rows.earlier {
+    if gift.status == :paid and gift.amount > 0 { result.has(gift.donor) }
+  }
+
+  thanked = @thanked_ids()
+  latest_dates(rows.earlier + rows.appeal.filter(gift => thanked.has(gift.id)))
+}
+
+fn Memory.thanked_ids(self) -> Set<GiftId> {
+  claim every id: GiftId { result.has(id) == (@times_thanked(id) > 0) }
+
   var thanked = Set<GiftId>()
   for at, letter in @sent {
     invariant every id: GiftId {
@@ -264,7 +288,7 @@ fn Memory.unthanked(self, appeal: [Gift]) -> List<Gift> {
     thanked.extend(letter.gifts)
   }
 
-  appeal.filter(gift => gift.stands() and not thanked.has(gift.id))
+  thanked
 }
 
 // Each group is one donor's gifts, in order of date.
@@ -297,18 +321,33 @@ fn Memory.thank(
     @times_thanked(id) == (old self).times_thanked(id) + times_in(id, result)
   }
 
-  var letters = List<Letter>()
+  var letters = List<Letter>(), last_given = copy history
   for group in groups {
     invariant every donor: DonorId {
       if (old @known).has(donor) { @known.has(donor) }
     }
 
+    invariant every donor: DonorId {
+      if history.has(donor) { last_given.has(donor) }
+    }
+
+    invariant every letter in letters { letter.gifts.size > 0 }
+
     donor = group[0].donor
-    previous = later(@known.get(donor), history.get(donor))
-    kind = choose(previous, group[0].date, gifts.total(group), charity)
+    previous = last_given.get(donor)
+    last_heard = later(@known.get(donor), previous)
+    kind = choose(last_heard, group[0].date, gifts.total(group), charity)
     note_date(edit @known, donor, group[group.size - 1].date)
+    note_date(edit last_given, donor, group[group.size - 1].date)
     @sent.push(SentLetter { date: today, kind, donor, gifts: group.map(gift => gift.id) })
-    letters.push(Letter { number: @sent.size, kind, donor, gifts: group, previous })
+    letters.push(Letter {
+      number: @sent.size,
+      kind,
+      donor,
+      gifts: group,
+      is_new: last_heard is none,
+      previous,
+    })
   }
 
   letters

@@ -84,8 +84,12 @@ pub fn thanks_text(thanks: Letter, contact: Contact, charity: Charity, today: Da
 }
 
 fn call_sheet(thanks: Letter, contact: Contact, charity: Charity, today: Date) -> Text {
-  history =
-    thanks.previous.map(date => "They have given before, most recently on {long_date(date)}.")
+  history: Text = match thanks.previous {
+    some(date) => "They have given before, most recently on {long_date(date)}."
+    none if thanks.is_new => "They are a new donor, so please welcome them too."
+    none => "They have no earlier gift that stands, but don't need a welcome."
+  }
+
   page([
     "PERSONAL CALL (for staff: don't mail this)\n{long_date(today)}",
     "{address_block(contact.addressee)}\nDonor {thanks.donor}",
@@ -95,7 +99,7 @@ fn call_sheet(thanks: Letter, contact: Contact, charity: Charity, today: Date) -
       "Phone {contact.phone}"
     },
     paragraph("Please call to say: thank you for {describe(thanks.gifts, charity)}."),
-    history else "They are a new donor, so please welcome them too.",
+    history,
   ])
 }
 

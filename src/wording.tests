@@ -82,7 +82,7 @@ test "a cancellation names the receipt, and any that took its place" {
 }
 
 fn thanks_of(kind: letters.Kind, given: List<Gift>, previous: Date? = none) -> Text {
-  thanks = Letter { number: 1, kind, donor: "d1", gifts: given, previous }
+  thanks = Letter { number: 1, kind, donor: "d1", gifts: given, is_new: previous is none, previous }
   thanks_text(thanks, Contact { addressee: ann(), phone: "555-0101" }, shelter(), day(9))
 }
 
