@@ -24,6 +24,12 @@ test "columns are found by name, and cells are tidied" {
   ]
 }
 
+test "other columns are ignored even if they share a name" {
+  text =
+    header.replace("\n", ",Notes,{each("Notes", "notes")}\n") + "g1,2026-12-01,5,paid,d1,Ann,a,b"
+  expect mistakes_in(text) == []
+}
+
 test "an accent is the same however it was typed, so it isn't taken for a corrected name" {
   row = "g1,2026-12-01,5,paid,d1,{each("Ren\u{e9}", "Rene\u{301}")}"
   expect parse(header + row, "$", day(10))[0].addressee.name == "Ren\u{e9}"
