@@ -109,3 +109,26 @@ test "anonymity is never guessed" {
   expect mistakes_in(memorial_header.replace("anonymous", "anon"))
     == ["there's no column called anonymous"]
 }
+
+table Ignored | heading: Str {
+  notes       | "Notes"
+  loud_notes  | " NOTES"
+  fund        | "Fund"
+  blank       | ""
+}
+
+const every_column = "{memorial_header.trim()},address,phone"
+const full_row = "g1,2026-12-01,5,paid,d1,Ann,yes,Joe,Sue,Elm St,Oak Ave,555-0101"
+
+test "any number of other columns changes nothing" (others: List<Ignored>) {
+  headings = others.map(other => "{other.heading},").join("")
+  expect parse("{headings}{every_column}\n{"x,".repeat(others.size)}{full_row}", "$", day(10))
+    == parse("{every_column}\n{full_row}", "$", day(10))
+}
+
+test "a column that's read can't be given twice" {
+  at = each(0..12)
+  heading = every_column.split(',').list()[at].upper_ascii()
+  value = full_row.split(',').list()[at]
+  expect mistakes_in("{every_column},{heading}\n{full_row},{value}").size == 1
+}
