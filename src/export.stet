@@ -13,6 +13,13 @@ data BadCell { column: Text, reason: Text }
 
 const required_columns: List<Text> = ["gift_id", "date", "amount", "status", "donor_id", "name"]
 
+const optional_columns: List<Text> = [
+  "address", "phone", "anonymous", "in_memory_of", "family_name", "family_address",
+]
+
+// `columns` has the position of each column that's read.
+data Row { columns: read Map<Text, Size>, cells: [Text] }
+
 // The gifts have distinct ids, and their total fits in a Money, so any total of some of them does.
 pub fn parse(text: Str, currency: Str, today: Date) -> List<Gift> {
   claim if succeeds { gifts.has_distinct_ids(result) }
@@ -23,9 +30,10 @@ pub fn parse(text: Str, currency: Str, today: Date) -> List<Gift> {
 fn read_rows(text: Str, currency: Str, today: Date) -> List<Gift> {
   claim if succeeds { gifts.has_distinct_ids(result) }
 
-  var reader = csv.named_reader(text, ',')
-  reader.rename_columns(name => name.trim().lower_ascii().replace(" ", "_"))
-  check_columns(reader.names)
+  // A named reader would refuse two columns of one name, even if they're to be ignored.
+  var reader = csv.reader(text, ',')
+  headings = if reader.next() { copy reader.row } else { [] }
+  columns = find_columns(headings)
 
   var found = List<Gift>()
   var mistakes = List<Text>()
@@ -36,8 +44,12 @@ fn read_rows(text: Str, currency: Str, today: Date) -> List<Gift> {
       gifts.times_listed(id, found) == if lines.has(id) { 1 } else { 0 }
     }
 
+    if reader.row.size != headings.size {
+      fail csv.ParseError { line: reader.line, kind: :wrong_cell_count }
+    }
+
     if reader.row.all(value => value.is_blank()) { continue }
-    gift = read_gift(reader, currency, today) catch bad {
+    gift = read_gift(Row { columns, cells: reader.row }, currency, today) catch bad {
       mistakes.push("line {reader.line}: {bad.column} {bad.reason}")
       continue
     }
@@ -57,17 +69,30 @@ fn read_rows(text: Str, currency: Str, today: Date) -> List<Gift> {
   found
 }
 
-fn check_columns(names: [Text]) {
-  var missing = required_columns.filter(column => not names.has(column))
+fn find_columns(headings: [Text]) -> Map<Text, Size> {
+  var columns = Map<Text, Size>()
+  for at, heading in headings {
+    name = heading.trim().lower_ascii().replace(" ", "_")
+    if not required_columns.has(name) and not optional_columns.has(name) { continue }
+    if columns.has(name) {
+      fail BadExport { mistakes: ["there are two columns called {name}"] }
+    }
+
+    columns[name] = at
+  }
+
+  var missing = required_columns.filter(column => not columns.has(column))
 
   // Otherwise a misspelled heading would name every anonymous donor to the families.
-  if names.has("in_memory_of") and not names.has("anonymous") { missing.push("anonymous") }
+  if columns.has("in_memory_of") and not columns.has("anonymous") { missing.push("anonymous") }
   if not missing.is_empty() {
     fail BadExport { mistakes: missing.map(column => "there's no column called {column}") }
   }
+
+  columns
 }
 
-fn read_gift(row: csv.Reader, currency: Str, today: Date) -> Gift {
+fn read_gift(row: Row, currency: Str, today: Date) -> Gift {
   gift = Gift {
     id: filled_cell(row, "gift_id"),
     date: Date.parse(cell(row, "date")) else fail expected("date", "a date such as 2026-12-31"),
@@ -89,7 +114,7 @@ fn read_gift(row: csv.Reader, currency: Str, today: Date) -> Gift {
   gift
 }
 
-fn read_memorial(row: csv.Reader) -> Memorial? {
+fn read_memorial(row: Row) -> Memorial? {
   honoree = cell(row, "in_memory_of")
   name = cell(row, "family_name")
   address = address_cell(row, "family_address")
@@ -109,15 +134,20 @@ fn read_memorial(row: csv.Reader) -> Memorial? {
 fn expected(column: Str, what: Str) -> BadCell { BadCell { column, reason: "must be {what}" } }
 
 // A column that the export doesn't have reads as empty.
-fn cell(row: csv.Reader, column: Str) -> Text { tidy(row.get(column) else "", column) }
+fn Row.get(self, column: Str) -> Str {
+  at = @columns.get(column) else return ""
+  @cells[at]
+}
 
-fn filled_cell(row: csv.Reader, column: Str) -> Text {
+fn cell(row: Row, column: Str) -> Text { tidy(row.get(column), column) }
+
+fn filled_cell(row: Row, column: Str) -> Text {
   text = cell(row, column)
   if text.is_empty() { fail BadCell { column, reason: "is empty" } }
   text
 }
 
-fn yes_or_no_cell(row: csv.Reader, column: Str) -> Bool {
+fn yes_or_no_cell(row: Row, column: Str) -> Bool {
   match cell(row, column).lower_ascii() {
     "yes" | "y" | "true" | "1" => true
     "no" | "n" | "false" | "0" | "" => false
@@ -125,8 +155,8 @@ fn yes_or_no_cell(row: csv.Reader, column: Str) -> Bool {
   }
 }
 
-fn address_cell(row: csv.Reader, column: Str) -> Text {
-  lines = (row.get(column) else "").lines().map(line => tidy(line, column))
+fn address_cell(row: Row, column: Str) -> Text {
+  lines = row.get(column).lines().map(line => tidy(line, column))
   lines.filter(line => not line.is_empty()).join("\n")
 }
 

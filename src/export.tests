@@ -72,6 +72,7 @@ test "every bad row is reported" {
 test "a file that isn't a gift list is refused" {
   expect mistakes_in("gift_id,date,amount,donor_id,name\n") == ["there's no column called status"]
   expect mistakes_in(header + "g1,2026-12-01,5").size == 1
+  expect mistakes_in(header + "g1,2026-12-01,5,paid,d1,Lee, Ann").size == 1
   expect not mistakes_in("").is_empty()
 }
 
