@@ -6,11 +6,28 @@
   its gift, and only the thank-you waits. One letter can cover several receipts.
 - **How does a merge show in the export?** The spec gives no format. A merge is taken to be a gift
   whose `donor_id` has changed. That looks just like a gift that was entered under the wrong person,
-  so in both cases the new donor takes on the old one's history, and may miss a welcome.
+  so in both cases the new donor takes on the old one's history, and may miss a welcome. A merge that
+  voids the old gifts and enters them again under new ids isn't seen, and does bring a second welcome.
+- **Should a corrected gift be thanked again?** It isn't. So if $50 from Ann turns out to be $5,000
+  from Bob, he gets a receipt, but no letter or call.
 - **Is anonymity a wish about one gift, or about the donor?** The safer reading is used: a donor with
-  any row marked anonymous is named in no memorial notice.
+  any row marked anonymous is named in no memorial notice. Their duplicate record is named until it's
+  merged. Matching by name would hide that too, along with anyone who shares the name.
+- **Should staff check the honoree and the family before a notice goes?** They're printed as typed, so
+  "Joe ($50 from Ann)" reaches the family. Notices with a currency symbol could be held back.
+- **Is a replacement to a housemate notice enough?** It's taken to be, so that a merge sends one letter.
+  So if Ann's gift moves to Bob at the same address, nothing tells Ann herself that her receipt is
+  cancelled. The alternative is a notice whenever the name differs.
+- **Where does a cancellation go if its gift was voided, made pending, moved or deleted?** To the address
+  on the donor's other payments, which may be years older than the receipt's. It could go to both.
 - **What does a gift that vanishes from the export mean?** The list only grows, so it's taken for a
-  cut-off or out-of-date file, and the run is refused until the user says that the gift is void.
+  cut-off or out-of-date file, and the run is refused until the user says that the gift is void. That's
+  only if it has a valid receipt. If a gift from before the appeal vanishes, its donor may be welcomed
+  as new. Those could be refused too, at the cost of exports that cover only recent years.
+- **Should a doubtful export be refused?** A misspelled `address` or `family_address` heading reads as
+  blank, so mail is written without addresses, and families are told again. A file that's cut off in the
+  last cell of its last new row is believed. Refusing these would also refuse some honest files.
+- **Does a check from before the appeal that clears during it get a receipt?** No, since its date decides.
 
 ## Rules that must always hold
 1. Every standing gift is on exactly one valid receipt, to the cent, made out to its donor. Nothing
@@ -33,8 +50,8 @@
 - A gift that has had a receipt stays in the appeal, even if it's later dated before `appeal_start`.
 - A correction or a merge brings no second thank-you, and a bounce takes back no letter or notice.
 - A call counts as a new donor's welcome. So does a welcome for a gift that later bounces.
-- Time away is counted from the donor's last earlier gift as the export dates it, or from the date in
-  their last letter if that's later. A call sheet gives only the first of those.
+- Time away is counted from the donor's latest earlier gift that stands, or from the latest date that a
+  letter thanked them for, if that's later. A call sheet's "given before" is always a gift that stands.
 - A merge can't be seen if none of the old record's gifts is still in the export.
 - Mail goes to the address on the donor's latest payment that has one, even if it bounced or was
   refunded. A receipt is made out to the name on its own gifts, and a letter to the name on the latest
@@ -45,6 +62,7 @@
   its donor is anonymous for good, and so is anyone who takes over one of their gifts.
 - An amount with three places, such as 2.500, is refused, since its point may mark thousands.
 - One bad row refuses the whole export, as does a paid gift that's dated after today.
+- A folder in the outbox counts as mail only if its name is a number and it has a summary.txt.
 - The export is believed. An older one that lists the same gifts undoes the corrections made since.
 - A ledger that's missing, damaged or older than the last mail stops the run. That mail is the latest
   in the outbox, or the one that last-batch.txt names, so restoring a whole old office isn't noticed.

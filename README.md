@@ -71,8 +71,9 @@ Which gifts share a receipt, its address, and that a payment which clears after 
 old receipt are only tested.
 
 **Proved:**
-- **The export** is refused if it has a gift's id twice. So is one that has lost a gift on a valid
-  receipt, unless you pass `--missing-are-void`.
+- **The export** never yields two gifts with one id. That a repeat is refused, and not skipped, is only
+  tested. An export that has lost a gift on a valid receipt is refused, unless you pass
+  `--missing-are-void`.
 - **Cancellations.** The holder of a receipt that a run cancels gets a notice, unless a replacement
   goes to the same donor or to their address. A blank address matches none. Finding that address, and
   comparing two that aren't blank, are only tested.
@@ -82,8 +83,8 @@ old receipt are only tested.
   thanked again. Which gifts share a letter is only tested.
 - **Welcomes.** None goes to a donor who has had a letter or a call, who has taken over a gift from
   such a donor, or who has a standing gift from before the appeal. No run forgets who has had one. A
-  merge that moves no listed gift can't be seen. That a new donor does get a welcome, and that the
-  right history is used to choose among the other kinds, are only tested.
+  merge that moves no listed gift can't be seen. That a new donor does get a welcome is only tested,
+  and so is who gets a welcome back, after a merge or otherwise.
 - **Memorial notices** are the same whatever the standing gifts' amounts were, and whoever the
   anonymous donors are. A notice lists only donors who gave for its own honoree, family and address,
   and who have no anonymous row. A donor stays unnamed when that row leaves the export, even through a
@@ -94,9 +95,10 @@ old receipt are only tested.
   even on a day with no mail. It stages its mail before that, and moves it to the outbox after. A dry
   run never reaches the code that saves a run or finishes an interrupted one.
 
-**Only tested,** besides what's named above: reading the export's cells and the settings, reading the
-ledger back, the printed words and file name of every document, and surviving crashes and simultaneous
-runs. Generated appeals, with varied settings, are compared with plain models of the receipts, the
-letters and the notices, and are also run through the whole command.
+**Only tested,** besides what's named above: reading the export's cells, passing on the settings and
+options, reading the ledger back and refusing an outdated one, the printed words and file name of every
+document, and surviving crashes and simultaneous runs. Generated appeals, with varied settings, are
+compared with plain models of the receipts, the letters and the notices, and are also run through the
+whole command.
 
 On 200,000 gifts, a run took 1 to 6 seconds, and one with nothing to send took 400 MB.
