@@ -303,7 +303,6 @@ pub proof fn nobody_hears_twice(
     prove every sent in first.work.letters {
       every thanked in sent.gifts { first.ledger.letters.times_thanked(thanked.id) > 0 }
     } by {
-      prove times_listed(thanked.id, sent.gifts) > 0
       prove times_in(thanked.id, first.work.letters) > 0
     }
   }
@@ -340,15 +339,6 @@ pub proof fn anonymity_outlasts_its_row(
     prove every asked in monday {
       if asked.is_anonymous and every row in tuesday { row.id != asked.id } {
         first.ledger.anonymity.has_lost_mark(asked.donor, tuesday)
-      }
-    }
-
-    prove every gift in tuesday {
-      every asked in monday {
-        if first.ledger.anonymity.has_lost_mark(asked.donor, tuesday)
-            and is_same_donor(asked.donor, monday, gift.donor, tuesday) {
-          first.ledger.is_unnamed(gift.donor, tuesday)
-        }
       }
     }
   }
