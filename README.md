@@ -101,4 +101,4 @@ document, and surviving crashes and simultaneous runs. Generated appeals, with v
 compared with plain models of the receipts, the letters and the notices, and are also run through the
 whole command.
 
-On 200,000 gifts, a run took 1 to 6 seconds, and one with nothing to send took 400 MB.
+On 200,000 gifts, a run took 3 to 11 seconds, and one with nothing to send took 460 MB.
