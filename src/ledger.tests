@@ -86,6 +86,16 @@ test "a gift from before the appeal gets no receipt, unless it has had one" {
   expect last_work([[anns()], [backdated]]).receipts.map(receipt => receipt.replaces) == [some(1)]
 }
 
+test "a check that clears during the appeal is receipted, thanked and told, under its own date" {
+  check = in_memory("Joe", gift("a", "ann", -1, 75))
+  work = last_work([[Gift { ..check, status: :pending }], [check]])
+  expect work.receipts.map(receipt => receipt.lines.map(line => line.date)) == [[day(-1)]]
+  expect work.letters.map(letter => (letter.kind, letter.gifts))
+    == [(letters.Kind.welcome, [check])]
+  expect work.notices.map(notice => notice.givers) == [["Name of ann"]]
+  expect work.gifts_before_appeal == 0
+}
+
 test "a ledger that fails the audit stops the run" {
   var ledger = Ledger().advance([anns()], shelter(), Day { today: day(1) }).ledger
   ledger.receipts.push(Receipt { ..ledger.receipts[0], number: 2 })

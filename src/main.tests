@@ -70,6 +70,35 @@ test "a merge that's seen on a day with no mail is remembered" with scenarios {
   })
 }
 
+fn write_check(status: Str) {
+  write_file("gifts.csv", header + "g1,2026-10-30,75,{status},d1,Cy\n")
+}
+
+test "a check from before the appeal gets its mail, if a real run saw it pending" with scenarios {
+  in_new_office(() => {
+    write_file("office/settings.json", `{"name": "Shelter", "appeal_start": "2026-11-01"}`)
+    run = "run gifts.csv --today 2026-11-10"
+    write_check("pending")
+    expect run_command("{run} --dry-run").stdout == "Would write 0 documents\n"
+    write_check("paid")
+    expect run_command(run).stdout
+      == "Counted only as history: 1 gift from before the appeal\nNothing to send\n"
+
+    for status in ["pending", "bounced"] {
+      write_check(status)
+      expect run_command(run).stdout == "Nothing to send\n"
+    }
+
+    write_check("paid")
+    expect run_command(run).stdout == """
+      receipt-000001.txt: Cy, $75.00
+      thanks-000001-welcome.txt: Cy, $75.00
+      Wrote 2 documents to outbox/0001
+
+      """
+  })
+}
+
 test "a bad or incomplete export changes nothing" with scenarios {
   in_new_office(() => {
     _ = run_command(run_first)
