@@ -308,6 +308,28 @@ pub proof fn nobody_hears_twice(
   }
 }
 
+// A check that was pending gets its receipt when it clears, whatever its date or the appeal's.
+pub proof fn cleared_checks_are_receipted(
+  ledger: Ledger,
+  monday: [Gift],
+  tuesday: [Gift],
+  charity: Charity,
+  changed: Charity,
+  one: Day,
+  next: Day,
+) {
+  claim if ledger.advance(monday, charity, one) returns first
+      and first.ledger.advance(tuesday, changed, next) returns second {
+    every check in monday {
+      every gift in tuesday {
+        if check.status == :pending and gift.id == check.id and gift.stands() {
+          audit.times_receipted(gift, second.ledger.receipts) == 1
+        }
+      }
+    }
+  }
+}
+
 // A donor who asked not to be named isn't named just because the row that said so has gone, even if
 // their record has been merged into another. Only a correction to that row can undo their wish.
 pub proof fn anonymity_outlasts_its_row(

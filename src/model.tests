@@ -14,6 +14,7 @@ fn is_paid(row: Gift) -> Bool { row.status == :paid and row.amount.units > 0 }
 type Model {
   charity: Charity,
   receipted: List<Text> = [],
+  once_pending: List<Text> = [],
   thanked: List<Text> = [],
   greeted: List<(Text, Date)> = [],  // A donor, and the date of a gift that they were thanked for.
   seen: List<Gift> = [],
@@ -24,7 +25,14 @@ type Model {
 // Returns the standing gifts that are in the appeal.
 fn Model.take_in(edit self, rows: [Gift]) -> List<Gift> {
   start = @charity.appeal_start else panic("every story's appeal has a start")
-  standing = rows.filter(row => is_paid(row) and (row.date >= start or @receipted.has(row.id)))
+  for row in rows {
+    if row.status == :pending { @once_pending.push(row.id) }
+  }
+
+  standing = rows.filter(row => {
+    is_paid(row) and (row.date >= start or @receipted.has(row.id) or @once_pending.has(row.id))
+  })
+
   for row in standing { @receipted.push(row.id) }
   standing
 }

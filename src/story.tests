@@ -37,6 +37,8 @@ pub type Event =
   | toggle_anonymous(Pick)
   | vanish_or_return(Pick)
   | mistype_year(Pick)
+  | send_early_check(Donor, Cents)
+  | clear_checks
 
 pub table Lapse | months: Size {
   usual         | 18
@@ -83,6 +85,13 @@ pub fn exports(events: [Event]) -> List<Export> {
       :give(donor, cents, days_ago) => {
         new = gift("g{rows.size}", donor.name, today - days_ago, 0)
         rows.push(Gift { ..new, amount: Money.units(cents) })
+      }
+      :send_early_check(donor, cents) => {
+        new = gift("g{rows.size}", donor.name, 0, 0)
+        rows.push(Gift { ..new, amount: Money.units(cents), status: :pending })
+      }
+      :clear_checks => for edit row in rows {
+        if row.status == :pending { row.status = :paid }
       }
       :set_status(pick, status) => rows[pick % rows.size].status = status
       :set_amount(pick, cents) => rows[pick % rows.size].amount = Money.units(cents)
