@@ -27,7 +27,6 @@
 - **Should a doubtful export be refused?** A misspelled `address` or `family_address` heading reads as
   blank, so mail is written without addresses, and families are told again. A file that's cut off in the
   last cell of its last new row is believed. Refusing these would also refuse some honest files.
-- **Does a check from before the appeal that clears during it get a receipt?** No, since its date decides.
 
 ## Rules that must always hold
 1. Every standing gift is on exactly one valid receipt, to the cent, made out to its donor. Nothing
@@ -38,6 +37,7 @@
 4. Nobody is welcomed twice, even when their records are merged.
 5. Every standing gift is thanked once: none is forgotten, and running again sends nothing again.
 6. A crash, or two runs at once, never loses a letter or a receipt, and never writes one twice.
+7. A gift that a real run has seen pending is on exactly one valid receipt whenever it stands.
 
 ## Other rules
 - A receipt is replaced when one of its gifts stops standing, or changes its amount, its date, its
@@ -48,6 +48,8 @@
 - The holder of a cancelled receipt gets a notice, unless a replacement goes to the same donor or the
   same address. If the export no longer has an address for them, the one on the receipt is used.
 - A gift that has had a receipt stays in the appeal, even if it's later dated before `appeal_start`.
+- A pending gift is in the appeal whatever its date, and stays there once a real run has seen it pending.
+  It isn't counted as history, and its mail gives its own date. A dry or refused run remembers nothing.
 - A correction or a merge brings no second thank-you, and a bounce takes back no letter or notice.
 - A call counts as a new donor's welcome. So does a welcome for a gift that later bounces.
 - Time away is counted from the donor's latest earlier gift that stands, or from the latest date that a

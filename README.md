@@ -48,10 +48,14 @@ It's the whole list so far, as UTF-8 CSV with a row for each gift. Other columns
 | `name`, `address`, `registration`, `signed_by` | | The letterhead and the signature |
 | `receipt_statement` | No goods or services were provided in return. | Check what your tax authority asks for |
 | `currency` | `$` | The symbol before each amount |
-| `appeal_start` | none | Earlier gifts count only as history, and get no mail. Without it, every gift does |
+| `appeal_start` | none | Earlier gifts count only as history, and get no mail. Without it, every gift gets mail |
 | `combine_days` | 3 | Gifts up to this many days after the first share a letter, which is due the day after |
 | `call_from` | 1000.00 | Combined gifts of at least this much get a call in place of a letter |
 | `lapsed_months` | 18 | A donor who's been away at least this long is welcomed back |
+
+A pending gift is in the appeal whatever its date, and stays there once a real run has seen it pending.
+So an October check that clears in November gets its mail. **A gift that no run saw pending still goes by
+its date,** as does one that cleared before this office's ledger began to remember pending gifts.
 
 ## How sure it is
 Most of the claims are on `Ledger.advance`, in src/ledger.stet. They start from the gifts that were
@@ -74,6 +78,8 @@ old receipt are only tested.
 - **The export** never yields two gifts with one id. That a repeat is refused, and not skipped, is only
   tested. An export that has lost a gift on a valid receipt is refused, unless you pass
   `--missing-are-void`.
+- **Late checks.** The new ledger remembers every pending gift, and never forgets one. Such a gift is
+  "in the appeal" for everything on this page, whatever its date.
 - **Cancellations.** The holder of a receipt that a run cancels gets a notice, unless a replacement
   goes to the same donor or to their address. A blank address matches none. Finding that address, and
   comparing two that aren't blank, are only tested.

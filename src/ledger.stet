@@ -19,6 +19,7 @@ pub data Ledger {
   letters: Memory,
   families_told: Set<Told> = Set(),
   anonymity: Anonymity = Anonymity {},
+  seen_pending: Set<GiftId> = Set(),  // The gifts that were pending on any earlier run.
 }
 
 pub Ledger is Json { is_saved = true }
@@ -85,6 +86,16 @@ pub fn Ledger.advance(self, export: [Gift], charity: Charity, day: Day) -> Outco
           any gift in export { gift.id == line.gift }
         }
       }
+    }
+  }
+
+  // The new ledger adds just today's pending gifts to those that were seen pending, and forgets
+  // none.
+  claim if succeeds {
+    every id: GiftId {
+      result.ledger.seen_pending.has(id)
+        == (@seen_pending.has(id)
+          or any gift in export { gift.id == id and gift.status == :pending })
     }
   }
 
@@ -266,8 +277,16 @@ pub fn Ledger.advance(self, export: [Gift], charity: Charity, day: Day) -> Outco
     contacts,
   }
 
+  pending = export.filter(gift => gift.status == :pending).map(gift => gift.id)
   Outcome {
-    ledger: Ledger { ..self, receipts: all, letters: memory, families_told, anonymity: wishes },
+    ledger: Ledger {
+      ..self,
+      receipts: all,
+      letters: memory,
+      families_told,
+      anonymity: wishes,
+      seen_pending: @seen_pending.union(Set.of(pending)),
+    },
     work,
   }
 }
@@ -400,7 +419,9 @@ pub proof fn notices_hide_amounts_and_anonymous_donors(
 
   prove every at, gift in one {
     ledger.tribute_in(one, gift) == ledger.tribute_in(other, other[at])
-      and ledger.is_in_appeal(gift, charity) == ledger.is_in_appeal(other[at], charity)
+      and if gift.stands() {
+        ledger.is_in_appeal(gift, charity) == ledger.is_in_appeal(other[at], charity)
+      }
   }
 
   prove every n in 0..=one.size {
@@ -437,10 +458,13 @@ fn Ledger.missing_from(self, export: [Gift]) -> List<GiftId> {
   missing
 }
 
-// A gift that has had a receipt stays in the appeal, even if its date or the appeal's is changed.
+// A gift that's pending, has been pending or has had a receipt is in the appeal, whatever its date.
 spec fn Ledger.is_in_appeal(self, gift: Gift, charity: Charity) -> Bool {
   start = charity.appeal_start else return true
-  gift.date >= start or receipts.ever_lists(@receipts, gift.id)
+  gift.date >= start
+    or gift.status == :pending
+    or @seen_pending.has(gift.id)
+    or receipts.ever_lists(@receipts, gift.id)
 }
 
 spec fn Ledger.is_unnamed(self, donor: DonorId, export: [Gift]) -> Bool {
@@ -462,8 +486,8 @@ fn Ledger.split(self, export: [Gift], charity: Charity) -> Rows {
   receipted = receipts.latest_numbers(@receipts)
   var split = Rows { appeal: [], earlier: [] }
   for gift in export {
-    is_earlier =
-      charity.appeal_start is some(start) and gift.date < start and not receipted.has(gift.id)
+    is_kept = gift.status == :pending or @seen_pending.has(gift.id) or receipted.has(gift.id)
+    is_earlier = charity.appeal_start is some(start) and gift.date < start and not is_kept
     if is_earlier { split.earlier.push(gift) } else { split.appeal.push(gift) }
   }
 

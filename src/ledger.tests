@@ -132,7 +132,7 @@ test "a row that was marked anonymous by mistake can be corrected while it's lis
   expect names_told([[anonymous_bounce()], [unmarked], [for_joe]]) == [["Name of ann"]]
 }
 
-test "a ledger from before anonymity was remembered is still read" {
+test "a ledger from before anonymity or pending gifts were remembered is still read" {
   saved =
     `{"batches":0,"receipts":[],"letters":{"sent":[],"known":{},"owners":{}},"families_told":[]}`
   expect json.decode_saved<Ledger>(saved) == Ledger()
