@@ -9,6 +9,13 @@ fn first_batch(rows: [Gift]) -> Batch {
   prepare(Ledger().advance(rows, shelter, Day { today: day(9) }).work, shelter, day(9))
 }
 
+// The mail that a changed export brings, once the gifts of the first have been thanked.
+fn second_batch(first: [Gift], second: [Gift]) -> Batch {
+  shelter = Charity { name: "Shelter", appeal_start: day(1) }
+  ledger = Ledger().advance(first, shelter, Day { today: day(9) }).ledger
+  prepare(ledger.advance(second, shelter, Day { today: day(10) }).work, shelter, day(10))
+}
+
 fn notices_in(batch: Batch) -> List<Document> {
   batch.documents.filter(document => document.file_name.starts_with("memorial"))
 }
@@ -114,6 +121,24 @@ test "a call sheet doesn't count a bounced payment as a gift" {
   expect call.text.ends_with(
     "\n\nThey have no earlier gift that stands, but don't need a welcome.\n"
   )
+}
+
+test "a cancellation goes to the receipt's address too, if the export now has another" {
+  long_ago = Gift {
+    ..gift("old", "ann", -2000, 20),
+    addressee: Addressee { name: "Name of ann", address: "Old Road" },
+  }
+
+  given = gift("a", "ann", 1, 500)
+  batch = second_batch([long_ago, given], [long_ago, Gift { ..given, status: :void }])
+  expect batch.summary == """
+    cancelled-000001.txt: Name of ann
+    cancelled-000001-copy.txt: Name of ann
+    Counted only as history: 1 gift from before the appeal
+
+    """
+  expect batch.documents[0].text.contains("Name of ann\nOld Road\n")
+  expect batch.documents[1].text == batch.documents[0].text.replace("Old Road", "Home of ann")
 }
 
 type Cents = Int where 1 <= it <= 150_000
