@@ -21,6 +21,17 @@ pub fn owed(before: [Receipt], after: [Receipt], contacts: Contacts) -> List<Can
     }
   }
 
+  // Wherever else a notice goes, one goes to the address that its receipt was sent to.
+  claim every sent in result {
+    any was in before {
+      was.number == sent.number and (was.addressee.address == "" or any notice in result {
+        notice.number == was.number
+          and notice.to.name == was.addressee.name
+          and is_same_place(notice.to.address, was.addressee.address)
+      })
+    }
+  }
+
   // Nobody is told to stop using any other receipt.
   claim every notice in result {
     any at, was in before {

@@ -184,16 +184,27 @@ fn Model.new_receipts(edit self, before: [Receipt], rows: [Gift], today: Date) -
 
 fn cancellations_for(before: [Receipt], new: [Receipt], rows: [Gift]) -> List<Cancellation> {
   standing = rows.filter(row => is_paid(row))
-  before.filter_map(held => {
-    if held.cancelled is not none or is_true(held, standing) { return none }
+  var found = List<Cancellation>()
+  for held in before {
+    if held.cancelled is not none or is_true(held, standing) { continue }
     successors = new.filter(receipt => receipt.replaces == held.number)
-    if successors.any(receipt => reaches_holder(receipt, held, rows)) { return none }
-    some(Cancellation {
+    if successors.any(receipt => reaches_holder(receipt, held, rows)) { continue }
+
+    home = holders_address(held, rows)
+    notice = Cancellation {
       number: held.number,
-      to: Addressee { name: held.addressee.name, address: holders_address(held, rows) },
+      to: Addressee { name: held.addressee.name, address: home },
       replaced_by: successors.map(receipt => receipt.number),
-    })
-  })
+    }
+
+    found.push(notice)
+    printed = held.addressee.address
+    if home != "" and printed != "" and home.lower_ascii() != printed.lower_ascii() {
+      found.push(Cancellation { ..notice, to: held.addressee })
+    }
+  }
+
+  found
 }
 
 test "the receipts and cancellations are those of a plain model" (
