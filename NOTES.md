@@ -18,8 +18,6 @@
 - **Is a replacement to a housemate notice enough?** It's taken to be, so that a merge sends one letter.
   So if Ann's gift moves to Bob at the same address, nothing tells Ann herself that her receipt is
   cancelled. The alternative is a notice whenever the name differs.
-- **Where does a cancellation go if its gift was voided, made pending, moved or deleted?** To the address
-  on the donor's other payments, which may be years older than the receipt's. It could go to both.
 - **What does a gift that vanishes from the export mean?** The list only grows, so it's taken for a
   cut-off or out-of-date file, and the run is refused until the user says that the gift is void. That's
   only if it has a valid receipt. If a gift from before the appeal vanishes, its donor may be welcomed
@@ -47,6 +45,8 @@
 - A payment that clears after bouncing gets a receipt that names its cancelled one.
 - The holder of a cancelled receipt gets a notice, unless a replacement goes to the same donor or the
   same address. If the export no longer has an address for them, the one on the receipt is used.
+- If a notice's address differs from the receipt's in more than capitals, and neither is blank, the same
+  notice also goes to the receipt's address, as cancelled-000001-copy.txt. It's listed just after the first.
 - A gift that has had a receipt stays in the appeal, even if it's later dated before `appeal_start`.
 - A pending gift is in the appeal whatever its date, and stays there once a real run has seen it pending.
   It isn't counted as history, and its mail gives its own date. A dry or refused run remembers nothing.

@@ -52,10 +52,13 @@ fn receipt_documents(work: Work, charity: Charity) -> List<Document> {
 }
 
 fn cancellation_documents(work: Work, charity: Charity, today: Date) -> List<Document> {
-  work.cancellations.map(notice => Document {
-    file_name: "cancelled-{receipt_number(notice.number)}.txt",
-    label: notice.to.name,
-    text: wording.cancellation_text(notice, charity, today),
+  work.cancellations.map(notice => {
+    suffix = if notice.is_copy { "-copy" } else { "" }
+    Document {
+      file_name: "cancelled-{receipt_number(notice.number)}{suffix}.txt",
+      label: notice.to.name,
+      text: wording.cancellation_text(notice, charity, today),
+    }
   })
 }
 

@@ -5,7 +5,12 @@ import ./gifts { Addressee }
 import ./receipts { Number, Receipt }
 
 // It doesn't name the donor on a replacement, who may be a stranger to this one.
-pub data Cancellation { number: Number, to: Addressee, replaced_by: List<Number> }
+pub data Cancellation {
+  number: Number,
+  to: Addressee,
+  replaced_by: List<Number>,
+  is_copy: Bool = false,  // It repeats the notice before it, for the address on the receipt.
+}
 
 // A replacement says what it cancels, so a holder who's getting one needs no separate notice.
 pub fn owed(before: [Receipt], after: [Receipt], contacts: Contacts) -> List<Cancellation> {
@@ -24,11 +29,12 @@ pub fn owed(before: [Receipt], after: [Receipt], contacts: Contacts) -> List<Can
   // Wherever else a notice goes, one goes to the address that its receipt was sent to.
   claim every sent in result {
     any was in before {
-      was.number == sent.number and (was.addressee.address == "" or any notice in result {
-        notice.number == was.number
-          and notice.to.name == was.addressee.name
-          and is_same_place(notice.to.address, was.addressee.address)
-      })
+      was.number == sent.number
+        and (was.addressee.address == "" or any notice in result {
+          notice.number == was.number
+            and notice.to.name == was.addressee.name
+            and is_same_place(notice.to.address, was.addressee.address)
+        })
     }
   }
 
@@ -51,11 +57,18 @@ pub fn owed(before: [Receipt], after: [Receipt], contacts: Contacts) -> List<Can
       continue
     }
 
-    notices.push(Cancellation {
+    notice = Cancellation {
       number: was.number,
       to: Addressee { name: was.addressee.name, address },
       replaced_by: successors.map(new => new.number),
-    })
+    }
+
+    notices.push(notice)
+
+    // The export can't say which of two addresses is the right one.
+    if not was.addressee.address.is_empty() and not is_same_place(address, was.addressee.address) {
+      notices.push(Cancellation { ..notice, to: was.addressee, is_copy: true })
+    }
   }
 
   notices

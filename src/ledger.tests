@@ -42,11 +42,18 @@ test "two donors with no address aren't taken to live together" {
     == [Cancellation { number: 1, to: Addressee { name: "Name of ann" }, replaced_by: [2] }]
 }
 
-test "a holder who has moved is told at their new address" {
+test "a holder who has moved is told at their new address, and at the receipt's" {
   later = at_address("New Road", gift("b", "ann", 2, 10))
   bounced = Gift { ..anns(), status: :bounced }
   given_by_next_tenant = at_address("Home of ann", gift("a", "bob", 1, 10))
   work = last_work([[anns()], [each(bounced, given_by_next_tenant), later]])
+  expect work.cancellations.map(notice => notice.to) == [later.addressee, anns().addressee]
+}
+
+test "a notice has no copy if the receipt's address is blank, or differs only in capitals" {
+  given = at_address(each("", "NEW ROAD"), anns())
+  later = at_address("New Road", gift("b", "ann", 2, 10))
+  work = last_work([[given], [Gift { ..given, status: :void }, later]])
   expect work.cancellations.map(notice => notice.to) == [later.addressee]
 }
 

@@ -200,7 +200,7 @@ fn cancellations_for(before: [Receipt], new: [Receipt], rows: [Gift]) -> List<Ca
     found.push(notice)
     printed = held.addressee.address
     if home != "" and printed != "" and home.lower_ascii() != printed.lower_ascii() {
-      found.push(Cancellation { ..notice, to: held.addressee })
+      found.push(Cancellation { ..notice, to: held.addressee, is_copy: true })
     }
   }
 
