@@ -36,6 +36,18 @@ fn at_address(address: Str, row: Gift) -> Gift {
   Gift { ..row, addressee: Addressee { ..row.addressee, address } }
 }
 
+test "a housemate's replacement isn't notice to the holder" {
+  housemates = at_address("Home of ann", gift("a", "bob", 1, 10))
+  expect last_work([[anns()], [housemates]]).cancellations == told_to_ann([2])
+}
+
+test "nor is a namesake's, at another address or at none" {
+  (held_at, sent_to) = each(("Elm St", "Oak Ave"), ("", ""))
+  given = at_address(held_at, anns())
+  work = last_work([[given], [Gift { ..at_address(sent_to, anns()), donor: "ann2" }]])
+  expect work.cancellations.map(notice => notice.to) == [given.addressee]
+}
+
 test "two donors with no address aren't taken to live together" {
   work = last_work([[at_address("", anns())], [at_address("", gift("a", "bob", 1, 10))]])
   expect work.cancellations
