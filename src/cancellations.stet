@@ -78,8 +78,11 @@ spec fn is_for_holder(notice: Cancellation, was: Receipt, contacts: Contacts) ->
   notice.to.name == was.addressee.name and notice.to.address == holders_address(was, contacts)
 }
 
+// It goes to the holder's own record, or to their name and address.
 spec fn reaches_holder(new: Receipt, was: Receipt, contacts: Contacts) -> Bool {
-  new.donor == was.donor or is_same_place(new.addressee.address, holders_address(was, contacts))
+  new.donor == was.donor
+    or (unicode.name_key(new.addressee.name) == unicode.name_key(was.addressee.name)
+      and is_same_place(new.addressee.address, holders_address(was, contacts)))
 }
 
 // The export may no longer have the donor, or the gift that gave their address.

@@ -128,7 +128,9 @@ fn holders_address(held: Receipt, rows: [Gift]) -> Text {
 
 fn reaches_holder(new: Receipt, held: Receipt, rows: [Gift]) -> Bool {
   home = holders_address(held, rows).lower_ascii()
-  new.donor == held.donor or (home != "" and new.addressee.address.lower_ascii() == home)
+  is_to_them = new.addressee.name.lower_ascii() == held.addressee.name.lower_ascii()
+  new.donor == held.donor
+    or (is_to_them and home != "" and new.addressee.address.lower_ascii() == home)
 }
 
 fn line_for(row: Gift) -> Line { Line { gift: row.id, date: row.date, amount: row.amount } }

@@ -39,6 +39,8 @@ pub type Event =
   | mistype_year(Pick)
   | send_early_check(Donor, Cents)
   | clear_checks
+  | refile(Pick, under: Donor)
+  | retype_in_capitals(Pick)
 
 pub table Lapse | months: Size {
   usual         | 18
@@ -98,6 +100,7 @@ pub fn exports(events: [Event]) -> List<Export> {
       :set_date(pick, days_ago) => rows[pick % rows.size].date = day(today - days_ago)
       :mistype_year(pick) => rows[pick % rows.size].date = date("2016-12-28")
       :move_gift(pick, to) => hand_over(edit rows[pick % rows.size], to)
+      :refile(pick, under) => rows[pick % rows.size].donor = under.name
       :merge(from, into) => for edit row in rows {
         if row.donor == from.name { hand_over(edit row, into) }
       }
@@ -106,6 +109,10 @@ pub fn exports(events: [Event]) -> List<Export> {
         found.push(Export { day: today, rows: rows.filter(row => not vanished.has(row.id)) })
       }
       :correct_name(pick) => rows[pick % rows.size].addressee.name += " Jr"
+      :retype_in_capitals(pick) => {
+        edit to = rows[pick % rows.size].addressee
+        to = Addressee { name: to.name.upper_ascii(), address: to.address.upper_ascii() }
+      }
       :set_address(pick, address) => rows[pick % rows.size].addressee.address = address.text
       :dedicate(pick, to, family_at) => rows[pick % rows.size].memorial = Memorial {
         honoree: to.honoree,
