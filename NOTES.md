@@ -15,9 +15,6 @@
   merged. Matching by name would hide that too, along with anyone who shares the name.
 - **Should staff check the honoree and the family before a notice goes?** They're printed as typed, so
   "Joe ($50 from Ann)" reaches the family. Notices with a currency symbol could be held back.
-- **Is a replacement to a housemate notice enough?** It's taken to be, so that a merge sends one letter.
-  So if Ann's gift moves to Bob at the same address, nothing tells Ann herself that her receipt is
-  cancelled. The alternative is a notice whenever the name differs.
 - **What does a gift that vanishes from the export mean?** The list only grows, so it's taken for a
   cut-off or out-of-date file, and the run is refused until the user says that the gift is void. That's
   only if it has a valid receipt. If a gift from before the appeal vanishes, its donor may be welcomed
@@ -36,6 +33,8 @@
 5. Every standing gift is thanked once: none is forgotten, and running again sends nothing again.
 6. A crash, or two runs at once, never loses a letter or a receipt, and never writes one twice.
 7. A gift that a real run has seen pending is on exactly one valid receipt whenever it stands.
+8. Whoever holds a cancelled receipt is told, by a notice in their name, or by a replacement to their
+   own record or to their name and address.
 
 ## Other rules
 - A receipt is replaced when one of its gifts stops standing, or changes its amount, its date, its
@@ -43,8 +42,9 @@
 - Gifts share a receipt only if they are close together, come in the same run, and have the same
   donor, name and calendar year. A replacement takes in no gifts but those of the receipt it cancels.
 - A payment that clears after bouncing gets a receipt that names its cancelled one.
-- The holder of a cancelled receipt gets a notice, unless a replacement goes to the same donor or the
-  same address. If the export no longer has an address for them, the one on the receipt is used.
+- The holder of a cancelled receipt gets a notice, unless a replacement goes to the same `donor_id`, or to
+  the same name at the same address, capitals aside. A blank address matches none. The holder's address is
+  the one that the export now gives for their record, or the receipt's if it gives none.
 - If a notice's address differs from the receipt's in more than capitals, and neither is blank, the same
   notice also goes to the receipt's address, as cancelled-000001-copy.txt. It's listed just after the first.
 - A gift that has had a receipt stays in the appeal, even if it's later dated before `appeal_start`.

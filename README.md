@@ -80,9 +80,10 @@ old receipt are only tested.
   `--missing-are-void`.
 - **Late checks.** The new ledger remembers every pending gift, and never forgets one. Such a gift is
   "in the appeal" for everything on this page, whatever its date.
-- **Cancellations.** The holder of a receipt that a run cancels gets a notice, unless a replacement
-  goes to the same donor or to their address. A blank address matches none. Finding that address, and
-  comparing two that aren't blank, are only tested.
+- **Cancellations.** The holder of a receipt that a run cancels gets a notice in their name, unless a
+  replacement goes to the same `donor_id`, or to their name at their address. A blank address matches
+  none. If there's a notice, one goes to the address on the receipt, if it has one. Finding the holder's
+  address, comparing two that aren't blank, and sending no needless notice or copy are only tested.
 - **Thanks.** A standing gift in the appeal that hasn't been thanked is in exactly one letter or call
   sheet, for its own donor, or else is waiting. It waits no more than `combine_days` past its date,
   and not at all with `--no-wait`. The new ledger remembers it, and a gift that's remembered is never

@@ -49,24 +49,23 @@ pub fn owed(before: [Receipt], after: [Receipt], contacts: Contacts) -> List<Can
   var notices = List<Cancellation>()
   for at, was in before {
     if not was.is_valid() or after[at].is_valid() { continue }
-    address = holders_address(was, contacts)
+    holder = Addressee { name: was.addressee.name, address: holders_address(was, contacts) }
     successors = replacements.get(was.number) else []
-    if successors.any(
-      new => new.donor == was.donor or is_same_place(new.addressee.address, address)
-    ) {
+    if successors.any(new => new.donor == was.donor or is_same_person(new.addressee, holder)) {
       continue
     }
 
     notice = Cancellation {
       number: was.number,
-      to: Addressee { name: was.addressee.name, address },
+      to: holder,
       replaced_by: successors.map(new => new.number),
     }
 
     notices.push(notice)
 
     // The export can't say which of two addresses is the right one.
-    if not was.addressee.address.is_empty() and not is_same_place(address, was.addressee.address) {
+    printed = was.addressee.address
+    if not printed.is_empty() and not is_same_place(holder.address, printed) {
       notices.push(Cancellation { ..notice, to: was.addressee, is_copy: true })
     }
   }
@@ -89,6 +88,10 @@ spec fn reaches_holder(new: Receipt, was: Receipt, contacts: Contacts) -> Bool {
 fn holders_address(receipt: Receipt, contacts: Contacts) -> Text {
   current = contacts.get(receipt.donor)?.addressee.address else ""
   if current.is_empty() { receipt.addressee.address } else { current }
+}
+
+fn is_same_person(one: Addressee, other: Addressee) -> Bool {
+  one.has_same_name(other) and is_same_place(one.address, other.address)
 }
 
 fn is_same_place(one: Str, other: Str) -> Bool {

@@ -1,5 +1,6 @@
 // A gift, as one row of the export describes it.
 import time { Date }
+import unicode
 import ./money { Money }
 
 pub type GiftId = Text
@@ -9,6 +10,11 @@ pub type Status = paid | pending | bounced | refunded | void
 
 // A name, and an address that may be empty or have several lines.
 pub data Addressee { name: Text, address: Text = "" }
+
+// Capitals don't count.
+pub fn Addressee.has_same_name(self, other: Addressee) -> Bool {
+  unicode.name_key(@name) == unicode.name_key(other.name)
+}
 
 // `family` is none if the donor gave nobody to notify.
 pub data Memorial { honoree: Text, family: Addressee? }

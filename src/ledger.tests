@@ -85,7 +85,7 @@ test "a replacement that reaches the holder is notice enough" {
   merged = Gift {
     ..anns(),
     donor: "ann2",
-    addressee: Addressee { name: "A", address: "HOME OF ANN" },
+    addressee: Addressee { name: "NAME OF ANN", address: "HOME OF ANN" },
   }
 
   work = last_work([[anns()], [each(merged, gift("a", "ann", 1, 11))]])
