@@ -141,6 +141,55 @@ test "a cancellation goes to the receipt's address too, if the export now has an
   expect batch.documents[1].text == batch.documents[0].text.replace("Old Road", "Home of ann")
 }
 
+test "the staff are asked to check the thanks for a gift that was moved, or now needs a call" {
+  first: List<Gift> = [
+    gift("a", "ann", 1, 10),
+    gift("b", "ann", 2, 20),
+    gift("c", "ann", 3, 30),
+    gift("d", "bob", 1, 40),
+    gift("e", "cat", 9, 50),
+  ]
+
+  corrected: List<Gift> = [
+    gift("d", "flo", 1, 4000),
+    gift("c", "ann", 3, 1000),
+    Gift { ..first[1], amount: 999.99 },
+    gift("a", "dan", 1, 10),
+    gift("e", "eve", 9, 5000),  // It's still waiting for its thanks.
+  ]
+
+  expect second_batch(first, corrected).summary == """
+    receipt-000004.txt: Name of flo, $4,000.00, replaces 000002
+    receipt-000005.txt: Name of ann, $1,999.99, replaces 000001
+    receipt-000006.txt: Name of dan, $10.00, replaces 000001
+    receipt-000007.txt: Name of eve, $5,000.00, replaces 000003
+    cancelled-000002.txt: Name of bob
+    cancelled-000003.txt: Name of cat
+    Check the thanks for d: was Name of bob, $40.00; now Name of flo, $4,000.00
+    Check the thanks for c: was Name of ann, $30.00; now Name of ann, $1,000.00
+    Check the thanks for a: was Name of ann, $10.00; now Name of dan, $10.00
+    Waiting for more gifts: Name of eve, $5,000.00 since 2026-12-09
+
+    """
+}
+
+test "a merge, a corrected name or a change to a call-sized gift needs no check" {
+  given = gift("a", "ann", 1, 1000)
+  changed = each(
+    Gift {
+      ..given,
+      donor: "ann2",
+      addressee: Addressee { ..given.addressee, name: "NAME OF ANN" },
+    },
+    Gift { ..given, addressee: Addressee { ..given.addressee, name: "Ann Roy" } },
+    Gift { ..given, amount: 5000 },
+    Gift { ..given, amount: 10 },
+  )
+
+  summary = second_batch([given], [changed]).summary
+  expect summary.starts_with("receipt-000002.txt") and summary.lines().size == 1
+}
+
 type Cents = Int where 1 <= it <= 150_000
 
 data Row { donor: Donor, is_anonymous: Bool, is_memorial: Bool, cents: Cents, other_cents: Cents }
