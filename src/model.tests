@@ -1,5 +1,6 @@
 // Follows generated appeals through the ledger, beside a slow and obvious account of the rules.
 import time { Date }
+import ./batch
 import ./cancellations { Cancellation }
 import ./charity { Charity }
 import ./gifts { Addressee, Gift }
@@ -226,6 +227,44 @@ test "the receipts and cancellations are those of a plain model" (
       == model.new_receipts(ledger.receipts, rows, today).sorted_by(each => each.lines[0].gift[..])
     expect outcome.work.cancellations == cancellations_for(ledger.receipts, new, rows)
     ledger = outcome.ledger
+  }
+}
+
+// What the summary should say of a thanked gift that has changed since it last stood.
+fn check_line(was: Gift, now: Gift, shelter: Charity) -> Text? {
+  is_someone_else =
+    was.donor != now.donor and was.addressee.name.lower_ascii() != now.addressee.name.lower_ascii()
+  if not is_someone_else and not (was.amount < shelter.call_from <= now.amount) { return none }
+  before = "{was.addressee.name}, {shelter.show(was.amount)}"
+  after = "{now.addressee.name}, {shelter.show(now.amount)}"
+  "Check the thanks for {now.id}: was {before}; now {after}"
+}
+
+test "the staff hear once of each correction that may leave a donor unthanked, and of no other" (
+  settings: Settings,
+  events: List<Event>,
+) {
+  shelter = settings.charity()
+  var ledger = Ledger(), last_stood = Map<Text, Gift>(), thanked = Set<Text>()
+  for export in story.exports(events) {
+    today = day(export.day)
+    outcome = ledger.advance(export.rows, shelter, Day { today, missing_are_void: true })
+    ledger = outcome.ledger
+
+    order = outcome.work.receipts.flat_map(receipt => receipt.lines.map(line => line.gift))
+    standing = export.rows.filter(row => is_paid(row))
+    expected = standing
+      .filter(row => thanked.has(row.id))
+      .sorted_by(row => order.find(row.id) else -1)
+      .filter_map(row => check_line(try last_stood.get(row.id), row, shelter))
+
+    mail = batch.prepare(outcome.work, shelter, today)
+    notes = mail.summary.lines()[mail.documents.size..].map(line => "{line}")
+    expect notes.first_items(expected.size) == expected
+    expect notes.count(line => line.starts_with("Check")) == expected.size
+
+    for row in standing { last_stood[row.id] = row }
+    for letter in outcome.work.letters { thanked.extend(letter.gifts.map(row => row.id)) }
   }
 }
 
