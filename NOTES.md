@@ -8,8 +8,6 @@
   whose `donor_id` has changed. That looks just like a gift that was entered under the wrong person,
   so in both cases the new donor takes on the old one's history, and may miss a welcome. A merge that
   voids the old gifts and enters them again under new ids isn't seen, and does bring a second welcome.
-- **Should a corrected gift be thanked again?** It isn't. So if $50 from Ann turns out to be $5,000
-  from Bob, he gets a receipt, but no letter or call.
 - **Is anonymity a wish about one gift, or about the donor?** The safer reading is used: a donor with
   any row marked anonymous is named in no memorial notice. Their duplicate record is named until it's
   merged. Matching by name would hide that too, along with anyone who shares the name.
@@ -51,6 +49,10 @@
 - A pending gift is in the appeal whatever its date, and stays there once a real run has seen it pending.
   It isn't counted as history, and its mail gives its own date. A dry or refused run remembers nothing.
 - A correction or a merge brings no second thank-you, and a bounce takes back no letter or notice.
+- When a gift that an earlier run thanked goes on a replacement, it's compared with the cancelled receipt.
+  If both its `donor_id` and its name (capitals aside) have changed, or its own amount has gone from under
+  `call_from` to at least that, the summary gets one "Check the thanks" line, on that run only. Those lines
+  come just after the documents', in the order of the new receipts and their gifts.
 - A call counts as a new donor's welcome. So does a welcome for a gift that later bounces.
 - Time away is counted from the donor's latest earlier gift that stands, or from the latest date that a
   letter thanked them for, if that's later. A call sheet's "given before" is always a gift that stands.

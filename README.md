@@ -19,6 +19,11 @@ what was sent. Back it up after every run, since an older copy would reuse recei
 that, a run checks it against office/last-batch.txt, so leave that file alone when you restore one.
 `receipts` lists every gift on every receipt, as CSV.
 
+Read the summary before you mail a batch:
+- `Check the thanks for g2: was Bob Roe, $300.00; now Flo Roe, $300.00` means that a gift was thanked,
+  and has since moved to someone else or grown large enough for a call. No gift is thanked twice, so any
+  further thanks are up to you. It's said only once.
+
 Receipts and memorial notices are written at once. A thank-you waits a few days, to cover any gifts
 that follow. `run` takes:
 - `--dry-run`, to see what's owed and change nothing.

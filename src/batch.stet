@@ -1,6 +1,7 @@
 // Turns a run's work into files to print, and a summary for the staff.
 import time { Date }
 import ./charity { Charity }
+import ./corrections { Correction }
 import ./gifts
 import ./ledger { Work }
 import ./memorials { Notice }
@@ -23,6 +24,7 @@ pub fn prepare(work: Work, charity: Charity, today: Date) -> Batch {
 
   var summary = ""
   for document in documents { summary += "{document.file_name}: {document.label}\n" }
+  for correction in work.thanks_to_check { summary += check_line(correction, charity) }
   for group in work.waiting {
     name = work.contacts.of_giver(group[0]).addressee.name
     summary += "Waiting for more gifts: {name}, {charity.show(gifts.total(group))} since {group[0].date}\n"
@@ -37,6 +39,12 @@ pub fn prepare(work: Work, charity: Charity, today: Date) -> Batch {
   }
 
   Batch { documents, summary }
+}
+
+fn check_line(correction: Correction, charity: Charity) -> Text {
+  was = "{correction.was.addressee.name}, {charity.show(correction.was.amount)}"
+  now = "{correction.now.addressee.name}, {charity.show(correction.now.amount)}"
+  "Check the thanks for {correction.gift}: was {was}; now {now}\n"
 }
 
 fn receipt_documents(work: Work, charity: Charity) -> List<Document> {

@@ -6,6 +6,7 @@ import ./audit
 import ./cancellations { Cancellation }
 import ./charity { Charity }
 import ./contacts { Contacts }
+import ./corrections { Correction }
 import ./gifts {
   DonorId, Gift, GiftId, has_distinct_ids, id_picks_one, times_grouped, times_listed,
 }
@@ -35,6 +36,7 @@ pub data Work {
   letters: List<Letter>,
   waiting: List<List<Gift>>,
   notices: List<Notice>,
+  thanks_to_check: List<Correction>,
   memorials_without_family: List<GiftId>,
   gifts_before_appeal: Size,
   contacts: Contacts,
@@ -266,12 +268,19 @@ pub fn Ledger.advance(self, export: [Gift], charity: Charity, day: Day) -> Outco
     prove letters.times_standing(gift.id, gifts.appeal) <= times_listed(gift.id, export)
   }
 
+  new = all[@receipts.size..]
   work = Work {
-    receipts: copy all[@receipts.size..],
+    receipts: copy new,
     cancellations: cancellations.owed(@receipts, all, contacts),
     letters: owed.letters,
     waiting: owed.waiting,
     notices,
+    thanks_to_check: corrections.to_check(
+      @receipts,
+      new,
+      @letters.thanked_ids(),
+      charity.call_from,
+    ),
     memorials_without_family: memorials.without_family(gifts.appeal),
     gifts_before_appeal: gifts.earlier.size,
     contacts,

@@ -276,7 +276,7 @@ fn Memory.history(self, rows: Rows) -> Map<DonorId, Date> {
   latest_dates(rows.earlier + rows.appeal.filter(gift => thanked.has(gift.id)))
 }
 
-fn Memory.thanked_ids(self) -> Set<GiftId> {
+pub fn Memory.thanked_ids(self) -> Set<GiftId> {
   claim every id: GiftId { result.has(id) == (@times_thanked(id) > 0) }
 
   var thanked = Set<GiftId>()
