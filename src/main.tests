@@ -99,6 +99,38 @@ test "a check from before the appeal gets its mail, if a real run saw it pending
   })
 }
 
+test "mail with no address is still written, and is marked in the summary" with scenarios {
+  in_new_office(() => {
+    misspelled =
+      "gift_id,date,amount,status,donor_id,name,adress,anonymous,in_memory_of,family_name\n"
+    run = "run gifts.csv --today 2026-12-09"
+    write_file(
+      "gifts.csv",
+      misspelled + """
+        g1,2026-12-01,10,paid,d1,Ann,Elm St,,Joe,Sue
+        g2,2026-12-01,1000,paid,d2,Bob,Oak St,,,
+        """,
+    )
+    expect run_command(run).stdout == """
+      receipt-000001.txt: Ann, $10.00 (no address)
+      receipt-000002.txt: Bob, $1,000.00 (no address)
+      thanks-000001-welcome.txt: Ann, $10.00 (no address)
+      thanks-000002-call.txt: Bob, $1,000.00
+      memorial-001.txt: Sue, in memory of Joe (no address)
+      Wrote 5 documents to outbox/0001
+
+      """
+
+    write_file("gifts.csv", header + second_rows)
+    expect run_command(run).stdout == """
+      receipt-000003.txt: Ann, $15.00, replaces 000001 (no address)
+      cancelled-000002.txt: Bob (no address)
+      Wrote 2 documents to outbox/0002
+
+      """
+  })
+}
+
 test "a bad or incomplete export changes nothing" with scenarios {
   in_new_office(() => {
     _ = run_command(run_first)
