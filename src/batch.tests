@@ -2,7 +2,7 @@ import ./gifts { Addressee, Gift, Memorial }
 import ./ledger { Day, Ledger }
 import ./money { Money }
 import ./samples { day, gift, in_memory }
-import ./story { Donor }
+import ./story { Donor, Event, Settings }
 
 fn first_batch(rows: [Gift]) -> Batch {
   shelter = Charity { name: "Shelter", appeal_start: day(1) }
@@ -188,6 +188,32 @@ test "a merge, a corrected name or a change to a call-sized gift needs no check"
 
   summary = second_batch([given], [changed]).summary
   expect summary.starts_with("receipt-000002.txt") and summary.lines().size == 1
+}
+
+// Every address in a story is one of these, in some capitals.
+fn shows_an_address(page: Str) -> Bool {
+  ["home of", "elm st", "oak ave"].any(address => page.lower_ascii().contains(address))
+}
+
+test "the summary marks just the pages that are to be mailed, and show no address" (
+  settings: Settings,
+  events: List<Event>,
+) {
+  shelter = settings.charity()
+  var ledger = Ledger()
+  for export in story.exports(events) {
+    today = day(export.day)
+    outcome = ledger.advance(export.rows, shelter, Day { today, missing_are_void: true })
+    ledger = outcome.ledger
+
+    batch = prepare(outcome.work, shelter, today)
+    for at, line in batch.summary.lines() {
+      is_stuck = batch.documents.get(at) is some(page)
+        and not page.text.contains("don't mail this")
+        and not shows_an_address(page.text)
+      expect line.ends_with(" (no address)") == is_stuck
+    }
+  }
 }
 
 type Cents = Int where 1 <= it <= 150_000
