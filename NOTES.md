@@ -60,6 +60,8 @@
 - Mail goes to the address on the donor's latest payment that has one, even if it bounced or was
   refunded. A receipt is made out to the name on its own gifts, and a letter to the name on the latest
   payment. With no address, it's still written.
+- The summary line of a receipt, cancellation, letter or memorial notice that has no address ends with
+  "(no address)". A call sheet isn't mailed, so it's never marked.
 - A family is told of a gift once. If the honoree, or the family's name or address, is corrected in
   more than its capitals, they're told again. Those three are printed just as they were typed.
 - An anonymous mark can be corrected while its row is listed. If the row leaves the export still marked,

@@ -20,6 +20,7 @@ that, a run checks it against office/last-batch.txt, so leave that file alone wh
 `receipts` lists every gift on every receipt, as CSV.
 
 Read the summary before you mail a batch:
+- `(no address)` marks mail that was written without one. If it's on every line, check the export's headings.
 - `Check the thanks for g2: was Bob Roe, $300.00; now Flo Roe, $300.00` means that a gift was thanked,
   and has since moved to someone else or grown large enough for a call. No gift is thanked twice, so any
   further thanks are up to you. It's said only once.

@@ -8,7 +8,12 @@ import ./memorials { Notice }
 import ./wording { receipt_number }
 
 // File names hold nothing from the export. The label is the document's line in the summary.
-pub data Document { file_name: Text, label: Text, text: Text }
+pub data Document {
+  file_name: Text,
+  label: Text,
+  text: Text,
+  needs_address: Bool,  // It's to be mailed, but has no address.
+}
 
 pub data Batch { documents: List<Document>, summary: Text }
 
@@ -23,7 +28,11 @@ pub fn prepare(work: Work, charity: Charity, today: Date) -> Batch {
     + notice_documents(work.notices, charity, today)
 
   var summary = ""
-  for document in documents { summary += "{document.file_name}: {document.label}\n" }
+  for document in documents {
+    mark = if document.needs_address { " (no address)" } else { "" }
+    summary += "{document.file_name}: {document.label}{mark}\n"
+  }
+
   for correction in work.thanks_to_check { summary += check_line(correction, charity) }
   for group in work.waiting {
     name = work.contacts.of_giver(group[0]).addressee.name
@@ -55,6 +64,7 @@ fn receipt_documents(work: Work, charity: Charity) -> List<Document> {
       file_name: "receipt-{receipt_number(receipt.number)}.txt",
       label,
       text: wording.receipt_text(receipt, charity),
+      needs_address: receipt.addressee.address.is_empty(),
     }
   })
 }
@@ -66,6 +76,7 @@ fn cancellation_documents(work: Work, charity: Charity, today: Date) -> List<Doc
       file_name: "cancelled-{receipt_number(notice.number)}{suffix}.txt",
       label: notice.to.name,
       text: wording.cancellation_text(notice, charity, today),
+      needs_address: notice.to.address.is_empty(),
     }
   })
 }
@@ -77,6 +88,7 @@ fn thanks_documents(work: Work, charity: Charity, today: Date) -> List<Document>
       file_name: "thanks-{letter.number.zero_pad(6)}-{letter.kind.label}.txt",
       label: "{contact.addressee.name}, {charity.show(gifts.total(letter.gifts))}",
       text: wording.thanks_text(letter, contact, charity, today),
+      needs_address: letter.kind != :call and contact.addressee.address.is_empty(),
     }
   })
 }
@@ -89,6 +101,7 @@ fn notice_documents(notices: [Notice], charity: Charity, today: Date) -> List<Do
       file_name: "memorial-{(at + 1).zero_pad(3)}.txt",
       label: "{notice.family.name}, in memory of {notice.honoree}",
       text: wording.notice_text(notice, charity, today),
+      needs_address: notice.family.address.is_empty(),
     })
   }
 

@@ -35,17 +35,17 @@ fn refused(exit_code: Int, message: Str) -> CommandResult {
 test "each run writes only what's new" with scenarios {
   in_new_office(() => {
     expect run_command(run_first).stdout == """
-      receipt-000001.txt: Ann, $10.00
-      receipt-000002.txt: Bob, $20.00
+      receipt-000001.txt: Ann, $10.00 (no address)
+      receipt-000002.txt: Bob, $20.00 (no address)
       Waiting for more gifts: Ann, $10.00 since 2026-12-01
       Waiting for more gifts: Bob, $20.00 since 2026-12-01
       Wrote 2 documents to outbox/0001
 
       """
     expect run_command(run_second).stdout == """
-      receipt-000003.txt: Ann, $15.00, replaces 000001
-      cancelled-000002.txt: Bob
-      thanks-000001-welcome.txt: Ann, $15.00
+      receipt-000003.txt: Ann, $15.00, replaces 000001 (no address)
+      cancelled-000002.txt: Bob (no address)
+      thanks-000001-welcome.txt: Ann, $15.00 (no address)
       Wrote 3 documents to outbox/0002
 
       """
@@ -91,8 +91,8 @@ test "a check from before the appeal gets its mail, if a real run saw it pending
 
     write_check("paid")
     expect run_command(run).stdout == """
-      receipt-000001.txt: Cy, $75.00
-      thanks-000001-welcome.txt: Cy, $75.00
+      receipt-000001.txt: Cy, $75.00 (no address)
+      thanks-000001-welcome.txt: Cy, $75.00 (no address)
       Wrote 2 documents to outbox/0001
 
       """
@@ -278,12 +278,12 @@ test "the settings decide what's combined, who has lapsed and who is called" wit
     )
 
     expect run_command("run gifts.csv --today 2026-12-12").stdout == """
-      receipt-000001.txt: Ann, $49.99
-      receipt-000002.txt: Bob, $10.00
-      receipt-000003.txt: Bob, $10.00
-      receipt-000004.txt: Cat, $50.00
-      thanks-000001-welcome-back.txt: Ann, $49.99
-      thanks-000002-thank-you.txt: Bob, $10.00
+      receipt-000001.txt: Ann, $49.99 (no address)
+      receipt-000002.txt: Bob, $10.00 (no address)
+      receipt-000003.txt: Bob, $10.00 (no address)
+      receipt-000004.txt: Cat, $50.00 (no address)
+      thanks-000001-welcome-back.txt: Ann, $49.99 (no address)
+      thanks-000002-thank-you.txt: Bob, $10.00 (no address)
       thanks-000003-call.txt: Cat, $50.00
       Waiting for more gifts: Bob, $10.00 since 2026-12-07
       Counted only as history: 2 gifts from before the appeal
