@@ -316,6 +316,110 @@ test "the register lists valid and cancelled receipts, and can't run a formula" 
   })
 }
 
+// Corrects the export, and returns what that day's run prints.
+fn run_at_desk(day: Int, corrections: [(Str, Str)]) -> Text {
+  var rows = text_of("november.csv")
+  for (was, now) in corrections { rows = rows.replace(was, now) }
+  write_file("november.csv", rows)
+
+  result = run_command("--office desk run november.csv --today 2026-11-{day}")
+  expect result.exit_code == 0
+  result.stdout
+}
+
+test "a week of corrections is kept in the office that --office names" with scenarios {
+  in_new_office(() => {
+    _ = run_command(run_first)
+    usual_receipts = run_command("receipts")
+
+    expect run_command(`--office desk init "Harbor Shelter" --appeal-start 2026-11-01`)
+      == CommandResult {
+        stdout: "The office is set up. Look over its settings.json before the first run.\n",
+      }
+
+    write_file(
+      "november.csv",
+      """
+        gift_id,date,amount,status,donor_id,name,address
+        g0,2019-05-01,20,paid,d1,Ann Lee,9 Old Rd
+        g1,2026-11-02,500,paid,d1,Ann Lee,1 Elm St
+        g2,2026-11-02,300,paid,d2,Bob Roe,2 Oak St
+        g3,2026-10-30,75,pending,d3,Cy Poe,3 Ash St
+        g4,2026-11-03,10,paid,d4,Di Fox,4 Fir St
+        g5,2026-11-03,40,paid,d5,Ed Kim,
+
+        """,
+    )
+
+    expect run_at_desk(10, []) == """
+      receipt-000001.txt: Ann Lee, $500.00
+      receipt-000002.txt: Bob Roe, $300.00
+      receipt-000003.txt: Di Fox, $10.00
+      receipt-000004.txt: Ed Kim, $40.00 (no address)
+      thanks-000001-welcome-back.txt: Ann Lee, $500.00
+      thanks-000002-welcome.txt: Bob Roe, $300.00
+      thanks-000003-welcome.txt: Di Fox, $10.00
+      thanks-000004-welcome.txt: Ed Kim, $40.00 (no address)
+      Counted only as history: 1 gift from before the appeal
+      Wrote 8 documents to outbox/0001
+
+      """
+    expect run_at_desk(11, [("75,pending", "75,paid")]) == """
+      receipt-000005.txt: Cy Poe, $75.00
+      thanks-000005-welcome.txt: Cy Poe, $75.00
+      Counted only as history: 1 gift from before the appeal
+      Wrote 2 documents to outbox/0002
+
+      """
+    expect run_at_desk(12, [("500,paid", "500,void"), ("40,paid", "40,bounced")]) == """
+      cancelled-000001.txt: Ann Lee
+      cancelled-000001-copy.txt: Ann Lee
+      cancelled-000004.txt: Ed Kim (no address)
+      Counted only as history: 1 gift from before the appeal
+      Wrote 3 documents to outbox/0003
+
+      """
+    expect run_at_desk(13, [("d2,Bob Roe", "d6,Flo Roe")]) == """
+      receipt-000006.txt: Flo Roe, $300.00, replaces 000002
+      cancelled-000002.txt: Bob Roe
+      Check the thanks for g2: was Bob Roe, $300.00; now Flo Roe, $300.00
+      Counted only as history: 1 gift from before the appeal
+      Wrote 2 documents to outbox/0004
+
+      """
+    expect run_at_desk(14, [
+      ("d3,Cy Poe,3 Ash St", "d7,CY POE,3 ASH ST"),
+      (",10,paid", ",10000,paid"),
+    ]) == """
+      receipt-000007.txt: CY POE, $75.00, replaces 000005
+      receipt-000008.txt: Di Fox, $10,000.00, replaces 000003
+      Check the thanks for g4: was Di Fox, $10.00; now Di Fox, $10,000.00
+      Counted only as history: 1 gift from before the appeal
+      Wrote 2 documents to outbox/0005
+
+      """
+    expect run_at_desk(15, []) == """
+      Counted only as history: 1 gift from before the appeal
+      Nothing to send
+
+      """
+
+    expect run_command("--office desk receipts").stdout == """
+      receipt,issued,donor_id,name,gift_id,date,amount,replaces,cancelled
+      000001,2026-11-10,d1,Ann Lee,g1,2026-11-02,500.00,,2026-11-12
+      000002,2026-11-10,d2,Bob Roe,g2,2026-11-02,300.00,,2026-11-13
+      000003,2026-11-10,d4,Di Fox,g4,2026-11-03,10.00,,2026-11-14
+      000004,2026-11-10,d5,Ed Kim,g5,2026-11-03,40.00,,2026-11-12
+      000005,2026-11-11,d3,Cy Poe,g3,2026-10-30,75.00,,2026-11-14
+      000006,2026-11-13,d6,Flo Roe,g2,2026-11-02,300.00,000002,
+      000007,2026-11-14,d7,CY POE,g3,2026-10-30,75.00,000005,
+      000008,2026-11-14,d4,Di Fox,g4,2026-11-03,10000.00,000003,
+
+      """
+    expect run_command("receipts") == usual_receipts
+  })
+}
+
 test "a dry run says what a real one would write, and writes nothing" with scenarios {
   in_new_office(() => {
     before = text_of("office/ledger.json")
