@@ -107,11 +107,13 @@ old receipt are only tested.
 - **Saving.** A real run that succeeds has saved the ledger that it worked out, if that has changed,
   even on a day with no mail. It stages its mail before that, and moves it to the outbox after. A dry
   run never reaches the code that saves a run or finishes an interrupted one.
+- **`--office`.** No command sets up or opens any office but the one that it names. The default's name,
+  and the paths inside an office, are only tested.
 
-**Only tested,** besides what's named above: reading the export's cells, passing on the settings and
-options, reading the ledger back and refusing an outdated one, the printed words and file name of every
-document, and surviving crashes and simultaneous runs. Generated appeals, with varied settings, are
-compared with plain models of the receipts, the letters and the notices, and are also run through the
-whole command.
+**Only tested,** besides what's named above: reading the export's cells, passing on the settings and the
+other options, reading the ledger back and refusing an outdated one, the printed words and file name of
+every document, the summary's "Check the thanks" lines and "(no address)" marks, and surviving crashes and
+simultaneous runs. Generated appeals, with varied settings, are compared with plain models of the receipts,
+the letters, the notices and the thanks to check, and are also run through the whole command.
 
 On 200,000 gifts, a run took 3 to 11 seconds, and one with nothing to send took 460 MB.

@@ -37,6 +37,21 @@ Options is cli.Cli { office as "--office DIR", command as "COMMAND" }
 Init is cli.Cli { appeal_start as "--appeal-start DATE" }
 Run is cli.Cli { today as "--today DATE" }
 
+// Every command makes or opens just the office that the command line asks for.
+claim before office.create(folder, _) {
+  last cli.read<Options>(_, _, _, _, _) returned options and options.asks_for(folder)
+}
+
+claim before office.open(folder) {
+  last cli.read<Options>(_, _, _, _, _) returned options and options.asks_for(folder)
+}
+
+spec fn Options.asks_for(self, folder: Path) -> Bool {
+  if @office is some(named) { folder == named.path() } else { folder == default_office() }
+}
+
+fn default_office() -> Path { "office" }
+
 fn init(folder: Path, name: charity.Name, options: Init) {
   office.create(folder, Charity { name, appeal_start: options.appeal_start })
   Console.print("The office is set up. Look over its settings.json before the first run.")
@@ -94,7 +109,7 @@ fn list_receipts(folder: Path) {
 
 fn main() -> u8 {
   options = cli.read<Options>("thanks") catch e { return cli.report(e) }
-  folder: Path = if options.office is some(named) { named.path() } else { "office" }
+  folder: Path = if options.office is some(named) { named.path() } else { default_office() }
   match options.command {
     :init(name, init_options) => init(folder, name, init_options)
     :run(file, run_options) => run(folder, file.path(), run_options)
