@@ -1,25 +1,7 @@
 # Notes
 
 ## Open questions
-- **Should a receipt wait for gifts that may follow?** The spec combines gifts made close together,
-  but also wants every standing gift on a receipt. So a receipt is issued on the first run that sees
-  its gift, and only the thank-you waits. One letter can cover several receipts.
-- **How does a merge show in the export?** The spec gives no format. A merge is taken to be a gift
-  whose `donor_id` has changed. That looks just like a gift that was entered under the wrong person,
-  so in both cases the new donor takes on the old one's history, and may miss a welcome. A merge that
-  voids the old gifts and enters them again under new ids isn't seen, and does bring a second welcome.
-- **Is anonymity a wish about one gift, or about the donor?** The safer reading is used: a donor with
-  any row marked anonymous is named in no memorial notice. Their duplicate record is named until it's
-  merged. Matching by name would hide that too, along with anyone who shares the name.
-- **Should staff check the honoree and the family before a notice goes?** They're printed as typed, so
-  "Joe ($50 from Ann)" reaches the family. Notices with a currency symbol could be held back.
-- **What does a gift that vanishes from the export mean?** The list only grows, so it's taken for a
-  cut-off or out-of-date file, and the run is refused until the user says that the gift is void. That's
-  only if it has a valid receipt. If a gift from before the appeal vanishes, its donor may be welcomed
-  as new. Those could be refused too, at the cost of exports that cover only recent years.
-- **Should a doubtful export be refused?** A misspelled `address` or `family_address` heading reads as
-  blank, so mail is written without addresses, and families are told again. A file that's cut off in the
-  last cell of its last new row is believed. Refusing these would also refuse some honest files.
+None.
 
 ## Rules that must always hold
 1. Every standing gift is on exactly one valid receipt, to the cent, made out to its donor. Nothing
@@ -28,13 +10,16 @@
    skipped or used twice.
 3. A family is never told how much was given, or the name of an anonymous donor.
 4. Nobody is welcomed twice, even when their records are merged.
-5. Every standing gift is thanked once: none is forgotten, and running again sends nothing again.
+5. Every standing gift is thanked once: none is forgotten or thanked twice, and running again sends
+   nothing again.
 6. A crash, or two runs at once, never loses a letter or a receipt, and never writes one twice.
 7. A gift that a real run has seen pending is on exactly one valid receipt whenever it stands.
 8. Whoever holds a cancelled receipt is told, by a notice in their name, or by a replacement to their
    own record or to their name and address.
 
 ## Other rules
+- A receipt is issued on the first run that sees its gift stand, and only the thank-you waits. So one
+  letter can cover several receipts.
 - A receipt is replaced when one of its gifts stops standing, or changes its amount, its date, its
   `donor_id` or its `name`. A new address replaces nothing.
 - Gifts share a receipt only if they are close together, come in the same run, and have the same
@@ -56,7 +41,8 @@
 - A call counts as a new donor's welcome. So does a welcome for a gift that later bounces.
 - Time away is counted from the donor's latest earlier gift that stands, or from the latest date that a
   letter thanked them for, if that's later. A call sheet's "given before" is always a gift that stands.
-- A merge can't be seen if none of the old record's gifts is still in the export.
+- A merge is a gift whose `donor_id` has changed, and the new donor takes on the old one's history. It
+  can't be seen if none of the old record's gifts is still in the export.
 - Mail goes to the address on the donor's latest payment that has one, even if it bounced or was
   refunded. A receipt is made out to the name on its own gifts, and a letter to the name on the latest
   payment. With no address, it's still written.
@@ -64,10 +50,13 @@
   "(no address)". A call sheet isn't mailed, so it's never marked.
 - A family is told of a gift once. If the honoree, or the family's name or address, is corrected in
   more than its capitals, they're told again. Those three are printed just as they were typed.
+- Anonymity is a wish about the donor, so one with any row marked anonymous is named in no memorial notice.
 - An anonymous mark can be corrected while its row is listed. If the row leaves the export still marked,
   its donor is anonymous for good, and so is anyone who takes over one of their gifts.
 - An amount with three places, such as 2.500, is refused, since its point may mark thousands.
 - One bad row refuses the whole export, as does a paid gift that's dated after today.
+- An export that has lost a gift on a valid receipt is taken to be cut off or out of date, and is refused
+  until the user says that the gift is void. Any other gift may leave the export.
 - A folder in the outbox counts as mail only if its name is a number and it has a summary.txt.
 - The export is believed. An older one that lists the same gifts undoes the corrections made since.
 - A ledger that's missing, damaged or older than the last mail stops the run. That mail is the latest

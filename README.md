@@ -21,6 +21,8 @@ that, a run checks it against office/last-batch.txt, so leave that file alone wh
 
 Read the summary before you mail a batch:
 - `(no address)` marks mail that was written without one. If it's on every line, check the export's headings.
+- `cancelled-000001-copy.txt` is the same notice for the address on the receipt, when the export now gives
+  another. Mail both.
 - `Check the thanks for g2: was Bob Roe, $300.00; now Flo Roe, $300.00` means that a gift was thanked,
   and has since moved to someone else or grown large enough for a call. No gift is thanked twice, so any
   further thanks are up to you. It's said only once.
@@ -60,8 +62,20 @@ It's the whole list so far, as UTF-8 CSV with a row for each gift. Other columns
 | `lapsed_months` | 18 | A donor who's been away at least this long is welcomed back |
 
 A pending gift is in the appeal whatever its date, and stays there once a real run has seen it pending.
-So an October check that clears in November gets its mail. **A gift that no run saw pending still goes by
-its date,** as does one that cleared before this office's ledger began to remember pending gifts.
+So an October check that clears in November gets its mail.
+
+## Limits
+- **A gift that no run saw pending still goes by its date,** so a check from before the appeal that's first
+  listed as `paid` gets no mail. Dry runs and refused runs don't count, and nor do those of a release that
+  didn't yet remember pending gifts.
+- A gift that was entered under the wrong person looks just like a merge, so its real donor may miss a welcome.
+- A merge that voids the old gifts and enters them again under new ids isn't seen, and brings a second welcome.
+- If a gift from before the appeal leaves the export, its donor may be welcomed as new.
+- An anonymous donor's duplicate record is named to families until it's merged.
+- The honoree and the family are printed as typed, so "Joe ($50 from Ann)" reaches the family.
+- A misspelled `address` or `family_address` heading reads as blank. The mail is marked `(no address)`, and
+  families who had been told are told again.
+- A file that's cut off in the last cell of its last new row is believed.
 
 ## How sure it is
 Most of the claims are on `Ledger.advance`, in src/ledger.stet. They start from the gifts that were
