@@ -12,10 +12,15 @@ None.
 4. Nobody is welcomed twice, even when their records are merged.
 5. Every standing gift is thanked once: none is forgotten or thanked twice, and running again sends
    nothing again.
-6. A crash, or two runs at once, never loses a letter or a receipt, and never writes one twice.
+6. A crash, or two runs at once, never loses a letter, a receipt or a statement, and never writes one twice.
 7. A gift that a real run has seen pending is on exactly one valid receipt whenever it stands.
 8. Whoever holds a cancelled receipt is told, by a notice in their name, or by a replacement to their
    own record or to their name and address.
+9. After every run, each standing gift of an open year is on exactly one valid statement, its donor's, to
+   the cent. A valid statement lists nothing else, and cites only valid receipts.
+10. No statement is ever altered, no statement number is skipped or used twice, and running again sends no
+    statement again.
+11. Whoever holds a cancelled statement is told, as in rule 8.
 
 ## Other rules
 - A receipt is issued on the first run that sees its gift stand, and only the thank-you waits. So one
@@ -46,8 +51,8 @@ None.
 - Mail goes to the address on the donor's latest payment that has one, even if it bounced or was
   refunded. A receipt is made out to the name on its own gifts, and a letter to the name on the latest
   payment. With no address, it's still written.
-- The summary line of a receipt, cancellation, letter or memorial notice that has no address ends with
-  "(no address)". A call sheet isn't mailed, so it's never marked.
+- The summary line of a receipt, statement, cancellation, letter or memorial notice that has no address ends
+  with "(no address)". A call sheet isn't mailed, so it's never marked.
 - A family is told of a gift once. If the honoree, or the family's name or address, is corrected in
   more than its capitals, they're told again. Those three are printed just as they were typed.
 - Anonymity is a wish about the donor, so one with any row marked anonymous is named in no memorial notice.
@@ -55,9 +60,25 @@ None.
   its donor is anonymous for good, and so is anyone who takes over one of their gifts.
 - An amount with three places, such as 2.500, is refused, since its point may mark thousands.
 - One bad row refuses the whole export, as does a paid gift that's dated after today.
-- An export that has lost a gift on a valid receipt is taken to be cut off or out of date, and is refused
-  until the user says that the gift is void. Any other gift may leave the export.
+- An export that has lost a gift on a valid receipt or statement is taken to be cut off or out of date, and is
+  refused until the user says that the gift is void. Any other gift may leave the export.
 - A folder in the outbox counts as mail only if its name is a number and it has a summary.txt.
 - The export is believed. An older one that lists the same gifts undoes the corrections made since.
 - A ledger that's missing, damaged or older than the last mail stops the run. That mail is the latest
   in the outbox, or the one that last-batch.txt names, so restoring a whole old office isn't noticed.
+- `--statements YEAR` needs a year before today's, even if it's open already. Otherwise the run exits with 2
+  and changes nothing, so it doesn't finish an interrupted run either. The option may be repeated.
+- An open year stays open. A dry or refused run opens none.
+- For each open year, each `donor_id` with standing gifts dated in it has one statement of them all, even
+  those from before the appeal. Those still get no receipt or letter, and a statement is no thanks or welcome.
+- A statement's lines go by date and then `gift_id`, and each cites its gift's valid receipt as of the end of
+  the run, if it has one. It's made out to the name on its last line, at the donor's usual address.
+- Statements are numbered from S000001, in each run by year and then `donor_id`. Ids are compared as text.
+- A statement is cancelled when its lines or its name would now be different, even if only in the receipt
+  that a line cites. A new address, or a gift in another year, replaces nothing.
+- A new statement replaces its donor's latest one for that year, even if that was cancelled earlier, and any
+  of that year that this run cancelled and that had one of its gifts.
+- A cancelled statement's notice has the same rules as a receipt's for its address, its copy, and when a
+  replacement spares it. It gives the statement's number and year, and no other donor or statement.
+- In the summary, new statements follow the memorial notices, and then come the notices of cancelled ones,
+  each in order of number.
