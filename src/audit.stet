@@ -134,12 +134,12 @@ fn valid_entries(all: [Receipt]) -> List<Entry> {
   entries
 }
 
-fn tally(entries: [Entry]) -> Map<Entry, Int> {
-  claim every wanted: Entry {
+pub fn tally<T: Key + Copy>(entries: [T]) -> Map<T, Int> {
+  claim every wanted: T {
     (result.get(wanted) else 0) == entries.count(entry => entry == wanted)
   }
 
-  var times = Map<Entry, Int>()
+  var times = Map<T, Int>()
   for next in entries { times.increment(next) }
 
   times
