@@ -1,27 +1,42 @@
-// Makes sure that whoever holds a cancelled receipt hears of it.
+// Makes sure that whoever holds a cancelled receipt or statement hears of it.
+import time { Year }
 import unicode
 import ./contacts { Contacts }
-import ./gifts { Addressee }
+import ./gifts { Addressee, DonorId }
 import ./receipts { Number, Receipt }
+import ./statements { Statement }
 
 // It doesn't name the donor on a replacement, who may be a stranger to this one.
 pub data Cancellation {
   number: Number,
   to: Addressee,
   replaced_by: List<Number>,
-  is_copy: Bool = false,  // It repeats the notice before it, for the address on the receipt.
+  is_copy: Bool = false,  // It repeats the notice before it, for the address on the paper.
 }
 
-// A replacement says what it cancels, so a holder who's getting one needs no separate notice.
+pub data StatementCancellation { year: Year, notice: Cancellation }
+
+// As much of a receipt or a statement as it takes to tell its holder.
+data Paper { number: Number, donor: DonorId, addressee: Addressee }
+
+fn Paper.of_receipt(receipt: Receipt) -> Paper {
+  Paper { number: receipt.number, donor: receipt.donor, addressee: receipt.addressee }
+}
+
+fn Paper.of_statement(statement: Statement) -> Paper {
+  Paper { number: statement.number, donor: statement.donor, addressee: statement.addressee }
+}
+
 pub fn owed(before: [Receipt], after: [Receipt], contacts: Contacts) -> List<Cancellation> {
   // The holder of each receipt that this run cancelled gets a notice, or a replacement.
   claim every at, was in before {
     if was.cancelled is none and after[at].cancelled is not none {
       (any notice in result {
-        notice.number == was.number and is_for_holder(notice, was, contacts)
+        notice.number == was.number and is_for_holder(notice, Paper.of_receipt(was), contacts)
       })
         or any new in after[before.size..] {
-          new.replaces == was.number and reaches_holder(new, was, contacts)
+          new.replaces == was.number
+            and reaches_holder(Paper.of_receipt(new), Paper.of_receipt(was), contacts)
         }
     }
   }
@@ -49,45 +64,118 @@ pub fn owed(before: [Receipt], after: [Receipt], contacts: Contacts) -> List<Can
   var notices = List<Cancellation>()
   for at, was in before {
     if not was.is_valid() or after[at].is_valid() { continue }
-    holder = Addressee { name: was.addressee.name, address: holders_address(was, contacts) }
-    successors = replacements.get(was.number) else []
-    if successors.any(new => new.donor == was.donor or is_same_person(new.addressee, holder)) {
-      continue
-    }
-
-    notice = Cancellation {
-      number: was.number,
-      to: holder,
-      replaced_by: successors.map(new => new.number),
-    }
-
-    notices.push(notice)
-
-    // The export can't say which of two addresses is the right one.
-    printed = was.addressee.address
-    if not printed.is_empty() and not is_same_place(holder.address, printed) {
-      notices.push(Cancellation { ..notice, to: was.addressee, is_copy: true })
-    }
+    successors = (replacements.get(was.number) else []).map(new => Paper.of_receipt(new))
+    notices.append(notices_for(Paper.of_receipt(was), successors, contacts))
   }
 
   notices
 }
 
-spec fn is_for_holder(notice: Cancellation, was: Receipt, contacts: Contacts) -> Bool {
+pub fn owed_for_statements(
+  before: [Statement],
+  after: [Statement],
+  contacts: Contacts,
+) -> List<StatementCancellation> {
+  // The holder of each statement that this run cancelled gets a notice, or a replacement.
+  claim every at, was in before {
+    if was.cancelled is none and after[at].cancelled is not none {
+      (any sent in result {
+        sent.notice.number == was.number
+          and sent.year == was.year
+          and is_for_holder(sent.notice, Paper.of_statement(was), contacts)
+      })
+        or any new in after[before.size..] {
+          new.replaces.has(was.number)
+            and reaches_holder(Paper.of_statement(new), Paper.of_statement(was), contacts)
+        }
+    }
+  }
+
+  // Wherever else a notice goes, one goes to the address that its statement was sent to.
+  claim every sent in result {
+    any was in before {
+      was.number == sent.notice.number
+        and (was.addressee.address == "" or any other in result {
+          other.notice.number == was.number
+            and other.notice.to.name == was.addressee.name
+            and is_same_place(other.notice.to.address, was.addressee.address)
+        })
+    }
+  }
+
+  // Nobody is told to stop using any other statement.
+  claim every sent in result {
+    any at, was in before {
+      sent.notice.number == was.number and was.cancelled is none and after[at].cancelled is not none
+    }
+  }
+
+  replacements = by_replaced(after[before.size..])
+  var owing = List<StatementCancellation>()
+  for at, was in before {
+    if not was.is_valid() or after[at].is_valid() { continue }
+    notices = notices_for(Paper.of_statement(was), replacements.get(was.number) else [], contacts)
+    owing.append(notices.map(notice => StatementCancellation { year: was.year, notice }))
+    prove every notice in notices { owing.has(StatementCancellation { year: was.year, notice }) }
+  }
+
+  owing
+}
+
+// For each statement that's replaced, those that replace it.
+fn by_replaced(new: [Statement]) -> Map<Number, List<Paper>> {
+  claim every number: Number {
+    every paper in result.get(number) else [] {
+      any statement in new {
+        statement.replaces.has(number) and paper == Paper.of_statement(statement)
+      }
+    }
+  }
+
+  var replacements = Map<Number, List<Paper>>()
+  for statement in new {
+    for number in statement.replaces {
+      replacements.get_or_insert(number, []).push(Paper.of_statement(statement))
+    }
+  }
+
+  replacements
+}
+
+// A replacement says what it cancels, so a holder who's getting one needs no separate notice.
+fn notices_for(was: Paper, successors: [Paper], contacts: Contacts) -> List<Cancellation> {
+  holder = Addressee { name: was.addressee.name, address: holders_address(was, contacts) }
+  if successors.any(new => new.donor == was.donor or is_same_person(new.addressee, holder)) {
+    return []
+  }
+
+  notice = Cancellation {
+    number: was.number,
+    to: holder,
+    replaced_by: successors.map(new => new.number),
+  }
+
+  // The export can't say which of two addresses is the right one.
+  printed = was.addressee.address
+  if printed.is_empty() or is_same_place(holder.address, printed) { return [notice] }
+  [notice, Cancellation { ..notice, to: was.addressee, is_copy: true }]
+}
+
+spec fn is_for_holder(notice: Cancellation, was: Paper, contacts: Contacts) -> Bool {
   notice.to.name == was.addressee.name and notice.to.address == holders_address(was, contacts)
 }
 
 // It goes to the holder's own record, or to their name and address.
-spec fn reaches_holder(new: Receipt, was: Receipt, contacts: Contacts) -> Bool {
+spec fn reaches_holder(new: Paper, was: Paper, contacts: Contacts) -> Bool {
   new.donor == was.donor
     or (unicode.name_key(new.addressee.name) == unicode.name_key(was.addressee.name)
       and is_same_place(new.addressee.address, holders_address(was, contacts)))
 }
 
 // The export may no longer have the donor, or the gift that gave their address.
-fn holders_address(receipt: Receipt, contacts: Contacts) -> Text {
-  current = contacts.get(receipt.donor)?.addressee.address else ""
-  if current.is_empty() { receipt.addressee.address } else { current }
+fn holders_address(paper: Paper, contacts: Contacts) -> Text {
+  current = contacts.get(paper.donor)?.addressee.address else ""
+  if current.is_empty() { paper.addressee.address } else { current }
 }
 
 fn is_same_person(one: Addressee, other: Addressee) -> Bool {
