@@ -1,9 +1,9 @@
 // All that's remembered between runs, and the day's step from one ledger to the next.
 import json { Json }
-import time { Date }
+import time { Date, Year }
 import ./anonymity { Anonymity }
 import ./audit
-import ./cancellations { Cancellation }
+import ./cancellations { Cancellation, StatementCancellation }
 import ./charity { Charity }
 import ./contacts { Contacts }
 import ./corrections { Correction }
@@ -13,6 +13,8 @@ import ./gifts {
 import ./letters { Letter, Memory, Rows, times_in }
 import ./memorials { Notice, Told, Tribute }
 import ./receipts { Receipt }
+import ./statement_audit
+import ./statements { Statement }
 
 pub data Ledger {
   batches: Size = 0,  // How many folders of mail have been written.
@@ -21,13 +23,20 @@ pub data Ledger {
   families_told: Set<Told> = Set(),
   anonymity: Anonymity = Anonymity {},
   seen_pending: Set<GiftId> = Set(),  // The gifts that were pending on any earlier run.
+  open_years: Set<Year> = Set(),      // The years whose statements are kept true.
+  statements: List<Statement> = [],
 }
 
 pub Ledger is Json { is_saved = true }
 
 pub fn Ledger.new() -> Ledger { Ledger { letters: Memory() } }
 
-pub data Day { today: Date, may_wait: Bool = true, missing_are_void: Bool = false }
+pub data Day {
+  today: Date,
+  may_wait: Bool = true,
+  missing_are_void: Bool = false,
+  years_to_open: List<Year> = [],
+}
 
 // What a run has to send, and what it has to tell the staff.
 pub data Work {
@@ -36,6 +45,8 @@ pub data Work {
   letters: List<Letter>,
   waiting: List<List<Gift>>,
   notices: List<Notice>,
+  statements: List<Statement>,
+  statement_cancellations: List<StatementCancellation>,
   thanks_to_check: List<Correction>,
   memorials_without_family: List<GiftId>,
   gifts_before_appeal: Size,
@@ -44,10 +55,10 @@ pub data Work {
 
 pub data Outcome { ledger: Ledger, work: Work }
 
-pub type Refusal = missing_gifts(List<GiftId>) | failed_audit
+pub type Refusal = missing_gifts(List<GiftId>) | failed_audit | failed_statement_audit
 
-// Rules 1 to 5 of NOTES.md are claimed here, since this is what main calls. The claims cover the
-// receipts, the welcomes, the thanks and the memorial notices, in that order.
+// Most rules of NOTES.md are claimed here, since this is what main calls. The claims cover the
+// receipts, the welcomes, the thanks, the memorial notices and the statements, in that order.
 pub fn Ledger.advance(self, export: [Gift], charity: Charity, day: Day) -> Outcome {
   // Receipts that fail the audit never leave this function.
   claim if succeeds {
@@ -226,8 +237,61 @@ pub fn Ledger.advance(self, export: [Gift], charity: Charity, day: Day) -> Outco
     }
   }
 
-  // Receipts are looked up by number, so a ledger that has had one cut out can't be used.
+  // An open year stays open, and only those that were asked for are opened.
+  claim if succeeds {
+    every year: Year {
+      result.ledger.open_years.has(year) == (@open_years.has(year) or day.years_to_open.has(year))
+    }
+  }
+
+  // Statements that fail their audit never leave this function.
+  claim if succeeds {
+    statement_audit.passes(
+      @statements, result.ledger.statements, result.ledger.open_years, export,
+      result.ledger.receipts,
+    )
+  }
+
+  // Every standing gift of an open year is on exactly one valid statement, in the appeal or not.
+  claim if succeeds {
+    every gift in export {
+      if gift.status == :paid and gift.amount > 0 and result.ledger.open_years.has(gift.date.year) {
+        statement_audit.times_stated(gift, result.ledger.statements) == 1
+      }
+    }
+  }
+
+  // A valid statement lists nothing else, and cites only receipts that are valid after this run.
+  claim if succeeds {
+    every statement in result.ledger.statements {
+      every line in statement.lines {
+        if statement.cancelled is none {
+          statement_audit.is_true(statement, line, export)
+            and if line.receipt is some(number) {
+              statement_audit.is_valid_for(number, line.gift, result.ledger.receipts)
+            }
+        }
+      }
+    }
+  }
+
+  // The statements to print are the new ones that were audited, and the holders of those that were
+  // cancelled are told.
+  claim if succeeds {
+    result.work.statements == result.ledger.statements[@statements.size..]
+      and result.work.statement_cancellations == cancellations.owed_for_statements(
+        @statements,
+        result.ledger.statements,
+        Contacts(export),
+      )
+  }
+
+  // Receipts and statements are looked up by number, so a ledger that has had one cut out can't be
+  // used.
   if not audit.keeps_history([], @receipts) { fail Refusal.failed_audit }
+  if not statement_audit.keeps_history(@statements, @statements) {
+    fail Refusal.failed_statement_audit
+  }
 
   missing = @missing_from(export)
   if not missing.is_empty() and not day.missing_are_void { fail Refusal.missing_gifts(missing) }
@@ -236,6 +300,12 @@ pub fn Ledger.advance(self, export: [Gift], charity: Charity, day: Day) -> Outco
   gifts = @split(export, charity)
   all = receipts.reconcile(@receipts, gifts.appeal, contacts, charity.combine_days, day.today)
   if not audit.passes(@receipts, all, gifts.appeal) { fail Refusal.failed_audit }
+
+  open_years = @open_years.union(Set.of(day.years_to_open))
+  stated = statements.reconcile(@statements, open_years, export, all, contacts, day.today)
+  if not statement_audit.passes(@statements, stated, open_years, export, all) {
+    fail Refusal.failed_statement_audit
+  }
 
   var memory = @letters, families_told = @families_told
   owed = memory.take_owed(gifts, charity, day.today, day.may_wait)
@@ -275,6 +345,8 @@ pub fn Ledger.advance(self, export: [Gift], charity: Charity, day: Day) -> Outco
     letters: owed.letters,
     waiting: owed.waiting,
     notices,
+    statements: copy stated[@statements.size..],
+    statement_cancellations: cancellations.owed_for_statements(@statements, stated, contacts),
     thanks_to_check: corrections.to_check(
       @receipts,
       new,
@@ -295,6 +367,8 @@ pub fn Ledger.advance(self, export: [Gift], charity: Charity, day: Day) -> Outco
       families_told,
       anonymity: wishes,
       seen_pending: @seen_pending.union(Set.of(pending)),
+      open_years,
+      statements: stated,
     },
     work,
   }

@@ -128,6 +128,27 @@ test "a ledger that has lost a receipt stops the run" {
   expect ledger.advance(rows, shelter(), Day { today: day(2) }) fails :failed_audit
 }
 
+fn opening_2026() -> Day { Day { today: day(40), years_to_open: [2026] } }
+
+test "an open year stays open, even if it had no gifts when it was opened" {
+  opened = Ledger().advance([], shelter(), opening_2026()).ledger
+  work = opened.advance([anns()], shelter(), Day { today: day(41) }).work
+  expect work.statements.map(statement => statement.lines)
+    == [[statements.Line { gift: "a", date: day(1), amount: 10, receipt: 1 }]]
+}
+
+test "a ledger that has lost a statement, or has one twice, stops the run" {
+  rows = [anns(), gift("b", "bob", 1, 20)]
+  var ledger = Ledger().advance(rows, shelter(), opening_2026()).ledger
+  if each(true, false) {
+    _ = ledger.statements.remove(0)
+  } else {
+    ledger.statements.push(Statement { ..ledger.statements[0], number: 3 })
+  }
+
+  expect ledger.advance(rows, shelter(), opening_2026()) fails :failed_statement_audit
+}
+
 fn anonymous_bounce() -> Gift { Gift { ..anns(), status: :bounced, is_anonymous: true } }
 
 fn names_told(exports: [List<Gift>]) -> List<List<Text>> {
@@ -151,7 +172,7 @@ test "a row that was marked anonymous by mistake can be corrected while it's lis
   expect names_told([[anonymous_bounce()], [unmarked], [for_joe]]) == [["Name of ann"]]
 }
 
-test "a ledger from before anonymity or pending gifts were remembered is still read" {
+test "a ledger from before anonymity, pending gifts or statements were remembered is still read" {
   saved =
     `{"batches":0,"receipts":[],"letters":{"sent":[],"known":{},"owners":{}},"families_told":[]}`
   expect json.decode_saved<Ledger>(saved) == Ledger()

@@ -121,6 +121,9 @@ fn main() -> u8 {
       ledger.Refusal(:failed_audit) => report(2, [
         "the receipts failed their audit, so nothing was written. Was ledger.json edited?",
       ])
+      ledger.Refusal(:failed_statement_audit) => report(2, [
+        "the statements failed their audit, so nothing was written. Was ledger.json edited?",
+      ])
       office.Problem(problem) => report(2, [office_message(problem)])
       io.Error(failure) => report(2, [failure.unquoted()])
       zone.UnknownZone(unknown) => report(2, ["{unknown}"])

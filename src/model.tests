@@ -10,7 +10,7 @@ import ./receipts { Line, Receipt }
 import ./samples { day }
 import ./story { Event, Settings, before_the_appeal }
 
-fn is_paid(row: Gift) -> Bool { row.status == :paid and row.amount.units > 0 }
+pub fn is_paid(row: Gift) -> Bool { row.status == :paid and row.amount.units > 0 }
 
 type Model {
   charity: Charity,
@@ -116,7 +116,7 @@ test "the letters are those of a plain model" (settings: Settings, events: List<
 }
 
 // The address on the donor's latest payment that has one, or else on any of their rows.
-fn address_of(donor: Str, rows: [Gift]) -> Text? {
+pub fn address_of(donor: Str, rows: [Gift]) -> Text? {
   own = rows.filter(row => row.donor == donor and row.addressee.address != "").reversed()
   payments = own.filter(row => is_paid(row) or row.status == :bounced or row.status == :refunded)
   latest = payments.max_by(row => row.date) else own.max_by(row => row.date)

@@ -1,4 +1,5 @@
 // Generated stories of an appeal. There are few donors and gifts, so that events often overlap.
+import time { Year }
 import ./charity { Charity }
 import ./gifts { Addressee, Gift, Memorial, Status }
 import ./money { Money }
@@ -23,6 +24,14 @@ pub table Dedication | honoree: Str | family: Str {
   toms_joe           | "Joe"        | "Tom"
 }
 
+// Only main asks that a year be over, so the ledger's tests may open the story's own.
+pub table Opening | year: Year {
+  mistyped        | 2016
+  last_year       | 2025
+  this_year       | 2026
+  next_year       | 2027
+}
+
 pub type Event =
   | give(Donor, Cents, days_ago: Days)
   | set_status(Pick, Status)
@@ -41,6 +50,7 @@ pub type Event =
   | clear_checks
   | refile(Pick, under: Donor)
   | retype_in_capitals(Pick)
+  | open_year(Opening)
 
 pub table Lapse | months: Size {
   usual         | 18
@@ -75,11 +85,11 @@ pub fn before_the_appeal() -> List<Gift> {
   ]
 }
 
-pub data Export { day: Int, rows: List<Gift> }
+pub data Export { day: Int, rows: List<Gift>, opens: List<Year> = [] }
 
 // The export on each day that the command is run. The story begins just before the year's end.
 pub fn exports(events: [Event]) -> List<Export> {
-  var today = 28, vanished = Set<Text>()
+  var today = 28, vanished = Set<Text>(), opens = List<Year>()
   var rows: List<Gift> = [in_memory("Joe", gift("g0", "ann", 27, 10)), gift("g1", "bob", 28, 20)]
   var found: List<Export> = [Export { day: today, rows }]
   for event in events + [Event.run_after(0)] {
@@ -106,8 +116,10 @@ pub fn exports(events: [Event]) -> List<Export> {
       }
       :run_after(days) => {
         today += days
-        found.push(Export { day: today, rows: rows.filter(row => not vanished.has(row.id)) })
+        listed = rows.filter(row => not vanished.has(row.id))
+        found.push(Export { day: today, rows: listed, opens: replace(edit opens, []) })
       }
+      :open_year(opening) => opens.push(opening.year)
       :correct_name(pick) => rows[pick % rows.size].addressee.name += " Jr"
       :retype_in_capitals(pick) => {
         edit to = rows[pick % rows.size].addressee

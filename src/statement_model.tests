@@ -1,0 +1,161 @@
+// Follows generated appeals through the ledger, beside a slow and obvious account of statements.
+import time { Date, Year }
+import ./batch
+import ./cancellations { Cancellation, StatementCancellation }
+import ./gifts { Addressee, Gift }
+import ./ledger { Day, Ledger, Work }
+import ./model { address_of, is_paid }
+import ./receipts { Receipt }
+import ./samples { day }
+import ./statements { Line, Statement }
+import ./story { Donor, Event, Opening, Settings, before_the_appeal }
+
+// A year is open from the first run on, so that most events have a statement to disturb.
+fn runs(first: Opening, events: [Event]) -> List<(List<Gift>, Day)> {
+  var found = List<(List<Gift>, Day)>()
+  for export in story.exports(events) {
+    years_to_open = if found.is_empty() { [first.year] } else { export.opens }
+    run = Day { today: day(export.day), missing_are_void: true, years_to_open }
+    found.push((before_the_appeal() + export.rows, run))
+  }
+
+  found
+}
+
+fn gifts_of(donor: Str, year: Year, rows: [Gift]) -> List<Gift> {
+  own = rows.filter(row => row.donor == donor and row.date.year == year and is_paid(row))
+  own.sorted_by(row => "{row.date} {row.id}")
+}
+
+fn lines_for(given: [Gift], receipts: [Receipt]) -> List<Line> {
+  given.map(row => {
+    receipt = receipts.first_where(
+      each => each.cancelled is none and each.lines.any(line => line.gift == row.id)
+    )
+    Line { gift: row.id, date: row.date, amount: row.amount, receipt: receipt?.number }
+  })
+}
+
+type Model { years: List<Year> = [], all: List<Statement> = [] }
+
+// Returns the statements that are cancelled.
+fn Model.cancel(edit self, rows: [Gift], receipts: [Receipt], today: Date) -> List<Statement> {
+  var cancelled = List<Statement>()
+  for edit held in @all {
+    given = gifts_of(held.donor, held.year, rows)
+    is_same = held.lines == lines_for(given, receipts)
+      and given.last()?.addressee.name == held.addressee.name
+    if held.cancelled is none and not is_same {
+      held.cancelled = today
+      cancelled.push(held)
+    }
+  }
+
+  cancelled
+}
+
+// Returns the new statements.
+fn Model.issue(
+  edit self,
+  rows: [Gift],
+  receipts: [Receipt],
+  cancelled: [Statement],
+  today: Date,
+) -> List<Statement> {
+  var new = List<Statement>()
+  for year in @years.sorted() {
+    for donor in Donor.all.map(each => each.name).sorted() {
+      given = gifts_of(donor, year, rows)
+      last = given.last() else continue
+      own = @all.filter(held => held.donor == donor and held.year == year)
+      if own.any(held => held.cancelled is none) { continue }
+
+      replaced = @all.filter(held => {
+        had_a_gift = held.lines.any(line => given.any(row => row.id == line.gift))
+        own.last() == held or (held.year == year and cancelled.has(held) and had_a_gift)
+      })
+
+      new.push(Statement {
+        number: @all.size + new.size + 1,
+        year,
+        issued: today,
+        donor,
+        addressee: Addressee {
+          name: last.addressee.name,
+          address: address_of(donor, rows) else "",
+        },
+        lines: lines_for(given, receipts),
+        replaces: replaced.map(held => held.number),
+      })
+    }
+  }
+
+  @all.extend(new)
+  new
+}
+
+fn notices_for(held: Statement, new: [Statement], rows: [Gift]) -> List<StatementCancellation> {
+  printed = held.addressee.address
+  home = address_of(held.donor, rows) else printed
+  successors = new.filter(each => each.replaces.has(held.number))
+  for each in successors {
+    is_to_them = each.addressee.name.lower_ascii() == held.addressee.name.lower_ascii()
+    is_to_home = home != "" and each.addressee.address.lower_ascii() == home.lower_ascii()
+    if each.donor == held.donor or (is_to_them and is_to_home) { return [] }
+  }
+
+  notice = Cancellation {
+    number: held.number,
+    to: Addressee { name: held.addressee.name, address: home },
+    replaced_by: successors.map(each => each.number),
+  }
+
+  var notices: List<Cancellation> = [notice]
+  if printed != "" and home.lower_ascii() != printed.lower_ascii() {
+    notices.push(Cancellation { ..notice, to: held.addressee, is_copy: true })
+  }
+
+  notices.map(each => StatementCancellation { year: held.year, notice: each })
+}
+
+test "the statements and their cancellations are those of a plain model" (
+  settings: Settings,
+  events: List<Event>,
+) {
+  shelter = settings.charity()
+  var ledger = Ledger(), plain = Model {}
+  for (rows, run) in runs(:this_year, events) {
+    outcome = ledger.advance(rows, shelter, run)
+    ledger = outcome.ledger
+
+    for year in run.years_to_open { plain.years.push_unique(year) }
+    cancelled = plain.cancel(rows, ledger.receipts, run.today)
+    new = plain.issue(rows, ledger.receipts, cancelled, run.today)
+    expect ledger.statements == plain.all and outcome.work.statements == new
+    expect outcome.work.statement_cancellations
+      == cancelled.flat_map(held => notices_for(held, new, rows))
+
+    again = ledger.advance(rows, shelter, run)
+    expect again.ledger == ledger and again.work.statement_cancellations.is_empty()
+  }
+}
+
+test "opening a year changes no other mail, and nothing else that's remembered" (
+  settings: Settings,
+  first: Opening,
+  events: List<Event>,
+) {
+  shelter = settings.charity()
+  var opened = Ledger(), never_opened = Ledger()
+  for (rows, run) in runs(first, events) {
+    one = opened.advance(rows, shelter, run)
+    other = never_opened.advance(rows, shelter, Day { ..run, years_to_open: [] })
+    opened = one.ledger
+    never_opened = other.ledger
+
+    expect Ledger { ..opened, open_years: Set(), statements: [] } == never_opened
+    others = Work { ..one.work, statements: [], statement_cancellations: [] }
+    expect batch.prepare(others, shelter, run.today)
+      == batch.prepare(other.work, shelter, run.today)
+  }
+}
