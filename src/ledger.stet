@@ -55,7 +55,12 @@ pub data Work {
 
 pub data Outcome { ledger: Ledger, work: Work }
 
-pub type Refusal = missing_gifts(List<GiftId>) | failed_audit | failed_statement_audit
+// The gifts that an export has lost. One that's on a receipt and a statement is only `receipted`.
+pub data Missing { receipted: List<GiftId> = [], stated: List<GiftId> = [] }
+
+fn Missing.is_empty(self) -> Bool { @receipted.is_empty() and @stated.is_empty() }
+
+pub type Refusal = missing_gifts(Missing) | failed_audit | failed_statement_audit
 
 // Most rules of NOTES.md are claimed here, since this is what main calls. The claims cover the
 // receipts, the welcomes, the thanks, the memorial notices and the statements, in that order.
@@ -284,6 +289,17 @@ pub fn Ledger.advance(self, export: [Gift], charity: Charity, day: Day) -> Outco
         result.ledger.statements,
         Contacts(export),
       )
+  }
+
+  // An export that has lost a gift on a valid statement is refused, just as for a receipt.
+  claim if succeeds and not day.missing_are_void {
+    every statement in @statements {
+      every line in statement.lines {
+        if statement.cancelled is none {
+          any gift in export { gift.id == line.gift }
+        }
+      }
+    }
   }
 
   // Receipts and statements are looked up by number, so a ledger that has had one cut out can't be
@@ -519,9 +535,9 @@ pub proof fn notices_hide_amounts_and_anonymous_donors(
   prove ledger.tributes(one, charity) == ledger.tributes(other, charity)
 }
 
-// The gifts that are on a valid receipt, but not in the export.
-fn Ledger.missing_from(self, export: [Gift]) -> List<GiftId> {
-  claim result.is_empty() == every receipt in @receipts {
+// The gifts that are on a valid receipt or statement, but not in the export.
+fn Ledger.missing_from(self, export: [Gift]) -> Missing {
+  claim result.receipted.is_empty() == every receipt in @receipts {
     every line in receipt.lines {
       if receipt.cancelled is none {
         any gift in export { gift.id == line.gift }
@@ -529,16 +545,35 @@ fn Ledger.missing_from(self, export: [Gift]) -> List<GiftId> {
     }
   }
 
-  listed = Set.of(export.map(gift => gift.id))
-  var missing = List<GiftId>()
-  for receipt in @receipts {
-    if not receipt.is_valid() { continue }
-    for line in receipt.lines {
-      if not listed.has(line.gift) { missing.push(line.gift) }
+  claim if result.receipted.is_empty() {
+    result.stated.is_empty() == every statement in @statements {
+      every line in statement.lines {
+        if statement.cancelled is none {
+          any gift in export { gift.id == line.gift }
+        }
+      }
     }
   }
 
-  missing
+  listed = Set.of(export.map(gift => gift.id))
+  var receipted = List<GiftId>()
+  for receipt in @receipts {
+    if not receipt.is_valid() { continue }
+    for line in receipt.lines {
+      if not listed.has(line.gift) { receipted.push(line.gift) }
+    }
+  }
+
+  named = Set.of(receipted)
+  var stated = List<GiftId>()
+  for statement in @statements {
+    if not statement.is_valid() { continue }
+    for line in statement.lines {
+      if not listed.has(line.gift) and not named.has(line.gift) { stated.push(line.gift) }
+    }
+  }
+
+  Missing { receipted, stated }
 }
 
 // A gift that's pending, has been pending or has had a receipt is in the appeal, whatever its date.

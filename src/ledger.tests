@@ -93,7 +93,7 @@ test "a replacement that reaches the holder is notice enough" {
 }
 
 test "an export that has lost a gift is refused, unless the gift is declared void" {
-  expect last_work([[anns()], []]) fails :missing_gifts(["a"])
+  expect last_work([[anns()], []]) fails :missing_gifts(Missing { receipted: ["a"], stated: [] })
   expect last_work([[anns()], []], missing_are_void: true).cancellations == told_to_ann([])
   expect last_work([[anns()], [Gift { ..anns(), status: :void }], []]).cancellations.is_empty()
 }
@@ -135,6 +135,26 @@ test "an open year stays open, even if it had no gifts when it was opened" {
   work = opened.advance([anns()], shelter(), Day { today: day(41) }).work
   expect work.statements.map(statement => statement.lines)
     == [[statements.Line { gift: "a", date: day(1), amount: 10, receipt: 1 }]]
+}
+
+test "an export that has lost a gift on a valid statement is refused, and names each gift once" {
+  history = gift("h", "ann", 0, 5)
+  ledger = Ledger().advance([history, anns()], shelter(), opening_2026()).ledger
+  later = Day { today: day(41) }
+  expect ledger.advance([anns()], shelter(), later) fails :missing_gifts(Missing {
+    receipted: [],
+    stated: ["h"],
+  })
+
+  expect ledger.advance([], shelter(), later) fails :missing_gifts(Missing {
+    receipted: ["a"],
+    stated: ["h"],
+  })
+
+  // Once it's only on a cancelled statement, the gift may stay away.
+  voided = ledger.advance([anns()], shelter(), Day { ..later, missing_are_void: true }).ledger
+  expect voided.statements.map(statement => statement.is_valid()) == [false, true]
+  expect voided.advance([anns()], shelter(), later).ledger == voided
 }
 
 test "a ledger that has lost a statement, or has one twice, stops the run" {

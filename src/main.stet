@@ -117,7 +117,7 @@ fn main() -> u8 {
   } catch e {
     return match e {
       export.BadExport(bad) => report(1, bad.mistakes)
-      ledger.Refusal(:missing_gifts(ids)) => report(1, missing_gifts_messages(ids))
+      ledger.Refusal(:missing_gifts(missing)) => report(1, missing_gifts_messages(missing))
       ledger.Refusal(:failed_audit) => report(2, [
         "the receipts failed their audit, so nothing was written. Was ledger.json edited?",
       ])
@@ -133,10 +133,16 @@ fn main() -> u8 {
   0
 }
 
-fn missing_gifts_messages(ids: [Text]) -> List<Text> {
-  var messages = ids.map(id => "gift {id} has a receipt, but isn't in the export")
-  messages.push("export the whole list again, or pass --missing-are-void to cancel those receipts")
-  messages
+fn missing_gifts_messages(missing: ledger.Missing) -> List<Text> {
+  var papers = List<Text>()
+  if not missing.receipted.is_empty() { papers.push("receipts") }
+  if not missing.stated.is_empty() { papers.push("statements") }
+
+  missing.receipted.map(id => "gift {id} has a receipt, but isn't in the export")
+    + missing.stated.map(id => "gift {id} is on a statement, but isn't in the export")
+    + [
+      "export the whole list again, or pass --missing-are-void to cancel those {papers.join(" and ")}",
+    ]
 }
 
 fn office_message(problem: office.Problem) -> Text {
