@@ -1,11 +1,12 @@
 // Turns a run's work into files to print, and a summary for the staff.
 import time { Date }
+import ./cancellations { Cancellation }
 import ./charity { Charity }
 import ./corrections { Correction }
 import ./gifts
 import ./ledger { Work }
 import ./memorials { Notice }
-import ./wording { receipt_number }
+import ./wording { receipt_number, statement_number, statement_numbers }
 
 // File names hold nothing from the export. The label is the document's line in the summary.
 pub data Document {
@@ -20,12 +21,19 @@ pub data Batch { documents: List<Document>, summary: Text }
 pub fn prepare(work: Work, charity: Charity, today: Date) -> Batch {
   // There are as many documents as things to send.
   claim result.documents.size
-    == work.receipts.size + work.cancellations.size + work.letters.size + work.notices.size
+    == work.receipts.size
+      + work.cancellations.size
+      + work.letters.size
+      + work.notices.size
+      + work.statements.size
+      + work.statement_cancellations.size
 
   documents = receipt_documents(work, charity)
     + cancellation_documents(work, charity, today)
     + thanks_documents(work, charity, today)
     + notice_documents(work.notices, charity, today)
+    + statement_documents(work, charity)
+    + statement_cancellation_documents(work, charity, today)
 
   var summary = ""
   for document in documents {
@@ -71,14 +79,19 @@ fn receipt_documents(work: Work, charity: Charity) -> List<Document> {
 
 fn cancellation_documents(work: Work, charity: Charity, today: Date) -> List<Document> {
   work.cancellations.map(notice => {
-    suffix = if notice.is_copy { "-copy" } else { "" }
-    Document {
-      file_name: "cancelled-{receipt_number(notice.number)}{suffix}.txt",
-      label: notice.to.name,
-      text: wording.cancellation_text(notice, charity, today),
-      needs_address: notice.to.address.is_empty(),
-    }
+    text = wording.cancellation_text(notice, charity, today)
+    cancellation_document(notice, receipt_number(notice.number), text)
   })
+}
+
+fn cancellation_document(notice: Cancellation, number: Str, take text: Text) -> Document {
+  suffix = if notice.is_copy { "-copy" } else { "" }
+  Document {
+    file_name: "cancelled-{number}{suffix}.txt",
+    label: notice.to.name,
+    text,
+    needs_address: notice.to.address.is_empty(),
+  }
 }
 
 fn thanks_documents(work: Work, charity: Charity, today: Date) -> List<Document> {
@@ -106,4 +119,27 @@ fn notice_documents(notices: [Notice], charity: Charity, today: Date) -> List<Do
   }
 
   documents
+}
+
+fn statement_documents(work: Work, charity: Charity) -> List<Document> {
+  work.statements.map(statement => {
+    var label = "{statement.addressee.name}, {statement.year}, {charity.show(statement.total())}"
+    if not statement.replaces.is_empty() {
+      label += ", replaces {statement_numbers(statement.replaces)}"
+    }
+
+    Document {
+      file_name: "statement-{statement_number(statement.number)}.txt",
+      label,
+      text: wording.statement_text(statement, charity),
+      needs_address: statement.addressee.address.is_empty(),
+    }
+  })
+}
+
+fn statement_cancellation_documents(work: Work, charity: Charity, today: Date) -> List<Document> {
+  work.statement_cancellations.map(cancellation => {
+    text = wording.statement_cancellation_text(cancellation, charity, today)
+    cancellation_document(cancellation.notice, statement_number(cancellation.notice.number), text)
+  })
 }

@@ -190,6 +190,27 @@ test "a merge, a corrected name or a change to a call-sized gift needs no check"
   expect summary.starts_with("receipt-000002.txt") and summary.lines().size == 1
 }
 
+test "statements and their cancellations follow the memorial notices, and precede the notes" {
+  shelter = Charity { name: "Shelter", appeal_start: day(1) }
+  first = [gift("a", "ann", 1, 10), gift("b", "bob", 0, 20)]
+  ledger = Ledger().advance(first, shelter, Day { today: day(40), years_to_open: [2026] }).ledger
+  second = [in_memory("Joe", gift("a", "cat", 1, 10)), gift("b", "bob", 0, 25)]
+  batch = prepare(ledger.advance(second, shelter, Day { today: day(41) }).work, shelter, day(41))
+  expect batch.summary == """
+    receipt-000002.txt: Name of cat, $10.00, replaces 000001
+    cancelled-000001.txt: Name of ann
+    memorial-001.txt: Sue, in memory of Joe
+    statement-S000003.txt: Name of bob, 2026, $25.00, replaces S000002
+    statement-S000004.txt: Name of cat, 2026, $10.00, replaces S000001
+    cancelled-S000001.txt: Name of ann
+    Check the thanks for a: was Name of ann, $10.00; now Name of cat, $10.00
+    Counted only as history: 1 gift from before the appeal
+
+    """
+  expect batch.documents[4].text.contains("STATEMENT S000004")
+  expect batch.documents[5].text.contains("cancelled statement S000001 for 2026")
+}
+
 // Every address in a story is one of these, in some capitals.
 fn shows_an_address(page: Str) -> Bool {
   ["home of", "elm st", "oak ave"].any(address => page.lower_ascii().contains(address))
@@ -203,7 +224,8 @@ test "the summary marks just the pages that are to be mailed, and show no addres
   var ledger = Ledger()
   for export in story.exports(events) {
     today = day(export.day)
-    outcome = ledger.advance(export.rows, shelter, Day { today, missing_are_void: true })
+    run = Day { today, missing_are_void: true, years_to_open: export.opens }
+    outcome = ledger.advance(export.rows, shelter, run)
     ledger = outcome.ledger
 
     batch = prepare(outcome.work, shelter, today)

@@ -1,7 +1,7 @@
 // The words of all that goes to a donor or a family.
 import time { Date }
 import unicode
-import ./cancellations { Cancellation }
+import ./cancellations { Cancellation, StatementCancellation }
 import ./charity { Charity }
 import ./contacts { Contact }
 import ./gifts { Addressee, Gift }
@@ -10,8 +10,17 @@ import ./letters { Letter }
 import ./memorials { Notice }
 import ./money { Money }
 import ./receipts { Line, Number, Receipt }
+import ./statements { Statement }
+
+const offer_to_put_right = "If this seems wrong, please let us know and we will put it right."
 
 pub fn receipt_number(number: Number) -> Text { number.zero_pad(6) }
+
+pub fn statement_number(number: Number) -> Text { "S{number.zero_pad(6)}" }
+
+pub fn statement_numbers(numbers: [Number]) -> Text {
+  numbers.map(number => statement_number(number)).join(" ")
+}
 
 pub fn receipt_text(receipt: Receipt, charity: Charity) -> Text {
   replaces = receipt.replaces.map(number => {
@@ -52,7 +61,59 @@ pub fn cancellation_text(notice: Cancellation, charity: Charity, today: Date) ->
     paragraph(
       "We have cancelled receipt {receipt_number(notice.number)}, so please don't use it. {reason}"
     ),
-    "If this seems wrong, please let us know and we will put it right.",
+    offer_to_put_right,
+  ])
+}
+
+pub fn statement_text(statement: Statement, charity: Charity) -> Text {
+  page([
+    charity.letterhead(),
+    layout.lines([
+      "STATEMENT {statement_number(statement.number)}",
+      "Gifts in {statement.year}",
+      "Issued {long_date(statement.issued)}",
+    ]),
+    paragraph(replaced_statements(statement.replaces)),
+    "Prepared for:\n{address_block(statement.addressee)}",
+    statement_table(statement, charity),
+    "This is a summary and not a receipt.",
+    charity.signature(),
+  ])
+}
+
+fn replaced_statements(numbers: [Number]) -> Text {
+  named = in_words(numbers.map(number => statement_number(number)))
+  match numbers.size {
+    0 => ""
+    1 => "This replaces statement {named}, which is no longer valid."
+    else => "This replaces statements {named}, which are no longer valid."
+  }
+}
+
+fn statement_table(statement: Statement, charity: Charity) -> Text {
+  var rows = List<List<Text>>()
+  rows.push(["Date", "Gift", "Amount", "Receipt"])
+  for line in statement.lines {
+    receipt = line.receipt.map(number => receipt_number(number)) else ""
+    rows.push(["{line.date}", line.gift, charity.show(line.amount), receipt])
+  }
+
+  rows.push(["Total", "", charity.show(statement.total()), ""])
+  unicode.format_table(rows, [:left, :left, :right, :left]).trim_end()
+}
+
+// It names no replacement, since that would be someone else's statement.
+pub fn statement_cancellation_text(
+  cancellation: StatementCancellation,
+  charity: Charity,
+  today: Date,
+) -> Text {
+  number = statement_number(cancellation.notice.number)
+  letter(charity, today, cancellation.notice.to, [
+    paragraph(
+      "We have cancelled statement {number} for {cancellation.year}, so please don't use it. It no longer matches our records."
+    ),
+    offer_to_put_right,
   ])
 }
 

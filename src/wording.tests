@@ -81,6 +81,83 @@ test "a cancellation names the receipt, and any that took its place" {
   expect moved.replace("\n", " ").contains("issued 000008 and 000009 in its place")
 }
 
+test "a statement gives each gift and its receipt, and says that it isn't one" {
+  statement = Statement {
+    number: 7,
+    year: 2026,
+    issued: day(41),
+    donor: "d1",
+    addressee: ann(),
+    lines: [
+      statements.Line { gift: "g1", date: day(-30), amount: 1000.07 },
+      statements.Line { gift: "g22", date: day(2), amount: 0.5, receipt: 12 },
+    ],
+    replaces: [3, 4],
+  }
+
+  expect statement_text(statement, shelter()) == """
+    Harbor Shelter
+    1 Quay St
+    EIN 12-345
+
+    STATEMENT S000007
+    Gifts in 2026
+    Issued January 10, 2027
+
+    This replaces statements S000003 and S000004, which are no longer valid.
+
+    Prepared for:
+    Ann Lee
+    2 Elm St
+    Salem
+
+    Date        Gift     Amount  Receipt
+    2026-10-31  g1    $1,000.07
+    2026-12-02  g22       $0.50  000012
+    Total             $1,000.57
+
+    This is a summary and not a receipt.
+
+    Sincerely,
+    Pat Kim
+    Harbor Shelter
+
+    """
+
+  expect statement_text(Statement { ..statement, replaces: [3] }, shelter())
+    .contains("\n\nThis replaces statement S000003, which is no longer valid.\n\n")
+  expect statement_text(Statement { ..statement, replaces: [] }, shelter())
+    .contains("2027\n\nPrepared for:")
+}
+
+test "a statement's cancellation names it and its year, and nothing of anyone else's" {
+  notice = Cancellation { number: 7, to: ann(), replaced_by: [8] }
+  cancellation = StatementCancellation { year: 2025, notice }
+  expect statement_cancellation_text(cancellation, shelter(), day(41)) == """
+    Harbor Shelter
+    1 Quay St
+    EIN 12-345
+
+    January 10, 2027
+
+    Ann Lee
+    2 Elm St
+    Salem
+
+    Dear Ann Lee,
+
+    We have cancelled statement S000007 for 2025, so please don't use it. It
+    no longer matches our records.
+
+    If this seems wrong, please let us know and we will put it right.
+
+    Sincerely,
+    Pat Kim
+    Harbor Shelter
+
+    """
+}
+
 fn thanks_of(kind: letters.Kind, given: List<Gift>, previous: Date? = none) -> Text {
   thanks = Letter { number: 1, kind, donor: "d1", gifts: given, is_new: previous is none, previous }
   thanks_text(thanks, Contact { addressee: ann(), phone: "555-0101" }, shelter(), day(9))
