@@ -2,7 +2,7 @@
 import cli
 import io
 import system
-import time { Date }
+import time { Date, Year }
 import zone
 import ./batch
 import ./charity { Charity }
@@ -11,7 +11,8 @@ import ./ledger { Day }
 import ./office
 import ./register
 
-// Writes the thank-you letters, receipts and memorial notices that a charity's gift list calls for.
+// Writes the thank-you letters, receipts, statements and memorial notices that a gift list calls
+// for.
 data Options {
   office: cli.File?,  // the folder for the settings, the ledger and the outbox (default: office)
   command: Command,
@@ -30,12 +31,15 @@ data Run {
   dry_run: Bool,           // say what's owed, and change nothing
   today: Date?,            // use this date in place of the clock's
   no_wait: Bool,           // thank recent gifts now, without waiting for more
-  missing_are_void: Bool,  // cancel the receipts of gifts that are no longer listed
+  missing_are_void: Bool,  // cancel the receipts and statements of gifts that are no longer listed
+  statements: List<Int>,   // open this past year, and keep its statements true from now on
 }
+
+data NotAPastYear { asked: Int, today: Date }
 
 Options is cli.Cli { office as "--office DIR", command as "COMMAND" }
 Init is cli.Cli { appeal_start as "--appeal-start DATE" }
-Run is cli.Cli { today as "--today DATE" }
+Run is cli.Cli { today as "--today DATE", statements as "--statements YEAR" }
 
 // Every command makes or opens just the office that the command line asks for.
 claim before office.create(folder, _) {
@@ -55,6 +59,14 @@ fn default_office() -> Path { "office" }
 fn init(folder: Path, name: charity.Name, options: Init) {
   office.create(folder, Charity { name, appeal_start: options.appeal_start })
   Console.print("The office is set up. Look over its settings.json before the first run.")
+}
+
+fn past_year(asked: Int, today: Date) -> Year {
+  claim succeeds == (0 <= asked < today.year)
+  claim if succeeds { result == asked }
+
+  if asked < 0 or asked >= today.year { fail NotAPastYear { asked, today } }
+  asked
 }
 
 fn run(folder: Path, export_file: Path, options: Run) {
@@ -79,7 +91,15 @@ fn run(folder: Path, export_file: Path, options: Run) {
 
   claim if succeeds and not options.dry_run { office.Office.commit returned _ }
 
+  // Only a year that's over is opened, and asking for any other leaves the office untouched.
+  claim before ledger.Ledger.advance(_, _, _, day) {
+    every year in day.years_to_open { year < day.today.year and options.statements.has(year) }
+  }
+
+  claim if fails NotAPastYear(_) { office.open never called }
+
   today = options.today else zone.local(system.time_zone()).to_local(Clock.now()).date
+  years_to_open = options.statements.map(asked => past_year(asked, today))
   var desk = office.open(folder)
   if not options.dry_run and desk.recover() is some(name) {
     Console.print("Finished an interrupted run: see outbox/{name}")
@@ -87,7 +107,13 @@ fn run(folder: Path, export_file: Path, options: Run) {
 
   settings = desk.charity()
   gifts = export.parse(io.read_text(export_file), settings.currency, today)
-  day = Day { today, may_wait: not options.no_wait, missing_are_void: options.missing_are_void }
+  day = Day {
+    today,
+    may_wait: not options.no_wait,
+    missing_are_void: options.missing_are_void,
+    years_to_open,
+  }
+
   outcome = desk.ledger.advance(gifts, settings, day)
   mail = batch.prepare(outcome.work, settings, today)
 
@@ -116,6 +142,9 @@ fn main() -> u8 {
     :receipts => list_receipts(folder)
   } catch e {
     return match e {
+      NotAPastYear(bad) => report(2, [
+        "--statements needs a year that's over, and on {bad.today}, {bad.asked} isn't one",
+      ])
       export.BadExport(bad) => report(1, bad.mistakes)
       ledger.Refusal(:missing_gifts(missing)) => report(1, missing_gifts_messages(missing))
       ledger.Refusal(:failed_audit) => report(2, [

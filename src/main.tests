@@ -15,6 +15,8 @@ const first_rows = "g1,2026-12-01,10,paid,d1,Ann\ng2,2026-12-01,20,paid,d2,Bob\n
 const second_rows = "g1,2026-12-01,15,paid,d1,Ann\ng2,2026-12-01,20,bounced,d2,Bob\n"
 const run_first = "run first.csv --today 2026-12-01"
 const run_second = "run second.csv --today 2026-12-02 --no-wait"
+const open_first = "run first.csv --today 2027-01-10 --statements 2026"
+const run_second_in_january = "run second.csv --today 2027-01-11"
 
 // Runs a test's commands in an office that has just been set up.
 fn in_new_office(scene: fn()) {
@@ -432,6 +434,83 @@ test "a dry run says what a real one would write, and writes nothing" with scena
   })
 }
 
+test "a year that isn't over is refused, before anything is touched" with scenarios {
+  in_new_office(() => {
+    before = text_of("office/ledger.json")
+    write_file("office/.staging/0001/summary.txt", "left behind")
+    year = each(2027, 2028, 20266, -1)
+    expect run_command("{open_first} --statements={year}")
+      == refused(2, "--statements needs a year that's over, and on 2027-01-10, {year} isn't one")
+    expect text_of("office/ledger.json") == before
+    expect text_of("office/.staging/0001/summary.txt") == "left behind"
+  })
+}
+
+test "a dry or refused run opens no year" with scenarios {
+  in_new_office(() => {
+    _ = run_command("{run_first} --no-wait")
+    expect run_command("{open_first} --dry-run").stdout == """
+      statement-S000001.txt: Ann, 2026, $10.00 (no address)
+      statement-S000002.txt: Bob, 2026, $20.00 (no address)
+      Would write 2 documents
+
+      """
+    write_file("second.csv", header)
+    expect run_command("{run_second_in_january} --statements 2026").exit_code == 1
+    expect run_command("run first.csv --today 2027-01-11").stdout == "Nothing to send\n"
+  })
+}
+
+test "years that are opened on a day with no mail stay open" with scenarios {
+  in_new_office(() => {
+    write_file("office/settings.json", `{"name": "Shelter", "appeal_start": "2026-12-02"}`)
+    write_file("first.csv", header)
+    expect run_command("{open_first} --statements 2025").stdout == "Nothing to send\n"
+    write_file(
+      "second.csv",
+      header + "g1,2026-12-01,10,paid,d1,Ann\ng2,2025-12-31,20,paid,d2,Bob\n",
+    )
+    expect run_command(run_second_in_january).stdout == """
+      statement-S000001.txt: Bob, 2025, $20.00 (no address)
+      statement-S000002.txt: Ann, 2026, $10.00 (no address)
+      Counted only as history: 2 gifts from before the appeal
+      Wrote 2 documents to outbox/0001
+
+      """
+  })
+}
+
+test "a refusal names every gift that's lost from a receipt or a statement" with scenarios {
+  in_new_office(() => {
+    write_file("office/settings.json", `{"name": "Shelter", "appeal_start": "2026-12-01"}`)
+    write_file("first.csv", header + "g0,2026-01-01,5,paid,d1,Ann\ng1,2026-12-01,10,paid,d1,Ann\n")
+    _ = run_command(open_first)
+    write_file("second.csv", header)
+    expect run_command(run_second_in_january) == CommandResult {
+      exit_code: 1,
+      stderr: """
+        thanks: gift g1 has a receipt, but isn't in the export
+        thanks: gift g0 is on a statement, but isn't in the export
+        thanks: export the whole list again, or pass --missing-are-void to cancel those receipts and statements
+
+        """,
+    }
+  })
+}
+
+test "statements that fail their audit are reported, and nothing is written" with scenarios {
+  in_new_office(() => {
+    _ = run_command(open_first)
+    edited = text_of("office/ledger.json").replace(`"number":2,"year"`, `"number":1,"year"`)
+    write_file("office/ledger.json", edited)
+    expect run_command(run_second_in_january) == refused(
+      2,
+      "the statements failed their audit, so nothing was written. Was ledger.json edited?",
+    )
+    expect text_of("office/ledger.json") == edited
+  })
+}
+
 fn to_csv(rows: [Gift]) -> Text {
   var out = csv.Writer.for_programs(',')
   out.write_row([
@@ -472,9 +551,12 @@ test "files carry a story from run to run just as memory does" (
     for listed in story.exports(events) {
       today = samples.day(listed.day)
       write_file("gifts.csv", to_csv(listed.rows))
-      printed = run_command("run gifts.csv --today {today} --missing-are-void").stdout
+      years_to_open = listed.opens.filter(year => year < today.year)
+      opening = years_to_open.map(year => " --statements {year}").join("")
+      printed = run_command("run gifts.csv --today {today} --missing-are-void{opening}").stdout
 
-      outcome = in_memory.advance(listed.rows, shelter, Day { today, missing_are_void: true })
+      run = Day { today, missing_are_void: true, years_to_open }
+      outcome = in_memory.advance(listed.rows, shelter, run)
       mail = batch.prepare(outcome.work, shelter, today)
       in_memory = outcome.ledger
       if not mail.documents.is_empty() { in_memory.batches += 1 }
