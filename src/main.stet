@@ -22,6 +22,7 @@ type Command =
   | init(charity: charity.Name, Init)  // set up an office for the charity of this name
   | run(export: cli.File, Run)         // write all that's owed for this CSV gift list
   | receipts                           // list every receipt, as CSV
+  | statements                         // list every year-end statement, as CSV
 
 data Init {
   appeal_start: Date?,  // count gifts before this date only as history
@@ -129,7 +130,12 @@ fn run(folder: Path, export_file: Path, options: Run) {
 }
 
 fn list_receipts(folder: Path) {
-  table = register.to_csv(office.open(folder).ledger.receipts)
+  table = register.receipts_csv(office.open(folder).ledger.receipts)
+  io.with_stdout(add => add(table))
+}
+
+fn list_statements(folder: Path) {
+  table = register.statements_csv(office.open(folder).ledger.statements)
   io.with_stdout(add => add(table))
 }
 
@@ -140,6 +146,7 @@ fn main() -> u8 {
     :init(name, init_options) => init(folder, name, init_options)
     :run(file, run_options) => run(folder, file.path(), run_options)
     :receipts => list_receipts(folder)
+    :statements => list_statements(folder)
   } catch e {
     return match e {
       NotAPastYear(bad) => report(2, [

@@ -511,6 +511,123 @@ test "statements that fail their audit are reported, and nothing is written" wit
   })
 }
 
+// Corrects the export, and runs on it with these options.
+fn run_at_year_end(options: Str, corrections: [(Str, Str)]) -> CommandResult {
+  var rows = text_of("gifts.csv")
+  for (was, now) in corrections { rows = rows.replace(was, now) }
+  write_file("gifts.csv", rows)
+  run_command("--office desk run gifts.csv --today {options}")
+}
+
+test "statements stay true through a January of corrections" with scenarios {
+  in_new_office(() => {
+    _ = run_command(`--office desk init "Harbor Shelter" --appeal-start 2026-11-01`)
+    write_file(
+      "gifts.csv",
+      """
+        gift_id,date,amount,status,donor_id,name,address
+        g1,2025-12-20,30,paid,d1,Ann Lee,1 Elm St
+        g4,2026-12-02,300,paid,d2,Bob Roe,2 Oak St
+        g3,2026-12-01,500,paid,d1,Ann Lee,1 Elm St
+        g2,2026-03-05,40,paid,d1,Ann Lee,1 Elm St
+        g5,2026-06-01,20,paid,d3,Cy Poe,3 Ash St
+        g6,2026-12-03,75.50,paid,d4,CY POE,3 Ash St
+        g7,2026-12-30,600,pending,d1,Ann Lee,1 Elm St
+        g8,2026-04-01,15,paid,d5,Ed Kim,
+
+        """,
+    )
+
+    expect run_at_year_end("2026-12-31 --statements 2026", [])
+      == refused(2, "--statements needs a year that's over, and on 2026-12-31, 2026 isn't one")
+    expect run_at_year_end("2027-01-10 --statements 2026", []).stdout == """
+      receipt-000001.txt: Bob Roe, $300.00
+      receipt-000002.txt: Ann Lee, $500.00
+      receipt-000003.txt: CY POE, $75.50
+      thanks-000001-welcome.txt: Bob Roe, $300.00
+      thanks-000002-thank-you.txt: Ann Lee, $500.00
+      thanks-000003-welcome.txt: CY POE, $75.50
+      statement-S000001.txt: Ann Lee, 2026, $540.00
+      statement-S000002.txt: Bob Roe, 2026, $300.00
+      statement-S000003.txt: Cy Poe, 2026, $20.00
+      statement-S000004.txt: CY POE, 2026, $75.50
+      statement-S000005.txt: Ed Kim, 2026, $15.00 (no address)
+      Counted only as history: 4 gifts from before the appeal
+      Wrote 11 documents to outbox/0001
+
+      """
+
+    with_roberts = "Ed Kim,\ng9,2027-01-03,25,paid,d2,Robert Roe,8 New Rd\n"
+    clear_and_give: List<(Str, Str)> = [("600,pending", "600,paid"), ("Ed Kim,\n", with_roberts)]
+    expect run_at_year_end("2027-01-11", clear_and_give).stdout == """
+      receipt-000004.txt: Ann Lee, $600.00
+      receipt-000005.txt: Robert Roe, $25.00
+      thanks-000004-thank-you.txt: Ann Lee, $600.00
+      thanks-000005-thank-you.txt: Robert Roe, $25.00
+      statement-S000006.txt: Ann Lee, 2026, $1,140.00, replaces S000001
+      Counted only as history: 4 gifts from before the appeal
+      Wrote 5 documents to outbox/0002
+
+      """
+
+    bounce_and_merge = [("300,paid", "300,bounced"), ("d3,Cy Poe", "d4,Cy Poe")]
+    expect run_at_year_end("2027-01-12", bounce_and_merge).stdout == """
+      cancelled-000001.txt: Bob Roe
+      cancelled-000001-copy.txt: Bob Roe
+      statement-S000007.txt: CY POE, 2026, $95.50, replaces S000003 S000004
+      cancelled-S000002.txt: Bob Roe
+      cancelled-S000002-copy.txt: Bob Roe
+      Counted only as history: 4 gifts from before the appeal
+      Wrote 5 documents to outbox/0003
+
+      """
+
+    expect run_at_year_end("2027-01-13", [("g8,2026-04-01,15,paid,d5,Ed Kim,\n", "")])
+      == CommandResult {
+        exit_code: 1,
+        stderr: """
+          thanks: gift g8 is on a statement, but isn't in the export
+          thanks: export the whole list again, or pass --missing-are-void to cancel those statements
+
+          """,
+      }
+
+    expect run_at_year_end("2027-01-13 --missing-are-void --statements 2025", []).stdout == """
+      statement-S000008.txt: Ann Lee, 2025, $30.00
+      cancelled-S000005.txt: Ed Kim (no address)
+      Counted only as history: 3 gifts from before the appeal
+      Wrote 2 documents to outbox/0004
+
+      """
+
+    expect run_command("--office desk statements").stdout == """
+      statement,year,issued,donor_id,name,gift_id,date,amount,receipt,replaces,cancelled
+      S000001,2026,2027-01-10,d1,Ann Lee,g2,2026-03-05,40.00,,,2027-01-11
+      S000001,2026,2027-01-10,d1,Ann Lee,g3,2026-12-01,500.00,000002,,2027-01-11
+      S000002,2026,2027-01-10,d2,Bob Roe,g4,2026-12-02,300.00,000001,,2027-01-12
+      S000003,2026,2027-01-10,d3,Cy Poe,g5,2026-06-01,20.00,,,2027-01-12
+      S000004,2026,2027-01-10,d4,CY POE,g6,2026-12-03,75.50,000003,,2027-01-12
+      S000005,2026,2027-01-10,d5,Ed Kim,g8,2026-04-01,15.00,,,2027-01-13
+      S000006,2026,2027-01-11,d1,Ann Lee,g2,2026-03-05,40.00,,S000001,
+      S000006,2026,2027-01-11,d1,Ann Lee,g3,2026-12-01,500.00,000002,S000001,
+      S000006,2026,2027-01-11,d1,Ann Lee,g7,2026-12-30,600.00,000004,S000001,
+      S000007,2026,2027-01-12,d4,CY POE,g5,2026-06-01,20.00,,S000003 S000004,
+      S000007,2026,2027-01-12,d4,CY POE,g6,2026-12-03,75.50,000003,S000003 S000004,
+      S000008,2025,2027-01-13,d1,Ann Lee,g1,2025-12-20,30.00,,,
+
+      """
+    expect run_command("statements").stdout.lines().size == 1
+  })
+}
+
+test "the register of statements can't run a formula" with scenarios {
+  in_new_office(() => {
+    write_file("first.csv", header + "g1,2026-12-01,1,paid,d1,=1+1\n")
+    _ = run_command(open_first)
+    expect run_command("statements").stdout.contains(`,"'=1+1",`)
+  })
+}
+
 fn to_csv(rows: [Gift]) -> Text {
   var out = csv.Writer.for_programs(',')
   out.write_row([
