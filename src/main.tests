@@ -742,6 +742,23 @@ test "whatever fails, running again writes the same mail, once" with scenarios {
   })
 }
 
+test "whatever fails as a year is opened, running again writes each statement once" with scenarios {
+  set_time_limit(120s)
+  in_new_office(() => {
+    _ = run_command("{run_first} --no-wait")
+    check_all_or_nothing(open_first, reads: ["statements"])
+  })
+}
+
+test "whatever fails as statements are corrected, running again tells each holder once"
+    with scenarios {
+  set_time_limit(120s)
+  in_new_office(() => {
+    _ = run_command(open_first)
+    check_all_or_nothing(run_second_in_january, reads: ["receipts", "statements"])
+  })
+}
+
 table Concurrent | arguments: Str {
   first          | run_first
   second         | run_second
@@ -753,4 +770,10 @@ test "two commands at once act as if one ran after the other" with scenarios {
   first = each(Concurrent.all)
   second = each(Concurrent.all)
   in_new_office(() => check_concurrent(first.arguments, second.arguments))
+}
+
+test "a year is opened once, whatever else runs at the same time" with scenarios {
+  set_time_limit(120s)
+  other = each(open_first, run_second_in_january, "statements")
+  in_new_office(() => check_concurrent(open_first, other))
 }
