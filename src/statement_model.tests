@@ -140,6 +140,38 @@ test "the statements and their cancellations are those of a plain model" (
   }
 }
 
+test "a donor who follows their mail holds one statement for each year, of all that they gave" (
+  settings: Settings,
+  events: List<Event>,
+) {
+  var ledger = Ledger(), held = List<Statement>()
+  for (rows, run) in runs(:this_year, events) {
+    outcome = ledger.advance(rows, settings.charity(), run)
+    ledger = outcome.ledger
+
+    for sent in outcome.work.statement_cancellations {
+      held.retain(each => each.number != sent.notice.number)
+    }
+
+    for new in outcome.work.statements {
+      held.retain(each => not (new.replaces.has(each.number) and may_be_seen_by(each, new)))
+      held.push(new)
+    }
+
+    for year in ledger.open_years {
+      for donor in Donor.all {
+        given = gifts_of(donor.name, year, rows).sum(row => row.amount.units)
+        theirs = held.filter(each => each.donor == donor.name and each.year == year)
+        expect theirs.map(each => each.total().units) == if given > 0 { [given] } else { [] }
+      }
+    }
+  }
+}
+
+fn may_be_seen_by(holder: Statement, new: Statement) -> Bool {
+  new.donor == holder.donor or new.addressee.has_same_name(holder.addressee)
+}
+
 test "opening a year changes no other mail, and nothing else that's remembered" (
   settings: Settings,
   first: Opening,

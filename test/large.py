@@ -1,5 +1,5 @@
 #!/usr/bin/env python3
-"""Runs a large appeal through the built program, and checks the printed receipts against the export.
+"""Runs a large appeal through the built program, and checks the printed mail against the export.
 
 GIFTS sets how many gifts there are.
 """
@@ -36,13 +36,13 @@ def new_gift(number, first_day):
     }
 
 
-def run(gifts, today):
+def run(gifts, today, *options):
     with open("gifts.csv", "w", newline="") as file:
         writer = csv.DictWriter(file, gifts[0].keys())
         writer.writeheader()
         writer.writerows(gifts)
     started = time.monotonic()
-    last_line = thanks("run", "gifts.csv", "--today", today).splitlines()[-1]
+    last_line = thanks("run", "gifts.csv", "--today", today, *options).splitlines()[-1]
     print(f"{len(gifts)} gifts, {time.monotonic() - started:.1f} s: {last_line}")
     return last_line
 
@@ -69,6 +69,36 @@ def check_mail(gifts):
     assert notices and not any("$" in text or "Secret" in text for text in notices)
 
 
+def check_statements(gifts):
+    valid = {}
+    for path in sorted(Path("office/outbox").glob("*/statement-*")):
+        text = path.read_text()
+        lines = re.findall(r"^(\d{4}-\d\d-\d\d) +(\S+) +\$(\S+) +(\d+)$", text, re.M)
+        number, *replaced = re.findall(r"S\d{6}", text)
+        valid[number] = [
+            (gift, date, amount.replace(",", ""), receipt) for date, gift, amount, receipt in lines
+        ]
+        for cancelled in replaced:
+            valid.pop(cancelled, None)
+    for path in Path("office/outbox").glob("*/cancelled-S*"):
+        valid.pop(re.search(r"cancelled statement (S\d+)", path.read_text())[1], None)
+
+    receipts = {row["gift_id"]: row["receipt"] for row in valid_rows("receipts")}
+    by_donor = {}
+    for g in sorted(gifts, key=lambda gift: (gift["date"], gift["gift_id"])):
+        if g["status"] == "paid":
+            line = (g["gift_id"], g["date"], g["amount"], receipts[g["gift_id"]])
+            by_donor.setdefault(g["donor_id"], []).append(line)
+    assert sorted(valid.values()) == sorted(by_donor.values())
+
+    listed = [(row["statement"], row["gift_id"]) for row in valid_rows("statements")]
+    assert listed == [(number, line[0]) for number, lines in valid.items() for line in lines]
+
+
+def valid_rows(register):
+    return [row for row in csv.DictReader(thanks(register).splitlines()) if not row["cancelled"]]
+
+
 thanks("init", "Harbor Shelter")
 gifts = [new_gift(number, 1) for number in range(COUNT * 9 // 10)]
 run(gifts, "2026-12-10")
@@ -85,3 +115,14 @@ gifts += [new_gift(number, 11) for number in range(len(gifts), COUNT)]
 run(gifts, "2026-12-24")
 check_mail(gifts)
 assert run(gifts, "2026-12-25") == "Nothing to send"
+
+run(gifts, "2027-01-10", "--statements", "2026")
+check_statements(gifts)
+
+for gift in rng.sample(gifts, COUNT // 50):
+    gift["status"] = "refunded"
+for gift in rng.sample(gifts, COUNT // 50):
+    gift["donor_id"] = rng.choice(gifts)["donor_id"]
+run(gifts, "2027-01-11")
+check_statements(gifts)
+assert run(gifts, "2027-01-12") == "Nothing to send"
