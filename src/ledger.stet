@@ -302,12 +302,8 @@ pub fn Ledger.advance(self, export: [Gift], charity: Charity, day: Day) -> Outco
     }
   }
 
-  // Receipts and statements are looked up by number, so a ledger that has had one cut out can't be
-  // used.
+  // Receipts are looked up by number, so a ledger that has had one cut out can't be used.
   if not audit.keeps_history([], @receipts) { fail Refusal.failed_audit }
-  if not statement_audit.keeps_history(@statements, @statements) {
-    fail Refusal.failed_statement_audit
-  }
 
   missing = @missing_from(export)
   if not missing.is_empty() and not day.missing_are_void { fail Refusal.missing_gifts(missing) }
@@ -316,12 +312,6 @@ pub fn Ledger.advance(self, export: [Gift], charity: Charity, day: Day) -> Outco
   gifts = @split(export, charity)
   all = receipts.reconcile(@receipts, gifts.appeal, contacts, charity.combine_days, day.today)
   if not audit.passes(@receipts, all, gifts.appeal) { fail Refusal.failed_audit }
-
-  open_years = @open_years.union(Set.of(day.years_to_open))
-  stated = statements.reconcile(@statements, open_years, export, all, contacts, day.today)
-  if not statement_audit.passes(@statements, stated, open_years, export, all) {
-    fail Refusal.failed_statement_audit
-  }
 
   var memory = @letters, families_told = @families_told
   owed = memory.take_owed(gifts, charity, day.today, day.may_wait)
@@ -341,8 +331,11 @@ pub fn Ledger.advance(self, export: [Gift], charity: Charity, day: Day) -> Outco
     every gift in export { memory.owner_of(gift.id) == gift.donor }
   } by {
     id_picks_one(export)
-    prove every gift in export { (gifts.appeal + gifts.earlier).has(gift) }
-    prove every row in gifts.appeal + gifts.earlier { export.has(row) }
+    prove every gift in export {
+      any row in gifts.appeal + gifts.earlier {
+        row.id == gift.id and memory.owner_of(gift.id) == row.donor
+      }
+    }
   }
 
   prove every gift in export {
@@ -353,6 +346,9 @@ pub fn Ledger.advance(self, export: [Gift], charity: Charity, day: Day) -> Outco
     prove letters.times_standing(gift.id, gifts.appeal) >= 1
     prove letters.times_standing(gift.id, gifts.appeal) <= times_listed(gift.id, export)
   }
+
+  open_years = @open_years.union(Set.of(day.years_to_open))
+  stated = audited_statements(@statements, open_years, export, all, contacts, day.today)
 
   new = all[@receipts.size..]
   work = Work {
@@ -535,6 +531,29 @@ pub proof fn notices_hide_amounts_and_anonymous_donors(
   prove ledger.tributes(one, charity) == ledger.tributes(other, charity)
 }
 
+fn audited_statements(
+  earlier: [Statement],
+  open_years: Set<Year>,
+  export: [Gift],
+  all_receipts: [Receipt],
+  contacts: Contacts,
+  today: Date,
+) -> List<Statement> {
+  claim if succeeds {
+    statement_audit.passes(earlier, result, open_years, export, all_receipts)
+  }
+
+  // Statements are looked up by number too.
+  if not statement_audit.keeps_history(earlier, earlier) { fail Refusal.failed_statement_audit }
+
+  all = statements.reconcile(earlier, open_years, export, all_receipts, contacts, today)
+  if not statement_audit.passes(earlier, all, open_years, export, all_receipts) {
+    fail Refusal.failed_statement_audit
+  }
+
+  all
+}
+
 // The gifts that are on a valid receipt or statement, but not in the export.
 fn Ledger.missing_from(self, export: [Gift]) -> Missing {
   claim result.receipted.is_empty() == every receipt in @receipts {
@@ -600,6 +619,8 @@ spec fn Ledger.tributes(self, export: [Gift], charity: Charity) -> [Tribute] {
 fn Ledger.split(self, export: [Gift], charity: Charity) -> Rows {
   claim result.appeal == export.filter(gift => @is_in_appeal(gift, charity))
   claim result.earlier == export.filter(gift => not @is_in_appeal(gift, charity))
+  claim every gift in export { (result.appeal + result.earlier).has(gift) }
+  claim every row in result.appeal + result.earlier { export.has(row) }
 
   receipted = receipts.latest_numbers(@receipts)
   var split = Rows { appeal: [], earlier: [] }
