@@ -68,9 +68,8 @@ None.
   in the outbox, or the one that last-batch.txt names, so restoring a whole old office isn't noticed.
 - `--statements YEAR` needs a year before today's, even if it's open already. Otherwise the run exits with 2
   and changes nothing, so it doesn't finish an interrupted run either. The option may be repeated.
-- An open year stays open. A dry or refused run opens none.
-- For each open year, each `donor_id` with standing gifts dated in it has one statement of them all, even
-  those from before the appeal. Those still get no receipt or letter, and a statement is no thanks or welcome.
+- A dry or refused run opens no year.
+- A statement is no thanks or welcome, and a gift from before the appeal still gets no receipt or letter.
 - A statement's lines go by date and then `gift_id`, and each cites its gift's valid receipt as of the end of
   the run, if it has one. It's made out to the name on its last line, at the donor's usual address.
 - Statements are numbered from S000001, in each run by year and then `donor_id`. Ids are compared as text.

@@ -2,7 +2,8 @@
 
 Reads a charity's gift list each day, and writes whatever is still owed: numbered receipts and their
 replacements, a welcome, a welcome back, a thank-you or a sheet for a personal call, and notices to
-the families of people who are remembered with a gift.
+the families of people who are remembered with a gift. Once a year is over, it also writes each donor a
+statement of what they gave, and keeps it true.
 
 ## Try it
 
@@ -11,18 +12,20 @@ the families of people who are remembered with a gift.
     tmp/thanks run example/december-02.csv --today 2026-12-02
     tmp/thanks run example/december-08.csv --today 2026-12-08
     tmp/thanks receipts
+    tmp/thanks run example/december-08.csv --today 2027-01-10 --statements 2026
+    tmp/thanks statements
 
 `init` makes the folder office/, or the one that `--office DIR` names. Each `run` that has something
 to send adds a folder of text files, such as office/outbox/0002, with a summary.txt for the staff.
 Move or delete those once they're mailed, but **keep and back up office/ledger.json**, which remembers
-what was sent. Back it up after every run, since an older copy would reuse receipt numbers. To catch
+what was sent. Back it up after every run, since an older copy would reuse numbers. To catch
 that, a run checks it against office/last-batch.txt, so leave that file alone when you restore one.
-`receipts` lists every gift on every receipt, as CSV.
+`receipts` lists every gift on every receipt, as CSV, and `statements` does the same for statements.
 
 Read the summary before you mail a batch:
 - `(no address)` marks mail that was written without one. If it's on every line, check the export's headings.
 - `cancelled-000001-copy.txt` is the same notice for the address on the receipt, when the export now gives
-  another. Mail both.
+  another. Mail both. `cancelled-S000001-copy.txt` is the same for a statement.
 - `Check the thanks for g2: was Bob Roe, $300.00; now Flo Roe, $300.00` means that a gift was thanked,
   and has since moved to someone else or grown large enough for a call. No gift is thanked twice, so any
   further thanks are up to you. It's said only once.
@@ -31,11 +34,21 @@ Receipts and memorial notices are written at once. A thank-you waits a few days,
 that follow. `run` takes:
 - `--dry-run`, to see what's owed and change nothing.
 - `--no-wait`, to write the waiting thank-yous now, as at the end of an appeal.
-- `--missing-are-void`, to accept that receipted gifts have been deleted from the list.
+- `--missing-are-void`, to accept that gifts on receipts or statements have been deleted from the list.
+- `--statements YEAR`, to open a year that's over.
 - `--today DATE`, in place of the local date.
 
 It exits with 1 if the export has bad rows or has lost a gift, and with 2 for any other problem.
 After a crash, just run it again.
+
+## Year-end statements
+`run EXPORT --statements 2026` does the ordinary run, and opens 2026. Each donor gets one statement, such as
+statement-S000001.txt, of all their standing gifts in that year, including those from before the appeal. It
+cites each gift's receipt, if it has one, and isn't a receipt itself.
+
+The year stays open, so later runs need no option. When a gift clears, bounces, is corrected or is merged,
+they cancel the statement, and send a new one or a notice. Several years may be open, and none can be closed,
+so try `--dry-run` first. NOTES.md has the exact rules.
 
 ## The export
 It's the whole list so far, as UTF-8 CSV with a row for each gift. Other columns are ignored.
@@ -56,7 +69,7 @@ It's the whole list so far, as UTF-8 CSV with a row for each gift. Other columns
 | `name`, `address`, `registration`, `signed_by` | | The letterhead and the signature |
 | `receipt_statement` | No goods or services were provided in return. | Check what your tax authority asks for |
 | `currency` | `$` | The symbol before each amount |
-| `appeal_start` | none | Earlier gifts count only as history, and get no mail. Without it, every gift gets mail |
+| `appeal_start` | none | Earlier gifts count only as history, and get no mail but a statement. Without it, every gift gets mail |
 | `combine_days` | 3 | Gifts up to this many days after the first share a letter, which is due the day after |
 | `call_from` | 1000.00 | Combined gifts of at least this much get a call in place of a letter |
 | `lapsed_months` | 18 | A donor who's been away at least this long is welcomed back |
@@ -66,7 +79,7 @@ So an October check that clears in November gets its mail.
 
 ## Limits
 - **A gift that no run saw pending still goes by its date,** so a check from before the appeal that's first
-  listed as `paid` gets no mail. Dry runs and refused runs don't count, and nor do those of a release that
+  listed as `paid` gets no receipt or letter. Dry runs and refused runs don't count, and nor do those of a release that
   didn't yet remember pending gifts.
 - A gift that was entered under the wrong person looks just like a merge, so its real donor may miss a welcome.
 - A merge that voids the old gifts and enters them again under new ids isn't seen, and brings a second welcome.
@@ -76,6 +89,10 @@ So an October check that clears in November gets its mail.
 - A misspelled `address` or `family_address` heading reads as blank. The mail is marked `(no address)`, and
   families who had been told are told again.
 - A file that's cut off in the last cell of its last new row is believed.
+- Once a year is open, the export has to keep listing its standing gifts. If it leaves them out,
+  `--missing-are-void` cancels their statements.
+- Once a year is open, don't go back to a release without statements. It drops them from the ledger, so
+  their numbers would be used again.
 
 ## How sure it is
 Most of the claims are on `Ledger.advance`, in src/ledger.stet. They start from the gifts that were
@@ -94,15 +111,29 @@ It's proved that the receipts which are handed on to be printed are just the new
 Which gifts share a receipt, its address, and that a payment which clears after bouncing names its
 old receipt are only tested.
 
+**Statements are checked on every run too,** by an audit that's proved to pass only if:
+- Every standing gift of an open year is on exactly one valid statement, its donor's for that year, to the
+  cent. No donor has two for one year.
+- A valid statement is for an open year, and lists at least one gift, and nothing but those gifts. Any
+  receipt that it cites is valid after the run, and has that gift.
+- Numbers have no gaps or repeats, and an old statement changes only by being cancelled. Any that a
+  statement says it replaces is earlier, of its own year, and cancelled.
+
+It's proved that those handed on to be printed are just the new ones that passed. Their order, names and
+addresses, the order of their lines, that a gift with a receipt cites it, which ones a statement replaces, and
+that a true one is left alone are only tested.
+
 **Proved:**
 - **The export** never yields two gifts with one id. That a repeat is refused, and not skipped, is only
-  tested. An export that has lost a gift on a valid receipt is refused, unless you pass
+  tested. An export that has lost a gift on a valid receipt or statement is refused, unless you pass
   `--missing-are-void`.
 - **Late checks.** The new ledger remembers every pending gift, and never forgets one. Such a gift is
   "in the appeal" for everything on this page, whatever its date.
-- **Cancellations.** The holder of a receipt that a run cancels gets a notice in their name, unless a
+- **Open years.** No run closes a year, or opens one that isn't over or wasn't asked for. A run that's refused
+  for its year never opens the office. That `--statements` does open its year is only tested.
+- **Cancellations.** The holder of a receipt or statement that a run cancels gets a notice in their name, unless a
   replacement goes to the same `donor_id`, or to their name at their address. A blank address matches
-  none. If there's a notice, one goes to the address on the receipt, if it has one. Finding the holder's
+  none. If there's a notice, one goes to the address on the original, if it has one. Finding the holder's
   address, comparing two that aren't blank, and sending no needless notice or copy are only tested.
 - **Thanks.** A standing gift in the appeal that hasn't been thanked is in exactly one letter or call
   sheet, for its own donor, or else is waiting. It waits no more than `combine_days` past its date,
@@ -126,8 +157,8 @@ old receipt are only tested.
 
 **Only tested,** besides what's named above: reading the export's cells, passing on the settings and the
 other options, reading the ledger back and refusing an outdated one, the printed words and file name of
-every document, the summary's "Check the thanks" lines and "(no address)" marks, and surviving crashes and
+every document, the two CSV lists, the summary's "Check the thanks" lines and "(no address)" marks, and surviving crashes and
 simultaneous runs. Generated appeals, with varied settings, are compared with plain models of the receipts,
-the letters, the notices and the thanks to check, and are also run through the whole command.
+the statements, the letters, the notices and the thanks to check, and are also run through the whole command.
 
-On 200,000 gifts, a run took 3 to 11 seconds, and one with nothing to send took 460 MB.
+On 200,000 gifts, a run took 2 to 9 seconds and up to 480 MB, or 530 MB with their year open.

@@ -20,3 +20,7 @@ grep -qF 'Phone 555-0101' desk/outbox/0002/thanks-000003-call.txt
 # Mail that has been posted can be cleared away, and isn't written again.
 rm -r desk/outbox
 "$PROGRAM" --office desk run "$example/december-08.csv" --today 2026-12-09 | grep -qx 'Nothing to send'
+
+"$PROGRAM" --office desk run "$example/december-08.csv" --today 2027-01-10 --statements 2026
+grep -qx 'statement-S000001.txt: Ann Lee, 2026, $75.00' desk/outbox/0003/summary.txt
+"$PROGRAM" --office desk statements | grep -qx 'S000002,2026,2027-01-10,d2,Bob Diaz,g4,2026-12-02,60.00,000002,,'
