@@ -1,7 +1,10 @@
 # Notes
 
 ## Open questions
-None.
+- **Should a donor who wants no mail still hear that a receipt or statement they were mailed is cancelled?**
+  The ticket for `no_mail` keeps all of their pages, but rules 8 and 11 say that a holder is told, and a page
+  in our files tells nobody. The rules win, so the page that tells them is mailed. If that's a replacement,
+  they then hold it, and hear of its cancellation too. To keep those pages, the owner has to change both rules.
 
 ## Rules that must always hold
 1. Every standing gift is on exactly one valid receipt, to the cent, made out to its donor. Nothing
@@ -15,12 +18,15 @@ None.
 6. A crash, or two runs at once, never loses a letter, a receipt or a statement, and never writes one twice.
 7. A gift that a real run has seen pending is on exactly one valid receipt whenever it stands.
 8. Whoever holds a cancelled receipt is told, by a notice in their name, or by a replacement to their
-   own record or to their name and address.
+   own record or to their name and address. A kept page tells nobody, and nobody holds a kept receipt.
 9. After every run, each standing gift of an open year is on exactly one valid statement, its donor's, to
    the cent. A valid statement lists nothing else, and cites only valid receipts.
 10. No statement is ever altered, no statement number is skipped or used twice, and running again sends no
     statement again.
 11. Whoever holds a cancelled statement is told, as in rule 8.
+12. A `no_mail` mark never costs a gift its receipt or its statement, and changes no number.
+13. A donor who wants no mail is never mailed a thank-you or a welcome.
+14. One donor's mark never holds back anyone else's mail.
 
 ## Other rules
 - A receipt is issued on the first run that sees its gift stand, and only the thank-you waits. So one
@@ -52,7 +58,7 @@ None.
   refunded. A receipt is made out to the name on its own gifts, and a letter to the name on the latest
   payment. With no address, it's still written.
 - The summary line of a receipt, statement, cancellation, letter or memorial notice that has no address ends
-  with "(no address)". A call sheet isn't mailed, so it's never marked.
+  with "(no address)". A call sheet or a kept page isn't mailed, so it's never marked.
 - A family is told of a gift once. If the honoree, or the family's name or address, is corrected in
   more than its capitals, they're told again. Those three are printed just as they were typed.
 - Anonymity is a wish about the donor, so one with any row marked anonymous is named in no memorial notice.
@@ -81,3 +87,13 @@ None.
   replacement spares it. It gives the statement's number and year, and no other donor or statement.
 - In the summary, new statements follow the memorial notices, and then come the notices of cancelled ones,
   each in order of number.
+- A donor wants no mail while any row with their `donor_id` in today's export is marked `no_mail`, whatever
+  its date or status. Unlike anonymity, the wish isn't remembered once that row has gone.
+- Their receipts, statements, cancellation notices and letters are kept: written as usual, but in the batch's
+  keep/ folder. Call sheets and memorial notices never are. The mark is read on the day that a page is written.
+- A kept page counts as done. Adding or removing a mark sends nothing again, and replaces nothing.
+- When a receipt or statement that wasn't kept is cancelled, its notice and the copy are mailed in spite of any
+  mark. If replacements spare the notice, and all of those would be kept, they're mailed instead. A replacement
+  in a later run is kept as usual, since the holder has been told by then.
+- A receipt or statement counts as mailed unless it was written to keep/, even if it had no address, or the
+  staff pulled it out by hand.
