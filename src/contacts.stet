@@ -3,7 +3,7 @@ import ./gifts { Addressee, DonorId, Gift }
 
 pub data Contact { addressee: Addressee, phone: Text = "" }
 
-pub type Contacts { by_donor: Map<DonorId, Contact> }
+pub type Contacts { by_donor: Map<DonorId, Contact>, no_mail: Set<DonorId> }
 
 // A donor's latest gift has the last word, unless it leaves a detail blank. A row on which no
 // payment was ever made may be a mistake, so it only fills in what the others leave out.
@@ -18,7 +18,8 @@ pub fn Contacts.new(gifts: [Gift]) -> Contacts {
     if not gift.phone.is_empty() { contact.phone = gift.phone }
   }
 
-  Contacts { by_donor }
+  marked = gifts.filter(gift => gift.wants_no_mail)
+  Contacts { by_donor, no_mail: Set.of(marked.map(gift => gift.donor)) }
 }
 
 pub fn Contacts.of_giver(self, gift: Gift) -> Contact {
@@ -27,3 +28,6 @@ pub fn Contacts.of_giver(self, gift: Gift) -> Contact {
 
 // Returns none for a donor who's no longer in the export.
 pub fn Contacts.get(self, donor: DonorId) -> Contact? { @by_donor.get(donor) }
+
+// Any one of the donor's rows can say so, whatever its date or status.
+pub fn Contacts.wants_no_mail(self, donor: DonorId) -> Bool { @no_mail.has(donor) }

@@ -38,3 +38,16 @@ test "a bounce or a refund doesn't change where anyone is reached" (events: List
     }
   }
 }
+
+test "any one row asks for no mail, and only for its own donor" {
+  asked = Gift {
+    ..from("Ann", "Elm St", each(-2000, 9)),
+    status: each(gifts.Status.all),
+    wants_no_mail: true,
+  }
+
+  contacts =
+    Contacts([from("Ann", "Elm St", 1), asked, Gift { ..from("Ann", "Elm St", 2), donor: "bob" }])
+  expect contacts.wants_no_mail("ann")
+  expect not contacts.wants_no_mail("bob") and not contacts.wants_no_mail("cat")
+}

@@ -14,7 +14,7 @@ data BadCell { column: Text, reason: Text }
 const required_columns: List<Text> = ["gift_id", "date", "amount", "status", "donor_id", "name"]
 
 const optional_columns: List<Text> = [
-  "address", "phone", "anonymous", "in_memory_of", "family_name", "family_address",
+  "address", "phone", "anonymous", "no_mail", "in_memory_of", "family_name", "family_address",
 ]
 
 // `columns` has the position of each column that's read.
@@ -104,6 +104,7 @@ fn read_gift(row: Row, currency: Str, today: Date) -> Gift {
     addressee: Addressee { name: filled_cell(row, "name"), address: address_cell(row, "address") },
     phone: cell(row, "phone"),
     is_anonymous: yes_or_no_cell(row, "anonymous"),
+    wants_no_mail: yes_or_no_cell(row, "no_mail"),
     memorial: read_memorial(row),
   }
 

@@ -111,6 +111,18 @@ test "anonymity is never guessed" {
     == ["there's no column called anonymous"]
 }
 
+fn with_no_mail(value: Str) -> Text {
+  header.replace("\n", ",No Mail\n") + "g1,2026-12-01,5,paid,d1,Ann,{value}"
+}
+
+test "no_mail is read as anonymous is, and may be left out" {
+  expect parse(with_no_mail(each("YES", " y", "True", "1")), "$", day(10))[0].wants_no_mail
+  unmarked = parse(header + "g1,2026-12-01,5,paid,d1,Ann", "$", day(10))
+  expect not unmarked[0].wants_no_mail
+  expect parse(with_no_mail(each("No", "n", "false", "0", "")), "$", day(10)) == unmarked
+  expect mistakes_in(with_no_mail("maybe")) == ["line 2: no_mail must be yes or no"]
+}
+
 table Ignored | heading: Str {
   notes       | "Notes"
   loud_notes  | " NOTES"
@@ -118,8 +130,8 @@ table Ignored | heading: Str {
   blank       | ""
 }
 
-const every_column = "{memorial_header.trim()},address,phone"
-const full_row = "g1,2026-12-01,5,paid,d1,Ann,yes,Joe,Sue,Elm St,Oak Ave,555-0101"
+const every_column = "{memorial_header.trim()},address,phone,no_mail"
+const full_row = "g1,2026-12-01,5,paid,d1,Ann,yes,Joe,Sue,Elm St,Oak Ave,555-0101,yes"
 
 test "any number of other columns changes nothing" (others: List<Ignored>) {
   headings = others.map(other => "{other.heading},").join("")
@@ -128,7 +140,7 @@ test "any number of other columns changes nothing" (others: List<Ignored>) {
 }
 
 test "a column that's read can't be given twice" {
-  at = each(0..12)
+  at = each(0..13)
   heading = every_column.split(',').list()[at].upper_ascii()
   value = full_row.split(',').list()[at]
   expect mistakes_in("{every_column},{heading}\n{full_row},{value}").size == 1

@@ -28,6 +28,7 @@ pub data Gift {
   addressee: Addressee,
   phone: Text = "",
   is_anonymous: Bool = false,
+  wants_no_mail: Bool = false,
   memorial: Memorial? = none,
 }
 
