@@ -13,7 +13,13 @@ pub data Document {
   file_name: Text,
   label: Text,
   text: Text,
-  needs_address: Bool,  // It's to be mailed, but has no address.
+  needs_address: Bool,    // It can't be mailed as it is, since it has no address.
+  is_kept: Bool = false,  // It's for the files, and isn't to be mailed.
+}
+
+// Where it goes in its batch's folder.
+pub fn Document.path(self) -> Text {
+  if @is_kept { "keep/{@file_name}" } else { @file_name }
 }
 
 pub data Batch { documents: List<Document>, summary: Text }
@@ -37,8 +43,8 @@ pub fn prepare(work: Work, charity: Charity, today: Date) -> Batch {
 
   var summary = ""
   for document in documents {
-    mark = if document.needs_address { " (no address)" } else { "" }
-    summary += "{document.file_name}: {document.label}{mark}\n"
+    mark = if document.needs_address and not document.is_kept { " (no address)" } else { "" }
+    summary += "{document.path()}: {document.label}{mark}\n"
   }
 
   for correction in work.thanks_to_check { summary += check_line(correction, charity) }
@@ -102,6 +108,7 @@ fn thanks_documents(work: Work, charity: Charity, today: Date) -> List<Document>
       label: "{contact.addressee.name}, {charity.show(gifts.total(letter.gifts))}",
       text: wording.thanks_text(letter, contact, charity, today),
       needs_address: letter.kind != :call and contact.addressee.address.is_empty(),
+      is_kept: letter.kind != :call and work.contacts.wants_no_mail(letter.donor),
     }
   })
 }

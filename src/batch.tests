@@ -211,6 +211,28 @@ test "statements and their cancellations follow the memorial notices, and preced
   expect batch.documents[5].text.contains("cancelled statement S000001 for 2026")
 }
 
+test "every kind of letter is kept, but not a call sheet or a memorial notice" {
+  rows = [
+    in_memory("Joe", gift("a", "ann", 1, 10)),
+    gift("b", "ann", 5, 20),
+    gift("c", "bob", -2000, 30),
+    gift("d", "bob", 1, 40),
+    gift("e", "cat", 1, 1000),
+  ]
+
+  batch = first_batch(rows.map(row => Gift { ..row, wants_no_mail: true }))
+  expect batch.summary.ends_with("""
+    keep/thanks-000001-welcome.txt: Name of ann, $10.00
+    keep/thanks-000002-thank-you.txt: Name of ann, $20.00
+    keep/thanks-000003-welcome-back.txt: Name of bob, $40.00
+    thanks-000004-call.txt: Name of cat, $1,000.00
+    memorial-001.txt: Sue, in memory of Joe
+    Counted only as history: 1 gift from before the appeal
+
+    """)
+  expect notices_in(batch)[0].text.contains("Name of ann")
+}
+
 // Every address in a story is one of these, in some capitals.
 fn shows_an_address(page: Str) -> Bool {
   ["home of", "elm st", "oak ave"].any(address => page.lower_ascii().contains(address))
@@ -231,6 +253,7 @@ test "the summary marks just the pages that are to be mailed, and show no addres
     batch = prepare(outcome.work, shelter, today)
     for at, line in batch.summary.lines() {
       is_stuck = batch.documents.get(at) is some(page)
+        and not line.starts_with("keep/")
         and not page.text.contains("don't mail this")
         and not shows_an_address(page.text)
       expect line.ends_with(" (no address)") == is_stuck

@@ -628,11 +628,45 @@ test "the register of statements can't run a formula" with scenarios {
   })
 }
 
+const no_mail_header = "gift_id,date,amount,status,donor_id,name,no_mail\n"
+
+fn has_keep_folder(batch_name: Str) -> Bool {
+  var found = false
+  main_host().edit_disk(disk => {
+    found = disk.folders.any((path, _) => path.ends_with("outbox/{batch_name}/keep"))
+  })
+
+  found
+}
+
+test "a letter that was waiting when its donor asked is kept, in a batch of its own"
+    with scenarios {
+  in_new_office(() => {
+    run = "run gifts.csv --today 2026-12-09"
+    write_file("gifts.csv", no_mail_header + "g1,2026-12-08,10,paid,d1,Ann,\n")
+    _ = run_command(run)
+    expect not has_keep_folder("0001")
+
+    write_file("gifts.csv", no_mail_header + "g1,2026-12-08,10,paid,d1,Ann,yes\n")
+    expect run_command("{run} --no-wait").stdout == """
+      keep/thanks-000001-welcome.txt: Ann, $10.00
+      Wrote 1 document to outbox/0002
+
+      """
+    expect has_keep_folder("0002")
+    expect text_of("office/outbox/0002/keep/thanks-000001-welcome.txt").contains("Dear Ann,")
+    expect read_file("office/outbox/0002/thanks-000001-welcome.txt") is none
+
+    write_file("gifts.csv", no_mail_header + "g1,2026-12-08,10,paid,d1,Ann,no\n")
+    expect run_command("{run} --no-wait").stdout == "Nothing to send\n"
+  })
+}
+
 fn to_csv(rows: [Gift]) -> Text {
   var out = csv.Writer.for_programs(',')
   out.write_row([
     "gift_id", "date", "amount", "status", "donor_id", "name", "address", "anonymous",
-    "in_memory_of", "family_name", "family_address",
+    "in_memory_of", "family_name", "family_address", "no_mail",
   ])
   for row in rows {
     family = row.memorial?.family
@@ -648,6 +682,7 @@ fn to_csv(rows: [Gift]) -> Text {
       row.memorial?.honoree else "",
       family?.name else "",
       family?.address else "",
+      "{row.wants_no_mail}",
     ])
   }
 
@@ -681,7 +716,7 @@ test "files carry a story from run to run just as memory does" (
       expect printed.starts_with(mail.summary)
       expect json.decode_saved<Ledger>(text_of("office/ledger.json")) == in_memory
       for document in mail.documents {
-        expect text_of("office/outbox/{in_memory.batches.zero_pad(4)}/{document.file_name}")
+        expect text_of("office/outbox/{in_memory.batches.zero_pad(4)}/{document.path()}")
           == document.text
       }
     }

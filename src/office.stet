@@ -101,7 +101,7 @@ pub fn Office.commit(edit self, take ledger: Ledger, batch: Batch) -> Text? {
   io.make_folders("{@folder}/.staging")
   save_folder("{@folder}/.staging/{batch_name(number)}", add => {
     add("summary.txt", batch.summary)
-    for document in batch.documents { add(document.file_name, document.text) }
+    for document in batch.documents { add(document.path(), document.text) }
   })
 
   @save(Ledger { ..ledger, batches: number })

@@ -51,6 +51,7 @@ pub type Event =
   | refile(Pick, under: Donor)
   | retype_in_capitals(Pick)
   | open_year(Opening)
+  | toggle_no_mail(Pick)
 
 pub table Lapse | months: Size {
   usual         | 18
@@ -133,6 +134,10 @@ pub fn exports(events: [Event]) -> List<Export> {
       :toggle_anonymous(pick) => {
         edit row = rows[pick % rows.size]
         row.is_anonymous = not row.is_anonymous
+      }
+      :toggle_no_mail(pick) => {
+        edit row = rows[pick % rows.size]
+        row.wants_no_mail = not row.wants_no_mail
       }
       :vanish_or_return(pick) => {
         id = rows[pick % rows.size].id
