@@ -79,6 +79,7 @@ fn receipt_documents(work: Work, charity: Charity) -> List<Document> {
       label,
       text: wording.receipt_text(receipt, charity),
       needs_address: receipt.addressee.address.is_empty(),
+      is_kept: receipt.is_kept,
     }
   })
 }
@@ -97,6 +98,7 @@ fn cancellation_document(notice: Cancellation, number: Str, take text: Text) -> 
     label: notice.to.name,
     text,
     needs_address: notice.to.address.is_empty(),
+    is_kept: notice.is_kept,
   }
 }
 

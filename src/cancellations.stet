@@ -12,15 +12,21 @@ pub data Cancellation {
   to: Addressee,
   replaced_by: List<Number>,
   is_copy: Bool = false,  // It repeats the notice before it, for the address on the paper.
+  is_kept: Bool = false,  // It's for the files, and isn't to be mailed.
 }
 
 pub data StatementCancellation { year: Year, notice: Cancellation }
 
 // As much of a receipt or a statement as it takes to tell its holder.
-data Paper { number: Number, donor: DonorId, addressee: Addressee }
+data Paper { number: Number, donor: DonorId, addressee: Addressee, is_kept: Bool = false }
 
 fn Paper.of_receipt(receipt: Receipt) -> Paper {
-  Paper { number: receipt.number, donor: receipt.donor, addressee: receipt.addressee }
+  Paper {
+    number: receipt.number,
+    donor: receipt.donor,
+    addressee: receipt.addressee,
+    is_kept: receipt.is_kept,
+  }
 }
 
 fn Paper.of_statement(statement: Statement) -> Paper {
@@ -122,6 +128,21 @@ pub fn owed_for_statements(
   owing
 }
 
+// The new receipts that have to be mailed in spite of a mark, to tell the holder of an old one.
+pub fn receipts_needed(before: [Receipt], after: [Receipt], contacts: Contacts) -> Set<Number> {
+  replacements =
+    after[before.size..].filter(new => new.replaces is not none).group_by(new => new.replaces)
+
+  var needed = Set<Number>()
+  for at, was in before {
+    if not was.is_valid() or after[at].is_valid() { continue }
+    successors = (replacements.get(was.number) else []).map(new => Paper.of_receipt(new))
+    needed.extend(needed_to_tell(Paper.of_receipt(was), successors, contacts))
+  }
+
+  needed
+}
+
 // For each statement that's replaced, those that replace it.
 fn by_replaced(new: [Statement]) -> Map<Number, List<Paper>> {
   claim every number: Number {
@@ -142,22 +163,30 @@ fn by_replaced(new: [Statement]) -> Map<Number, List<Paper>> {
   replacements
 }
 
+// The replacements that would tell a holder, if marks would otherwise hold them all back.
+fn needed_to_tell(was: Paper, successors: [Paper], contacts: Contacts) -> List<Number> {
+  if was.is_kept { return [] }
+  theirs = successors.filter(new => is_to_holder(new, was, contacts))
+  if theirs.any(new => not contacts.wants_no_mail(new.donor)) { return [] }
+  theirs.map(new => new.number)
+}
+
 // A replacement says what it cancels, so a holder who's getting one needs no separate notice.
 fn notices_for(was: Paper, successors: [Paper], contacts: Contacts) -> List<Cancellation> {
-  holder = Addressee { name: was.addressee.name, address: holders_address(was, contacts) }
-  if successors.any(new => new.donor == was.donor or is_same_person(new.addressee, holder)) {
+  if successors.any(new => is_to_holder(new, was, contacts) and (was.is_kept or not new.is_kept)) {
     return []
   }
 
   notice = Cancellation {
     number: was.number,
-    to: holder,
+    to: holder_of(was, contacts),
     replaced_by: successors.map(new => new.number),
+    is_kept: was.is_kept and contacts.wants_no_mail(was.donor),
   }
 
   // The export can't say which of two addresses is the right one.
   printed = was.addressee.address
-  if printed.is_empty() or is_same_place(holder.address, printed) { return [notice] }
+  if printed.is_empty() or is_same_place(notice.to.address, printed) { return [notice] }
   [notice, Cancellation { ..notice, to: was.addressee, is_copy: true }]
 }
 
@@ -170,6 +199,14 @@ spec fn reaches_holder(new: Paper, was: Paper, contacts: Contacts) -> Bool {
   new.donor == was.donor
     or (unicode.name_key(new.addressee.name) == unicode.name_key(was.addressee.name)
       and is_same_place(new.addressee.address, holders_address(was, contacts)))
+}
+
+fn is_to_holder(new: Paper, was: Paper, contacts: Contacts) -> Bool {
+  new.donor == was.donor or is_same_person(new.addressee, holder_of(was, contacts))
+}
+
+fn holder_of(paper: Paper, contacts: Contacts) -> Addressee {
+  Addressee { name: paper.addressee.name, address: holders_address(paper, contacts) }
 }
 
 // The export may no longer have the donor, or the gift that gave their address.

@@ -12,6 +12,7 @@ import ./gifts {
 }
 import ./letters { Letter, Memory, Rows, times_in }
 import ./memorials { Notice, Told, Tribute }
+import ./no_mail
 import ./receipts { Receipt }
 import ./statement_audit
 import ./statements { Statement }
@@ -310,7 +311,8 @@ pub fn Ledger.advance(self, export: [Gift], charity: Charity, day: Day) -> Outco
 
   contacts = Contacts(export)
   gifts = @split(export, charity)
-  all = receipts.reconcile(@receipts, gifts.appeal, contacts, charity.combine_days, day.today)
+  var all = receipts.reconcile(@receipts, gifts.appeal, contacts, charity.combine_days, day.today)
+  no_mail.keep_receipts(@receipts, edit all, contacts)
   if not audit.passes(@receipts, all, gifts.appeal) { fail Refusal.failed_audit }
 
   var memory = @letters, families_told = @families_told

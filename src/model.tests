@@ -123,6 +123,10 @@ pub fn address_of(donor: Str, rows: [Gift]) -> Text? {
   latest?.addressee.address
 }
 
+pub fn wants_no_mail(donor: Str, rows: [Gift]) -> Bool {
+  rows.any(row => row.donor == donor and row.wants_no_mail)
+}
+
 fn holders_address(held: Receipt, rows: [Gift]) -> Text {
   address_of(held.donor, rows) else held.addressee.address
 }
@@ -132,6 +136,10 @@ fn reaches_holder(new: Receipt, held: Receipt, rows: [Gift]) -> Bool {
   is_to_them = new.addressee.name.lower_ascii() == held.addressee.name.lower_ascii()
   new.donor == held.donor
     or (is_to_them and home != "" and new.addressee.address.lower_ascii() == home)
+}
+
+fn tells(new: Receipt, held: Receipt, rows: [Gift]) -> Bool {
+  new.replaces == held.number and reaches_holder(new, held, rows)
 }
 
 fn line_for(row: Gift) -> Line { Line { gift: row.id, date: row.date, amount: row.amount } }
@@ -179,7 +187,17 @@ fn Model.new_receipts(edit self, before: [Receipt], rows: [Gift], today: Date) -
       },
       lines: group.map(row => line_for(row)),
       replaces: last_number(first, before),
+      is_kept: wants_no_mail(first.donor, rows),
     })
+  }
+
+  // Whoever was mailed a receipt has to hear that it's cancelled, even if they want no mail.
+  for held in before {
+    if held.cancelled is not none or held.is_kept { continue }
+    if found.any(new => tells(new, held, rows) and not new.is_kept) { continue }
+    for edit new in found {
+      if tells(new, held, rows) { new.is_kept = false }
+    }
   }
 
   found
@@ -198,6 +216,7 @@ fn cancellations_for(before: [Receipt], new: [Receipt], rows: [Gift]) -> List<Ca
       number: held.number,
       to: Addressee { name: held.addressee.name, address: home },
       replaced_by: successors.map(receipt => receipt.number),
+      is_kept: held.is_kept and wants_no_mail(held.donor, rows),
     }
 
     found.push(notice)

@@ -18,6 +18,7 @@ pub data Receipt {
   lines: List<Line>,
   replaces: Number? = none,
   cancelled: Date? = none,
+  is_kept: Bool = false,  // It went in the files and not the mail, so nobody holds it.
 }
 
 pub fn Receipt.is_valid(self) -> Bool { @cancelled is none }

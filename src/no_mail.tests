@@ -1,0 +1,73 @@
+import ./batch
+import ./charity { Charity }
+import ./gifts { Addressee, Gift }
+import ./ledger { Day, Ledger }
+import ./samples { day, gift }
+
+// Runs on each export in turn, and returns where the last run puts each page that isn't a letter.
+fn last_paths(exports: [List<Gift>]) -> List<Text> {
+  shelter = Charity { name: "Shelter" }
+  var ledger = Ledger(), paths = List<Text>()
+  for rows in exports {
+    outcome = ledger.advance(rows, shelter, Day { today: day(40) })
+    ledger = outcome.ledger
+    paths = batch.prepare(outcome.work, shelter, day(40)).documents.map(page => page.path())
+  }
+
+  paths.filter(path => not path.contains("thanks-"))
+}
+
+fn anns(dollars: Int = 10) -> Gift { gift("a", "ann", 1, dollars) }
+
+fn marked(row: Gift) -> Gift { Gift { ..row, wants_no_mail: true } }
+
+fn bounced(row: Gift) -> Gift { Gift { ..row, status: :bounced } }
+
+test "a receipt that was kept is replaced or cancelled in the files" {
+  expect last_paths([[marked(anns())]]) == ["keep/receipt-000001.txt"]
+  expect last_paths([[marked(anns())], [marked(anns(15))]]) == ["keep/receipt-000002.txt"]
+  expect last_paths([[marked(anns())], [marked(bounced(anns()))]]) == ["keep/cancelled-000001.txt"]
+}
+
+test "the mark is read on the day, and changing it sends nothing" {
+  expect last_paths([[marked(anns())], [anns()]]).is_empty()
+  expect last_paths([[anns()], [marked(anns())]]).is_empty()
+  expect last_paths([[marked(anns())], [anns(15)]]) == ["receipt-000002.txt"]
+  expect last_paths([[marked(anns())], [bounced(anns())]]) == ["cancelled-000001.txt"]
+}
+
+test "a donor who was mailed a receipt before they asked still hears that it's cancelled" {
+  expect last_paths([[anns()], [marked(bounced(anns()))]]) == ["cancelled-000001.txt"]
+  expect last_paths([[anns()], [marked(anns(15))]]) == ["receipt-000002.txt"]
+  expect last_paths([[anns()], [marked(anns(15))], [marked(anns(20))]]) == ["receipt-000003.txt"]
+}
+
+test "once they've been told, a later replacement is kept" {
+  expect last_paths([[anns()], [marked(bounced(anns()))], [marked(anns())]])
+    == ["keep/receipt-000002.txt"]
+}
+
+test "a notice's copy goes where the notice does" {
+  moved = Gift { ..marked(bounced(anns())), addressee: Addressee { name: "Ann", address: "Oak" } }
+  expect last_paths([[anns()], [moved]]) == ["cancelled-000001.txt", "cancelled-000001-copy.txt"]
+  expect last_paths([[marked(anns())], [moved]])
+    == ["keep/cancelled-000001.txt", "keep/cancelled-000001-copy.txt"]
+}
+
+test "when a gift moves to someone else, each donor's page goes by their own mark" {
+  bobs = gift("a", "bob", 1, 10)
+  asks = marked(gift("b", "ann", 9, 0))
+  expect last_paths([[anns()], [marked(bobs)]])
+    == ["keep/receipt-000002.txt", "cancelled-000001.txt"]
+  expect last_paths([[anns(), asks], [bobs, asks]])
+    == ["receipt-000002.txt", "keep/cancelled-000001.txt"]
+}
+
+test "a merge into a marked record doesn't hold back the holder's only word of it" {
+  merged = marked(Gift { ..anns(), donor: "ann2" })
+  expect last_paths([[anns()], [merged]]) == ["receipt-000002.txt"]
+
+  other = gift("b", "ann", 1, 20)
+  expect last_paths([[anns(), other], [merged, other]])
+    == ["keep/receipt-000002.txt", "receipt-000003.txt"]
+}
