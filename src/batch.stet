@@ -142,6 +142,7 @@ fn statement_documents(work: Work, charity: Charity) -> List<Document> {
       label,
       text: wording.statement_text(statement, charity),
       needs_address: statement.addressee.address.is_empty(),
+      is_kept: statement.is_kept,
     }
   })
 }

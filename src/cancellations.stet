@@ -18,7 +18,7 @@ pub data Cancellation {
 pub data StatementCancellation { year: Year, notice: Cancellation }
 
 // As much of a receipt or a statement as it takes to tell its holder.
-data Paper { number: Number, donor: DonorId, addressee: Addressee, is_kept: Bool = false }
+data Paper { number: Number, donor: DonorId, addressee: Addressee, is_kept: Bool }
 
 fn Paper.of_receipt(receipt: Receipt) -> Paper {
   Paper {
@@ -30,7 +30,12 @@ fn Paper.of_receipt(receipt: Receipt) -> Paper {
 }
 
 fn Paper.of_statement(statement: Statement) -> Paper {
-  Paper { number: statement.number, donor: statement.donor, addressee: statement.addressee }
+  Paper {
+    number: statement.number,
+    donor: statement.donor,
+    addressee: statement.addressee,
+    is_kept: statement.is_kept,
+  }
 }
 
 pub fn owed(before: [Receipt], after: [Receipt], contacts: Contacts) -> List<Cancellation> {
@@ -138,6 +143,22 @@ pub fn receipts_needed(before: [Receipt], after: [Receipt], contacts: Contacts) 
     if not was.is_valid() or after[at].is_valid() { continue }
     successors = (replacements.get(was.number) else []).map(new => Paper.of_receipt(new))
     needed.extend(needed_to_tell(Paper.of_receipt(was), successors, contacts))
+  }
+
+  needed
+}
+
+pub fn statements_needed(
+  before: [Statement],
+  after: [Statement],
+  contacts: Contacts,
+) -> Set<Number> {
+  replacements = by_replaced(after[before.size..])
+  var needed = Set<Number>()
+  for at, was in before {
+    if not was.is_valid() or after[at].is_valid() { continue }
+    successors = replacements.get(was.number) else []
+    needed.extend(needed_to_tell(Paper.of_statement(was), successors, contacts))
   }
 
   needed

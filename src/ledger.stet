@@ -548,7 +548,8 @@ fn audited_statements(
   // Statements are looked up by number too.
   if not statement_audit.keeps_history(earlier, earlier) { fail Refusal.failed_statement_audit }
 
-  all = statements.reconcile(earlier, open_years, export, all_receipts, contacts, today)
+  var all = statements.reconcile(earlier, open_years, export, all_receipts, contacts, today)
+  no_mail.keep_statements(earlier, edit all, contacts)
   if not statement_audit.passes(earlier, all, open_years, export, all_receipts) {
     fail Refusal.failed_statement_audit
   }

@@ -1,11 +1,19 @@
-// Decides which of a run's new receipts are kept for the files, and not mailed.
+// Decides which of a run's new receipts and statements are kept for the files, and not mailed.
 import ./cancellations
 import ./contacts { Contacts }
 import ./receipts { Receipt }
+import ./statements { Statement }
 
 // `after` is `before` as today's run leaves it, followed by the new ones.
 pub fn keep_receipts(before: [Receipt], edit after: List<Receipt>, contacts: Contacts) {
   needed = cancellations.receipts_needed(before, after, contacts)
+  for edit new in after[before.size..] {
+    new.is_kept = contacts.wants_no_mail(new.donor) and not needed.has(new.number)
+  }
+}
+
+pub fn keep_statements(before: [Statement], edit after: List<Statement>, contacts: Contacts) {
+  needed = cancellations.statements_needed(before, after, contacts)
   for edit new in after[before.size..] {
     new.is_kept = contacts.wants_no_mail(new.donor) and not needed.has(new.number)
   }

@@ -5,11 +5,13 @@ import ./ledger { Day, Ledger }
 import ./samples { day, gift }
 
 // Runs on each export in turn, and returns where the last run puts each page that isn't a letter.
+// 2026 is open, and the appeal begins with 2027. So a gift of December gets only a statement, and
+// one of January only a receipt.
 fn last_paths(exports: [List<Gift>]) -> List<Text> {
-  shelter = Charity { name: "Shelter" }
+  shelter = Charity { name: "Shelter", appeal_start: day(32) }
   var ledger = Ledger(), paths = List<Text>()
   for rows in exports {
-    outcome = ledger.advance(rows, shelter, Day { today: day(40) })
+    outcome = ledger.advance(rows, shelter, Day { today: day(40), years_to_open: [2026] })
     ledger = outcome.ledger
     paths = batch.prepare(outcome.work, shelter, day(40)).documents.map(page => page.path())
   }
@@ -17,7 +19,7 @@ fn last_paths(exports: [List<Gift>]) -> List<Text> {
   paths.filter(path => not path.contains("thanks-"))
 }
 
-fn anns(dollars: Int = 10) -> Gift { gift("a", "ann", 1, dollars) }
+fn anns(dollars: Int = 10) -> Gift { gift("a", "ann", 32, dollars) }
 
 fn marked(row: Gift) -> Gift { Gift { ..row, wants_no_mail: true } }
 
@@ -55,7 +57,7 @@ test "a notice's copy goes where the notice does" {
 }
 
 test "when a gift moves to someone else, each donor's page goes by their own mark" {
-  bobs = gift("a", "bob", 1, 10)
+  bobs = gift("a", "bob", 32, 10)
   asks = marked(gift("b", "ann", 9, 0))
   expect last_paths([[anns()], [marked(bobs)]])
     == ["keep/receipt-000002.txt", "cancelled-000001.txt"]
@@ -67,7 +69,28 @@ test "a merge into a marked record doesn't hold back the holder's only word of i
   merged = marked(Gift { ..anns(), donor: "ann2" })
   expect last_paths([[anns()], [merged]]) == ["receipt-000002.txt"]
 
-  other = gift("b", "ann", 1, 20)
+  other = gift("b", "ann", 32, 20)
   expect last_paths([[anns(), other], [merged, other]])
     == ["keep/receipt-000002.txt", "receipt-000003.txt"]
+}
+
+test "statements are kept, or mailed to their holders, just as receipts are" {
+  given = gift("a", "ann", 1, 10)
+  more = gift("b", "ann", 2, 20)
+  expect last_paths([[marked(given)]]) == ["keep/statement-S000001.txt"]
+  expect last_paths([[marked(given)], [given]]).is_empty()
+  expect last_paths([[marked(given)], [marked(given), more]]) == ["keep/statement-S000002.txt"]
+  expect last_paths([[marked(given)], [marked(bounced(given))]]) == ["keep/cancelled-S000001.txt"]
+
+  expect last_paths([[given], [marked(given)]]).is_empty()
+  expect last_paths([[given], [marked(given), more]]) == ["statement-S000002.txt"]
+  expect last_paths([[given], [marked(bounced(given))]]) == ["cancelled-S000001.txt"]
+  expect last_paths([[given], [marked(bounced(given))], [marked(given)]])
+    == ["keep/statement-S000002.txt"]
+}
+
+test "a statement that also replaces someone else's is kept, and its holder gets a notice" {
+  own = marked(gift("a", "ann", 1, 10))
+  expect last_paths([[own, gift("b", "bob", 1, 20)], [own, gift("b", "ann", 1, 20)]])
+    == ["keep/statement-S000003.txt", "cancelled-S000002.txt"]
 }

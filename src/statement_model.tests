@@ -4,7 +4,7 @@ import ./batch
 import ./cancellations { Cancellation, StatementCancellation }
 import ./gifts { Addressee, Gift }
 import ./ledger { Day, Ledger, Work }
-import ./model { address_of, is_paid }
+import ./model { address_of, is_paid, wants_no_mail }
 import ./receipts { Receipt }
 import ./samples { day }
 import ./statements { Line, Statement }
@@ -86,7 +86,17 @@ fn Model.issue(
         },
         lines: lines_for(given, receipts),
         replaces: replaced.map(held => held.number),
+        is_kept: wants_no_mail(donor, rows),
       })
+    }
+  }
+
+  // Whoever was mailed a statement has to hear that it's cancelled, even if they want no mail.
+  for held in cancelled {
+    if held.is_kept { continue }
+    if new.any(each => tells(each, held, rows) and not wants_no_mail(each.donor, rows)) { continue }
+    for edit each in new {
+      if tells(each, held, rows) { each.is_kept = false }
     }
   }
 
@@ -94,20 +104,24 @@ fn Model.issue(
   new
 }
 
+fn tells(new: Statement, held: Statement, rows: [Gift]) -> Bool {
+  home = address_of(held.donor, rows) else held.addressee.address
+  is_to_them = new.addressee.name.lower_ascii() == held.addressee.name.lower_ascii()
+  is_to_home = home != "" and new.addressee.address.lower_ascii() == home.lower_ascii()
+  new.replaces.has(held.number) and (new.donor == held.donor or (is_to_them and is_to_home))
+}
+
 fn notices_for(held: Statement, new: [Statement], rows: [Gift]) -> List<StatementCancellation> {
   printed = held.addressee.address
   home = address_of(held.donor, rows) else printed
   successors = new.filter(each => each.replaces.has(held.number))
-  for each in successors {
-    is_to_them = each.addressee.name.lower_ascii() == held.addressee.name.lower_ascii()
-    is_to_home = home != "" and each.addressee.address.lower_ascii() == home.lower_ascii()
-    if each.donor == held.donor or (is_to_them and is_to_home) { return [] }
-  }
+  if successors.any(each => tells(each, held, rows)) { return [] }
 
   notice = Cancellation {
     number: held.number,
     to: Addressee { name: held.addressee.name, address: home },
     replaced_by: successors.map(each => each.number),
+    is_kept: held.is_kept and wants_no_mail(held.donor, rows),
   }
 
   var notices: List<Cancellation> = [notice]

@@ -18,6 +18,7 @@ pub data Statement {
   lines: List<Line>,
   replaces: List<Number> = [],
   cancelled: Date? = none,
+  is_kept: Bool = false,  // It went in the files and not the mail, so nobody holds it.
 }
 
 pub fn Statement.is_valid(self) -> Bool { @cancelled is none }
