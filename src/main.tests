@@ -662,6 +662,83 @@ test "a letter that was waiting when its donor asked is kept, in a batch of its 
   })
 }
 
+test "pages are kept or mailed as marks come and go through an appeal" with scenarios {
+  in_new_office(() => {
+    _ = run_command(`--office desk init "Harbor Shelter" --appeal-start 2026-11-01`)
+    write_file(
+      "gifts.csv",
+      """
+        gift_id,date,amount,status,donor_id,name,address,no_mail,anonymous,in_memory_of,family_name,family_address
+        g1,2026-12-01,50,paid,d1,Ann Lee,1 Elm St,no,,,,
+        g2,2026-12-01,300,paid,d2,Bob Roe,2 Oak St,no,,Joe,Sue Poe,4 Bay Rd
+        g3,2026-12-02,2500,paid,d3,Cat Ito,,YES,,,,
+        g4,2026-12-02,20,paid,d4,Dee Lee,1 Elm St,,,,,
+        g0,2026-03-01,10,void,d2,Bob Roe,2 Oak St,yes,,,,
+
+        """,
+    )
+
+    expect run_at_year_end("2026-12-02", []).stdout == """
+      receipt-000001.txt: Ann Lee, $50.00
+      keep/receipt-000002.txt: Bob Roe, $300.00
+      keep/receipt-000003.txt: Cat Ito, $2,500.00
+      receipt-000004.txt: Dee Lee, $20.00
+      memorial-001.txt: Sue Poe, in memory of Joe
+      Waiting for more gifts: Ann Lee, $50.00 since 2026-12-01
+      Waiting for more gifts: Bob Roe, $300.00 since 2026-12-01
+      Waiting for more gifts: Cat Ito, $2,500.00 since 2026-12-02
+      Waiting for more gifts: Dee Lee, $20.00 since 2026-12-02
+      Counted only as history: 1 gift from before the appeal
+      Wrote 5 documents to outbox/0001
+
+      """
+    expect run_at_year_end("2026-12-08", [("Dee Lee,1 Elm St,", "Dee Lee,1 Elm St,maybe")])
+      == refused(1, "line 5: no_mail must be yes or no")
+
+    letters = """
+      thanks-000001-welcome.txt: Ann Lee, $50.00
+      keep/thanks-000002-welcome.txt: Bob Roe, $300.00
+      thanks-000003-call.txt: Cat Ito, $2,500.00
+      keep/thanks-000004-welcome.txt: Dee Lee, $20.00
+      Counted only as history: 1 gift from before the appeal
+
+      """
+    expect run_at_year_end("2026-12-08 --dry-run", [("maybe", "yes")]).stdout
+      == "{letters}Would write 4 documents\n"
+    expect run_at_year_end("2026-12-08", []).stdout == "{letters}Wrote 4 documents to outbox/0002\n"
+
+    expect run_at_year_end("2026-12-15", [
+      ("Ann Lee,1 Elm St,no", "Ann Lee,1 Elm St,yes"),
+      ("2 Oak St,yes,,,,\n", "2 Oak St,,,,,\ng5,2026-12-10,40,paid,d2,Bob Roe,2 Oak St,,,,,\n"),
+    ]).stdout == """
+      receipt-000005.txt: Bob Roe, $40.00
+      thanks-000005-thank-you.txt: Bob Roe, $40.00
+      Counted only as history: 1 gift from before the appeal
+      Wrote 2 documents to outbox/0003
+
+      """
+
+    dee_gives_again = "g6,2026-12-16,15,paid,d4,Dee Lee,1 Elm St,no,,,,\n"
+    write_file("gifts.csv", text_of("gifts.csv") + dee_gives_again)
+    expect run_at_year_end("2026-12-21", []).stdout == """
+      keep/receipt-000006.txt: Dee Lee, $15.00
+      keep/thanks-000006-thank-you.txt: Dee Lee, $15.00
+      Counted only as history: 1 gift from before the appeal
+      Wrote 2 documents to outbox/0004
+
+      """
+    expect run_at_year_end("2027-01-06 --statements 2026", []).stdout == """
+      keep/statement-S000001.txt: Ann Lee, 2026, $50.00
+      statement-S000002.txt: Bob Roe, 2026, $340.00
+      keep/statement-S000003.txt: Cat Ito, 2026, $2,500.00
+      keep/statement-S000004.txt: Dee Lee, 2026, $35.00
+      Counted only as history: 1 gift from before the appeal
+      Wrote 4 documents to outbox/0005
+
+      """
+  })
+}
+
 fn to_csv(rows: [Gift]) -> Text {
   var out = csv.Writer.for_programs(',')
   out.write_row([
@@ -791,6 +868,15 @@ test "whatever fails as statements are corrected, running again tells each holde
   in_new_office(() => {
     _ = run_command(open_first)
     check_all_or_nothing(run_second_in_january, reads: ["receipts", "statements"])
+  })
+}
+
+test "whatever fails, running again keeps and mails the same pages, once" with scenarios {
+  set_time_limit(120s)
+  in_new_office(() => {
+    _ = run_command(run_first)
+    write_file("second.csv", no_mail_header + second_rows.replace("\n", ",yes\n"))
+    check_all_or_nothing(run_second, reads: ["receipts"])
   })
 }
 
