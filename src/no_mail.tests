@@ -1,8 +1,11 @@
-import ./batch
+import ./batch { Document }
 import ./charity { Charity }
 import ./gifts { Addressee, Gift }
 import ./ledger { Day, Ledger }
+import ./model { wants_no_mail }
+import ./register
 import ./samples { day, gift }
+import ./story { Donor, Event, Settings }
 
 // Runs on each export in turn, and returns where the last run puts each page that isn't a letter.
 // 2026 is open, and the appeal begins with 2027. So a gift of December gets only a statement, and
@@ -93,4 +96,103 @@ test "a statement that also replaces someone else's is kept, and its holder gets
   own = marked(gift("a", "ann", 1, 10))
   expect last_paths([[own, gift("b", "bob", 1, 20)], [own, gift("b", "ann", 1, 20)]])
     == ["keep/statement-S000003.txt", "cancelled-S000002.txt"]
+}
+
+// Something happens, and the command is run with these donors marked.
+data Turn { event: Event, asking: List<Donor> }
+
+fn runs(turns: [Turn]) -> List<(List<Gift>, Day)> {
+  events = turns.filter(turn => turn.event is not :run_after(_))
+  exports = story.exports(events.flat_map(turn => [turn.event, Event.run_after(2)]))
+
+  var found = List<(List<Gift>, Day)>()
+  for at, export in exports {
+    asking = (events.get(at)?.asking else []).map(donor => "{donor.name}")
+    rows = export.rows.map(row => Gift { ..row, wants_no_mail: asking.has(row.donor) })
+    found.push(
+      (rows, Day { today: day(export.day), missing_are_void: true, years_to_open: [2026] })
+    )
+  }
+
+  found
+}
+
+test "marks change only where pages go, and only those of the donors who asked" (
+  settings: Settings,
+  turns: List<Turn>,
+) {
+  shelter = settings.charity()
+  var ledger = Ledger(), never_marked = Ledger()
+  for (rows, run) in runs(turns) {
+    one = ledger.advance(rows, shelter, run)
+    other =
+      never_marked.advance(rows.map(row => Gift { ..row, wants_no_mail: false }), shelter, run)
+    ledger = one.ledger
+    never_marked = other.ledger
+
+    pages = batch.prepare(one.work, shelter, run.today).documents
+    expect pages.map(page => Document { ..page, is_kept: false })
+      == batch.prepare(other.work, shelter, run.today).documents
+    expect register.receipts_csv(ledger.receipts) == register.receipts_csv(never_marked.receipts)
+    expect register.statements_csv(ledger.statements)
+      == register.statements_csv(never_marked.statements)
+
+    for page in pages {
+      asked = donor_of(page, one) is some(donor) and wants_no_mail(donor, rows)
+      expect asked or not page.is_kept
+      if page.file_name.starts_with("thanks-") { expect page.is_kept == asked }
+    }
+  }
+}
+
+// Returns none for a page that isn't to a donor.
+fn donor_of(page: Document, outcome: ledger.Outcome) -> Text? {
+  if page.file_name.ends_with("-call.txt") { return none }
+  parts = page.file_name.trim_suffix(".txt").split('-').list()
+  number = parts[1].trim_prefix("S").to_int() else panic("every page has a number")
+  match parts[0] {
+    "memorial" => none
+    "thanks" => outcome.work.letters.first_where(letter => letter.number == number)?.donor
+    _ if parts[1].starts_with("S") => outcome.ledger.statements[number - 1].donor
+    else => outcome.ledger.receipts[number - 1].donor
+  }
+}
+
+test "whoever reads only what's mailed never trusts a cancelled paper, or is written to needlessly" (
+  settings: Settings,
+  turns: List<Turn>,
+) {
+  shelter = settings.charity()
+  var ledger = Ledger(), trusted = Set<Text>()
+  for (rows, run) in runs(turns) {
+    outcome = ledger.advance(rows, shelter, run)
+    ledger = outcome.ledger
+
+    held = trusted.keys()
+    for page in batch.prepare(outcome.work, shelter, run.today).documents {
+      if page.path().starts_with("keep/") { continue }
+      (kind, some(rest)) = page.file_name.trim_suffix(".txt").cut('-') else continue
+      number = rest.trim_suffix("-copy")
+      replaced = page.label.cut_text(", replaces ").1 else ""
+      withdrawn = held.filter(
+        each => replaced.split(' ').has(each) or (kind == "cancelled" and each == number)
+      )
+
+      if donor_of(page, outcome) is some(donor) and wants_no_mail(donor, rows) {
+        expect not withdrawn.is_empty()
+      }
+
+      for each in withdrawn { _ = trusted.swap_remove(each) }
+      if kind == "receipt" or kind == "statement" { _ = trusted.add(number) }
+    }
+
+    for each in trusted {
+      at = (each.trim_prefix("S").to_int() else panic("every paper has a number")) - 1
+      expect if each.starts_with("S") {
+        ledger.statements[at].is_valid()
+      } else {
+        ledger.receipts[at].is_valid()
+      }
+    }
+  }
 }

@@ -31,6 +31,7 @@ def new_gift(number, first_day):
         "donor_id": f"d{donor}",
         "name": f"{'Secret' if donor % 7 == 0 else 'Donor'} {donor}",
         "anonymous": "yes" if donor % 7 == 0 else "",
+        "no_mail": "yes" if rng.random() < 0.05 else "",
         "in_memory_of": "Joe" if is_memorial else "",
         "family_name": "Sue" if is_memorial else "",
     }
@@ -47,9 +48,24 @@ def run(gifts, today, *options):
     return last_line
 
 
+def pages(pattern):
+    """Finds the pages of every batch, mailed or kept, in order of name."""
+    return sorted(Path("office/outbox").rglob(pattern), key=lambda path: path.name)
+
+
+def check_letters(gifts, batch):
+    asking = {gift["donor_id"] for gift in gifts if gift["no_mail"]}
+    names = {gift["name"] for gift in gifts if gift["donor_id"] in asking}
+    letters = list(Path("office/outbox", batch).rglob("thanks-*"))
+    assert any(path.parent.name == "keep" for path in letters)
+    for path in letters:
+        greeting = re.search(r"Dear (.*),", path.read_text())
+        assert (path.parent.name == "keep") == bool(greeting and greeting[1] in names)
+
+
 def check_mail(gifts):
     valid = {}
-    for path in sorted(Path("office/outbox").glob("*/receipt-*")):
+    for path in pages("receipt-*"):
         text = path.read_text()
         name = re.search(r"from:\n(.*)", text)[1]
         lines = re.findall(r"^(\d{4}-\d\d-\d\d) +(\S+) +\$(\S+)$", text, re.M)
@@ -58,7 +74,7 @@ def check_mail(gifts):
         ]
         for cancelled in re.findall(r"replaces receipt (\d+)", text):
             valid.pop(cancelled, None)
-    for path in Path("office/outbox").glob("*/cancelled-*"):
+    for path in pages("cancelled-*"):
         valid.pop(re.search(r"cancelled receipt (\d+)", path.read_text())[1], None)
 
     printed = sorted(line for lines in valid.values() for line in lines)
@@ -71,7 +87,7 @@ def check_mail(gifts):
 
 def check_statements(gifts):
     valid = {}
-    for path in sorted(Path("office/outbox").glob("*/statement-*")):
+    for path in pages("statement-*"):
         text = path.read_text()
         lines = re.findall(r"^(\d{4}-\d\d-\d\d) +(\S+) +\$(\S+) +(\d+)$", text, re.M)
         number, *replaced = re.findall(r"S\d{6}", text)
@@ -80,7 +96,7 @@ def check_statements(gifts):
         ]
         for cancelled in replaced:
             valid.pop(cancelled, None)
-    for path in Path("office/outbox").glob("*/cancelled-S*"):
+    for path in pages("cancelled-S*"):
         valid.pop(re.search(r"cancelled statement (S\d+)", path.read_text())[1], None)
 
     receipts = {row["gift_id"]: row["receipt"] for row in valid_rows("receipts")}
@@ -103,11 +119,14 @@ thanks("init", "Harbor Shelter")
 gifts = [new_gift(number, 1) for number in range(COUNT * 9 // 10)]
 run(gifts, "2026-12-10")
 check_mail(gifts)
+check_letters(gifts, "0001")
 
 for gift in rng.sample(gifts, COUNT // 50):
     gift["status"] = "bounced"
 for gift in rng.sample(gifts, COUNT // 50):
     gift["amount"] = "12.34"
+for gift in rng.sample(gifts, COUNT // 10):
+    gift["no_mail"] = "" if gift["no_mail"] else "yes"
 for gift in gifts:
     if gift["donor_id"].endswith("13"):
         gift["donor_id"] = "merged " + gift["donor_id"]
