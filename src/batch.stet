@@ -34,6 +34,18 @@ pub fn prepare(work: Work, charity: Charity, today: Date) -> Batch {
       + work.statements.size
       + work.statement_cancellations.size
 
+  // A letter is kept just if its own donor wants no mail. Call sheets and memorial notices never
+  // are, and any other page is kept just if the work says so.
+  claim result.documents.map(document => document.is_kept)
+    == work.receipts.map(receipt => receipt.is_kept)
+      + work.cancellations.map(notice => notice.is_kept)
+      + work.letters.map(
+        letter => letter.kind != :call and work.contacts.wants_no_mail(letter.donor)
+      )
+      + work.notices.map(_ => false)
+      + work.statements.map(statement => statement.is_kept)
+      + work.statement_cancellations.map(cancellation => cancellation.notice.is_kept)
+
   documents = receipt_documents(work, charity)
     + cancellation_documents(work, charity, today)
     + thanks_documents(work, charity, today)

@@ -39,15 +39,19 @@ fn Paper.of_statement(statement: Statement) -> Paper {
 }
 
 pub fn owed(before: [Receipt], after: [Receipt], contacts: Contacts) -> List<Cancellation> {
-  // The holder of each receipt that this run cancelled gets a notice, or a replacement.
+  // The holder of each receipt that this run cancelled gets a notice, or a replacement. If the
+  // receipt was mailed, so is that.
   claim every at, was in before {
     if was.cancelled is none and after[at].cancelled is not none {
       (any notice in result {
-        notice.number == was.number and is_for_holder(notice, Paper.of_receipt(was), contacts)
+        notice.number == was.number
+          and is_for_holder(notice, Paper.of_receipt(was), contacts)
+          and (was.is_kept or not notice.is_kept)
       })
         or any new in after[before.size..] {
           new.replaces == was.number
             and reaches_holder(Paper.of_receipt(new), Paper.of_receipt(was), contacts)
+            and (was.is_kept or not new.is_kept)
         }
     }
   }
@@ -64,10 +68,14 @@ pub fn owed(before: [Receipt], after: [Receipt], contacts: Contacts) -> List<Can
     }
   }
 
-  // Nobody is told to stop using any other receipt.
+  // Nobody is told to stop using any other receipt. A notice is kept just if its receipt was, and
+  // its own donor wants no mail.
   claim every notice in result {
     any at, was in before {
-      notice.number == was.number and was.cancelled is none and after[at].cancelled is not none
+      notice.number == was.number
+        and was.cancelled is none
+        and after[at].cancelled is not none
+        and notice.is_kept == (was.is_kept and contacts.wants_no_mail(was.donor))
     }
   }
 
@@ -87,17 +95,20 @@ pub fn owed_for_statements(
   after: [Statement],
   contacts: Contacts,
 ) -> List<StatementCancellation> {
-  // The holder of each statement that this run cancelled gets a notice, or a replacement.
+  // The holder of each statement that this run cancelled gets a notice, or a replacement. If the
+  // statement was mailed, so is that.
   claim every at, was in before {
     if was.cancelled is none and after[at].cancelled is not none {
       (any sent in result {
         sent.notice.number == was.number
           and sent.year == was.year
           and is_for_holder(sent.notice, Paper.of_statement(was), contacts)
+          and (was.is_kept or not sent.notice.is_kept)
       })
         or any new in after[before.size..] {
           new.replaces.has(was.number)
             and reaches_holder(Paper.of_statement(new), Paper.of_statement(was), contacts)
+            and (was.is_kept or not new.is_kept)
         }
     }
   }
@@ -114,10 +125,14 @@ pub fn owed_for_statements(
     }
   }
 
-  // Nobody is told to stop using any other statement.
+  // Nobody is told to stop using any other statement. A notice is kept just if its statement was,
+  // and its own donor wants no mail.
   claim every sent in result {
     any at, was in before {
-      sent.notice.number == was.number and was.cancelled is none and after[at].cancelled is not none
+      sent.notice.number == was.number
+        and was.cancelled is none
+        and after[at].cancelled is not none
+        and sent.notice.is_kept == (was.is_kept and contacts.wants_no_mail(was.donor))
     }
   }
 

@@ -1,5 +1,5 @@
 // Where to reach each donor. The export repeats this on every row, and the rows may disagree.
-import ./gifts { Addressee, DonorId, Gift }
+import ./gifts { Addressee, DonorId, Gift, asks_for_no_mail }
 
 pub data Contact { addressee: Addressee, phone: Text = "" }
 
@@ -8,6 +8,10 @@ pub type Contacts { by_donor: Map<DonorId, Contact>, no_mail: Set<DonorId> }
 // A donor's latest gift has the last word, unless it leaves a detail blank. A row on which no
 // payment was ever made may be a mistake, so it only fills in what the others leave out.
 pub fn Contacts.new(gifts: [Gift]) -> Contacts {
+  claim every donor: DonorId {
+    result.wants_no_mail(donor) == asks_for_no_mail(donor, gifts)
+  }
+
   var by_donor = Map<DonorId, Contact>()
   for gift in gifts.sorted_by(
     each => (each.stands() or each.status is :bounced | :refunded, each.date)

@@ -37,6 +37,10 @@ pub fn Gift.stands(self) -> Bool { @status == :paid and @amount > 0 }
 
 pub fn total(gifts: [Gift]) -> Money { gifts.sum(gift => gift.amount) }
 
+pub spec fn asks_for_no_mail(donor: DonorId, gifts: [Gift]) -> Bool {
+  any gift in gifts { gift.donor == donor and gift.wants_no_mail }
+}
+
 pub spec fn has_distinct_ids(gifts: [Gift]) -> Bool {
   every id: GiftId { times_listed(id, gifts) <= 1 }
 }

@@ -8,7 +8,8 @@ import ./charity { Charity }
 import ./contacts { Contacts }
 import ./corrections { Correction }
 import ./gifts {
-  DonorId, Gift, GiftId, has_distinct_ids, id_picks_one, times_grouped, times_listed,
+  DonorId, Gift, GiftId, asks_for_no_mail, has_distinct_ids, id_picks_one, times_grouped,
+  times_listed,
 }
 import ./letters { Letter, Memory, Rows, times_in }
 import ./memorials { Notice, Told, Tribute }
@@ -64,7 +65,8 @@ fn Missing.is_empty(self) -> Bool { @receipted.is_empty() and @stated.is_empty()
 pub type Refusal = missing_gifts(Missing) | failed_audit | failed_statement_audit
 
 // Most rules of NOTES.md are claimed here, since this is what main calls. The claims cover the
-// receipts, the welcomes, the thanks, the memorial notices and the statements, in that order.
+// receipts, the welcomes, the thanks, the memorial notices, the statements and no_mail, in that
+// order.
 pub fn Ledger.advance(self, export: [Gift], charity: Charity, day: Day) -> Outcome {
   // Receipts that fail the audit never leave this function.
   claim if succeeds {
@@ -301,6 +303,19 @@ pub fn Ledger.advance(self, export: [Gift], charity: Charity, day: Day) -> Outco
         }
       }
     }
+  }
+
+  // The work says who wants no mail today, and nobody else's receipt or statement is kept.
+  claim if succeeds {
+    (every donor: DonorId {
+      result.work.contacts.wants_no_mail(donor) == asks_for_no_mail(donor, export)
+    })
+      and (every new in result.work.receipts {
+        if new.is_kept { asks_for_no_mail(new.donor, export) }
+      })
+      and every new in result.work.statements {
+        if new.is_kept { asks_for_no_mail(new.donor, export) }
+      }
   }
 
   // Receipts are looked up by number, so a ledger that has had one cut out can't be used.
@@ -543,6 +558,12 @@ fn audited_statements(
 ) -> List<Statement> {
   claim if succeeds {
     statement_audit.passes(earlier, result, open_years, export, all_receipts)
+  }
+
+  claim if succeeds {
+    every new in result[earlier.size..] {
+      if new.is_kept { contacts.wants_no_mail(new.donor) }
+    }
   }
 
   // Statements are looked up by number too.

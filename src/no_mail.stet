@@ -6,6 +6,11 @@ import ./statements { Statement }
 
 // `after` is `before` as today's run leaves it, followed by the new ones.
 pub fn keep_receipts(before: [Receipt], edit after: List<Receipt>, contacts: Contacts) {
+  // A new one is kept only if its own donor wants no mail.
+  claim every new in after[before.size..] {
+    if new.is_kept { contacts.wants_no_mail(new.donor) }
+  }
+
   needed = cancellations.receipts_needed(before, after, contacts)
   for edit new in after[before.size..] {
     new.is_kept = contacts.wants_no_mail(new.donor) and not needed.has(new.number)
@@ -13,6 +18,11 @@ pub fn keep_receipts(before: [Receipt], edit after: List<Receipt>, contacts: Con
 }
 
 pub fn keep_statements(before: [Statement], edit after: List<Statement>, contacts: Contacts) {
+  // A new one is kept only if its own donor wants no mail.
+  claim every new in after[before.size..] {
+    if new.is_kept { contacts.wants_no_mail(new.donor) }
+  }
+
   needed = cancellations.statements_needed(before, after, contacts)
   for edit new in after[before.size..] {
     new.is_kept = contacts.wants_no_mail(new.donor) and not needed.has(new.number)
