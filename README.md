@@ -23,6 +23,7 @@ that, a run checks it against office/last-batch.txt, so leave that file alone wh
 `receipts` lists every gift on every receipt, as CSV, and `statements` does the same for statements.
 
 Read the summary before you mail a batch:
+- `keep/receipt-000002.txt` is for your files, since its donor wants no mail. Don't mail what's in keep/.
 - `(no address)` marks mail that was written without one. If it's on every line, check the export's headings.
 - `cancelled-000001-copy.txt` is the same notice for the address on the receipt, when the export now gives
   another. Mail both. `cancelled-S000001-copy.txt` is the same for a statement.
@@ -50,6 +51,14 @@ The year stays open, so later runs need no option. When a gift clears, bounces, 
 they cancel the statement, and send a new one or a notice. Several years may be open, and none can be closed,
 so try `--dry-run` first. NOTES.md has the exact rules.
 
+## Donors who want no mail
+While any of a donor's rows has `no_mail` set to `yes`, their letters, receipts, statements and cancellations
+are written as usual, but go in the batch's keep/ folder. A kept page counts as done, so taking the mark off
+sends nothing again. Call sheets and memorial notices stay where they are.
+
+**There's one exception.** If a receipt or statement was mailed and is then cancelled, its holder has to be
+told. So the notice or the replacement that tells them stays with the mail, in spite of the mark. Don't pull it out.
+
 ## The export
 It's the whole list so far, as UTF-8 CSV with a row for each gift. Other columns are ignored.
 
@@ -62,6 +71,7 @@ It's the whole list so far, as UTF-8 CSV with a row for each gift. Other columns
 | `address`, `phone` | An address may have several lines |
 | `in_memory_of`, `family_name`, `family_address` | For a memorial gift |
 | `anonymous` | `yes`, `no` or blank. Required if there's an `in_memory_of` column |
+| `no_mail` | `yes`, `no` or blank |
 
 ## office/settings.json
 | Setting | Default | |
@@ -88,6 +98,11 @@ So an October check that clears in November gets its mail.
 - The honoree and the family are printed as typed, so "Joe ($50 from Ann)" reaches the family.
 - A misspelled `address` or `family_address` heading reads as blank. The mail is marked `(no address)`, and
   families who had been told are told again.
+- A misspelled `no_mail` heading reads as blank too, so nothing is kept.
+- A `no_mail` mark counts only for the `donor_id` that its row has today. So a duplicate record gets mail until
+  it's merged, and a cancellation notice is mailed to a record that's been merged away or has left the export.
+- A page that the staff pulled out by hand counts as mailed, so its cancellation is mailed. So does a kept
+  one, after a run by a release without `no_mail`.
 - A file that's cut off in the last cell of its last new row is believed.
 - Once a year is open, the export has to keep listing its standing gifts. If it leaves them out,
   `--missing-are-void` cancels their statements.
@@ -133,8 +148,14 @@ that a true one is left alone are only tested.
   for its year never opens the office. That `--statements` does open its year is only tested.
 - **Cancellations.** The holder of a receipt or statement that a run cancels gets a notice in their name, unless a
   replacement goes to the same `donor_id`, or to their name at their address. A blank address matches
-  none. If there's a notice, one goes to the address on the original, if it has one. Finding the holder's
-  address, comparing two that aren't blank, and sending no needless notice or copy are only tested.
+  none. Unless the original was kept, that notice or replacement isn't either. If there's a notice, one goes
+  to the address on the original, if it has one. Finding the holder's address, comparing two that aren't
+  blank, and sending no needless notice or copy are only tested.
+- **No mail.** A thank-you, welcome or welcome back is kept just if its own donor has a marked row. A notice of
+  cancellation is kept just if its donor has one and the original was kept. A receipt or statement is never kept
+  unless its own donor has one, and a call sheet or a memorial notice never is. The audits apply whatever is
+  marked. That a marked donor's receipts and statements are kept, that marks change no number or word, and
+  that kept pages land in keep/ are only tested.
 - **Thanks.** A standing gift in the appeal that hasn't been thanked is in exactly one letter or call
   sheet, for its own donor, or else is waiting. It waits no more than `combine_days` past its date,
   and not at all with `--no-wait`. The new ledger remembers it, and a gift that's remembered is never
