@@ -101,8 +101,8 @@ So an October check that clears in November gets its mail.
 - A misspelled `no_mail` heading reads as blank too, so nothing is kept.
 - A `no_mail` mark counts only for the `donor_id` that its row has today. So a duplicate record gets mail until
   it's merged, and a cancellation notice is mailed to a record that's been merged away or has left the export.
-- A page that the staff pulled out by hand counts as mailed, so its cancellation is mailed. So does a kept
-  one, after a run by a release without `no_mail`.
+- A page that the staff pulled out by hand counts as mailed, so its cancellation is mailed.
+- Don't go back to a release without `no_mail`. It refuses the ledger that this one saves, and calls it damaged.
 - A file that's cut off in the last cell of its last new row is believed.
 - Once a year is open, the export has to keep listing its standing gifts. If it leaves them out,
   `--missing-are-void` cancels their statements.
