@@ -94,7 +94,8 @@ So an October check that clears in November gets its mail.
 - A gift that was entered under the wrong person looks just like a merge, so its real donor may miss a welcome.
 - A merge that voids the old gifts and enters them again under new ids isn't seen, and brings a second welcome.
 - If a gift from before the appeal leaves the export, its donor may be welcomed as new.
-- An anonymous donor's duplicate record is named to families until it's merged.
+- An anonymous donor's duplicate record is named to families until it's merged. **The merge has to move the marked
+  row too,** even if it bounced. If that row stays under the old `donor_id`, the donor is named (see REVIEWS.md).
 - The honoree and the family are printed as typed, so "Joe ($50 from Ann)" reaches the family.
 - A misspelled `address` or `family_address` heading reads as blank. The mail is marked `(no address)`, and
   families who had been told are told again.
@@ -103,16 +104,17 @@ So an October check that clears in November gets its mail.
   it's merged, and a cancellation notice is mailed to a record that's been merged away or has left the export.
 - A page that the staff pulled out by hand counts as mailed, so its cancellation is mailed.
 - Don't go back to a release without `no_mail`. It refuses the ledger that this one saves, and calls it damaged.
-- A file that's cut off in the last cell of its last new row is believed.
+- A file that's cut off in its last cell is believed, even if that changes a gift that has a receipt.
 - Once a year is open, the export has to keep listing its standing gifts. If it leaves them out,
   `--missing-are-void` cancels their statements.
 - Once a year is open, don't go back to a release without statements. It drops them from the ledger, so
   their numbers would be used again.
 
 ## How sure it is
-Most of the claims are on `Ledger.advance`, in src/ledger.stet. They start from the gifts that were
-read, and stop at the list of things to send. A run that's refused or panics meets them all, so it's
-only tested that an honest run goes through.
+The proofs cover deciding what to send, mostly in `Ledger.advance` in src/ledger.stet. Three gaps apply throughout:
+- Reading the export, and turning the decisions into pages in the right folders, are only tested.
+- A run that's refused or panics breaks no proved rule, so it's only tested that an honest run goes through.
+- A "donor" is a `donor_id`. One person with two records counts as two donors.
 
 **Checked on every run,** before anything is saved, by an audit that's proved to pass only if:
 - Every standing gift in the appeal is on exactly one valid receipt, to the cent and in its donor's
@@ -144,40 +146,44 @@ that a true one is left alone are only tested.
   `--missing-are-void`.
 - **Late checks.** The new ledger remembers every pending gift, and never forgets one. Such a gift is
   "in the appeal" for everything on this page, whatever its date.
-- **Open years.** No run closes a year, or opens one that isn't over or wasn't asked for. A run that's refused
-  for its year never opens the office. That `--statements` does open its year is only tested.
-- **Cancellations.** The holder of a receipt or statement that a run cancels gets a notice in their name, unless a
-  replacement goes to the same `donor_id`, or to their name at their address. A blank address matches
-  none. Unless the original was kept, that notice or replacement isn't either. If there's a notice, one goes
-  to the address on the original, if it has one. Finding the holder's address, comparing two that aren't
-  blank, and sending no needless notice or copy are only tested.
-- **No mail.** A thank-you, welcome or welcome back is kept just if its own donor has a marked row. A notice of
-  cancellation is kept just if its donor has one and the original was kept. A receipt or statement is never kept
-  unless its own donor has one, and a call sheet or a memorial notice never is. The audits apply whatever is
-  marked. That a marked donor's receipts and statements are kept, that marks change no number or word, and
-  that kept pages land in keep/ are only tested.
+- **Open years.** No run closes a year, or opens one that wasn't asked for or isn't over by the run's date. A run
+  that's refused for its year never opens the office. That `--statements` does open its year is only tested.
+- **Cancellations.** When a run cancels a receipt or statement, it writes its holder a notice or a replacement.
+  If the original was mailed, so is that page.
+  - A replacement counts if it goes to the holder's name at their address, which can't be blank. It also counts
+    if it goes to the same `donor_id`, even under another name, at another address or at none.
+  - If there's a notice, it or its copy goes to the address on the original, if that has one.
+  - Finding the holder's address, comparing two addresses, and sending no needless notice or copy are only tested.
+- **No mail.** A donor is "marked" while a row with their `donor_id` has `no_mail` set in today's export.
+  - A marked donor's thank-yous, welcomes and welcome backs are kept.
+  - Their cancellation notices are kept if the original was, and are mailed otherwise.
+  - No page of an unmarked donor is kept, and nor is any call sheet or memorial notice. A record that's been merged
+    away has no rows, so it's unmarked.
+  - The audits apply whatever is marked. That a marked donor's receipts and statements are kept, and that marks
+    change no number or word, are only tested.
 - **Thanks.** A standing gift in the appeal that hasn't been thanked is in exactly one letter or call
   sheet, for its own donor, or else is waiting. It waits no more than `combine_days` past its date,
-  and not at all with `--no-wait`. The new ledger remembers it, and a gift that's remembered is never
-  thanked again. Which gifts share a letter is only tested.
+  and not at all with `--no-wait`. Once it's thanked, it's never thanked again. Which gifts share a
+  letter, and whether they get a call instead, are only tested.
 - **Welcomes.** None goes to a donor who has had a letter or a call, who has taken over a gift from
-  such a donor, or who has a standing gift from before the appeal. No run forgets who has had one. A
-  merge that moves no listed gift can't be seen. That a new donor does get a welcome is only tested,
+  such a donor, or whose standing gift from before the appeal is still in the export. No run forgets who has
+  had one. A merge that moves no listed gift can't be seen. That a new donor does get a welcome is only tested,
   and so is who gets a welcome back, after a merge or otherwise.
-- **Memorial notices** are the same whatever the standing gifts' amounts were, and whoever the
-  anonymous donors are. A notice lists only donors who gave for its own honoree, family and address,
-  and who have no anonymous row. A donor stays unnamed when that row leaves the export, even through a
-  merge. A family is told of each standing gift in the appeal that's new to them, and gets no notice
-  without one. The honoree and the family are printed as typed, so a name or an amount that was typed
-  into those cells isn't hidden.
-- **Saving.** A real run that succeeds has saved the ledger that it worked out, if that has changed,
-  even on a day with no mail. It stages its mail before that, and moves it to the outbox after. A dry
-  run never reaches the code that saves a run or finishes an interrupted one.
+- **Memorial notices.** A family is told of each standing gift in the appeal that's new to them, and gets no
+  notice without one.
+  - A notice is the same whatever the amounts were, and whoever the anonymous donors are. But the honoree and the
+    family are printed as typed, so a name or an amount in those cells isn't hidden.
+  - It names only donors who gave for its own honoree, family and address, and who have no anonymous row.
+  - If a row that was anonymous on the last run leaves the export, its donor stays unnamed. So does whoever takes
+    over one of their gifts, in that run or a later one. **An earlier merge that left the row behind isn't covered.**
+- **Saving.** A real run that succeeds has saved any change to the ledger, even on a day with no mail. It makes
+  the batch's folder first, then saves the ledger, and only then moves the folder to the outbox. That the folder
+  has every page is only tested. A dry run neither saves a run nor finishes an interrupted one.
 - **`--office`.** No command sets up or opens any office but the one that it names. The default's name,
   and the paths inside an office, are only tested.
 
-**Only tested,** besides what's named above: reading the export's cells, passing on the settings and the
-other options, reading the ledger back and refusing an outdated one, the printed words and file name of
+**Only tested,** besides what's named above: passing on the settings and the
+options, reading the ledger back and refusing an outdated one, the printed words and file name of
 every document, the two CSV lists, the summary's "Check the thanks" lines and "(no address)" marks, and surviving crashes and
 simultaneous runs. Generated appeals, with varied settings, are compared with plain models of the receipts,
 the statements, the letters, the notices and the thanks to check, and are also run through the whole command.
