@@ -739,6 +739,66 @@ test "pages are kept or mailed as marks come and go through an appeal" with scen
   })
 }
 
+const memorial_header =
+  "gift_id,date,amount,status,donor_id,name,anonymous,in_memory_of,family_name\n"
+
+// Ann's bounced gift, which is the one that she marks.
+fn bounce_row(donor: Str, mark: Str) -> Text { "a1,2026-12-01,20,bounced,{donor},Ann,{mark},,\n" }
+
+fn paid_row(donor: Str) -> Text { "a2,2026-12-01,50,paid,{donor},Ann,,,\n" }
+
+fn memorial_row(donor: Str) -> Text { "a3,2026-12-10,30,paid,{donor},Ann,,Joe,Sue\n" }
+
+// Ann asks not to be named under d1, and then come these two exports. The last has the usual
+// heading, and this returns its memorial notice.
+fn notice_after(next: Str, last_rows: Str) -> Text {
+  first = memorial_header + bounce_row("d1", "yes") + paid_row("d1")
+  exports: List<Text> = [first, next, memorial_header + last_rows]
+  var printed = ""
+  for listed in exports {
+    write_file("gifts.csv", listed)
+    result = run_command("run gifts.csv --today 2026-12-15")
+    expect result.exit_code == 0
+    printed = result.stdout
+  }
+
+  text_of("office/outbox/{printed.trim().last_bytes(4)}/memorial-001.txt")
+}
+
+const from_nobody_named = "from:\n\n  One or more friends who asked not to be named\n\n"
+
+test "a donor isn't named after a merge that leaves her marked row behind" with scenarios {
+  in_new_office(() => {
+    merged = memorial_header + bounce_row("d1", "yes") + paid_row("d2")
+    last = each("", bounce_row("d1", "yes")) + paid_row("d2") + memorial_row("d2")
+    expect notice_after(merged, last).contains(from_nobody_named)
+  })
+}
+
+test "a donor isn't named when she gives under a record that was merged away" with scenarios {
+  in_new_office(() => {
+    merged = bounce_row("d2", "yes") + paid_row("d2")
+    notice = notice_after(memorial_header + merged, merged + memorial_row("d1"))
+    expect notice.contains(from_nobody_named)
+  })
+}
+
+test "a donor isn't named after a merge that blanks her mark" with scenarios {
+  in_new_office(() => {
+    merged = bounce_row("d2", "") + paid_row("d2")
+    notice = notice_after(memorial_header + merged, merged + memorial_row("d2"))
+    expect notice.contains(from_nobody_named)
+  })
+}
+
+test "a donor isn't named after an export without the anonymous column" with scenarios {
+  in_new_office(() => {
+    narrow = header + "a1,2026-12-01,20,bounced,d1,Ann\na2,2026-12-01,50,paid,d1,Ann\n"
+    last = each("", bounce_row("d1", "")) + paid_row("d1") + memorial_row("d1")
+    expect notice_after(narrow, last).contains(from_nobody_named)
+  })
+}
+
 fn to_csv(rows: [Gift]) -> Text {
   var out = csv.Writer.for_programs(',')
   out.write_row([
