@@ -12,6 +12,26 @@ import ./story { Event, Settings, before_the_appeal }
 
 pub fn is_paid(row: Gift) -> Bool { row.status == :paid and row.amount.units > 0 }
 
+// Every row that a run has seen. Two records are one donor's if a gift has been under both.
+pub data Merges { seen: List<(Text, Text)> = [] }
+
+pub fn Merges.watch(edit self, rows: [Gift]) {
+  for row in rows { @seen.push_unique((row.id, row.donor)) }
+}
+
+pub fn Merges.records_of(self, donor: Str) -> List<Text> {
+  var records: List<Text> = [donor], done = 0
+  while done < records.size {
+    for (id, other) in @seen {
+      if @seen.has((id, records[done])) { records.push_unique(other) }
+    }
+
+    done += 1
+  }
+
+  records
+}
+
 type Model {
   charity: Charity,
   receipted: List<Text> = [],
