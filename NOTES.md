@@ -11,7 +11,8 @@
    else is on a valid receipt.
 2. A replacement names the receipt that it cancels. No receipt is ever altered, and no number is
    skipped or used twice.
-3. A family is never told how much was given, or the name of an anonymous donor.
+3. A family is never told how much was given, or the name of an anonymous donor. No merge, whole or
+   partial, reveals one.
 4. Nobody is welcomed twice, even when their records are merged.
 5. Every standing gift is thanked once: none is forgotten or thanked twice, and running again sends
    nothing again.
@@ -54,6 +55,8 @@
   letter thanked them for, if that's later. A call sheet's "given before" is always a gift that stands.
 - A merge is a gift whose `donor_id` has changed, and the new donor takes on the old one's history. It
   can't be seen if none of the old record's gifts is still in the export.
+- Once a real run sees a merge, its two records are linked for good, both ways and through further links.
+  That goes for a gift of any date or status, even one that left the export in between.
 - Mail goes to the address on the donor's latest payment that has one, even if it bounced or was
   refunded. A receipt is made out to the name on its own gifts, and a letter to the name on the latest
   payment. With no address, it's still written.
@@ -62,8 +65,10 @@
 - A family is told of a gift once. If the honoree, or the family's name or address, is corrected in
   more than its capitals, they're told again. Those three are printed just as they were typed.
 - Anonymity is a wish about the donor, so one with any row marked anonymous is named in no memorial notice.
-- An anonymous mark can be corrected while its row is listed. If the row leaves the export still marked,
-  its donor is anonymous for good, and so is anyone who takes over one of their gifts.
+  While any linked record is anonymous, all are.
+- An anonymous mark is corrected only by a blank or no in that gift's own `anonymous` cell, in a run where its
+  `donor_id` is unchanged. If its row leaves, a merge blanks it or an export has no such column, its donor is
+  anonymous for good, even if the mark comes back and is corrected then.
 - An amount with three places, such as 2.500, is refused, since its point may mark thousands.
 - One bad row refuses the whole export, as does a paid gift that's dated after today.
 - An export that has lost a gift on a valid receipt or statement is taken to be cut off or out of date, and is

@@ -1,48 +1,46 @@
-// Remembers who asked not to be named, since the row on which they asked may leave the export.
+// Remembers who asked not to be named, since the row on which they asked may lose its mark.
 import ./gifts { DonorId, Gift, GiftId }
-import ./letters { Memory }
 
 pub data Mark { gift: GiftId, donor: DonorId }
 
 pub data Anonymity {
   // The rows of the last export that were marked anonymous.
   marks: List<Mark> = [],
-  // The donors whose marked row has gone, and those that they've been merged into.
+  // The donors who have lost a mark without its being corrected.
   for_good: Set<DonorId> = Set(),
 }
 
-// `memory` has to be from before this export, so that merges show.
-pub fn Anonymity.after(self, export: [Gift], memory: Memory) -> Anonymity {
+pub fn Anonymity.after(self, export: [Gift]) -> Anonymity {
   claim every gift in export {
-    if gift.is_anonymous { result.marks.has(Mark { gift: gift.id, donor: gift.donor }) }
+    if gift.is_anonymous == true { result.marks.has(Mark { gift: gift.id, donor: gift.donor }) }
   }
 
-  // A donor is anonymous for good just if they've lost a mark, or have a gift from one who has.
+  // A donor is anonymous for good just if they already were, or have lost a mark today.
   claim every donor: DonorId {
     result.for_good.has(donor)
-      == (@has_lost_mark(donor, export) or any gift in export {
-        gift.donor == donor
-          and memory.owner_of(gift.id) is some(owner)
-          and @has_lost_mark(owner, export)
-      })
+      == (@for_good.has(donor)
+        or any mark in @marks { mark.donor == donor and mark.is_lost(export) })
   }
 
-  listed = Set.of(export.map(gift => gift.id))
-  lost = @marks.filter(mark => not listed.has(mark.gift)).map(mark => mark.donor)
-  unnamed = @for_good.union(Set.of(lost))
-  prove every donor: DonorId { unnamed.has(donor) == @has_lost_mark(donor, export) }
-
-  taken_over = export.filter(gift => memory.owner_of(gift.id) is some(owner) and unnamed.has(owner))
-  marked = export.filter(gift => gift.is_anonymous)
-  Anonymity {
-    marks: marked.map(gift => Mark { gift: gift.id, donor: gift.donor }),
-    for_good: unnamed.union(Set.of(taken_over.map(gift => gift.donor))),
+  marks = export.filter(gift => gift.is_anonymous == true).map(gift => mark_on(gift))
+  still_marked = Set.of(marks.map(mark => mark.gift))
+  gone = Set.of(@marks.filter(mark => not still_marked.has(mark.gift)).map(mark => mark.gift))
+  blanked = export.filter(gift => gift.is_anonymous == false and gone.has(gift.id))
+  corrected = Set.of(blanked.map(gift => mark_on(gift)))
+  prove every mark in @marks {
+    mark.is_lost(export) == (gone.has(mark.gift) and not corrected.has(mark))
   }
+
+  lost = @marks.filter(mark => gone.has(mark.gift) and not corrected.has(mark))
+  Anonymity { marks, for_good: @for_good.union(Set.of(lost.map(mark => mark.donor))) }
 }
 
-// A marked row of the donor's is missing from this export, or was from an earlier one.
-pub spec fn Anonymity.has_lost_mark(self, donor: DonorId, export: [Gift]) -> Bool {
-  @for_good.has(donor) or any mark in @marks {
-    mark.donor == donor and every gift in export { gift.id != mark.gift }
+fn mark_on(gift: Gift) -> Mark { Mark { gift: gift.id, donor: gift.donor } }
+
+// The export neither repeats the mark, nor corrects it in the gift's own cell under the same donor.
+pub spec fn Mark.is_lost(self, export: [Gift]) -> Bool {
+  not any gift in export {
+    gift.id == @gift
+      and (gift.is_anonymous == true or (gift.is_anonymous == false and gift.donor == @donor))
   }
 }

@@ -103,7 +103,11 @@ fn read_gift(row: Row, currency: Str, today: Date) -> Gift {
     donor: filled_cell(row, "donor_id"),
     addressee: Addressee { name: filled_cell(row, "name"), address: address_cell(row, "address") },
     phone: cell(row, "phone"),
-    is_anonymous: yes_or_no_cell(row, "anonymous"),
+    is_anonymous: if row.columns.has("anonymous") {
+      some(yes_or_no_cell(row, "anonymous"))
+    } else {
+      none
+    },
     wants_no_mail: yes_or_no_cell(row, "no_mail"),
     memorial: read_memorial(row),
   }

@@ -27,7 +27,7 @@ pub data Gift {
   donor: DonorId,
   addressee: Addressee,
   phone: Text = "",
-  is_anonymous: Bool = false,
+  is_anonymous: Bool? = false,  // None if the export has no such column.
   wants_no_mail: Bool = false,
   memorial: Memorial? = none,
 }

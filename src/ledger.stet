@@ -1,7 +1,7 @@
 // All that's remembered between runs, and the day's step from one ledger to the next.
 import json { Json }
 import time { Date, Year }
-import ./anonymity { Anonymity }
+import ./anonymity { Anonymity, Mark }
 import ./audit
 import ./cancellations { Cancellation, StatementCancellation }
 import ./charity { Charity }
@@ -12,6 +12,7 @@ import ./gifts {
   times_listed,
 }
 import ./letters { Letter, Memory, Rows, times_in }
+import ./links { Links, Move }
 import ./memorials { Notice, Told, Tribute }
 import ./no_mail
 import ./receipts { Receipt }
@@ -27,6 +28,7 @@ pub data Ledger {
   seen_pending: Set<GiftId> = Set(),  // The gifts that were pending on any earlier run.
   open_years: Set<Year> = Set(),      // The years whose statements are kept true.
   statements: List<Statement> = [],
+  links: Links = Links(),
 }
 
 pub Ledger is Json { is_saved = true }
@@ -65,8 +67,8 @@ fn Missing.is_empty(self) -> Bool { @receipted.is_empty() and @stated.is_empty()
 pub type Refusal = missing_gifts(Missing) | failed_audit | failed_statement_audit
 
 // Most rules of NOTES.md are claimed here, since this is what main calls. The claims cover the
-// receipts, the welcomes, the thanks, the memorial notices, the statements and no_mail, in that
-// order.
+// receipts, the links, the welcomes, the thanks, the memorial notices, the statements and no_mail,
+// in that order.
 pub fn Ledger.advance(self, export: [Gift], charity: Charity, day: Day) -> Outcome {
   // Receipts that fail the audit never leave this function.
   claim if succeeds {
@@ -119,6 +121,15 @@ pub fn Ledger.advance(self, export: [Gift], charity: Charity, day: Day) -> Outco
           or any gift in export { gift.id == id and gift.status == :pending })
     }
   }
+
+  // A gift that has moved links its two records, and no link is ever undone.
+  claim if succeeds {
+    every gift in export {
+      if @letters.owner_of(gift.id) is some(owner) { result.ledger.links.joins(owner, gift.donor) }
+    }
+  }
+
+  claim if succeeds { result.ledger.links.includes(@links) }
 
   // No welcome goes to a donor who was known, who has a gift that was a known donor's, who gave
   // before the appeal, or who has had a letter earlier in this run.
@@ -197,9 +208,7 @@ pub fn Ledger.advance(self, export: [Gift], charity: Charity, day: Day) -> Outco
   }
 
   // The new ledger remembers who has asked not to be named.
-  claim if succeeds {
-    result.ledger.anonymity == @anonymity.after(export, @letters)
-  }
+  claim if succeeds { result.ledger.anonymity == @anonymity.after(export) }
 
   // A notice names only donors who gave for its own family, and aren't anonymous.
   claim if succeeds {
@@ -207,8 +216,8 @@ pub fn Ledger.advance(self, export: [Gift], charity: Charity, day: Day) -> Outco
       every name in notice.givers {
         any gift in export {
           gift.addressee.name == name
-            and not @is_unnamed(gift.donor, export)
-            and @tribute_in(export, gift) is some(tribute)
+            and not result.ledger.is_unnamed(gift.donor, export)
+            and result.ledger.tribute_in(export, gift) is some(tribute)
             and notice.is_for(tribute)
         }
       }
@@ -217,12 +226,13 @@ pub fn Ledger.advance(self, export: [Gift], charity: Charity, day: Day) -> Outco
 
   // The notices are made from the tributes alone, which have no amounts.
   claim if succeeds {
-    result.work.notices == memorials.notices_owed(@tributes(export, charity), @families_told)
+    result.work.notices
+      == memorials.notices_owed(@tributes(export, charity, result.ledger), @families_told)
   }
 
   // A family is told of each gift that's news to them, and gets no notice without some news.
   claim if succeeds and has_distinct_ids(export) {
-    every tribute in @tributes(export, charity) {
+    every tribute in @tributes(export, charity, result.ledger) {
       tribute.is_in(@families_told)
         or any notice in result.work.notices { notice.tells_of(tribute) }
     }
@@ -230,7 +240,7 @@ pub fn Ledger.advance(self, export: [Gift], charity: Charity, day: Day) -> Outco
 
   claim if succeeds {
     every notice in result.work.notices {
-      any tribute in @tributes(export, charity) {
+      any tribute in @tributes(export, charity, result.ledger) {
         notice.tells_of(tribute) and not tribute.is_in(@families_told)
       }
     }
@@ -241,7 +251,7 @@ pub fn Ledger.advance(self, export: [Gift], charity: Charity, day: Day) -> Outco
     every told: Told {
       result.ledger.families_told.has(told)
         == (@families_told.has(told)
-          or any tribute in @tributes(export, charity) { told.is_of(tribute) })
+          or any tribute in @tributes(export, charity, result.ledger) { told.is_of(tribute) })
     }
   }
 
@@ -330,12 +340,15 @@ pub fn Ledger.advance(self, export: [Gift], charity: Charity, day: Day) -> Outco
   no_mail.keep_receipts(@receipts, edit all, contacts)
   if not audit.passes(@receipts, all, gifts.appeal) { fail Refusal.failed_audit }
 
+  linked = @links_after(export)
   var memory = @letters, families_told = @families_told
   owed = memory.take_owed(gifts, charity, day.today, day.may_wait)
-  wishes = @anonymity.after(export, @letters)
-  tributes = memorials.tributes(gifts.appeal, export, wishes.for_good)
+  wishes = @anonymity.after(export)
+  tributes = memorials.tributes(gifts.appeal, export, wishes.for_good, linked)
   prove every tribute in tributes {
-    any gift in export { @tribute_in(export, gift) == tribute }
+    any gift in export {
+      memorials.tribute_in(export, wishes.for_good, linked, gift) == tribute
+    }
   }
 
   prove if has_distinct_ids(export) { memorials.has_one_for_each_gift(tributes) } by {
@@ -398,6 +411,7 @@ pub fn Ledger.advance(self, export: [Gift], charity: Charity, day: Day) -> Outco
       seen_pending: @seen_pending.union(Set.of(pending)),
       open_years,
       statements: stated,
+      links: linked,
     },
     work,
   }
@@ -461,8 +475,9 @@ pub proof fn cleared_checks_are_receipted(
   }
 }
 
-// A donor who asked not to be named isn't named just because the row that said so has gone, even if
-// their record has been merged into another. Only a correction to that row can undo their wish.
+// A donor who asked not to be named isn't named on the next run, under any record that has shared a
+// gift with theirs. Only a blank or no in that gift's own cell, under the same donor, undoes their
+// wish.
 pub proof fn anonymity_outlasts_its_row(
   ledger: Ledger,
   monday: [Gift],
@@ -479,8 +494,12 @@ pub proof fn anonymity_outlasts_its_row(
       every name in notice.givers {
         any gift in tuesday {
           gift.addressee.name == name and every asked in monday {
-            if asked.is_anonymous and is_same_donor(asked.donor, monday, gift.donor, tuesday) {
-              any row in tuesday { row.id == asked.id }
+            if asked.is_anonymous == true
+                and (is_same_donor(asked.donor, monday, gift.donor, tuesday)
+                  or second.ledger.links.joins(asked.donor, gift.donor)) {
+              any row in tuesday {
+                row.id == asked.id and row.donor == asked.donor and row.is_anonymous == false
+              }
             }
           }
         }
@@ -488,10 +507,20 @@ pub proof fn anonymity_outlasts_its_row(
     }
   }
 
-  if ledger.advance(monday, charity, one) returns first {
+  if ledger.advance(monday, charity, one) returns first
+      and first.ledger.advance(tuesday, charity, next) returns second {
     prove every asked in monday {
-      if asked.is_anonymous and every row in tuesday { row.id != asked.id } {
-        first.ledger.anonymity.has_lost_mark(asked.donor, tuesday)
+      every gift in tuesday {
+        if is_same_donor(asked.donor, monday, gift.donor, tuesday) {
+          second.ledger.links.joins(asked.donor, gift.donor)
+        }
+      }
+    }
+
+    prove every asked in monday {
+      if asked.is_anonymous == true
+          and Mark { gift: asked.id, donor: asked.donor }.is_lost(tuesday) {
+        second.ledger.anonymity.for_good.has(asked.donor)
       }
     }
   }
@@ -520,32 +549,44 @@ pub proof fn notices_hide_amounts_and_anonymous_donors(
       and gift.date == other[at].date
       and gift.memorial == other[at].memorial
       and gift.stands() == other[at].stands()
-      and ledger.is_unnamed(gift.donor, one) == ledger.is_unnamed(other[at].donor, other)
-      and (ledger.is_unnamed(gift.donor, one) or gift.addressee.name == other[at].addressee.name)
   }
 
   claim if ledger.advance(one, charity, day) returns first
-      and ledger.advance(other, charity, day) returns second {
+      and ledger.advance(other, charity, day) returns second
+      and name_the_same_donors(first.ledger, one, second.ledger, other) {
     first.work.notices == second.work.notices
   }
 
-  prove every at, gift in one {
-    ledger.tribute_in(one, gift) == ledger.tribute_in(other, other[at])
-      and if gift.stands() {
-        ledger.is_in_appeal(gift, charity) == ledger.is_in_appeal(other[at], charity)
-      }
-  }
+  if ledger.advance(one, charity, day) returns first
+      and ledger.advance(other, charity, day) returns second
+      and name_the_same_donors(first.ledger, one, second.ledger, other) {
+    prove every at, gift in one {
+      first.ledger.tribute_in(one, gift) == second.ledger.tribute_in(other, other[at])
+        and if gift.stands() {
+          ledger.is_in_appeal(gift, charity) == ledger.is_in_appeal(other[at], charity)
+        }
+    }
 
-  prove every n in 0..=one.size {
-    one[..n]
-        .filter(gift => ledger.is_in_appeal(gift, charity))
-        .filter_map(gift => ledger.tribute_in(one, gift))
-      == other[..n]
-        .filter(gift => ledger.is_in_appeal(gift, charity))
-        .filter_map(gift => ledger.tribute_in(other, gift))
-  }
+    prove every n in 0..=one.size {
+      one[..n]
+          .filter(gift => ledger.is_in_appeal(gift, charity))
+          .filter_map(gift => first.ledger.tribute_in(one, gift))
+        == other[..n]
+          .filter(gift => ledger.is_in_appeal(gift, charity))
+          .filter_map(gift => second.ledger.tribute_in(other, gift))
+    }
 
-  prove ledger.tributes(one, charity) == ledger.tributes(other, charity)
+    prove ledger.tributes(one, charity, first.ledger)
+      == ledger.tributes(other, charity, second.ledger)
+  }
+}
+
+// Row by row, the donor is anonymous in both exports, or else has the same name in both.
+spec fn name_the_same_donors(first: Ledger, one: [Gift], second: Ledger, other: [Gift]) -> Bool {
+  one.size == other.size and every at, gift in one {
+    first.is_unnamed(gift.donor, one) == second.is_unnamed(other[at].donor, other)
+      and (first.is_unnamed(gift.donor, one) or gift.addressee.name == other[at].addressee.name)
+  }
 }
 
 fn audited_statements(
@@ -576,6 +617,23 @@ fn audited_statements(
   }
 
   all
+}
+
+fn Ledger.links_after(self, export: [Gift]) -> Links {
+  claim every gift in export {
+    if @letters.owner_of(gift.id) is some(owner) { result.joins(owner, gift.donor) }
+  }
+
+  claim result.includes(@links)
+
+  var moves = List<Move>()
+  for gift in export {
+    if @letters.owner_of(gift.id) is some(owner) and owner != gift.donor {
+      moves.push(Move { from: owner, to: gift.donor })
+    }
+  }
+
+  @links.after(moves)
 }
 
 // The gifts that are on a valid receipt or statement, but not in the export.
@@ -628,16 +686,19 @@ spec fn Ledger.is_in_appeal(self, gift: Gift, charity: Charity) -> Bool {
     or receipts.ever_lists(@receipts, gift.id)
 }
 
+// This and `tribute_in` are asked of the ledger that came of the export.
 spec fn Ledger.is_unnamed(self, donor: DonorId, export: [Gift]) -> Bool {
-  memorials.is_unnamed(donor, export, @anonymity.after(export, @letters).for_good)
+  memorials.is_unnamed(donor, export, @anonymity.for_good, @links)
 }
 
 spec fn Ledger.tribute_in(self, export: [Gift], gift: Gift) -> Tribute? {
-  memorials.tribute_in(export, @anonymity.after(export, @letters).for_good, gift)
+  memorials.tribute_in(export, @anonymity.for_good, @links, gift)
 }
 
-spec fn Ledger.tributes(self, export: [Gift], charity: Charity) -> [Tribute] {
-  export.filter(gift => @is_in_appeal(gift, charity)).filter_map(gift => @tribute_in(export, gift))
+spec fn Ledger.tributes(self, export: [Gift], charity: Charity, after: Ledger) -> [Tribute] {
+  export
+    .filter(gift => @is_in_appeal(gift, charity))
+    .filter_map(gift => after.tribute_in(export, gift))
 }
 
 fn Ledger.split(self, export: [Gift], charity: Charity) -> Rows {

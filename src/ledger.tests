@@ -192,6 +192,16 @@ test "a row that was marked anonymous by mistake can be corrected while it's lis
   expect names_told([[anonymous_bounce()], [unmarked], [for_joe]]) == [["Name of ann"]]
 }
 
+test "a mark that survives a merge can be corrected later, for both records" {
+  moved = Gift { ..anonymous_bounce(), donor: "ann2" }
+  for_joe = in_memory("Joe", gift("b", each("ann", "ann2"), 2, 10))
+  expect names_told([
+    [anonymous_bounce()],
+    [moved],
+    [Gift { ..moved, is_anonymous: false }, for_joe],
+  ]) == [[for_joe.addressee.name]]
+}
+
 test "a ledger from before anonymity, pending gifts or statements were remembered is still read" {
   saved =
     `{"batches":0,"receipts":[],"letters":{"sent":[],"known":{},"owners":{}},"families_told":[]}`

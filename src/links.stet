@@ -23,14 +23,18 @@ pub spec fn Links.joins(self, one: DonorId, other: DonorId) -> Bool {
   @person(one) == @person(other)
 }
 
+pub spec fn Links.includes(self, earlier: Links) -> Bool {
+  every one: DonorId {
+    every other: DonorId {
+      if earlier.joins(one, other) { @joins(one, other) }
+    }
+  }
+}
+
 pub fn Links.after(self, moves: [Move]) -> Links {
   // Each move makes a link, and no link is ever undone.
   claim every move in moves { result.joins(move.from, move.to) }
-  claim every one: DonorId {
-    every other: DonorId {
-      if @joins(one, other) { result.joins(one, other) }
-    }
-  }
+  claim result.includes(self)
 
   // A person whom no move touches is linked to nobody new.
   claim every one: DonorId {

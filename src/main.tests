@@ -815,7 +815,7 @@ fn to_csv(rows: [Gift]) -> Text {
       row.donor,
       row.addressee.name,
       row.addressee.address,
-      "{row.is_anonymous}",
+      "{row.is_anonymous == true}",
       row.memorial?.honoree else "",
       family?.name else "",
       family?.address else "",

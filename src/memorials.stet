@@ -2,6 +2,7 @@
 // anonymous donor's name, and notices are made from those alone.
 import unicode
 import ./gifts { Addressee, DonorId, Gift, GiftId, Memorial }
+import ./links { Links }
 import ./money { Money }
 
 // All that a family may learn from one gift. `giver` is none for an anonymous donor.
@@ -14,16 +15,32 @@ pub data Audience { honoree: Text, name: Text, address: Text }
 
 pub data Told { gift: GiftId, audience: Audience }
 
-// `for_good` is the donors who asked for anonymity on a row that has left the export.
-pub spec fn is_unnamed(donor: DonorId, export: [Gift], for_good: Set<DonorId>) -> Bool {
-  for_good.has(donor) or any row in export { row.donor == donor and row.is_anonymous }
+// `for_good` is the donors who asked for anonymity by a mark that has since been lost.
+pub spec fn is_unnamed(
+  donor: DonorId,
+  export: [Gift],
+  for_good: Set<DonorId>,
+  links: Links,
+) -> Bool {
+  (any other in for_good { links.joins(other, donor) })
+    or any row in export { links.joins(row.donor, donor) and row.is_anonymous == true }
 }
 
 // What a family may learn from a gift in this export, or none if there's nothing to tell them.
-pub spec fn tribute_in(export: [Gift], for_good: Set<DonorId>, gift: Gift) -> Tribute? {
+pub spec fn tribute_in(
+  export: [Gift],
+  for_good: Set<DonorId>,
+  links: Links,
+  gift: Gift,
+) -> Tribute? {
   if gift.status != :paid or gift.amount <= 0 { return none }
   some(Memorial { honoree, family: some(family) }) = gift.memorial else return none
-  giver = if is_unnamed(gift.donor, export, for_good) { none } else { some(gift.addressee.name) }
+  giver = if is_unnamed(gift.donor, export, for_good, links) {
+    none
+  } else {
+    some(gift.addressee.name)
+  }
+
   Tribute { gift: gift.id, honoree, family, giver }
 }
 
@@ -62,27 +79,38 @@ pub spec fn Notice.tells_of(self, tribute: Tribute) -> Bool {
 }
 
 // `export` is every row, since a donor may have asked for anonymity on any of them.
-pub fn tributes(appeal: [Gift], export: [Gift], for_good: Set<DonorId>) -> List<Tribute> {
+pub fn tributes(
+  appeal: [Gift],
+  export: [Gift],
+  for_good: Set<DonorId>,
+  links: Links,
+) -> List<Tribute> {
   // A tribute names only its own gift's donor, and only if none of their rows is anonymous.
   claim every tribute in result {
     if tribute.giver is some(name) {
       any gift in appeal {
         gift.id == tribute.gift and gift.addressee.name == name and every row in export {
-          if row.donor == gift.donor { not row.is_anonymous }
+          if links.joins(row.donor, gift.donor) { row.is_anonymous != true }
         }
       }
     }
   }
 
   // The tributes are those of the standing gifts that have a family to notify, in order.
-  claim result == appeal.filter_map(gift => tribute_in(export, for_good, gift))
+  claim result == appeal.filter_map(gift => tribute_in(export, for_good, links, gift))
 
-  anonymous = Set.of(export.filter(row => row.is_anonymous).map(row => row.donor)).union(for_good)
+  asked = for_good.keys() + export.filter(row => row.is_anonymous == true).map(row => row.donor)
+  anonymous = Set.of(asked.map(donor => links.person(donor)))
   prove every gift in appeal {
-    tribute_for(gift, anonymous.has(gift.donor)) == tribute_in(export, for_good, gift)
+    anonymous.has(links.person(gift.donor)) == is_unnamed(gift.donor, export, for_good, links)
   }
 
-  appeal.filter_map(gift => tribute_for(gift, anonymous.has(gift.donor)))
+  prove every gift in appeal {
+    tribute_for(gift, anonymous.has(links.person(gift.donor)))
+      == tribute_in(export, for_good, links, gift)
+  }
+
+  appeal.filter_map(gift => tribute_for(gift, anonymous.has(links.person(gift.donor))))
 }
 
 fn tribute_for(gift: Gift, is_anonymous: Bool) -> Tribute? {

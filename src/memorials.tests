@@ -2,7 +2,7 @@ import ./gifts { Memorial }
 import ./samples { gift, in_memory }
 
 fn news(rows: [Gift], edit told: Set<Told>) -> List<Text> {
-  take_notices(tributes(rows, rows, Set()), edit told).map(notice => {
+  take_notices(tributes(rows, rows, Set(), Links()), edit told).map(notice => {
     others = if notice.has_anonymous { "+?" } else { "" }
     "{notice.family.name} on {notice.honoree}: {notice.givers.join("+")}{others}"
   })
@@ -39,7 +39,7 @@ test "two families of one name each get their own notice" {
     for_sue_at("Oak Ave", gift("b", "bob", 1, 10)),
   ]
 
-  notices = take_notices(tributes(rows, rows, Set()), edit told)
+  notices = take_notices(tributes(rows, rows, Set(), Links()), edit told)
   expect notices.map(notice => "{notice.family.address}: {notice.givers.join("+")}")
     == ["Elm St: Name of ann", "Oak Ave: Name of bob"]
 }

@@ -41,6 +41,7 @@ type Model {
   seen: List<Gift> = [],
   told: List<(Text, Text)> = [],  // A gift, and the family that has heard of it.
   never_named: List<Text> = [],
+  merges: Merges = Merges {},
 }
 
 // Returns the standing gifts that are in the appeal.
@@ -311,19 +312,16 @@ fn heading(honoree: Str, family: Addressee) -> Text {
   "{family.name} at {family.address} on {honoree}".lower_ascii()
 }
 
-// Nobody can take back the wish on a row that has gone, and it follows the donor through merges.
+// A wish lasts for good if its row leaves, or is unmarked as it moves to another donor.
 fn Model.follow_wishes(edit self, rows: [Gift]) {
-  last_seen = Map.of(@seen, row => (row.id, row)).values()
-  for was in last_seen {
-    if was.is_anonymous and not rows.any(row => row.id == was.id) { @never_named.push(was.donor) }
-  }
-
-  theirs = last_seen.filter(was => @never_named.has(was.donor))
-  for row in rows {
-    if theirs.any(was => was.id == row.id) { @never_named.push(row.donor) }
+  for was in Map.of(@seen, row => (row.id, row)).values() {
+    is_answered =
+      rows.any(row => row.id == was.id and (row.donor == was.donor or row.is_anonymous == true))
+    if was.is_anonymous == true and not is_answered { @never_named.push(was.donor) }
   }
 
   @seen.extend(rows)
+  @merges.watch(rows)
 }
 
 // For each family that has news, the givers, with "?" for any who are anonymous.
@@ -336,8 +334,11 @@ fn Model.notices(edit self, rows: [Gift]) -> List<(Text, List<Text>)> {
     to = heading(memorial.honoree, family)
     if @told.has((row.id, to)) { continue }
     @told.push((row.id, to))
-    is_anonymous =
-      @never_named.has(row.donor) or rows.any(each => each.donor == row.donor and each.is_anonymous)
+    is_anonymous = @merges.records_of(row.donor).any(record => {
+      @never_named.has(record)
+        or rows.any(each => each.donor == record and each.is_anonymous == true)
+    })
+
     givers.get_or_insert(to, []).push_unique(if is_anonymous { "?" } else { row.addressee.name })
   }
 
