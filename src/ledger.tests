@@ -202,6 +202,37 @@ test "a mark that survives a merge can be corrected later, for both records" {
   ]) == [[for_joe.addressee.name]]
 }
 
+fn kinds_sent(exports: [List<Gift>]) -> List<Text> {
+  last_work(exports).letters.map(letter => "{letter.kind.label} {letter.donor}")
+}
+
+test "a past donor isn't welcomed when a merge leaves her earlier gift behind" {
+  (on, kind) = each((-270, "thank-you"), (-2000, "welcome-back"))
+  earlier = gift("c0", "d4", on, 40)
+  expect kinds_sent([[earlier, gift("c1", "d4", 9, 60)], [earlier, gift("c1", "d5", 9, 60)]])
+    == ["{kind} d5"]
+}
+
+test "a call sheet gives the earlier gift that a merge left behind" {
+  earlier = gift("c0", "d4", -270, 40)
+  work = last_work([[earlier, gift("c1", "d4", 9, 5000)], [earlier, gift("c1", "d5", 9, 5000)]])
+  expect work.letters.map(letter => (letter.is_new, letter.previous)) == [(false, some(day(-270)))]
+}
+
+test "a donor isn't welcomed again under a record that was merged away" {
+  merged = gift("a", "d2", 9, 50)
+  expect kinds_sent([[gift("a", "d1", 9, 50)], [merged], [merged, gift("b", "d1", 21, 15)]])
+    == ["thank-you d1"]
+}
+
+test "a merge that's half done brings one welcome, for the earlier gift" {
+  on = each(7, 8, 9)
+  stays = gift("a", "d1", 8, 50)
+  sent = kinds_sent([[stays, gift("b", "d1", on, 15)], [stays, gift("b", "d2", on, 15)]])
+  expect sent.join(", ")
+    == if on < 8 { "thank-you d1, welcome d2" } else { "welcome d1, thank-you d2" }
+}
+
 test "a ledger from before anonymity, pending gifts or statements were remembered is still read" {
   saved =
     `{"batches":0,"receipts":[],"letters":{"sent":[],"known":{},"owners":{}},"families_told":[]}`
