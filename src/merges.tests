@@ -102,3 +102,25 @@ test "whoever has asked not to be named, and hasn't taken it back, is named unde
     last = now
   }
 }
+
+test "a donor's first letters have one welcome, and no later ones do, under any record" (
+  turns: List<Turn>,
+  runs_waited: Pick,
+) {
+  var ledger = Ledger(), merges = Merges {}, written_to = List<Text>()
+  for at, now in listings(turns) {
+    merges.watch(now.gifts)
+    run = Day { today: day(1), may_wait: at < runs_waited, missing_are_void: true }
+    outcome = ledger.advance(now.gifts, Charity { name: "Shelter" }, run)
+    ledger = outcome.ledger
+
+    sent = outcome.work.letters
+    for letter in sent {
+      records = merges.records_of(letter.donor)
+      expect sent.count(each => each.kind == :welcome and records.has(each.donor))
+        == if records.any(id => written_to.has(id)) { 0 } else { 1 }
+    }
+
+    written_to.extend(sent.map(letter => letter.donor))
+  }
+}

@@ -59,18 +59,6 @@ fn Model.take_in(edit self, rows: [Gift]) -> List<Gift> {
   standing
 }
 
-fn Model.follow_merges(edit self, rows: [Gift]) {
-  greeted = copy @greeted
-  for row in rows {
-    owner = @seen.last_where(was => was.id == row.id)?.donor
-    for (donor, date) in greeted {
-      if owner == donor { @greeted.push_unique((row.donor, date)) }
-    }
-  }
-
-  @seen.extend(rows)
-}
-
 fn has_lapsed(last: Date, date: Date, months: Int) -> Bool {
   away = (date.year - last.year) * 12 + date.month - last.month
   away > months or (away == months and (date.day >= last.day or date.plus_days(1)?.day == 1))
@@ -78,27 +66,31 @@ fn has_lapsed(last: Date, date: Date, months: Int) -> Bool {
 
 // The dates that today's export gives for the donor's gifts that need no more thanks.
 fn Model.given_before(self, donor: Str, rows: [Gift]) -> List<Date> {
-  own = rows.filter(row => row.donor == donor and is_paid(row))
+  records = @merges.records_of(donor)
+  own = rows.filter(row => records.has(row.donor) and is_paid(row))
   own.filter(row => @thanked.has(row.id) or not @receipted.has(row.id)).map(row => row.date)
 }
 
 fn Model.kind_for(self, group: [Gift], first: Gift, rows: [Gift]) -> Kind {
   if group.sum(row => row.amount.units) >= @charity.call_from.units { return :call }
+  records = @merges.records_of(first.donor)
   dates = @given_before(first.donor, rows)
-    + @greeted.filter(each => each.0 == first.donor).map(each => each.1)
+    + @greeted.filter(each => records.has(each.0)).map(each => each.1)
   last = dates.max() else return :welcome
   if has_lapsed(last, first.date, @charity.lapsed_months) { :welcome_back } else { :thank_you }
 }
 
 fn Model.letters(edit self, rows: [Gift], today: Date) -> List<(Text, Kind, List<Text>, Date?)> {
   standing = @take_in(rows)
-  @follow_merges(rows)
+  @merges.watch(rows)
+  in_line = standing.filter(row => not @thanked.has(row.id)).map(row => row.donor)
 
   days = @charity.combine_days
   var found = List<(Text, Kind, List<Text>, Date?)>()
   loop {
     open = standing.filter(row => not @thanked.has(row.id))
-    first = open.min_by(row => row.date) else break
+    first = open.min_by(row => (row.date, in_line.find(row.donor) else panic("it was unthanked")))
+      else break
     if time.days_between(first.date, today) <= days { break }
     group = open.filter(
       row => row.donor == first.donor and time.days_between(first.date, row.date) <= days
