@@ -13,7 +13,7 @@
    skipped or used twice.
 3. A family is never told how much was given, or the name of an anonymous donor. No merge, whole or
    partial, reveals one.
-4. Nobody is welcomed twice, even when their records are merged.
+4. Nobody is welcomed twice. No merge, whole or partial, brings another welcome.
 5. Every standing gift is thanked once: none is forgotten or thanked twice, and running again sends
    nothing again.
 6. A crash, or two runs at once, never loses a letter, a receipt or a statement, and never writes one twice.
@@ -53,10 +53,13 @@
 - A call counts as a new donor's welcome. So does a welcome for a gift that later bounces.
 - Time away is counted from the donor's latest earlier gift that stands, or from the latest date that a
   letter thanked them for, if that's later. A call sheet's "given before" is always a gift that stands.
-- A merge is a gift whose `donor_id` has changed, and the new donor takes on the old one's history. It
-  can't be seen if none of the old record's gifts is still in the export.
+- A merge is a gift whose `donor_id` has changed. It can't be seen if none of the old record's gifts is
+  still in the export.
 - Once a real run sees a merge, its two records are linked for good, both ways and through further links.
   That goes for a gift of any date or status, even one that left the export in between.
+- Linked records share one history for welcomes, time away and call sheets. Within a run it goes by the date
+  of each letter's first gift, so the earliest gets the welcome, and the lower number breaks a tie. Addresses,
+  `no_mail`, which gifts share a page and the order of the letters still go by `donor_id`.
 - Mail goes to the address on the donor's latest payment that has one, even if it bounced or was
   refunded. A receipt is made out to the name on its own gifts, and a letter to the name on the latest
   payment. With no address, it's still written.

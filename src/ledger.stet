@@ -12,7 +12,7 @@ import ./gifts {
   times_listed,
 }
 import ./letters { Letter, Memory, Rows, times_in }
-import ./links { Links, Move }
+import ./links { Links }
 import ./memorials { Notice, Told, Tribute }
 import ./no_mail
 import ./receipts { Receipt }
@@ -131,30 +131,33 @@ pub fn Ledger.advance(self, export: [Gift], charity: Charity, day: Day) -> Outco
 
   claim if succeeds { result.ledger.links.includes(@links) }
 
-  // No welcome goes to a donor who was known, who has a gift that was a known donor's, who gave
-  // before the appeal, or who has had a letter earlier in this run.
+  // No welcome goes to a donor who, under any of their records, was known, has a gift that was a
+  // known donor's, gave before the appeal, or has a letter for earlier gifts in this run.
   claim if succeeds {
-    letters.welcomes_come_first(result.work.letters) and every letter in result.work.letters {
+    letters.welcomes_come_first(result.work.letters, result.ledger.links)
+  }
+
+  claim if succeeds {
+    every letter in result.work.letters {
       if letter.kind == :welcome {
-        not @letters.knows(letter.donor) and every gift in export {
-          if gift.donor == letter.donor {
-            not @letters.knows_owner_of(gift.id)
-              and (@is_in_appeal(gift, charity) or gift.status != :paid or gift.amount <= 0)
+        (every record: DonorId {
+          if @letters.knows(record) { not result.ledger.links.joins(record, letter.donor) }
+        })
+          and every gift in export {
+            if result.ledger.links.joins(gift.donor, letter.donor) {
+              not @letters.knows_owner_of(gift.id)
+                and (@is_in_appeal(gift, charity) or gift.status != :paid or gift.amount <= 0)
+            }
           }
-        }
       }
     }
   }
 
-  // The new ledger knows everyone who was known, got a letter or took over a known donor's gift.
+  // The new ledger knows everyone who was known or got a letter.
   claim if succeeds {
     (every donor: DonorId {
       if @letters.knows(donor) { result.ledger.letters.knows(donor) }
-    })
-      and (every letter in result.work.letters { result.ledger.letters.knows(letter.donor) })
-      and every gift in export {
-        if @letters.knows_owner_of(gift.id) { result.ledger.letters.knows(gift.donor) }
-      }
+    }) and every letter in result.work.letters { result.ledger.letters.knows(letter.donor) }
   }
 
   // It has the donor of every gift, even one that has left the export, so as to see later merges.
@@ -340,9 +343,9 @@ pub fn Ledger.advance(self, export: [Gift], charity: Charity, day: Day) -> Outco
   no_mail.keep_receipts(@receipts, edit all, contacts)
   if not audit.passes(@receipts, all, gifts.appeal) { fail Refusal.failed_audit }
 
-  linked = @links_after(export)
   var memory = @letters, families_told = @families_told
-  owed = memory.take_owed(gifts, charity, day.today, day.may_wait)
+  linked = memory.follow_merges(export, @links)
+  owed = memory.take_owed(gifts, linked, charity, day.today, day.may_wait)
   wishes = @anonymity.after(export)
   tributes = memorials.tributes(gifts.appeal, export, wishes.for_good, linked)
   prove every tribute in tributes {
@@ -361,11 +364,6 @@ pub fn Ledger.advance(self, export: [Gift], charity: Charity, day: Day) -> Outco
     every gift in export { memory.owner_of(gift.id) == gift.donor }
   } by {
     id_picks_one(export)
-    prove every gift in export {
-      any row in gifts.appeal + gifts.earlier {
-        row.id == gift.id and memory.owner_of(gift.id) == row.donor
-      }
-    }
   }
 
   prove every gift in export {
@@ -418,7 +416,8 @@ pub fn Ledger.advance(self, export: [Gift], charity: Charity, day: Day) -> Outco
 }
 
 // This is the donor's side of the claims above, and doesn't mention what the ledger remembers.
-// After a letter, the next run doesn't thank its gifts again, or welcome whoever has them by then.
+// After a letter, the next run doesn't thank its gifts again, or welcome whoever has them by then,
+// or any record that's linked to its donor's.
 pub proof fn nobody_hears_twice(
   ledger: Ledger,
   monday: [Gift],
@@ -436,7 +435,7 @@ pub proof fn nobody_hears_twice(
         every letter in second.work.letters {
           not letter.gifts.any(gift => gift.id == thanked.id)
             and if letter.kind == :welcome {
-              letter.donor != sent.donor
+              not second.ledger.links.joins(letter.donor, sent.donor)
                 and every gift in tuesday { gift.id != thanked.id or gift.donor != letter.donor }
             }
         }
@@ -617,23 +616,6 @@ fn audited_statements(
   }
 
   all
-}
-
-fn Ledger.links_after(self, export: [Gift]) -> Links {
-  claim every gift in export {
-    if @letters.owner_of(gift.id) is some(owner) { result.joins(owner, gift.donor) }
-  }
-
-  claim result.includes(@links)
-
-  var moves = List<Move>()
-  for gift in export {
-    if @letters.owner_of(gift.id) is some(owner) and owner != gift.donor {
-      moves.push(Move { from: owner, to: gift.donor })
-    }
-  }
-
-  @links.after(moves)
 }
 
 // The gifts that are on a valid receipt or statement, but not in the export.

@@ -3,6 +3,7 @@ import json { Json }
 import time { Date }
 import ./charity { Charity }
 import ./gifts { DonorId, Gift, GiftId, close_together, times_grouped, times_listed }
+import ./links { Links, Move, Person }
 import ./money { Money }
 
 pub table Kind | label: Str {
@@ -25,7 +26,7 @@ data SentLetter { date: Date, kind: Kind, donor: DonorId, gifts: List<GiftId> }
 
 pub type Memory {
   sent: List<SentLetter> = [],
-  // The date of each donor's latest thanked gift, including those of records merged into theirs.
+  // The date of each record's latest thanked gift. Before there were links, a merge copied it.
   known: Map<DonorId, Date> = Map(),
   // Who each gift belonged to at the last run. A merge shows up as a difference from this.
   owners: Map<GiftId, DonorId> = Map(),
@@ -36,7 +37,7 @@ pub Memory is Equal
 
 pub fn Memory.new() -> Memory { Memory {} }
 
-// True if the donor has had a letter or a call, under this record or one that was merged into it.
+// True if the donor has had a letter or a call under this record.
 pub spec fn Memory.knows(self, donor: DonorId) -> Bool { @known.has(donor) }
 
 // Who the gift belonged to when it was last seen.
@@ -73,52 +74,34 @@ pub data Owed { letters: List<Letter>, waiting: List<List<Gift>> }
 pub fn Memory.take_owed(
   edit self,
   rows: Rows,
+  links: Links,
   charity: Charity,
   today: Date,
   may_wait: Bool,
 ) -> Owed {
-  // No welcome goes to a donor who was known, or who has taken over a gift from one who was.
+  // No welcome goes to a donor who was known, under any of their records.
   claim every letter in result.letters {
-    if letter.kind == :welcome {
-      not (old @known).has(letter.donor) and every gift in rows.appeal + rows.earlier {
-        if gift.donor == letter.donor { not was_from_known(gift, old @owners, old @known) }
+    every record: DonorId {
+      if letter.kind == :welcome and (old @known).has(record) {
+        not links.joins(record, letter.donor)
       }
     }
   }
 
-  // Nor does one go to a donor who has had any letter earlier in this run.
-  claim welcomes_come_first(result.letters)
+  // Nor does one go to a donor who has a letter for earlier gifts in this run.
+  claim welcomes_come_first(result.letters, links)
 
-  // Whoever gets a letter or takes over a known donor's gift is known, and nobody is ever
-  // forgotten.
+  // Whoever gets a letter is known, and nobody is ever forgotten.
   claim every letter in result.letters { @known.has(letter.donor) }
-  claim every gift in rows.appeal + rows.earlier {
-    if was_from_known(gift, old @owners, old @known) { @known.has(gift.donor) }
-  }
-
   claim every donor: DonorId {
     if (old @known).has(donor) { @known.has(donor) }
   }
 
-  // Each gift's donor is remembered, so that the next run can see a merge.
-  claim has_owners(@owners, rows.appeal + rows.earlier)
-  claim every gift in rows.appeal + rows.earlier {
-    any row in rows.appeal + rows.earlier {
-      row.id == gift.id and @owners.get(gift.id) == row.donor
-    }
-  }
-
-  // So is the last donor of a gift that has left the export, since it may come back.
-  claim every id: GiftId {
-    (any gift in rows.appeal + rows.earlier { gift.id == id })
-      or @owners.get(id) == (old @owners).get(id)
-  }
-
-  // Nobody is welcomed who gave before the appeal.
+  // Nobody is welcomed who gave before the appeal, under any of their records.
   claim every letter in result.letters {
     every gift in rows.earlier {
       if letter.kind == :welcome and gift.status == :paid and gift.amount > 0 {
-        gift.donor != letter.donor
+        not links.joins(gift.donor, letter.donor)
       }
     }
   }
@@ -146,7 +129,6 @@ pub fn Memory.take_owed(
     }
   }
 
-  @follow_merges(rows.appeal + rows.earlier)
   groups = by_donor_and_date(@unthanked(rows.appeal), charity.combine_days)
   var due = List<List<Gift>>(), waiting = List<List<Gift>>()
   for at, group in groups {
@@ -166,7 +148,7 @@ pub fn Memory.take_owed(
     }
   }
 
-  Owed { letters: @thank(due, @history(rows), charity, today), waiting }
+  Owed { letters: @thank(due, @history(rows, links), links, charity, today), waiting }
 }
 
 // Each group is the gifts that one letter would cover.
@@ -200,12 +182,57 @@ fn by_donor_and_date(rows: [Gift], days: Size) -> List<List<Gift>> {
   groups
 }
 
-spec fn was_from_known(
-  gift: Gift,
-  owners: Map<GiftId, DonorId>,
-  known: Map<DonorId, Date>,
-) -> Bool {
-  owners.get(gift.id) is some(owner) and known.has(owner)
+// A welcome is its person's only one, and is for their earliest gifts. A tie goes to the first
+// letter.
+pub spec fn welcomes_come_first(letters: [Letter], links: Links) -> Bool {
+  every at, letter in letters {
+    every place, other in letters {
+      if letter.kind == :welcome and place != at and links.joins(other.donor, letter.donor) {
+        other.kind != :welcome and goes_before(letter.gifts, at, other.gifts, place)
+      }
+    }
+  }
+}
+
+spec fn goes_before(one: [Gift], at: Int, other: [Gift], place: Int) -> Bool {
+  one.size > 0
+    and other.size > 0
+    and (one[0].date < other[0].date or (one[0].date == other[0].date and at < place))
+}
+
+// Returns `links`, with a link for each gift that has moved since it was last seen.
+pub fn Memory.follow_merges(edit self, export: [Gift], links: Links) -> Links {
+  claim result.includes(links)
+  claim every gift in export {
+    if (old @owners).get(gift.id) is some(owner) { result.joins(owner, gift.donor) }
+  }
+
+  // Each gift's donor is remembered, so that the next run can see a merge.
+  claim has_owners(@owners, export)
+  claim every gift in export {
+    any row in export { row.id == gift.id and @owners.get(gift.id) == row.donor }
+  }
+
+  // So is the last donor of a gift that has left the export, since it may come back.
+  claim every id: GiftId {
+    (any gift in export { gift.id == id }) or @owners.get(id) == (old @owners).get(id)
+  }
+
+  var moves = List<Move>()
+  for at, gift in export {
+    invariant every row in export[..at] {
+      if @owners.get(row.id) is some(owner) and owner != row.donor {
+        moves.has(Move { from: owner, to: row.donor })
+      }
+    }
+
+    if @owners.get(gift.id) is some(owner) and owner != gift.donor {
+      moves.push(Move { from: owner, to: gift.donor })
+    }
+  }
+
+  for gift in export { @owners[gift.id] = gift.donor }
+  links.after(moves)
 }
 
 // If an id is listed twice, which no accepted export does, its last row counts.
@@ -214,44 +241,6 @@ spec fn has_owners(owners: Map<GiftId, DonorId>, export: [Gift]) -> Bool {
     owners.get(gift.id) == gift.donor
       or any after in at + 1..export.size { export[after].id == gift.id }
   }
-}
-
-pub spec fn welcomes_come_first(letters: [Letter]) -> Bool {
-  every at, letter in letters {
-    every before in 0..at {
-      if letter.kind == :welcome { letters[before].donor != letter.donor }
-    }
-  }
-}
-
-// A donor who takes over a gift takes on the history of the donor that it came from.
-fn Memory.follow_merges(edit self, export: [Gift]) {
-  claim every gift in export {
-    if was_from_known(gift, old @owners, old @known) { @known.has(gift.donor) }
-  }
-
-  claim every donor: DonorId {
-    if (old @known).has(donor) { @known.has(donor) }
-  }
-
-  claim has_owners(@owners, export)
-  claim every gift in export {
-    any row in export { row.id == gift.id and @owners.get(gift.id) == row.donor }
-  }
-
-  claim every id: GiftId {
-    (any gift in export { gift.id == id }) or @owners.get(id) == (old @owners).get(id)
-  }
-
-  var known = copy @known
-  for gift in export {
-    if @owners.get(gift.id) is some(owner) and @known.get(owner) is some(date) {
-      note_date(edit known, gift.donor, date)
-    }
-  }
-
-  @known = known
-  for gift in export { @owners[gift.id] = gift.donor }
 }
 
 fn Memory.unthanked(self, appeal: [Gift]) -> List<Gift> {
@@ -265,15 +254,15 @@ fn Memory.unthanked(self, appeal: [Gift]) -> List<Gift> {
   appeal.filter(gift => gift.stands() and not thanked.has(gift.id))
 }
 
-// When each donor last gave, apart from the gifts that are still to be thanked. It's read from the
+// When each person last gave, apart from the gifts that are still to be thanked. It's read from the
 // export, since a gift may have bounced or had its date corrected after its letter.
-fn Memory.history(self, rows: Rows) -> Map<DonorId, Date> {
+fn Memory.history(self, rows: Rows, links: Links) -> Map<Person, Date> {
   claim every gift in rows.earlier {
-    if gift.status == :paid and gift.amount > 0 { result.has(gift.donor) }
+    if gift.status == :paid and gift.amount > 0 { result.has(links.person(gift.donor)) }
   }
 
   thanked = @thanked_ids()
-  latest_dates(rows.earlier + rows.appeal.filter(gift => thanked.has(gift.id)))
+  latest_dates(rows.earlier + rows.appeal.filter(gift => thanked.has(gift.id)), links)
 }
 
 pub fn Memory.thanked_ids(self) -> Set<GiftId> {
@@ -295,19 +284,24 @@ pub fn Memory.thanked_ids(self) -> Set<GiftId> {
 fn Memory.thank(
   edit self,
   groups: [List<Gift>],
-  history: Map<DonorId, Date>,
+  history: Map<Person, Date>,
+  links: Links,
   charity: Charity,
   today: Date,
 ) -> List<Letter> {
   claim every letter in result {
-    @known.has(letter.donor) and if letter.kind == :welcome { not (old @known).has(letter.donor) }
+    @known.has(letter.donor) and every record: DonorId {
+      if letter.kind == :welcome and (old @known).has(record) {
+        not links.joins(record, letter.donor)
+      }
+    }
   }
 
   claim every letter in result {
-    if letter.kind == :welcome { not history.has(letter.donor) }
+    if letter.kind == :welcome { not history.has(links.person(letter.donor)) }
   }
 
-  claim welcomes_come_first(result)
+  claim welcomes_come_first(result, links)
   claim every donor: DonorId {
     if (old @known).has(donor) { @known.has(donor) }
   }
@@ -321,24 +315,23 @@ fn Memory.thank(
     @times_thanked(id) == (old self).times_thanked(id) + times_in(id, result)
   }
 
-  var letters = List<Letter>(), last_given = copy history
-  for group in groups {
+  var last_thanked = Map<Person, Date>()
+  for record, date in @known { note_date(edit last_thanked, links.person(record), date) }
+
+  last_given = previous_dates(groups, history, links)
+  var letters = List<Letter>()
+  for at, group in groups {
     invariant every donor: DonorId {
       if (old @known).has(donor) { @known.has(donor) }
-    }
-
-    invariant every donor: DonorId {
-      if history.has(donor) { last_given.has(donor) }
     }
 
     invariant every letter in letters { letter.gifts.size > 0 }
 
     donor = group[0].donor
-    previous = last_given.get(donor)
-    last_heard = later(@known.get(donor), previous)
+    previous = last_given[at]
+    last_heard = later(last_thanked.get(links.person(donor)), previous)
     kind = choose(last_heard, group[0].date, gifts.total(group), charity)
     note_date(edit @known, donor, group[group.size - 1].date)
-    note_date(edit last_given, donor, group[group.size - 1].date)
     @sent.push(SentLetter { date: today, kind, donor, gifts: group.map(gift => gift.id) })
     letters.push(Letter {
       number: @sent.size,
@@ -351,6 +344,20 @@ fn Memory.thank(
   }
 
   letters
+}
+
+// For each group, when its person last gave before it. The groups are in order of record, so those
+// of linked records have to be put in order of date to make one history.
+fn previous_dates(groups: [List<Gift>], history: Map<Person, Date>, links: Links) -> List<Date?> {
+  var previous = List<Date?>.filled(groups.size, none), last_given = copy history
+  for at in List.filled_by(groups.size, at => at).sorted_by(at => (groups[at][0].date, at)) {
+    group = groups[at]
+    person = links.person(group[0].donor)
+    previous[at] = last_given.get(person)
+    note_date(edit last_given, person, group[group.size - 1].date)
+  }
+
+  previous
 }
 
 fn choose(previous: Date?, date: Date, total: Money, charity: Charity) -> Kind {
@@ -370,14 +377,14 @@ fn choose(previous: Date?, date: Date, total: Money, charity: Charity) -> Kind {
   if has_lapsed { :welcome_back } else { :thank_you }
 }
 
-fn latest_dates(rows: [Gift]) -> Map<DonorId, Date> {
+fn latest_dates(rows: [Gift], links: Links) -> Map<Person, Date> {
   claim every gift in rows {
-    if gift.status == :paid and gift.amount > 0 { result.has(gift.donor) }
+    if gift.status == :paid and gift.amount > 0 { result.has(links.person(gift.donor)) }
   }
 
-  var dates = Map<DonorId, Date>()
+  var dates = Map<Person, Date>()
   for gift in rows {
-    if gift.stands() { note_date(edit dates, gift.donor, gift.date) }
+    if gift.stands() { note_date(edit dates, links.person(gift.donor), gift.date) }
   }
 
   dates

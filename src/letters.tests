@@ -1,8 +1,17 @@
 import ./samples { date, day, gift }
 
+data Remembered { memory: Memory = Memory(), links: Links = Links() }
+
 // Runs on a day, and describes the letters that are due.
-fn Memory.run(edit self, on: Int, appeal: List<Gift>, earlier: List<Gift> = []) -> List<Text> {
-  owed = @take_owed(Rows { appeal, earlier }, Charity { name: "Shelter" }, day(on), may_wait: true)
+fn Remembered.run(edit self, on: Int, appeal: List<Gift>, earlier: List<Gift> = []) -> List<Text> {
+  @links = @memory.follow_merges(appeal + earlier, @links)
+  owed = @memory.take_owed(
+    Rows { appeal, earlier },
+    @links,
+    Charity { name: "Shelter" },
+    day(on),
+    may_wait: true,
+  )
   owed.letters.map(
     letter => "{letter.kind.label} {letter.donor} {letter.gifts.map(each => each.id).join("+")}"
   )
@@ -13,7 +22,7 @@ fn long_ago(donor: Str, on: Str) -> Gift {
 }
 
 test "a letter waits for gifts that may follow, and is sent once" {
-  var memory = Memory()
+  var memory = Remembered {}
   rows: List<Gift> = [gift("a", "ann", 1, 10), gift("b", "ann", 4, 10), gift("c", "ann", 5, 10)]
   expect memory.run(1, copy rows[..1]).is_empty()
   expect memory.run(4, copy rows[..2]).is_empty()
@@ -24,7 +33,7 @@ test "a letter waits for gifts that may follow, and is sent once" {
 }
 
 test "a donor is welcomed back once, after 18 months away" {
-  var memory = Memory()
+  var memory = Remembered {}
   earlier: List<Gift> = [long_ago("ann", "2025-06-02"), long_ago("bob", "2025-06-03")]
   var rows: List<Gift> = [gift("a", "ann", 2, 10), gift("b", "bob", 2, 10)]
   expect memory.run(9, rows, earlier) == ["welcome-back ann a", "thank-you bob b"]
@@ -34,7 +43,7 @@ test "a donor is welcomed back once, after 18 months away" {
 }
 
 test "time away is counted from the last of the gifts that shared a letter" {
-  var memory = Memory()
+  var memory = Remembered {}
   var rows: List<Gift> = [
     Gift { ..gift("a", "ann", 1, 10), date: date("2025-06-01") },
     Gift { ..gift("b", "ann", 1, 10), date: date("2025-06-03") },
@@ -46,7 +55,7 @@ test "time away is counted from the last of the gifts that shared a letter" {
 }
 
 test "a donor isn't welcomed back on the strength of a date that has been corrected" {
-  var memory = Memory()
+  var memory = Remembered {}
   expect memory.run(5, [Gift { ..gift("a", "ann", 1, 10), date: date("2016-12-01") }])
     == ["welcome ann a"]
   expect memory.run(20, [gift("a", "ann", 1, 10), gift("b", "ann", 10, 10)]) == ["thank-you ann b"]
@@ -54,17 +63,17 @@ test "a donor isn't welcomed back on the strength of a date that has been correc
 
 test "gifts that together reach the threshold get a call, which takes the welcome's place" {
   rows: List<Gift> = [gift("a", "ann", 1, 600), gift("b", "ann", 2, 400), gift("c", "ann", 9, 999)]
-  expect Memory().run(20, rows) == ["call ann a+b", "thank-you ann c"]
+  expect Remembered {}.run(20, rows) == ["call ann a+b", "thank-you ann c"]
 }
 
 test "a payment that never stood is neither thanked nor counted as history" {
   rows: List<Gift> = [Gift { ..gift("a", "ann", 1, 10), status: :bounced }, gift("b", "ann", 2, 10)]
-  expect Memory().run(9, rows, [Gift { ..long_ago("ann", "2026-01-01"), status: :refunded }])
+  expect Remembered {}.run(9, rows, [Gift { ..long_ago("ann", "2026-01-01"), status: :refunded }])
     == ["welcome ann b"]
 }
 
 test "a merge brings no second welcome, whichever record survives" {
-  var memory = Memory()
+  var memory = Remembered {}
   expect memory.run(9, [gift("a", "ann", 5, 10)]) == ["welcome ann a"]
   survivor = each("ann", "ann2")
   merged = Gift { ..gift("a", survivor, 5, 10), status: each(gifts.Status.all) }
@@ -72,7 +81,7 @@ test "a merge brings no second welcome, whichever record survives" {
 }
 
 test "a welcome is remembered through merges after its gift has left the export" {
-  var memory = Memory()
+  var memory = Remembered {}
   expect memory.run(9, [gift("a", "ann", 1, 10), gift("b", "ann", 9, 10)]) == ["welcome ann a"]
   expect memory.run(10, [gift("b", "ann2", 9, 10)]).is_empty()
   expect memory.run(20, [gift("b", "ann3", 9, 10)]) == ["thank-you ann3 b"]
