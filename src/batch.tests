@@ -141,6 +141,31 @@ test "a cancellation goes to the receipt's address too, if the export now has an
   expect batch.documents[1].text == batch.documents[0].text.replace("Old Road", "Home of ann")
 }
 
+test "a holder is told at the receipt's address, if the replacement goes to another" {
+  at_home = gift("a", "bob", 1, 100)
+  others: List<Gift> = [
+    Gift {
+      ..gift("old", "bob", -2000, 10),
+      addressee: Addressee { name: "Bob", address: "Old Road" },
+    },
+    Gift { ..gift("b", "bob", 1, 25), addressee: Addressee { name: "Name of bob" } },
+  ]
+
+  voided = Gift { ..at_home, status: :void, wants_no_mail: each(false, true) }
+  batch = second_batch(others + [at_home], others + [voided])
+  expect batch.summary == """
+    receipt-000002.txt: Name of bob, $25.00, replaces 000001
+    cancelled-000001.txt: Name of bob
+    Counted only as history: 1 gift from before the appeal
+
+    """
+  expect batch.documents[0].text.contains("Name of bob\nOld Road\n")
+
+  notice = batch.documents[1].text.replace("\n", " ")
+  expect notice.contains("Name of bob Home of bob") and notice.contains("000002 in its place")
+  expect not notice.contains("who gave")
+}
+
 test "the staff are asked to check the thanks for a gift that was moved, or now needs a call" {
   first: List<Gift> = [
     gift("a", "ann", 1, 10),

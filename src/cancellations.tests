@@ -33,8 +33,8 @@ test "the holder of a statement is told if no replacement reaches them" {
   expect told([anns()], [changed]) == ["1 of 2026: Ann, Elm St"]
 }
 
-test "a replacement to their record, or to their name and address, is notice enough" {
-  changed = each(given("a", "d1", "Ann Roy", "Oak Ave"), given("a", "d2", "ANN", "ELM ST"))
+test "a replacement to their address, for their record or in their name, is notice enough" {
+  changed = each(given("a", "d1", "Ann Roy", "Elm St"), given("a", "d2", "ANN", "ELM ST"))
   expect told([anns()], [changed]).is_empty()
 }
 
@@ -50,4 +50,9 @@ test "a holder who has moved is told at both addresses" {
 test "a statement that replaces two spares only the holder whom it reaches" {
   expect told([anns(), given("b", "d2", "Bob", "Oak Ave")], [anns(), Gift { ..anns(), id: "b" }])
     == ["2 of 2026: Bob, Oak Ave"]
+}
+
+test "a replacement to another address, or to none, brings one notice to the statement's" {
+  expect told([anns()], [given("a", "d1", "Ann Roy", each("Oak Ave", ""))])
+    == ["1 of 2026: Ann, Elm St"]
 }
