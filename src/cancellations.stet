@@ -56,6 +56,25 @@ pub fn owed(before: [Receipt], after: [Receipt], contacts: Contacts) -> List<Can
     }
   }
 
+  // If it was mailed to an address, then a page that says it's cancelled is mailed there.
+  claim every at, was in before {
+    if was.cancelled is none
+        and after[at].cancelled is not none
+        and not was.is_kept
+        and was.addressee.address != "" {
+      (any notice in result {
+        notice.number == was.number
+          and not notice.is_kept
+          and is_same_place(notice.to.address, was.addressee.address)
+      })
+        or any new in after[before.size..] {
+          new.replaces == was.number
+            and not new.is_kept
+            and is_same_place(new.addressee.address, was.addressee.address)
+        }
+    }
+  }
+
   // Wherever else a notice goes, one goes to the address that its receipt was sent to.
   claim every sent in result {
     any was in before {
@@ -109,6 +128,25 @@ pub fn owed_for_statements(
           new.replaces.has(was.number)
             and reaches_holder(Paper.of_statement(new), Paper.of_statement(was), contacts)
             and (was.is_kept or not new.is_kept)
+        }
+    }
+  }
+
+  // If it was mailed to an address, then a page that says it's cancelled is mailed there.
+  claim every at, was in before {
+    if was.cancelled is none
+        and after[at].cancelled is not none
+        and not was.is_kept
+        and was.addressee.address != "" {
+      (any sent in result {
+        sent.notice.number == was.number
+          and not sent.notice.is_kept
+          and is_same_place(sent.notice.to.address, was.addressee.address)
+      })
+        or any new in after[before.size..] {
+          new.replaces.has(was.number)
+            and not new.is_kept
+            and is_same_place(new.addressee.address, was.addressee.address)
         }
     }
   }
