@@ -20,6 +20,7 @@
 7. A gift that a real run has seen pending is on exactly one valid receipt whenever it stands.
 8. Whoever holds a cancelled receipt is told, by a notice in their name, or by a replacement to their
    own record or to their name and address. A kept page tells nobody, and nobody holds a kept receipt.
+   When a mailed receipt is cancelled, a page that says so is mailed to the address on it, if it had one.
 9. After every run, each standing gift of an open year is on exactly one valid statement, its donor's, to
    the cent. A valid statement lists nothing else, and cites only valid receipts.
 10. No statement is ever altered, no statement number is skipped or used twice, and running again sends no
@@ -42,6 +43,10 @@
   the one that the export now gives for their record, or the receipt's if it gives none.
 - If a notice's address differs from the receipt's in more than capitals, and neither is blank, the same
   notice also goes to the receipt's address, as cancelled-000001-copy.txt. It's listed just after the first.
+- If replacements spare the notice for a mailed receipt that had an address, and none is mailed there for its
+  `donor_id` or in its name, capitals aside, one notice is written after all. It goes to the name and address on
+  the receipt, has no copy, and is mailed whatever is marked. It names all the replacements, and doesn't say that
+  the giver changed.
 - A gift that has had a receipt stays in the appeal, even if it's later dated before `appeal_start`.
 - A pending gift is in the appeal whatever its date, and stays there once a real run has seen it pending.
   It isn't counted as history, and its mail gives its own date. A dry or refused run remembers nothing.

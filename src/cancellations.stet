@@ -13,6 +13,7 @@ pub data Cancellation {
   replaced_by: List<Number>,
   is_copy: Bool = false,  // It repeats the notice before it, for the address on the paper.
   is_kept: Bool = false,  // It's for the files, and isn't to be mailed.
+  is_replaced_elsewhere: Bool = false,  // The holder's own replacement doesn't go to this address.
 }
 
 pub data StatementCancellation { year: Year, notice: Cancellation }
@@ -245,21 +246,36 @@ fn needed_to_tell(was: Paper, successors: [Paper], contacts: Contacts) -> List<N
   theirs.map(new => new.number)
 }
 
-// A replacement says what it cancels, so a holder who's getting one needs no separate notice.
+// A replacement says what it cancels, so a holder who's getting one needs no separate notice,
+// unless that would leave the address on their paper without word.
 fn notices_for(was: Paper, successors: [Paper], contacts: Contacts) -> List<Cancellation> {
+  printed = was.addressee.address
+  replaced_by = successors.map(new => new.number)
   if successors.any(new => is_to_holder(new, was, contacts) and (was.is_kept or not new.is_kept)) {
-    return []
+    if was.is_kept
+        or printed.is_empty()
+        or successors.any(new => reaches_printed_address(new, was)) {
+      return []
+    }
+
+    return [
+      Cancellation {
+        number: was.number,
+        to: was.addressee,
+        replaced_by,
+        is_replaced_elsewhere: true,
+      },
+    ]
   }
 
   notice = Cancellation {
     number: was.number,
     to: holder_of(was, contacts),
-    replaced_by: successors.map(new => new.number),
+    replaced_by,
     is_kept: was.is_kept and contacts.wants_no_mail(was.donor),
   }
 
   // The export can't say which of two addresses is the right one.
-  printed = was.addressee.address
   if printed.is_empty() or is_same_place(notice.to.address, printed) { return [notice] }
   [notice, Cancellation { ..notice, to: was.addressee, is_copy: true }]
 }
@@ -277,6 +293,13 @@ spec fn reaches_holder(new: Paper, was: Paper, contacts: Contacts) -> Bool {
 
 fn is_to_holder(new: Paper, was: Paper, contacts: Contacts) -> Bool {
   new.donor == was.donor or is_same_person(new.addressee, holder_of(was, contacts))
+}
+
+// A housemate's replacement goes there too, but the holder doesn't open it.
+fn reaches_printed_address(new: Paper, was: Paper) -> Bool {
+  not new.is_kept
+    and is_same_place(new.addressee.address, was.addressee.address)
+    and (new.donor == was.donor or new.addressee.has_same_name(was.addressee))
 }
 
 fn holder_of(paper: Paper, contacts: Contacts) -> Addressee {

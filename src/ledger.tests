@@ -92,6 +92,19 @@ test "a replacement that reaches the holder is notice enough" {
   expect work.cancellations.is_empty() and work.receipts.size == 1
 }
 
+test "a replacement at the receipt's address is word enough only if it's mailed, and to the holder" {
+  stays = at_address("", gift("b", "ann", 1, 5))
+  (moved, is_told) = each(
+    (Gift { ..anns(), donor: "ann2" }, false),
+    (Gift { ..anns(), donor: "ann2", wants_no_mail: true }, true),
+    (at_address("Home of ann", gift("a", "bob", 1, 10)), true),
+  )
+
+  work = last_work([[anns(), stays], [moved, at_address("New Road", stays)]])
+  notice = Cancellation { ..told_to_ann([2, 3])[0], is_replaced_elsewhere: true }
+  expect work.cancellations == if is_told { [notice] } else { [] }
+}
+
 test "an export that has lost a gift is refused, unless the gift is declared void" {
   expect last_work([[anns()], []]) fails :missing_gifts(Missing { receipted: ["a"], stated: [] })
   expect last_work([[anns()], []], missing_are_void: true).cancellations == told_to_ann([])

@@ -216,13 +216,33 @@ fn Model.new_receipts(edit self, before: [Receipt], rows: [Gift], today: Date) -
   found
 }
 
+// The paper has an address, and nothing that's mailed to its donor or its name goes there.
+pub fn is_passed_by(donor: Str, printed: Addressee, mailed: [(Text, Addressee)]) -> Bool {
+  theirs =
+    mailed.filter(((id, to)) => id == donor or to.name.lower_ascii() == printed.name.lower_ascii())
+  printed.address != ""
+    and theirs.all(((_, to)) => to.address.lower_ascii() != printed.address.lower_ascii())
+}
+
 fn cancellations_for(before: [Receipt], new: [Receipt], rows: [Gift]) -> List<Cancellation> {
   standing = rows.filter(row => is_paid(row))
   var found = List<Cancellation>()
   for held in before {
     if held.cancelled is not none or is_true(held, standing) { continue }
     successors = new.filter(receipt => receipt.replaces == held.number)
-    if successors.any(receipt => reaches_holder(receipt, held, rows)) { continue }
+    if successors.any(receipt => reaches_holder(receipt, held, rows)) {
+      mailed = successors.filter(each => not each.is_kept).map(each => (each.donor, each.addressee))
+      if not held.is_kept and is_passed_by(held.donor, held.addressee, mailed) {
+        found.push(Cancellation {
+          number: held.number,
+          to: held.addressee,
+          replaced_by: successors.map(receipt => receipt.number),
+          is_replaced_elsewhere: true,
+        })
+      }
+
+      continue
+    }
 
     home = holders_address(held, rows)
     notice = Cancellation {

@@ -1,7 +1,7 @@
 import ./batch { Document }
 import ./charity { Charity }
 import ./gifts { Addressee, Gift }
-import ./ledger { Day, Ledger }
+import ./ledger { Day, Ledger, Work }
 import ./model { wants_no_mail }
 import ./register
 import ./samples { day, gift }
@@ -57,6 +57,12 @@ test "a notice's copy goes where the notice does" {
   expect last_paths([[anns()], [moved]]) == ["cancelled-000001.txt", "cancelled-000001-copy.txt"]
   expect last_paths([[marked(anns())], [moved]])
     == ["keep/cancelled-000001.txt", "keep/cancelled-000001-copy.txt"]
+}
+
+test "a replacement to another address brings a notice only if the receipt was mailed" {
+  moved = Gift { ..marked(anns(15)), addressee: Addressee { name: "Ann", address: "Oak" } }
+  expect last_paths([[anns()], [moved]]) == ["receipt-000002.txt", "cancelled-000001.txt"]
+  expect last_paths([[marked(anns())], [moved]]) == ["keep/receipt-000002.txt"]
 }
 
 test "when a gift moves to someone else, each donor's page goes by their own mark" {
@@ -117,6 +123,13 @@ fn runs(turns: [Turn]) -> List<(List<Gift>, Day)> {
   found
 }
 
+// Leaves out the notices to addresses that replacements miss, since those depend on what's mailed.
+fn usual_pages(take work: Work, shelter: Charity, run: Day) -> List<Document> {
+  work.cancellations.retain(notice => not notice.is_replaced_elsewhere)
+  work.statement_cancellations.retain(sent => not sent.notice.is_replaced_elsewhere)
+  batch.prepare(work, shelter, run.today).documents
+}
+
 test "marks change only where pages go, and only those of the donors who asked" (
   settings: Settings,
   turns: List<Turn>,
@@ -130,14 +143,13 @@ test "marks change only where pages go, and only those of the donors who asked" 
     ledger = one.ledger
     never_marked = other.ledger
 
-    pages = batch.prepare(one.work, shelter, run.today).documents
-    expect pages.map(page => Document { ..page, is_kept: false })
-      == batch.prepare(other.work, shelter, run.today).documents
+    expect usual_pages(one.work, shelter, run).map(page => Document { ..page, is_kept: false })
+      == usual_pages(other.work, shelter, run)
     expect register.receipts_csv(ledger.receipts) == register.receipts_csv(never_marked.receipts)
     expect register.statements_csv(ledger.statements)
       == register.statements_csv(never_marked.statements)
 
-    for page in pages {
+    for page in batch.prepare(one.work, shelter, run.today).documents {
       asked = donor_of(page, one) is some(donor) and wants_no_mail(donor, rows)
       expect asked or not page.is_kept
       if page.file_name.starts_with("thanks-") { expect page.is_kept == asked }

@@ -4,7 +4,7 @@ import ./batch
 import ./cancellations { Cancellation, StatementCancellation }
 import ./gifts { Addressee, Gift }
 import ./ledger { Day, Ledger, Work }
-import ./model { address_of, is_paid, wants_no_mail }
+import ./model { address_of, is_paid, is_passed_by, wants_no_mail }
 import ./receipts { Receipt }
 import ./samples { day }
 import ./statements { Line, Statement }
@@ -115,12 +115,24 @@ fn notices_for(held: Statement, new: [Statement], rows: [Gift]) -> List<Statemen
   printed = held.addressee.address
   home = address_of(held.donor, rows) else printed
   successors = new.filter(each => each.replaces.has(held.number))
-  if successors.any(each => tells(each, held, rows)) { return [] }
+  replaced_by = successors.map(each => each.number)
+  if successors.any(each => tells(each, held, rows)) {
+    mailed = successors.filter(each => not each.is_kept).map(each => (each.donor, each.addressee))
+    if held.is_kept or not is_passed_by(held.donor, held.addressee, mailed) { return [] }
+    only = Cancellation {
+      number: held.number,
+      to: held.addressee,
+      replaced_by,
+      is_replaced_elsewhere: true,
+    }
+
+    return [StatementCancellation { year: held.year, notice: only }]
+  }
 
   notice = Cancellation {
     number: held.number,
     to: Addressee { name: held.addressee.name, address: home },
-    replaced_by: successors.map(each => each.number),
+    replaced_by,
     is_kept: held.is_kept and wants_no_mail(held.donor, rows),
   }
 

@@ -54,7 +54,8 @@ pub fn cancellation_text(notice: Cancellation, charity: Charity, today: Date) ->
     "Our records no longer show a completed payment for it."
   } else {
     numbers = in_words(notice.replaced_by.map(number => receipt_number(number)))
-    "We have corrected our record of who gave, and issued {numbers} in its place."
+    corrected = if notice.is_replaced_elsewhere { "our records" } else { "our record of who gave" }
+    "We have corrected {corrected}, and issued {numbers} in its place."
   }
 
   letter(charity, today, notice.to, [
