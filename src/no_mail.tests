@@ -34,11 +34,18 @@ test "a receipt that was kept is replaced or cancelled in the files" {
   expect last_paths([[marked(anns())], [marked(bounced(anns()))]]) == ["keep/cancelled-000001.txt"]
 }
 
+test "the notice for a kept paper is kept, even if its record has gone or its mark is off" {
+  (on, number) = each((32, "000001"), (1, "S000001"))
+  given = gift("a", "ann", on, 10)
+  changed = each(marked(gift("a", "ann2", on, 10)), bounced(given))
+  expect last_paths([[marked(given)], [changed]]).filter(path => path.contains("cancelled"))
+    == ["keep/cancelled-{number}.txt"]
+}
+
 test "the mark is read on the day, and changing it sends nothing" {
   expect last_paths([[marked(anns())], [anns()]]).is_empty()
   expect last_paths([[anns()], [marked(anns())]]).is_empty()
   expect last_paths([[marked(anns())], [anns(15)]]) == ["receipt-000002.txt"]
-  expect last_paths([[marked(anns())], [bounced(anns())]]) == ["cancelled-000001.txt"]
 }
 
 test "a donor who was mailed a receipt before they asked still hears that it's cancelled" {
