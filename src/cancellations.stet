@@ -88,14 +88,13 @@ pub fn owed(before: [Receipt], after: [Receipt], contacts: Contacts) -> List<Can
     }
   }
 
-  // Nobody is told to stop using any other receipt. A notice is kept just if its receipt was, and
-  // its own donor wants no mail.
+  // Nobody is told to stop using any other receipt. A notice is kept just if its receipt was.
   claim every notice in result {
     any at, was in before {
       notice.number == was.number
         and was.cancelled is none
         and after[at].cancelled is not none
-        and notice.is_kept == (was.is_kept and contacts.wants_no_mail(was.donor))
+        and notice.is_kept == was.is_kept
     }
   }
 
@@ -164,14 +163,13 @@ pub fn owed_for_statements(
     }
   }
 
-  // Nobody is told to stop using any other statement. A notice is kept just if its statement was,
-  // and its own donor wants no mail.
+  // Nobody is told to stop using any other statement. A notice is kept just if its statement was.
   claim every sent in result {
     any at, was in before {
       sent.notice.number == was.number
         and was.cancelled is none
         and after[at].cancelled is not none
-        and sent.notice.is_kept == (was.is_kept and contacts.wants_no_mail(was.donor))
+        and sent.notice.is_kept == was.is_kept
     }
   }
 
