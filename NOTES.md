@@ -1,10 +1,10 @@
 # Notes
 
 ## Open questions
-- **Should a donor who wants no mail still hear that a receipt or statement they were mailed is cancelled?**
-  The ticket for `no_mail` keeps all of their pages, but rules 8 and 11 say that a holder is told, and a page
-  in our files tells nobody. The rules win, so the page that tells them is mailed. If that's a replacement,
-  they then hold it, and hear of its cancellation too. To keep those pages, the owner has to change both rules.
+- **Does a housemate's replacement count as word to the address on a cancelled paper?** Say that a receipt is split,
+  the holder's replacement goes to another address, and someone else's is mailed to the address on the receipt. The
+  ticket writes a notice if no replacement "goes to that address". The holder wouldn't open that one, so they get
+  the notice.
 
 ## Rules that must always hold
 1. Every standing gift is on exactly one valid receipt, to the cent, made out to its donor. Nothing
@@ -102,8 +102,10 @@
   each in order of number.
 - A donor wants no mail while any row with their `donor_id` in today's export is marked `no_mail`, whatever
   its date or status. Unlike anonymity, the wish isn't remembered once that row has gone.
-- Their receipts, statements, cancellation notices and letters are kept: written as usual, but in the batch's
-  keep/ folder. Call sheets and memorial notices never are. The mark is read on the day that a page is written.
+- Their receipts, statements and letters are kept: written as usual, but in the batch's keep/ folder. Call
+  sheets and memorial notices never are. The mark is read on the day that a page is written.
+- The notice for a kept receipt or statement, and its copy, are always kept, even if the record has gone or its
+  mark is off.
 - A kept page counts as done. Adding or removing a mark sends nothing again, and replaces nothing.
 - When a receipt or statement that wasn't kept is cancelled, its notice and the copy are mailed in spite of any
   mark. If replacements spare the notice, and all of those would be kept, they're mailed instead. A replacement

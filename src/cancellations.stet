@@ -270,7 +270,7 @@ fn notices_for(was: Paper, successors: [Paper], contacts: Contacts) -> List<Canc
     number: was.number,
     to: holder_of(was, contacts),
     replaced_by,
-    is_kept: was.is_kept and contacts.wants_no_mail(was.donor),
+    is_kept: was.is_kept,
   }
 
   // The export can't say which of two addresses is the right one.

@@ -249,7 +249,7 @@ fn cancellations_for(before: [Receipt], new: [Receipt], rows: [Gift]) -> List<Ca
       number: held.number,
       to: Addressee { name: held.addressee.name, address: home },
       replaced_by: successors.map(receipt => receipt.number),
-      is_kept: held.is_kept and wants_no_mail(held.donor, rows),
+      is_kept: held.is_kept,
     }
 
     found.push(notice)

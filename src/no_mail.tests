@@ -142,7 +142,7 @@ test "marks change only where pages go, and only those of the donors who asked" 
   turns: List<Turn>,
 ) {
   shelter = settings.charity()
-  var ledger = Ledger(), never_marked = Ledger()
+  var ledger = Ledger(), never_marked = Ledger(), kept = Set<Text>()
   for (rows, run) in runs(turns) {
     one = ledger.advance(rows, shelter, run)
     other =
@@ -158,8 +158,16 @@ test "marks change only where pages go, and only those of the donors who asked" 
 
     for page in batch.prepare(one.work, shelter, run.today).documents {
       asked = donor_of(page, one) is some(donor) and wants_no_mail(donor, rows)
-      expect asked or not page.is_kept
-      if page.file_name.starts_with("thanks-") { expect page.is_kept == asked }
+      [kind, number, ..] =
+        page.file_name.trim_suffix(".txt").split('-').list() else panic("every page has a number")
+      match kind {
+        "cancelled" => expect page.is_kept == kept.has(number)
+        "thanks" => expect page.is_kept == asked
+        else => {
+          expect asked or not page.is_kept
+          if page.is_kept { _ = kept.add(number) }
+        }
+      }
     }
   }
 }

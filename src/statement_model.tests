@@ -133,7 +133,7 @@ fn notices_for(held: Statement, new: [Statement], rows: [Gift]) -> List<Statemen
     number: held.number,
     to: Addressee { name: held.addressee.name, address: home },
     replaced_by,
-    is_kept: held.is_kept and wants_no_mail(held.donor, rows),
+    is_kept: held.is_kept,
   }
 
   var notices: List<Cancellation> = [notice]
