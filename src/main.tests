@@ -438,11 +438,43 @@ test "a year that isn't over is refused, before anything is touched" with scenar
   in_new_office(() => {
     before = text_of("office/ledger.json")
     write_file("office/.staging/0001/summary.txt", "left behind")
-    year = each(2027, 2028, 20266, -1)
+    year = each(2027, 2028, 20266)
     expect run_command("{open_first} --statements={year}")
       == refused(2, "--statements needs a year that's over, and on 2027-01-10, {year} isn't one")
     expect text_of("office/ledger.json") == before
     expect text_of("office/.staging/0001/summary.txt") == "left behind"
+  })
+}
+
+test "a year under 1000 is refused, before anything is touched" with scenarios {
+  in_new_office(() => {
+    before = text_of("office/ledger.json")
+    write_file("office/.staging/0001/summary.txt", "left behind")
+    year = each(26, 999, 0, -1)
+    expect run_command("{open_first} --statements={year}")
+      == refused(2, "--statements needs four digits, as in 2026, and not {year}")
+    expect text_of("office/ledger.json") == before
+    expect text_of("office/.staging/0001/summary.txt") == "left behind"
+    expect run_command("{open_first} --statements 1000").exit_code == 0
+  })
+}
+
+test "a run that's dated before the latest receipt is refused, before anything is touched"
+    with scenarios {
+  in_new_office(() => {
+    _ = run_command("run first.csv --today 2026-12-05")
+    before = text_of("office/ledger.json")
+    write_file("office/.staging/0002/summary.txt", "left behind")
+
+    // On the second date the gifts are in the future too, but it's the date that's at fault.
+    today = each("2026-12-04", "2025-12-05")
+    expect run_command("run second.csv --today {today}{each("", " --dry-run")}") == refused(
+      2,
+      "this run is dated {today}, but a receipt or statement was issued or cancelled on 2026-12-05. Check the date, or pass --allow-earlier-date",
+    )
+    expect text_of("office/ledger.json") == before
+    expect text_of("office/.staging/0002/summary.txt") == "left behind"
+    expect run_command("run second.csv --today 2026-12-05").exit_code == 0
   })
 }
 
