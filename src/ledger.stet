@@ -35,6 +35,16 @@ pub Ledger is Json { is_saved = true }
 
 pub fn Ledger.new() -> Ledger { Ledger { letters: Memory() } }
 
+// No receipt or statement was issued or cancelled after that day.
+pub spec fn Ledger.has_no_paper_after(self, day: Date) -> Bool {
+  (every receipt in @receipts {
+    receipt.issued <= day and if receipt.cancelled is some(date) { date <= day }
+  })
+    and every statement in @statements {
+      statement.issued <= day and if statement.cancelled is some(date) { date <= day }
+    }
+}
+
 pub data Day {
   today: Date,
   may_wait: Bool = true,

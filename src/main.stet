@@ -29,11 +29,12 @@ data Init {
 }
 
 data Run {
-  dry_run: Bool,           // say what's owed, and change nothing
-  today: Date?,            // use this date in place of the clock's
-  no_wait: Bool,           // thank recent gifts now, without waiting for more
+  dry_run: Bool,  // say what's owed, and change nothing
+  today: Date?,  // use this date in place of the clock's
+  no_wait: Bool,  // thank recent gifts now, without waiting for more
   missing_are_void: Bool,  // cancel the receipts and statements of gifts that are no longer listed
-  statements: List<Int>,   // open this past year, and keep its statements true from now on
+  allow_earlier_date: Bool,  // run even though a receipt or statement has a later date
+  statements: List<Int>,  // open this past year, and keep its statements true from now on
 }
 
 data NotAPastYear { asked: Int, today: Date }
@@ -92,12 +93,21 @@ fn run(folder: Path, export_file: Path, options: Run) {
 
   claim if succeeds and not options.dry_run { office.Office.commit returned _ }
 
-  // Only a year that's over is opened, and asking for any other leaves the office untouched.
+  // Only a four-digit year that's over is opened, and asking for any other leaves the office
+  // untouched.
   claim before ledger.Ledger.advance(_, _, _, day) {
-    every year in day.years_to_open { year < day.today.year and options.statements.has(year) }
+    every year in day.years_to_open {
+      1000 <= year < day.today.year and options.statements.has(year)
+    }
   }
 
   claim if fails NotAPastYear(_) { office.open never called }
+
+  // No run is dated before a receipt or statement was issued or cancelled, unless the user allows
+  // it.
+  claim before ledger.Ledger.advance(saved, _, _, day) {
+    options.allow_earlier_date or saved.has_no_paper_after(day.today)
+  }
 
   today = options.today else zone.local(system.time_zone()).to_local(Clock.now()).date
   years_to_open = options.statements.map(asked => past_year(asked, today))
