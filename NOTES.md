@@ -85,8 +85,10 @@
 - The export is believed. An older one that lists the same gifts undoes the corrections made since.
 - A ledger that's missing, damaged or older than the last mail stops the run. That mail is the latest
   in the outbox, or the one that last-batch.txt names, so restoring a whole old office isn't noticed.
-- `--statements YEAR` needs a year before today's, even if it's open already. Otherwise the run exits with 2
-  and changes nothing, so it doesn't finish an interrupted run either. The option may be repeated.
+- `--statements YEAR` needs a four-digit year before today's, even if it's open already. Otherwise the run exits
+  with 2 and changes nothing, so it doesn't finish an interrupted run either. The option may be repeated.
+- A run, dry or real, that's dated before the latest day on which a receipt or statement was issued or cancelled
+  is refused in the same way, before its export is read. `--allow-earlier-date` lets just that run through.
 - A dry or refused run opens no year.
 - A statement is no thanks or welcome, and a gift from before the appeal still gets no receipt or letter.
 - A statement's lines go by date and then `gift_id`, and each cites its gift's valid receipt as of the end of

@@ -45,6 +45,18 @@ pub spec fn Ledger.has_no_paper_after(self, day: Date) -> Bool {
     }
 }
 
+// The latest day on which a receipt or statement was issued or cancelled.
+pub fn Ledger.latest_day(self) -> Date? {
+  claim every day: Date {
+    @has_no_paper_after(day) == not (result is some(latest) and day < latest)
+  }
+
+  issued = @receipts.map(each => each.issued) + @statements.map(each => each.issued)
+  cancelled =
+    @receipts.filter_map(each => each.cancelled) + @statements.filter_map(each => each.cancelled)
+  (issued + cancelled).max()
+}
+
 pub data Day {
   today: Date,
   may_wait: Bool = true,

@@ -38,6 +38,8 @@ data Run {
 }
 
 data NotAPastYear { asked: Int, today: Date }
+data ShortYear { asked: Int }
+data EarlierDate { today: Date, latest: Date }
 
 Options is cli.Cli { office as "--office DIR", command as "COMMAND" }
 Init is cli.Cli { appeal_start as "--appeal-start DATE" }
@@ -64,10 +66,11 @@ fn init(folder: Path, name: charity.Name, options: Init) {
 }
 
 fn past_year(asked: Int, today: Date) -> Year {
-  claim succeeds == (0 <= asked < today.year)
+  claim succeeds == (1000 <= asked < today.year)
   claim if succeeds { result == asked }
 
-  if asked < 0 or asked >= today.year { fail NotAPastYear { asked, today } }
+  if asked < 1000 { fail ShortYear { asked } }
+  if asked >= today.year { fail NotAPastYear { asked, today } }
   asked
 }
 
@@ -101,7 +104,7 @@ fn run(folder: Path, export_file: Path, options: Run) {
     }
   }
 
-  claim if fails NotAPastYear(_) { office.open never called }
+  claim if fails NotAPastYear(_) or fails ShortYear(_) { office.open never called }
 
   // No run is dated before a receipt or statement was issued or cancelled, unless the user allows
   // it.
@@ -109,9 +112,19 @@ fn run(folder: Path, export_file: Path, options: Run) {
     options.allow_earlier_date or saved.has_no_paper_after(day.today)
   }
 
+  claim if fails EarlierDate(_) {
+    office.Office.commit never called and office.Office.recover never called
+  }
+
   today = options.today else zone.local(system.time_zone()).to_local(Clock.now()).date
   years_to_open = options.statements.map(asked => past_year(asked, today))
   var desk = office.open(folder)
+  if not options.allow_earlier_date
+      and desk.ledger.latest_day() is some(latest)
+      and today < latest {
+    fail EarlierDate { today, latest }
+  }
+
   if not options.dry_run and desk.recover() is some(name) {
     Console.print("Finished an interrupted run: see outbox/{name}")
   }
@@ -161,6 +174,11 @@ fn main() -> u8 {
     return match e {
       NotAPastYear(bad) => report(2, [
         "--statements needs a year that's over, and on {bad.today}, {bad.asked} isn't one",
+      ])
+      ShortYear(bad) =>
+        report(2, ["--statements needs four digits, as in 2026, and not {bad.asked}"])
+      EarlierDate(bad) => report(2, [
+        "this run is dated {bad.today}, but a receipt or statement was issued or cancelled on {bad.latest}. Check the date, or pass --allow-earlier-date",
       ])
       export.BadExport(bad) => report(1, bad.mistakes)
       ledger.Refusal(:missing_gifts(missing)) => report(1, missing_gifts_messages(missing))
