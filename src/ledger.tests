@@ -251,3 +251,17 @@ test "a ledger from before anonymity, pending gifts or statements were remembere
     `{"batches":0,"receipts":[],"letters":{"sent":[],"known":{},"owners":{}},"families_told":[]}`
   expect json.decode_saved<Ledger>(saved) == Ledger()
 }
+
+test "a ledger from before links still knows who was welcomed, and who asked not to be named" {
+  // Ann was welcomed under d1, lost her mark, and was merged into d2. Bob's row is still marked.
+  saved = `{"batches":2,"receipts":[],"families_told":[],`
+    + `"letters":{"sent":[{"date":"2026-12-09","kind":"welcome","donor":"d1","gifts":["a2"]}],`
+    + `"known":{"d1":"2026-12-01","d2":"2026-12-01"},"owners":{"a1":"d1","a2":"d2","b1":"d3"}},`
+    + `"anonymity":{"marks":[{"gift":"b1","donor":"d3"}],"for_good":["d1","d2"]}}`
+
+  rows = ["d1", "d2", "d3", "d4"].map(id => in_memory("Joe", gift("from {id}", id, 10, 5)))
+  work = json.decode_saved<Ledger>(saved).advance(rows, shelter(), Day { today: day(20) }).work
+  expect work.letters.filter(letter => letter.kind == :welcome).map(letter => letter.donor)
+    == ["d3", "d4"]
+  expect work.notices.map(notice => notice.givers) == [["Name of d4"]]
+}

@@ -862,6 +862,118 @@ test "a donor isn't named after an export without the anonymous column" with sce
   })
 }
 
+test "an appeal goes right through partial merges, cancellations and mistyped dates"
+    with scenarios {
+  in_new_office(() => {
+    _ = run_command(`--office desk init "Harbor Shelter" --appeal-start 2026-11-01`)
+    write_file(
+      "gifts.csv",
+      """
+        gift_id,date,amount,status,donor_id,name,address,no_mail,anonymous,in_memory_of,family_name,family_address
+        a1,2026-12-01,20,bounced,d1,Ann Lee,1 Elm St,,yes,,,
+        a2,2026-12-01,50,paid,d1,Ann Lee,1 Elm St,,,,,
+        b0,2019-03-01,10,paid,d3,Bob Roe,9 Old Rd,,,,,
+        b1,2026-12-01,100,paid,d3,Bob Roe,2 Oak St,,,,,
+        b2,2026-12-01,25,paid,d3,Bob Roe,,,,,,
+        c0,2026-03-01,40,paid,d4,Cat Ito,3 Ash St,,,,,
+        c1,2026-12-01,60,paid,d4,Cat Ito,3 Ash St,,,,,
+        e1,2026-12-01,70,paid,d6,Eve Fox,5 Fir St,yes,,,,
+
+        """,
+    )
+
+    expect run_at_year_end("2026-12-02", []).stdout == """
+      receipt-000001.txt: Ann Lee, $50.00
+      receipt-000002.txt: Bob Roe, $125.00
+      receipt-000003.txt: Cat Ito, $60.00
+      keep/receipt-000004.txt: Eve Fox, $70.00
+      Waiting for more gifts: Ann Lee, $50.00 since 2026-12-01
+      Waiting for more gifts: Bob Roe, $125.00 since 2026-12-01
+      Waiting for more gifts: Cat Ito, $60.00 since 2026-12-01
+      Waiting for more gifts: Eve Fox, $70.00 since 2026-12-01
+      Counted only as history: 2 gifts from before the appeal
+      Wrote 4 documents to outbox/0001
+
+      """
+    expect run_at_year_end("2026-12-05", [
+      ("50,paid,d1", "50,paid,d2"),
+      ("100,paid", "100,void"),
+      ("60,paid,d4", "60,paid,d5"),
+      ("d6,Eve Fox", "d7,Eve M. Fox"),
+    ]).stdout == """
+      receipt-000005.txt: Ann Lee, $50.00, replaces 000001
+      receipt-000006.txt: Bob Roe, $25.00, replaces 000002
+      receipt-000007.txt: Cat Ito, $60.00, replaces 000003
+      keep/receipt-000008.txt: Eve M. Fox, $70.00, replaces 000004
+      cancelled-000002.txt: Bob Roe
+      keep/cancelled-000004.txt: Eve Fox
+      thanks-000001-welcome.txt: Ann Lee, $50.00
+      thanks-000002-welcome-back.txt: Bob Roe, $25.00
+      thanks-000003-thank-you.txt: Cat Ito, $60.00
+      keep/thanks-000004-welcome.txt: Eve M. Fox, $70.00
+      Counted only as history: 2 gifts from before the appeal
+      Wrote 10 documents to outbox/0002
+
+      """
+
+    too_early = run_at_year_end("2026-12-04", [("60,paid", "65,paid")])
+    expect too_early.exit_code == 2 and too_early.stdout == ""
+    expect too_early.stderr.contains("2026-12-05")
+
+    for_joe = "a3,2026-12-10,30,paid,d2,Ann Lee,1 Elm St,,,Joe,Sue Poe,4 Bay Rd\n"
+    write_file("gifts.csv", text_of("gifts.csv") + for_joe)
+    expect run_at_year_end("2026-12-15", [
+      ("65,paid", "60,paid"),
+      ("a1,2026-12-01,20,bounced,d1,Ann Lee,1 Elm St,,yes,,,\n", ""),
+    ]).stdout == """
+      receipt-000009.txt: Ann Lee, $30.00
+      thanks-000005-thank-you.txt: Ann Lee, $30.00
+      memorial-001.txt: Sue Poe, in memory of Joe
+      Counted only as history: 2 gifts from before the appeal
+      Wrote 3 documents to outbox/0003
+
+      """
+    expect text_of("desk/outbox/0003/memorial-001.txt").contains(from_nobody_named)
+
+    expect run_at_year_end("2027-01-06 --statements 26", [])
+      == refused(2, "--statements needs four digits, as in 2026, and not 26")
+    expect run_at_year_end("2072-01-06 --statements 2026", []).stdout == """
+      statement-S000001.txt: Ann Lee, 2026, $80.00
+      statement-S000002.txt: Bob Roe, 2026, $25.00
+      statement-S000003.txt: Cat Ito, 2026, $40.00
+      statement-S000004.txt: Cat Ito, 2026, $60.00
+      keep/statement-S000005.txt: Eve M. Fox, 2026, $70.00
+      Counted only as history: 2 gifts from before the appeal
+      Wrote 5 documents to outbox/0004
+
+      """
+
+    for_kim = "a4,2027-01-02,15,paid,d1,Ann Lee,1 Elm St,,,Kim,Tom Day,6 Bay Rd\n"
+    write_file("gifts.csv", text_of("gifts.csv") + for_kim)
+    expect run_at_year_end("2027-01-07 --allow-earlier-date", [
+      ("60,paid,d5,Cat Ito,3 Ash St", "60,paid,d5,Cat Ito,8 New Rd"),
+      ("40,paid,d4", "40,paid,d5"),
+      ("d7,Eve M. Fox", "d8,Evelyn Fox"),
+    ]).stdout == """
+      keep/receipt-000010.txt: Evelyn Fox, $70.00, replaces 000008
+      receipt-000011.txt: Ann Lee, $15.00
+      keep/cancelled-000008.txt: Eve M. Fox
+      thanks-000006-thank-you.txt: Ann Lee, $15.00
+      memorial-001.txt: Tom Day, in memory of Kim
+      statement-S000006.txt: Cat Ito, 2026, $100.00, replaces S000003 S000004
+      keep/statement-S000007.txt: Evelyn Fox, 2026, $70.00, replaces S000005
+      cancelled-S000003.txt: Cat Ito
+      cancelled-S000004.txt: Cat Ito
+      keep/cancelled-S000005.txt: Eve M. Fox
+      Check the thanks for e1: was Eve M. Fox, $70.00; now Evelyn Fox, $70.00
+      Counted only as history: 2 gifts from before the appeal
+      Wrote 10 documents to outbox/0005
+
+      """
+    expect text_of("desk/outbox/0005/memorial-001.txt").contains(from_nobody_named)
+  })
+}
+
 fn to_csv(rows: [Gift]) -> Text {
   var out = csv.Writer.for_programs(',')
   out.write_row([
