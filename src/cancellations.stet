@@ -64,9 +64,7 @@ pub fn owed(before: [Receipt], after: [Receipt], contacts: Contacts) -> List<Can
         and not was.is_kept
         and was.addressee.address != "" {
       (any notice in result {
-        notice.number == was.number
-          and not notice.is_kept
-          and is_same_place(notice.to.address, was.addressee.address)
+        notice.number == was.number and not notice.is_kept and notice.goes_to(was.addressee.address)
       })
         or any new in after[before.size..] {
           new.replaces == was.number
@@ -83,7 +81,7 @@ pub fn owed(before: [Receipt], after: [Receipt], contacts: Contacts) -> List<Can
         and (was.addressee.address == "" or any notice in result {
           notice.number == was.number
             and notice.to.name == was.addressee.name
-            and is_same_place(notice.to.address, was.addressee.address)
+            and notice.goes_to(was.addressee.address)
         })
     }
   }
@@ -103,6 +101,12 @@ pub fn owed(before: [Receipt], after: [Receipt], contacts: Contacts) -> List<Can
   for at, was in before {
     if not was.is_valid() or after[at].is_valid() { continue }
     successors = (replacements.get(was.number) else []).map(new => Paper.of_receipt(new))
+    prove every paper in successors {
+      any new in after[before.size..] {
+        new.replaces == was.number and paper == Paper.of_receipt(new)
+      }
+    }
+
     notices.append(notices_for(Paper.of_receipt(was), successors, contacts))
   }
 
@@ -141,7 +145,7 @@ pub fn owed_for_statements(
       (any sent in result {
         sent.notice.number == was.number
           and not sent.notice.is_kept
-          and is_same_place(sent.notice.to.address, was.addressee.address)
+          and sent.notice.goes_to(was.addressee.address)
       })
         or any new in after[before.size..] {
           new.replaces.has(was.number)
@@ -158,7 +162,7 @@ pub fn owed_for_statements(
         and (was.addressee.address == "" or any other in result {
           other.notice.number == was.number
             and other.notice.to.name == was.addressee.name
-            and is_same_place(other.notice.to.address, was.addressee.address)
+            and other.notice.goes_to(was.addressee.address)
         })
     }
   }
@@ -247,6 +251,26 @@ fn needed_to_tell(was: Paper, successors: [Paper], contacts: Contacts) -> List<N
 // A replacement says what it cancels, so a holder who's getting one needs no separate notice,
 // unless that would leave the address on their paper without word.
 fn notices_for(was: Paper, successors: [Paper], contacts: Contacts) -> List<Cancellation> {
+  claim every notice in result {
+    notice.number == was.number and notice.is_kept == was.is_kept
+  }
+
+  claim (any notice in result { is_for_holder(notice, was, contacts) }) or any new in successors {
+    reaches_holder(new, was, contacts) and (was.is_kept or not new.is_kept)
+  }
+
+  claim if was.addressee.address != "" and result.size > 0 {
+    any notice in result {
+      notice.to.name == was.addressee.name and notice.goes_to(was.addressee.address)
+    }
+  }
+
+  claim if was.addressee.address != "" and result.size == 0 and not was.is_kept {
+    any new in successors {
+      not new.is_kept and is_same_place(new.addressee.address, was.addressee.address)
+    }
+  }
+
   printed = was.addressee.address
   replaced_by = successors.map(new => new.number)
   if successors.any(new => is_to_holder(new, was, contacts) and (was.is_kept or not new.is_kept)) {
@@ -276,6 +300,10 @@ fn notices_for(was: Paper, successors: [Paper], contacts: Contacts) -> List<Canc
   // The export can't say which of two addresses is the right one.
   if printed.is_empty() or is_same_place(notice.to.address, printed) { return [notice] }
   [notice, Cancellation { ..notice, to: was.addressee, is_copy: true }]
+}
+
+spec fn Cancellation.goes_to(self, address: Text) -> Bool {
+  @to.address == address or is_same_place(@to.address, address)
 }
 
 spec fn is_for_holder(notice: Cancellation, was: Paper, contacts: Contacts) -> Bool {

@@ -251,8 +251,9 @@ pub fn Ledger.advance(self, export: [Gift], charity: Charity, day: Day) -> Outco
 
   // The notices are made from the tributes alone, which have no amounts.
   claim if succeeds {
-    result.work.notices
-      == memorials.notices_owed(@tributes(export, charity, result.ledger), @families_told)
+    memorials.notices_owed(@tributes(export, charity, result.ledger), @families_told) returns _
+      and result.work.notices
+        == memorials.notices_owed(@tributes(export, charity, result.ledger), @families_told)
   }
 
   // A family is told of each gift that's news to them, and gets no notice without some news.
@@ -370,6 +371,13 @@ pub fn Ledger.advance(self, export: [Gift], charity: Charity, day: Day) -> Outco
   owed = memory.take_owed(gifts, linked, charity, day.today, day.may_wait)
   wishes = @anonymity.after(export)
   tributes = memorials.tributes(gifts.appeal, export, wishes.for_good, linked)
+  prove identical(
+    tributes[..],
+    export
+      .filter(gift => @is_in_appeal(gift, charity))
+      .filter_map(gift => memorials.tribute_in(export, wishes.for_good, linked, gift)),
+  )
+
   prove every tribute in tributes {
     any gift in export {
       memorials.tribute_in(export, wishes.for_good, linked, gift) == tribute
@@ -597,8 +605,11 @@ pub proof fn notices_hide_amounts_and_anonymous_donors(
           .filter_map(gift => second.ledger.tribute_in(other, gift))
     }
 
-    prove ledger.tributes(one, charity, first.ledger)
-      == ledger.tributes(other, charity, second.ledger)
+    prove identical(one[..one.size], one) and identical(other[..one.size], other)
+    prove identical(
+      ledger.tributes(one, charity, first.ledger),
+      ledger.tributes(other, charity, second.ledger),
+    )
   }
 }
 

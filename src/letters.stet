@@ -315,9 +315,7 @@ fn Memory.thank(
     @times_thanked(id) == (old self).times_thanked(id) + times_in(id, result)
   }
 
-  var last_thanked = Map<Person, Date>()
-  for record, date in @known { note_date(edit last_thanked, links.person(record), date) }
-
+  last_thanked = @last_thanked(links)
   last_given = previous_dates(groups, history, links)
   var letters = List<Letter>()
   for at, group in groups {
@@ -326,6 +324,13 @@ fn Memory.thank(
     }
 
     invariant every letter in letters { letter.gifts.size > 0 }
+    invariant letters.size == at and every place, letter in letters {
+      letter.gifts == groups[place]
+        and letter.donor == groups[place][0].donor
+        and if letter.kind == :welcome {
+          last_given[place] is none and not last_thanked.has(links.person(letter.donor))
+        }
+    }
 
     donor = group[0].donor
     previous = last_given[at]
@@ -346,11 +351,53 @@ fn Memory.thank(
   letters
 }
 
+fn Memory.last_thanked(self, links: Links) -> Map<Person, Date> {
+  claim every record: DonorId {
+    if @known.has(record) { result.has(links.person(record)) }
+  }
+
+  var dates = Map<Person, Date>()
+  for record, date in @known { note_date(edit dates, links.person(record), date) }
+
+  dates
+}
+
 // For each group, when its person last gave before it. The groups are in order of record, so those
 // of linked records have to be put in order of date to make one history.
 fn previous_dates(groups: [List<Gift>], history: Map<Person, Date>, links: Links) -> List<Date?> {
+  require every group in groups { group.size > 0 }
+  claim result.size == groups.size
+
+  // Only a person's first group can have no date, and only if they have no history.
+  claim every at, group in groups {
+    if result[at] is none { not history.has(links.person(group[0].donor)) }
+  }
+
+  claim every at, group in groups {
+    every place, other in groups {
+      if result[at] is none and place != at and links.joins(other[0].donor, group[0].donor) {
+        goes_before(group, at, other, place)
+      }
+    }
+  }
+
+  order = date_order(groups)
   var previous = List<Date?>.filled(groups.size, none), last_given = copy history
-  for at in List.filled_by(groups.size, at => at).sorted_by(at => (groups[at][0].date, at)) {
+  for done, at in order {
+    invariant previous.size == groups.size
+    invariant every person: Person {
+      if history.has(person) { last_given.has(person) }
+    }
+
+    invariant every i in 0..done { last_given.has(links.person(groups[order[i]][0].donor)) }
+    invariant every i in 0..done {
+      if previous[order[i]] is none {
+        not history.has(links.person(groups[order[i]][0].donor)) and every j in 0..i {
+          not links.joins(groups[order[j]][0].donor, groups[order[i]][0].donor)
+        }
+      }
+    }
+
     group = groups[at]
     person = links.person(group[0].donor)
     previous[at] = last_given.get(person)
@@ -358,6 +405,31 @@ fn previous_dates(groups: [List<Gift>], history: Map<Person, Date>, links: Links
   }
 
   previous
+}
+
+fn date_order(groups: [List<Gift>]) -> List<Int> {
+  require every group in groups { group.size > 0 }
+  claim every at in result { 0 <= at < groups.size }
+  claim every at in 0..groups.size { result.has(at) }
+  claim every i in 0..result.size {
+    every j in 0..i {
+      not goes_before(groups[result[i]], result[i], groups[result[j]], result[j])
+    }
+  }
+
+  dated = List.filled_by(groups.size, at => (groups[at][0].date, at))
+  spec unsorted = dated
+  in_order = dated.sorted()
+  prove every each in in_order {
+    0 <= each.1 < groups.size and each.0 == groups[each.1][0].date
+  }
+
+  prove every at in 0..groups.size { unsorted[at].1 == at and in_order.has(unsorted[at]) }
+  prove every i in 0..in_order.size {
+    every j in 0..i { in_order[j] <= in_order[i] }
+  }
+
+  in_order.map(each => each.1)
 }
 
 fn choose(previous: Date?, date: Date, total: Money, charity: Charity) -> Kind {
