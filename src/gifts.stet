@@ -75,6 +75,10 @@ pub fn close_together(gifts: [Gift], days: Size) -> List<List<Gift>> {
     group.size > 0 and every gift in group { is_close(group[0].date, gift.date, days) }
   }
 
+  claim every at, group in result {
+    every before in 0..at { result[before][0].date <= group[0].date }
+  }
+
   // No gift is lost, repeated or made up.
   claim every id: GiftId { times_grouped(id, result) == times_listed(id, gifts) }
   claim every group in result {
@@ -86,6 +90,10 @@ pub fn close_together(gifts: [Gift], days: Size) -> List<List<Gift>> {
   for at, gift in in_order {
     invariant every id: GiftId {
       times_grouped(id, groups) == times_listed(id, in_order[..at])
+    }
+
+    invariant every group in groups {
+      group.size > 0 and every next in at..in_order.size { group[0].date <= in_order[next].date }
     }
 
     if edit groups.last() is some(group) and is_close(group[0].date, gift.date, days) {

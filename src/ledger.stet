@@ -552,6 +552,12 @@ pub proof fn anonymity_outlasts_its_row(
         second.ledger.anonymity.for_good.has(asked.donor)
       }
     }
+
+    prove every asked in monday {
+      every row in tuesday {
+        if row.id == asked.id { second.ledger.links.joins(asked.donor, row.donor) }
+      }
+    }
   }
 }
 

@@ -136,7 +136,8 @@ pub fn Memory.take_owed(
       times_grouped(id, due) + times_grouped(id, waiting) == times_grouped(id, groups[..at])
     }
 
-    invariant every each in due { groups.has(each) }
+    invariant every each in due { groups[..at].has(each) }
+    invariant is_by_date_within_records(due)
 
     is_open = time.days_between(group[0].date, today) <= charity.combine_days
     if may_wait and is_open { waiting.push(group) } else { due.push(group) }
@@ -162,6 +163,8 @@ fn by_donor_and_date(rows: [Gift], days: Size) -> List<List<Gift>> {
     }
   }
 
+  claim is_by_date_within_records(result)
+
   var groups = List<List<Gift>>()
   by_donor = rows.group_by(gift => gift.donor)
   prove every id: GiftId {
@@ -176,19 +179,34 @@ fn by_donor_and_date(rows: [Gift], days: Size) -> List<List<Gift>> {
         == times_listed(id, rows)
     }
 
+    invariant every group in groups { group.size > 0 and not _rest.has(group[0].donor) }
+    invariant is_by_date_within_records(groups)
+
     groups.append(close_together(own, days))
   }
 
   groups
 }
 
+spec fn is_by_date_within_records(groups: [List<Gift>]) -> Bool {
+  every at, group in groups {
+    every before in 0..at {
+      if groups[before].size > 0 and group.size > 0 and groups[before][0].donor == group[0].donor {
+        groups[before][0].date <= group[0].date
+      }
+    }
+  }
+}
+
 // A welcome is its person's only one, and is for their earliest gifts. A tie goes to the first
-// letter.
+// letter, and it comes before any other letter to its own record.
 pub spec fn welcomes_come_first(letters: [Letter], links: Links) -> Bool {
   every at, letter in letters {
     every place, other in letters {
       if letter.kind == :welcome and place != at and links.joins(other.donor, letter.donor) {
-        other.kind != :welcome and goes_before(letter.gifts, at, other.gifts, place)
+        other.kind != :welcome
+          and goes_before(letter.gifts, at, other.gifts, place)
+          and (other.donor != letter.donor or at < place)
       }
     }
   }
@@ -301,7 +319,7 @@ fn Memory.thank(
     if letter.kind == :welcome { not history.has(links.person(letter.donor)) }
   }
 
-  claim welcomes_come_first(result, links)
+  claim if is_by_date_within_records(groups) { welcomes_come_first(result, links) }
   claim every donor: DonorId {
     if (old @known).has(donor) { @known.has(donor) }
   }
