@@ -75,6 +75,7 @@ pub fn close_together(gifts: [Gift], days: Size) -> List<List<Gift>> {
     group.size > 0 and every gift in group { is_close(group[0].date, gift.date, days) }
   }
 
+  // The groups are in order of date.
   claim every at, group in result {
     every before in 0..at { result[before][0].date <= group[0].date }
   }

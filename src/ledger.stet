@@ -392,8 +392,6 @@ pub fn Ledger.advance(self, export: [Gift], charity: Charity, day: Day) -> Outco
 
   prove if has_distinct_ids(export) {
     every gift in export { memory.owner_of(gift.id) == gift.donor }
-  } by {
-    id_picks_one(export)
   }
 
   prove every gift in export {
@@ -401,7 +399,6 @@ pub fn Ledger.advance(self, export: [Gift], charity: Charity, day: Day) -> Outco
       letters.times_standing(gift.id, gifts.appeal) == 1
     }
   } by {
-    prove letters.times_standing(gift.id, gifts.appeal) >= 1
     prove letters.times_standing(gift.id, gifts.appeal) <= times_listed(gift.id, export)
   }
 
@@ -526,9 +523,7 @@ pub proof fn anonymity_outlasts_its_row(
             if asked.is_anonymous == true
                 and (is_same_donor(asked.donor, monday, gift.donor, tuesday)
                   or second.ledger.links.joins(asked.donor, gift.donor)) {
-              any row in tuesday {
-                row.id == asked.id and row.donor == asked.donor and row.is_anonymous == false
-              }
+              is_corrected(asked, tuesday)
             }
           }
         }
@@ -558,6 +553,20 @@ pub proof fn anonymity_outlasts_its_row(
         if row.id == asked.id { second.ledger.links.joins(asked.donor, row.donor) }
       }
     }
+
+    prove every asked in monday {
+      every gift in tuesday {
+        if asked.is_anonymous == true and second.ledger.links.joins(asked.donor, gift.donor) {
+          second.ledger.is_unnamed(gift.donor, tuesday) or is_corrected(asked, tuesday)
+        }
+      }
+    }
+  }
+}
+
+spec fn is_corrected(asked: Gift, after: [Gift]) -> Bool {
+  any row in after {
+    row.id == asked.id and row.donor == asked.donor and row.is_anonymous == false
   }
 }
 

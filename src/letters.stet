@@ -137,7 +137,6 @@ pub fn Memory.take_owed(
     }
 
     invariant every each in due { groups[..at].has(each) }
-    invariant is_by_date_within_records(due)
 
     is_open = time.days_between(group[0].date, today) <= charity.combine_days
     if may_wait and is_open { waiting.push(group) } else { due.push(group) }
@@ -402,7 +401,6 @@ fn previous_dates(groups: [List<Gift>], history: Map<Person, Date>, links: Links
   order = date_order(groups)
   var previous = List<Date?>.filled(groups.size, none), last_given = copy history
   for done, at in order {
-    invariant previous.size == groups.size
     invariant every person: Person {
       if history.has(person) { last_given.has(person) }
     }
@@ -425,6 +423,7 @@ fn previous_dates(groups: [List<Gift>], history: Map<Person, Date>, links: Links
   previous
 }
 
+// The positions of the groups, in order of their first gifts.
 fn date_order(groups: [List<Gift>]) -> List<Int> {
   require every group in groups { group.size > 0 }
   claim every at in result { 0 <= at < groups.size }
@@ -436,18 +435,7 @@ fn date_order(groups: [List<Gift>]) -> List<Int> {
   }
 
   dated = List.filled_by(groups.size, at => (groups[at][0].date, at))
-  spec unsorted = dated
-  in_order = dated.sorted()
-  prove every each in in_order {
-    0 <= each.1 < groups.size and each.0 == groups[each.1][0].date
-  }
-
-  prove every at in 0..groups.size { unsorted[at].1 == at and in_order.has(unsorted[at]) }
-  prove every i in 0..in_order.size {
-    every j in 0..i { in_order[j] <= in_order[i] }
-  }
-
-  in_order.map(each => each.1)
+  dated.sorted().map(each => each.1)
 }
 
 fn choose(previous: Date?, date: Date, total: Money, charity: Charity) -> Kind {
