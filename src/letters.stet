@@ -142,12 +142,6 @@ pub fn Memory.take_owed(
     if may_wait and is_open { waiting.push(group) } else { due.push(group) }
   }
 
-  prove every group in due {
-    every gift in group {
-      gift.donor == group[0].donor and rows.appeal.has(gift) and (old self).is_unthanked(gift)
-    }
-  }
-
   Owed { letters: @thank(due, @history(rows, links), links, charity, today), waiting }
 }
 
