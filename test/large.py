@@ -145,3 +145,14 @@ for gift in rng.sample(gifts, COUNT // 50):
 run(gifts, "2027-01-11")
 check_statements(gifts)
 assert run(gifts, "2027-01-12") == "Nothing to send"
+
+# Each record hands a gift to the next, so one long chain links them all, and then each gives again.
+donors = {gift["donor_id"]: gift for gift in gifts}
+for gift, donor in zip(donors.values(), list(donors)[1:]):
+    gift["donor_id"] = donor
+for donor in donors:
+    gifts.append(new_gift(len(gifts), 21) | {"donor_id": donor, "anonymous": ""})
+batch = Path("office", run(gifts, "2027-01-13").split()[-1])
+check_statements(gifts)
+assert not list(batch.rglob("*-welcome.txt"))
+assert not re.search("Donor|Secret", (batch / "memorial-001.txt").read_text())
