@@ -1,4 +1,5 @@
 # Reviews
+Each review describes the commit that it names. Both bugs below have since been fixed, and NOTES.md has today's rules.
 
 ## 2027-01-07, of d603d40
 One bug was found. Everything below was seen in the built program, in an office made by
