@@ -1,11 +1,5 @@
 # Notes
 
-## Open questions
-- **Does a housemate's replacement count as word to the address on a cancelled paper?** Say that a receipt is split,
-  the holder's replacement goes to another address, and someone else's is mailed to the address on the receipt. The
-  ticket writes a notice if no replacement "goes to that address". The holder wouldn't open that one, so they get
-  the notice.
-
 ## Rules that must always hold
 1. Every standing gift is on exactly one valid receipt, to the cent, made out to its donor. Nothing
    else is on a valid receipt.
@@ -19,7 +13,8 @@
 6. A crash, or two runs at once, never loses a letter, a receipt or a statement, and never writes one twice.
 7. A gift that a real run has seen pending is on exactly one valid receipt whenever it stands.
 8. Whoever holds a cancelled receipt is told, by a notice in their name, or by a replacement to their
-   own record or to their name and address. A kept page tells nobody, and nobody holds a kept receipt.
+   own record or to their name and address. A housemate's replacement is no word to the holder.
+   A kept page tells nobody, and nobody holds a kept receipt.
    When a mailed receipt is cancelled, a page that says so is mailed to the address on it, if it had one.
 9. After every run, each standing gift of an open year is on exactly one valid statement, its donor's, to
    the cent. A valid statement lists nothing else, and cites only valid receipts.
