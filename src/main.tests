@@ -974,6 +974,98 @@ test "an appeal goes right through partial merges, cancellations and mistyped da
   })
 }
 
+test "an office with its own settings goes from a refused first run to a split receipt"
+    with scenarios {
+  scenarios.run(main, autostart: false, () => {
+    rows = """
+      Gift ID,Date,Amount,Status,Donor ID,Name,Address,Anonymous,In Memory Of,Fund
+      a1,2026-06-30,10,Paid,d1,Ann Lee,1 Elm St,,,roof
+      a2,2026-12-30,£199.99,Paid,d1,Ann Lee,1 Elm St,,,roof
+      b1,2026-12-31,120,Paid,d2,Bob Roe,2 Oak St,,,
+      b2,2027-01-01,80,Paid,d2,Bob Roe,2 Oak St,,,
+      c1,2027-01-01,30,Paid,d3,Cat Ito,3 Ash St,,Joe,
+      c2,2027-01-02,5,Paid,d3,Cat Ito,3 Ash St,,,
+
+      """
+    write_file("gifts.csv", rows)
+    run = "run gifts.csv --today 2027-01-02"
+    expect run_command(run) == refused(
+      2,
+      "the office has no ledger.json. Check --office, or start a new one with `thanks init`",
+    )
+
+    expect run_command(`init "Harbor Shelter"`) == CommandResult {
+      stdout: "The office is set up. Look over its settings.json before the first run.\n",
+    }
+
+    write_file(
+      "office/settings.json",
+      """
+        \{"name": "Harbor Shelter", "currency": "£",
+          "combine_days": 1, "call_from": 200, "lapsed_months": 6}
+        """,
+    )
+    expect run_command(run).stdout == """
+      receipt-000001.txt: Ann Lee, £10.00
+      receipt-000002.txt: Ann Lee, £199.99
+      receipt-000003.txt: Bob Roe, £120.00
+      receipt-000004.txt: Bob Roe, £80.00
+      receipt-000005.txt: Cat Ito, £35.00
+      thanks-000001-welcome.txt: Ann Lee, £10.00
+      thanks-000002-welcome-back.txt: Ann Lee, £199.99
+      thanks-000003-call.txt: Bob Roe, £200.00
+      Waiting for more gifts: Cat Ito, £35.00 since 2027-01-01
+      Memorial gifts with no family to notify: c1
+      Wrote 8 documents to outbox/0001
+
+      """
+
+    write_file("gifts.csv", rows + "b1,2026-12-31,120,Bounced,d2,Bob Roe,2 Oak St,,,\n")
+    expect run_command("{run} --no-wait") == refused(1, "line 8: gift b1 is already on line 4")
+
+    write_file("gifts.csv", rows.replace("120,Paid", "120,Bounced"))
+    expect run_command("{run} --no-wait").stdout == """
+      cancelled-000003.txt: Bob Roe
+      thanks-000004-welcome.txt: Cat Ito, £35.00
+      Memorial gifts with no family to notify: c1
+      Wrote 2 documents to outbox/0002
+
+      """
+
+    // Cat has moved, and one of her gifts was from Dan, who still lives at her receipt's address.
+    split = rows
+      .replace("30,Paid,d3,Cat Ito,3 Ash St", "30,Paid,d3,Cat Ito,8 New Rd")
+      .replace("5,Paid,d3,Cat Ito", "5,Paid,d4,Dan Ito")
+    write_file("gifts.csv", split)
+    expect run_command("run gifts.csv --today 2027-01-05").stdout == """
+      receipt-000006.txt: Bob Roe, £120.00, replaces 000003
+      receipt-000007.txt: Cat Ito, £30.00, replaces 000005
+      receipt-000008.txt: Dan Ito, £5.00, replaces 000005
+      cancelled-000005.txt: Cat Ito
+      Check the thanks for c2: was Cat Ito, £5.00; now Dan Ito, £5.00
+      Memorial gifts with no family to notify: c1
+      Wrote 4 documents to outbox/0003
+
+      """
+    expect text_of("office/outbox/0003/cancelled-000005.txt").contains("Cat Ito\n3 Ash St\n")
+
+    expect run_command(`init "Another Shelter"`) == refused(2, "that office is already set up")
+    expect run_command("receipts").stdout == """
+      receipt,issued,donor_id,name,gift_id,date,amount,replaces,cancelled
+      000001,2027-01-02,d1,Ann Lee,a1,2026-06-30,10.00,,
+      000002,2027-01-02,d1,Ann Lee,a2,2026-12-30,199.99,,
+      000003,2027-01-02,d2,Bob Roe,b1,2026-12-31,120.00,,2027-01-02
+      000004,2027-01-02,d2,Bob Roe,b2,2027-01-01,80.00,,
+      000005,2027-01-02,d3,Cat Ito,c1,2027-01-01,30.00,,2027-01-05
+      000005,2027-01-02,d3,Cat Ito,c2,2027-01-02,5.00,,2027-01-05
+      000006,2027-01-05,d2,Bob Roe,b1,2026-12-31,120.00,000003,
+      000007,2027-01-05,d3,Cat Ito,c1,2027-01-01,30.00,000005,
+      000008,2027-01-05,d4,Dan Ito,c2,2027-01-02,5.00,000005,
+
+      """
+  })
+}
+
 fn to_csv(rows: [Gift]) -> Text {
   var out = csv.Writer.for_programs(',')
   out.write_row([
