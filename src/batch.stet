@@ -104,7 +104,7 @@ fn cancellation_documents(work: Work, charity: Charity, today: Date) -> List<Doc
 }
 
 fn cancellation_document(notice: Cancellation, number: Str, take text: Text) -> Document {
-  suffix = if notice.is_copy { "-copy" } else { "" }
+  suffix = if notice.kind == :copy_to_printed { "-copy" } else { "" }
   Document {
     file_name: "cancelled-{number}{suffix}.txt",
     label: notice.to.name,

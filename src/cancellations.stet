@@ -6,14 +6,20 @@ import ./gifts { Addressee, DonorId }
 import ./receipts { Number, Receipt }
 import ./statements { Statement }
 
-// It doesn't name the donor on a replacement, who may be a stranger to this one.
+// Why a notice goes to the address that it does.
+pub type Kind =
+  | to_holder           // No replacement tells the holder, so this goes to where they are now.
+  | copy_to_printed     // It repeats that notice, for the different address on the paper.
+  | replaced_elsewhere  // The holder's own replacement doesn't go to the address on the paper.
+
+// A notice that a paper is cancelled. It doesn't name the donor on a replacement, who may be a
+// stranger to this one.
 pub data Cancellation {
+  kind: Kind = :to_holder,
   number: Number,
   to: Addressee,
   replaced_by: List<Number>,
-  is_copy: Bool = false,  // It repeats the notice before it, for the address on the paper.
   is_kept: Bool = false,  // It's for the files, and isn't to be mailed.
-  is_replaced_elsewhere: Bool = false,  // The holder's own replacement doesn't go to this address.
 }
 
 pub data StatementCancellation { year: Year, notice: Cancellation }
@@ -271,37 +277,50 @@ fn notices_for(was: Paper, successors: [Paper], contacts: Contacts) -> List<Canc
     }
   }
 
-  printed = was.addressee.address
-  replaced_by = successors.map(new => new.number)
-  if successors.any(new => is_to_holder(new, was, contacts) and (was.is_kept or not new.is_kept)) {
-    if was.is_kept
-        or printed.is_empty()
-        or successors.any(new => reaches_printed_address(new, was)) {
-      return []
+  var notices = List<Cancellation>()
+  if not successors.any(new => tells_holder(new, was, contacts)) {
+    holder = holder_of(was, contacts)
+    notices.push(notice_of(was, successors, :to_holder, holder))
+
+    // The export can't say which of two addresses is the right one.
+    if has_other_address(was, holder) {
+      notices.push(notice_of(was, successors, :copy_to_printed, was.addressee))
     }
-
-    return [
-      Cancellation {
-        number: was.number,
-        to: was.addressee,
-        replaced_by,
-        is_replaced_elsewhere: true,
-      },
-    ]
+  } else if is_passed_by(was, successors) {
+    notices.push(notice_of(was, successors, :replaced_elsewhere, was.addressee))
   }
 
-  notice = Cancellation {
-    number: was.number,
-    to: holder_of(was, contacts),
-    replaced_by,
-    is_kept: was.is_kept,
-  }
-
-  // The export can't say which of two addresses is the right one.
-  if printed.is_empty() or is_same_place(notice.to.address, printed) { return [notice] }
-  [notice, Cancellation { ..notice, to: was.addressee, is_copy: true }]
+  notices
 }
 
+fn notice_of(was: Paper, successors: [Paper], kind: Kind, take to: Addressee) -> Cancellation {
+  Cancellation {
+    kind,
+    number: was.number,
+    to,
+    replaced_by: successors.map(new => new.number),
+    is_kept: was.is_kept,
+  }
+}
+
+// A kept replacement is only enough for a paper that was kept too.
+fn tells_holder(new: Paper, was: Paper, contacts: Contacts) -> Bool {
+  is_to_holder(new, was, contacts) and (was.is_kept or not new.is_kept)
+}
+
+fn has_other_address(was: Paper, holder: Addressee) -> Bool {
+  not was.addressee.address.is_empty() and not is_same_place(holder.address, was.addressee.address)
+}
+
+// The paper was mailed to an address, and none of its holder's replacements is mailed there.
+fn is_passed_by(was: Paper, successors: [Paper]) -> Bool {
+  not was.is_kept
+    and not was.addressee.address.is_empty()
+    and not successors.any(new => reaches_printed_address(new, was))
+}
+
+// The `==` is for a notice that takes its address straight from the paper. The code doesn't compare
+// those two, and a proof can't tell that `is_same_place` would return if it did.
 spec fn Cancellation.goes_to(self, address: Text) -> Bool {
   @to.address == address or is_same_place(@to.address, address)
 }

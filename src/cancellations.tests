@@ -11,7 +11,7 @@ fn told(first: [Gift], second: [Gift]) -> List<Text> {
 
   owed_for_statements(before, after, Contacts(second)).map(sent => {
     to = sent.notice.to
-    suffix = if sent.notice.is_copy { " (copy)" } else { "" }
+    suffix = if sent.notice.kind == :copy_to_printed { " (copy)" } else { "" }
     "{sent.notice.number} of {sent.year}: {to.name}, {to.address}{suffix}"
   })
 }

@@ -101,7 +101,7 @@ test "a replacement at the receipt's address is word enough only if it's mailed,
   )
 
   work = last_work([[anns(), stays], [moved, at_address("New Road", stays)]])
-  notice = Cancellation { ..told_to_ann([2, 3])[0], is_replaced_elsewhere: true }
+  notice = Cancellation { ..told_to_ann([2, 3])[0], kind: :replaced_elsewhere }
   expect work.cancellations == if is_told { [notice] } else { [] }
 }
 

@@ -237,7 +237,7 @@ fn cancellations_for(before: [Receipt], new: [Receipt], rows: [Gift]) -> List<Ca
           number: held.number,
           to: held.addressee,
           replaced_by: successors.map(receipt => receipt.number),
-          is_replaced_elsewhere: true,
+          kind: :replaced_elsewhere,
         })
       }
 
@@ -255,7 +255,7 @@ fn cancellations_for(before: [Receipt], new: [Receipt], rows: [Gift]) -> List<Ca
     found.push(notice)
     printed = held.addressee.address
     if home != "" and printed != "" and home.lower_ascii() != printed.lower_ascii() {
-      found.push(Cancellation { ..notice, to: held.addressee, is_copy: true })
+      found.push(Cancellation { ..notice, to: held.addressee, kind: :copy_to_printed })
     }
   }
 

@@ -132,8 +132,8 @@ fn runs(turns: [Turn]) -> List<(List<Gift>, Day)> {
 
 // Leaves out the notices to addresses that replacements miss, since those depend on what's mailed.
 fn usual_pages(take work: Work, shelter: Charity, run: Day) -> List<Document> {
-  work.cancellations.retain(notice => not notice.is_replaced_elsewhere)
-  work.statement_cancellations.retain(sent => not sent.notice.is_replaced_elsewhere)
+  work.cancellations.retain(notice => notice.kind != :replaced_elsewhere)
+  work.statement_cancellations.retain(sent => sent.notice.kind != :replaced_elsewhere)
   batch.prepare(work, shelter, run.today).documents
 }
 

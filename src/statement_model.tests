@@ -123,7 +123,7 @@ fn notices_for(held: Statement, new: [Statement], rows: [Gift]) -> List<Statemen
       number: held.number,
       to: held.addressee,
       replaced_by,
-      is_replaced_elsewhere: true,
+      kind: :replaced_elsewhere,
     }
 
     return [StatementCancellation { year: held.year, notice: only }]
@@ -138,7 +138,7 @@ fn notices_for(held: Statement, new: [Statement], rows: [Gift]) -> List<Statemen
 
   var notices: List<Cancellation> = [notice]
   if printed != "" and home.lower_ascii() != printed.lower_ascii() {
-    notices.push(Cancellation { ..notice, to: held.addressee, is_copy: true })
+    notices.push(Cancellation { ..notice, to: held.addressee, kind: :copy_to_printed })
   }
 
   notices.map(each => StatementCancellation { year: held.year, notice: each })

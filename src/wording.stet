@@ -54,7 +54,11 @@ pub fn cancellation_text(notice: Cancellation, charity: Charity, today: Date) ->
     "Our records no longer show a completed payment for it."
   } else {
     numbers = in_words(notice.replaced_by.map(number => receipt_number(number)))
-    corrected = if notice.is_replaced_elsewhere { "our records" } else { "our record of who gave" }
+    corrected = match notice.kind {
+      :to_holder | :copy_to_printed => "our record of who gave"
+      :replaced_elsewhere => "our records"
+    }
+
     "We have corrected {corrected}, and issued {numbers} in its place."
   }
 

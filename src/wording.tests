@@ -80,7 +80,7 @@ test "a cancellation names the receipt, and any that took its place" {
   moved = cancellation_text(Cancellation { ..notice, replaced_by: [8, 9] }, shelter(), day(9))
   expect moved.replace("\n", " ").contains("who gave, and issued 000008 and 000009 in its place")
 
-  elsewhere = Cancellation { ..notice, replaced_by: [8, 9], is_replaced_elsewhere: true }
+  elsewhere = Cancellation { ..notice, replaced_by: [8, 9], kind: :replaced_elsewhere }
   expect cancellation_text(elsewhere, shelter(), day(9))
     .replace("\n", " ")
     .contains("use it. We have corrected our records, and issued 000008 and 000009 in its place.")
