@@ -44,14 +44,14 @@ pub fn prepare(work: Work, charity: Charity, today: Date) -> Batch {
       )
       + work.notices.map(_ => false)
       + work.statements.map(statement => statement.is_kept)
-      + work.statement_cancellations.map(cancellation => cancellation.notice.is_kept)
+      + work.statement_cancellations.map(notice => notice.is_kept)
 
   documents = receipt_documents(work, charity)
-    + cancellation_documents(work, charity, today)
+    + cancellation_documents(work.cancellations, charity, today)
     + thanks_documents(work, charity, today)
     + notice_documents(work.notices, charity, today)
     + statement_documents(work, charity)
-    + statement_cancellation_documents(work, charity, today)
+    + cancellation_documents(work.statement_cancellations, charity, today)
 
   var summary = ""
   for document in documents {
@@ -96,22 +96,21 @@ fn receipt_documents(work: Work, charity: Charity) -> List<Document> {
   })
 }
 
-fn cancellation_documents(work: Work, charity: Charity, today: Date) -> List<Document> {
-  work.cancellations.map(notice => {
-    text = wording.cancellation_text(notice, charity, today)
-    cancellation_document(notice, receipt_number(notice.number), text)
+fn cancellation_documents(
+  notices: [Cancellation],
+  charity: Charity,
+  today: Date,
+) -> List<Document> {
+  notices.map(notice => {
+    suffix = if notice.kind == :copy_to_printed { "-copy" } else { "" }
+    Document {
+      file_name: "cancelled-{wording.paper_number(notice.form, notice.number)}{suffix}.txt",
+      label: notice.to.name,
+      text: wording.cancellation_text(notice, charity, today),
+      needs_address: notice.to.address.is_empty(),
+      is_kept: notice.is_kept,
+    }
   })
-}
-
-fn cancellation_document(notice: Cancellation, number: Str, take text: Text) -> Document {
-  suffix = if notice.kind == :copy_to_printed { "-copy" } else { "" }
-  Document {
-    file_name: "cancelled-{number}{suffix}.txt",
-    label: notice.to.name,
-    text,
-    needs_address: notice.to.address.is_empty(),
-    is_kept: notice.is_kept,
-  }
 }
 
 fn thanks_documents(work: Work, charity: Charity, today: Date) -> List<Document> {
@@ -156,12 +155,5 @@ fn statement_documents(work: Work, charity: Charity) -> List<Document> {
       needs_address: statement.addressee.address.is_empty(),
       is_kept: statement.is_kept,
     }
-  })
-}
-
-fn statement_cancellation_documents(work: Work, charity: Charity, today: Date) -> List<Document> {
-  work.statement_cancellations.map(cancellation => {
-    text = wording.statement_cancellation_text(cancellation, charity, today)
-    cancellation_document(cancellation.notice, statement_number(cancellation.notice.number), text)
   })
 }

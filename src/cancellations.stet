@@ -1,10 +1,9 @@
 // Makes sure that whoever holds a cancelled receipt or statement hears of it.
-import time { Year }
 import unicode
 import ./contacts { Contacts }
-import ./gifts { Addressee, DonorId }
-import ./receipts { Number, Receipt }
-import ./statements { Statement }
+import ./gifts { Addressee }
+import ./papers { Form, Header, Paper }
+import ./receipts { Number }
 
 // Why a notice goes to the address that it does.
 pub type Kind =
@@ -16,73 +15,56 @@ pub type Kind =
 // stranger to this one.
 pub data Cancellation {
   kind: Kind = :to_holder,
+  form: Form,
   number: Number,
   to: Addressee,
   replaced_by: List<Number>,
   is_kept: Bool = false,  // It's for the files, and isn't to be mailed.
 }
 
-pub data StatementCancellation { year: Year, notice: Cancellation }
-
-// As much of a receipt or a statement as it takes to tell its holder.
-data Paper { number: Number, donor: DonorId, addressee: Addressee, is_kept: Bool }
-
-fn Paper.of_receipt(receipt: Receipt) -> Paper {
-  Paper {
-    number: receipt.number,
-    donor: receipt.donor,
-    addressee: receipt.addressee,
-    is_kept: receipt.is_kept,
-  }
-}
-
-fn Paper.of_statement(statement: Statement) -> Paper {
-  Paper {
-    number: statement.number,
-    donor: statement.donor,
-    addressee: statement.addressee,
-    is_kept: statement.is_kept,
-  }
-}
-
-pub fn owed(before: [Receipt], after: [Receipt], contacts: Contacts) -> List<Cancellation> {
-  // The holder of each receipt that this run cancelled gets a notice, or a replacement. If the
-  // receipt was mailed, so is that.
-  claim every at, was in before {
-    if was.cancelled is none and after[at].cancelled is not none {
+// `after` is `before` as today's run leaves it, followed by the new papers.
+pub fn owed<P: Paper>(before: [P], after: [P], contacts: Contacts) -> List<Cancellation> {
+  // The holder of each paper that this run cancelled gets a notice, or a replacement. If the paper
+  // was mailed, so is that.
+  claim every at, paper in before {
+    was = paper.header()
+    if not paper.is_cancelled() and after[at].is_cancelled() {
       (any notice in result {
         notice.number == was.number
-          and is_for_holder(notice, Paper.of_receipt(was), contacts)
+          and notice.form == was.form
+          and is_for_holder(notice, was, contacts)
           and (was.is_kept or not notice.is_kept)
       })
         or any new in after[before.size..] {
-          new.replaces == was.number
-            and reaches_holder(Paper.of_receipt(new), Paper.of_receipt(was), contacts)
-            and (was.is_kept or not new.is_kept)
+          new.numbers_replaced().has(was.number)
+            and reaches_holder(new.header(), was, contacts)
+            and (was.is_kept or not new.header().is_kept)
         }
     }
   }
 
   // If it was mailed to an address, then a page that says it's cancelled is mailed there.
-  claim every at, was in before {
-    if was.cancelled is none
-        and after[at].cancelled is not none
+  claim every at, paper in before {
+    was = paper.header()
+    if not paper.is_cancelled()
+        and after[at].is_cancelled()
         and not was.is_kept
         and was.addressee.address != "" {
       (any notice in result {
         notice.number == was.number and not notice.is_kept and notice.goes_to(was.addressee.address)
       })
         or any new in after[before.size..] {
-          new.replaces == was.number
-            and not new.is_kept
-            and is_same_place(new.addressee.address, was.addressee.address)
+          new.numbers_replaced().has(was.number)
+            and not new.header().is_kept
+            and is_same_place(new.header().addressee.address, was.addressee.address)
         }
     }
   }
 
-  // Wherever else a notice goes, one goes to the address that its receipt was sent to.
+  // Wherever else a notice goes, one goes to the address that its paper was sent to.
   claim every sent in result {
-    any was in before {
+    any paper in before {
+      was = paper.header()
       was.number == sent.number
         and (was.addressee.address == "" or any notice in result {
           notice.number == was.number
@@ -92,154 +74,58 @@ pub fn owed(before: [Receipt], after: [Receipt], contacts: Contacts) -> List<Can
     }
   }
 
-  // Nobody is told to stop using any other receipt. A notice is kept just if its receipt was.
+  // Nobody is told to stop using any other paper. A notice is kept just if its paper was.
   claim every notice in result {
-    any at, was in before {
-      notice.number == was.number
-        and was.cancelled is none
-        and after[at].cancelled is not none
-        and notice.is_kept == was.is_kept
+    any at, paper in before {
+      notice.number == paper.header().number
+        and not paper.is_cancelled()
+        and after[at].is_cancelled()
+        and notice.is_kept == paper.header().is_kept
     }
   }
 
-  replacements = after[before.size..].group_by(receipt => receipt.replaces)
+  replacements = by_replaced(after[before.size..])
   var notices = List<Cancellation>()
-  for at, was in before {
-    if not was.is_valid() or after[at].is_valid() { continue }
-    successors = (replacements.get(was.number) else []).map(new => Paper.of_receipt(new))
-    prove every paper in successors {
-      any new in after[before.size..] {
-        new.replaces == was.number and paper == Paper.of_receipt(new)
-      }
-    }
-
-    notices.append(notices_for(Paper.of_receipt(was), successors, contacts))
+  for at, paper in before {
+    if not is_just_cancelled(paper, after[at]) { continue }
+    was = paper.header()
+    notices.append(notices_for(was, replacements.get(was.number) else [], contacts))
   }
 
   notices
 }
 
-pub fn owed_for_statements(
-  before: [Statement],
-  after: [Statement],
-  contacts: Contacts,
-) -> List<StatementCancellation> {
-  // The holder of each statement that this run cancelled gets a notice, or a replacement. If the
-  // statement was mailed, so is that.
-  claim every at, was in before {
-    if was.cancelled is none and after[at].cancelled is not none {
-      (any sent in result {
-        sent.notice.number == was.number
-          and sent.year == was.year
-          and is_for_holder(sent.notice, Paper.of_statement(was), contacts)
-          and (was.is_kept or not sent.notice.is_kept)
-      })
-        or any new in after[before.size..] {
-          new.replaces.has(was.number)
-            and reaches_holder(Paper.of_statement(new), Paper.of_statement(was), contacts)
-            and (was.is_kept or not new.is_kept)
-        }
-    }
-  }
-
-  // If it was mailed to an address, then a page that says it's cancelled is mailed there.
-  claim every at, was in before {
-    if was.cancelled is none
-        and after[at].cancelled is not none
-        and not was.is_kept
-        and was.addressee.address != "" {
-      (any sent in result {
-        sent.notice.number == was.number
-          and not sent.notice.is_kept
-          and sent.notice.goes_to(was.addressee.address)
-      })
-        or any new in after[before.size..] {
-          new.replaces.has(was.number)
-            and not new.is_kept
-            and is_same_place(new.addressee.address, was.addressee.address)
-        }
-    }
-  }
-
-  // Wherever else a notice goes, one goes to the address that its statement was sent to.
-  claim every sent in result {
-    any was in before {
-      was.number == sent.notice.number
-        and (was.addressee.address == "" or any other in result {
-          other.notice.number == was.number
-            and other.notice.to.name == was.addressee.name
-            and other.notice.goes_to(was.addressee.address)
-        })
-    }
-  }
-
-  // Nobody is told to stop using any other statement. A notice is kept just if its statement was.
-  claim every sent in result {
-    any at, was in before {
-      sent.notice.number == was.number
-        and was.cancelled is none
-        and after[at].cancelled is not none
-        and sent.notice.is_kept == was.is_kept
-    }
-  }
-
+// The new papers that have to be mailed in spite of a mark, to tell the holder of an old one.
+pub fn must_be_mailed<P: Paper>(before: [P], after: [P], contacts: Contacts) -> Set<Number> {
   replacements = by_replaced(after[before.size..])
-  var owing = List<StatementCancellation>()
-  for at, was in before {
-    if not was.is_valid() or after[at].is_valid() { continue }
-    notices = notices_for(Paper.of_statement(was), replacements.get(was.number) else [], contacts)
-    owing.append(notices.map(notice => StatementCancellation { year: was.year, notice }))
-    prove every notice in notices { owing.has(StatementCancellation { year: was.year, notice }) }
-  }
-
-  owing
-}
-
-// The new receipts that have to be mailed in spite of a mark, to tell the holder of an old one.
-pub fn receipts_needed(before: [Receipt], after: [Receipt], contacts: Contacts) -> Set<Number> {
-  replacements =
-    after[before.size..].filter(new => new.replaces is not none).group_by(new => new.replaces)
-
   var needed = Set<Number>()
-  for at, was in before {
-    if not was.is_valid() or after[at].is_valid() { continue }
-    successors = (replacements.get(was.number) else []).map(new => Paper.of_receipt(new))
-    needed.extend(needed_to_tell(Paper.of_receipt(was), successors, contacts))
+  for at, paper in before {
+    if not is_just_cancelled(paper, after[at]) { continue }
+    was = paper.header()
+    needed.extend(needed_to_tell(was, replacements.get(was.number) else [], contacts))
   }
 
   needed
 }
 
-pub fn statements_needed(
-  before: [Statement],
-  after: [Statement],
-  contacts: Contacts,
-) -> Set<Number> {
-  replacements = by_replaced(after[before.size..])
-  var needed = Set<Number>()
-  for at, was in before {
-    if not was.is_valid() or after[at].is_valid() { continue }
-    successors = replacements.get(was.number) else []
-    needed.extend(needed_to_tell(Paper.of_statement(was), successors, contacts))
-  }
-
-  needed
+fn is_just_cancelled<P: Paper>(was: P, now: P) -> Bool {
+  not was.is_cancelled() and now.is_cancelled()
 }
 
-// For each statement that's replaced, those that replace it.
-fn by_replaced(new: [Statement]) -> Map<Number, List<Paper>> {
+// For each paper that's replaced, those that replace it.
+fn by_replaced<P: Paper>(new: [P]) -> Map<Number, List<Header>> {
   claim every number: Number {
-    every paper in result.get(number) else [] {
-      any statement in new {
-        statement.replaces.has(number) and paper == Paper.of_statement(statement)
+    every successor in result.get(number) else [] {
+      any paper in new {
+        paper.numbers_replaced().has(number) and successor == paper.header()
       }
     }
   }
 
-  var replacements = Map<Number, List<Paper>>()
-  for statement in new {
-    for number in statement.replaces {
-      replacements.get_or_insert(number, []).push(Paper.of_statement(statement))
+  var replacements = Map<Number, List<Header>>()
+  for paper in new {
+    for number in paper.numbers_replaced() {
+      replacements.get_or_insert(number, []).push(paper.header())
     }
   }
 
@@ -247,7 +133,7 @@ fn by_replaced(new: [Statement]) -> Map<Number, List<Paper>> {
 }
 
 // The replacements that would tell a holder, if marks would otherwise hold them all back.
-fn needed_to_tell(was: Paper, successors: [Paper], contacts: Contacts) -> List<Number> {
+fn needed_to_tell(was: Header, successors: [Header], contacts: Contacts) -> List<Number> {
   if was.is_kept { return [] }
   theirs = successors.filter(new => is_to_holder(new, was, contacts))
   if theirs.any(new => not contacts.wants_no_mail(new.donor)) { return [] }
@@ -256,9 +142,9 @@ fn needed_to_tell(was: Paper, successors: [Paper], contacts: Contacts) -> List<N
 
 // A replacement says what it cancels, so a holder who's getting one needs no separate notice,
 // unless that would leave the address on their paper without word.
-fn notices_for(was: Paper, successors: [Paper], contacts: Contacts) -> List<Cancellation> {
+fn notices_for(was: Header, successors: [Header], contacts: Contacts) -> List<Cancellation> {
   claim every notice in result {
-    notice.number == was.number and notice.is_kept == was.is_kept
+    notice.form == was.form and notice.number == was.number and notice.is_kept == was.is_kept
   }
 
   claim (any notice in result { is_for_holder(notice, was, contacts) }) or any new in successors {
@@ -293,9 +179,10 @@ fn notices_for(was: Paper, successors: [Paper], contacts: Contacts) -> List<Canc
   notices
 }
 
-fn notice_of(was: Paper, successors: [Paper], kind: Kind, take to: Addressee) -> Cancellation {
+fn notice_of(was: Header, successors: [Header], kind: Kind, take to: Addressee) -> Cancellation {
   Cancellation {
     kind,
+    form: was.form,
     number: was.number,
     to,
     replaced_by: successors.map(new => new.number),
@@ -304,16 +191,16 @@ fn notice_of(was: Paper, successors: [Paper], kind: Kind, take to: Addressee) ->
 }
 
 // A kept replacement is only enough for a paper that was kept too.
-fn tells_holder(new: Paper, was: Paper, contacts: Contacts) -> Bool {
+fn tells_holder(new: Header, was: Header, contacts: Contacts) -> Bool {
   is_to_holder(new, was, contacts) and (was.is_kept or not new.is_kept)
 }
 
-fn has_other_address(was: Paper, holder: Addressee) -> Bool {
+fn has_other_address(was: Header, holder: Addressee) -> Bool {
   not was.addressee.address.is_empty() and not is_same_place(holder.address, was.addressee.address)
 }
 
 // The paper was mailed to an address, and none of its holder's replacements is mailed there.
-fn is_passed_by(was: Paper, successors: [Paper]) -> Bool {
+fn is_passed_by(was: Header, successors: [Header]) -> Bool {
   not was.is_kept
     and not was.addressee.address.is_empty()
     and not successors.any(new => reaches_printed_address(new, was))
@@ -325,34 +212,34 @@ spec fn Cancellation.goes_to(self, address: Text) -> Bool {
   @to.address == address or is_same_place(@to.address, address)
 }
 
-spec fn is_for_holder(notice: Cancellation, was: Paper, contacts: Contacts) -> Bool {
+spec fn is_for_holder(notice: Cancellation, was: Header, contacts: Contacts) -> Bool {
   notice.to.name == was.addressee.name and notice.to.address == holders_address(was, contacts)
 }
 
 // It goes to the holder's own record, or to their name and address.
-spec fn reaches_holder(new: Paper, was: Paper, contacts: Contacts) -> Bool {
+spec fn reaches_holder(new: Header, was: Header, contacts: Contacts) -> Bool {
   new.donor == was.donor
     or (unicode.name_key(new.addressee.name) == unicode.name_key(was.addressee.name)
       and is_same_place(new.addressee.address, holders_address(was, contacts)))
 }
 
-fn is_to_holder(new: Paper, was: Paper, contacts: Contacts) -> Bool {
+fn is_to_holder(new: Header, was: Header, contacts: Contacts) -> Bool {
   new.donor == was.donor or is_same_person(new.addressee, holder_of(was, contacts))
 }
 
 // A housemate's replacement goes there too, but the holder doesn't open it.
-fn reaches_printed_address(new: Paper, was: Paper) -> Bool {
+fn reaches_printed_address(new: Header, was: Header) -> Bool {
   not new.is_kept
     and is_same_place(new.addressee.address, was.addressee.address)
     and (new.donor == was.donor or new.addressee.has_same_name(was.addressee))
 }
 
-fn holder_of(paper: Paper, contacts: Contacts) -> Addressee {
+fn holder_of(paper: Header, contacts: Contacts) -> Addressee {
   Addressee { name: paper.addressee.name, address: holders_address(paper, contacts) }
 }
 
 // The export may no longer have the donor, or the gift that gave their address.
-fn holders_address(paper: Paper, contacts: Contacts) -> Text {
+fn holders_address(paper: Header, contacts: Contacts) -> Text {
   current = contacts.get(paper.donor)?.addressee.address else ""
   if current.is_empty() { paper.addressee.address } else { current }
 }

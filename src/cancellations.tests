@@ -1,18 +1,21 @@
 // These are for statements. ledger.tests has the same rules for receipts.
+import time { Year }
 import ./gifts { Gift }
 import ./samples { day, gift }
+import ./statements
 
 // Says who is told when the second export follows the first, with 2026 and 2027 open.
 fn told(first: [Gift], second: [Gift]) -> List<Text> {
   years: Set<Year> = Set.of([2026, 2027])
   before = statements.reconcile([], years, first, [], Contacts(first), day(400))
   after = statements.reconcile(before, years, second, [], Contacts(second), day(401))
-  expect owed_for_statements(after, after, Contacts(second)).is_empty()
+  expect owed(after, after, Contacts(second)).is_empty()
 
-  owed_for_statements(before, after, Contacts(second)).map(sent => {
-    to = sent.notice.to
-    suffix = if sent.notice.kind == :copy_to_printed { " (copy)" } else { "" }
-    "{sent.notice.number} of {sent.year}: {to.name}, {to.address}{suffix}"
+  owed(before, after, Contacts(second)).map(sent => {
+    :statement(year) = sent.form else panic("only statements were issued")
+    to = sent.to
+    suffix = if sent.kind == :copy_to_printed { " (copy)" } else { "" }
+    "{sent.number} of {year}: {to.name}, {to.address}{suffix}"
   })
 }
 

@@ -3,7 +3,7 @@ import json { Json }
 import time { Date, Year }
 import ./anonymity { Anonymity, Mark }
 import ./audit
-import ./cancellations { Cancellation, StatementCancellation }
+import ./cancellations { Cancellation }
 import ./charity { Charity }
 import ./contacts { Contacts }
 import ./corrections { Correction }
@@ -72,7 +72,7 @@ pub data Work {
   waiting: List<List<Gift>>,
   notices: List<Notice>,
   statements: List<Statement>,
-  statement_cancellations: List<StatementCancellation>,
+  statement_cancellations: List<Cancellation>,
   thanks_to_check: List<Correction>,
   memorials_without_family: List<GiftId>,
   gifts_before_appeal: Size,
@@ -323,11 +323,8 @@ pub fn Ledger.advance(self, export: [Gift], charity: Charity, day: Day) -> Outco
   // cancelled are told.
   claim if succeeds {
     result.work.statements == result.ledger.statements[@statements.size..]
-      and result.work.statement_cancellations == cancellations.owed_for_statements(
-        @statements,
-        result.ledger.statements,
-        Contacts(export),
-      )
+      and result.work.statement_cancellations
+        == cancellations.owed(@statements, result.ledger.statements, Contacts(export))
   }
 
   // An export that has lost a gift on a valid statement is refused, just as for a receipt.
@@ -413,7 +410,7 @@ pub fn Ledger.advance(self, export: [Gift], charity: Charity, day: Day) -> Outco
     waiting: owed.waiting,
     notices,
     statements: copy stated[@statements.size..],
-    statement_cancellations: cancellations.owed_for_statements(@statements, stated, contacts),
+    statement_cancellations: cancellations.owed(@statements, stated, contacts),
     thanks_to_check: corrections.to_check(
       @receipts,
       new,

@@ -19,7 +19,7 @@ fn last_work(exports: [List<Gift>], missing_are_void: Bool = false) -> Work {
 fn anns() -> Gift { gift("a", "ann", 1, 10) }
 
 fn told_to_ann(replaced_by: List<receipts.Number>) -> List<Cancellation> {
-  [Cancellation { number: 1, to: anns().addressee, replaced_by }]
+  [Cancellation { form: :receipt, number: 1, to: anns().addressee, replaced_by }]
 }
 
 test "the holder is told once of a receipt that has no replacement" {
@@ -50,8 +50,14 @@ test "nor is a namesake's, at another address or at none" {
 
 test "two donors with no address aren't taken to live together" {
   work = last_work([[at_address("", anns())], [at_address("", gift("a", "bob", 1, 10))]])
-  expect work.cancellations
-    == [Cancellation { number: 1, to: Addressee { name: "Name of ann" }, replaced_by: [2] }]
+  expect work.cancellations == [
+    Cancellation {
+      form: :receipt,
+      number: 1,
+      to: Addressee { name: "Name of ann" },
+      replaced_by: [2],
+    },
+  ]
 }
 
 test "a holder who has moved is told at their new address, and at the receipt's" {

@@ -234,6 +234,7 @@ fn cancellations_for(before: [Receipt], new: [Receipt], rows: [Gift]) -> List<Ca
       mailed = successors.filter(each => not each.is_kept).map(each => (each.donor, each.addressee))
       if not held.is_kept and is_passed_by(held.donor, held.addressee, mailed) {
         found.push(Cancellation {
+          form: :receipt,
           number: held.number,
           to: held.addressee,
           replaced_by: successors.map(receipt => receipt.number),
@@ -246,6 +247,7 @@ fn cancellations_for(before: [Receipt], new: [Receipt], rows: [Gift]) -> List<Ca
 
     home = holders_address(held, rows)
     notice = Cancellation {
+      form: :receipt,
       number: held.number,
       to: Addressee { name: held.addressee.name, address: home },
       replaced_by: successors.map(receipt => receipt.number),

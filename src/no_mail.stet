@@ -11,7 +11,7 @@ pub fn keep_receipts(before: [Receipt], edit after: List<Receipt>, contacts: Con
     if new.is_kept { contacts.wants_no_mail(new.donor) }
   }
 
-  needed = cancellations.receipts_needed(before, after, contacts)
+  needed = cancellations.must_be_mailed(before, after, contacts)
   for edit new in after[before.size..] {
     new.is_kept = contacts.wants_no_mail(new.donor) and not needed.has(new.number)
   }
@@ -23,7 +23,7 @@ pub fn keep_statements(before: [Statement], edit after: List<Statement>, contact
     if new.is_kept { contacts.wants_no_mail(new.donor) }
   }
 
-  needed = cancellations.statements_needed(before, after, contacts)
+  needed = cancellations.must_be_mailed(before, after, contacts)
   for edit new in after[before.size..] {
     new.is_kept = contacts.wants_no_mail(new.donor) and not needed.has(new.number)
   }

@@ -133,7 +133,7 @@ fn runs(turns: [Turn]) -> List<(List<Gift>, Day)> {
 // Leaves out the notices to addresses that replacements miss, since those depend on what's mailed.
 fn usual_pages(take work: Work, shelter: Charity, run: Day) -> List<Document> {
   work.cancellations.retain(notice => notice.kind != :replaced_elsewhere)
-  work.statement_cancellations.retain(sent => sent.notice.kind != :replaced_elsewhere)
+  work.statement_cancellations.retain(notice => notice.kind != :replaced_elsewhere)
   batch.prepare(work, shelter, run.today).documents
 }
 

@@ -1,7 +1,7 @@
 // Follows generated appeals through the ledger, beside a slow and obvious account of statements.
 import time { Date, Year }
 import ./batch
-import ./cancellations { Cancellation, StatementCancellation }
+import ./cancellations { Cancellation }
 import ./gifts { Addressee, Gift }
 import ./ledger { Day, Ledger, Work }
 import ./model { address_of, is_paid, is_passed_by, wants_no_mail }
@@ -111,7 +111,7 @@ fn tells(new: Statement, held: Statement, rows: [Gift]) -> Bool {
   new.replaces.has(held.number) and (new.donor == held.donor or (is_to_them and is_to_home))
 }
 
-fn notices_for(held: Statement, new: [Statement], rows: [Gift]) -> List<StatementCancellation> {
+fn notices_for(held: Statement, new: [Statement], rows: [Gift]) -> List<Cancellation> {
   printed = held.addressee.address
   home = address_of(held.donor, rows) else printed
   successors = new.filter(each => each.replaces.has(held.number))
@@ -120,16 +120,18 @@ fn notices_for(held: Statement, new: [Statement], rows: [Gift]) -> List<Statemen
     mailed = successors.filter(each => not each.is_kept).map(each => (each.donor, each.addressee))
     if held.is_kept or not is_passed_by(held.donor, held.addressee, mailed) { return [] }
     only = Cancellation {
+      form: :statement(held.year),
       number: held.number,
       to: held.addressee,
       replaced_by,
       kind: :replaced_elsewhere,
     }
 
-    return [StatementCancellation { year: held.year, notice: only }]
+    return [only]
   }
 
   notice = Cancellation {
+    form: :statement(held.year),
     number: held.number,
     to: Addressee { name: held.addressee.name, address: home },
     replaced_by,
@@ -141,7 +143,7 @@ fn notices_for(held: Statement, new: [Statement], rows: [Gift]) -> List<Statemen
     notices.push(Cancellation { ..notice, to: held.addressee, kind: :copy_to_printed })
   }
 
-  notices.map(each => StatementCancellation { year: held.year, notice: each })
+  notices
 }
 
 test "the statements and their cancellations are those of a plain model" (
@@ -176,7 +178,7 @@ test "a donor who follows their mail holds one statement for each year, of all t
     ledger = outcome.ledger
 
     for sent in outcome.work.statement_cancellations {
-      held.retain(each => each.number != sent.notice.number)
+      held.retain(each => each.number != sent.number)
     }
 
     for new in outcome.work.statements {

@@ -1,7 +1,7 @@
 // The words of all that goes to a donor or a family.
 import time { Date }
 import unicode
-import ./cancellations { Cancellation, StatementCancellation }
+import ./cancellations { Cancellation }
 import ./charity { Charity }
 import ./contacts { Contact }
 import ./gifts { Addressee, Gift }
@@ -9,14 +9,20 @@ import ./layout { address_block, in_words, long_date, page, paragraph }
 import ./letters { Letter }
 import ./memorials { Notice }
 import ./money { Money }
+import ./papers { Form }
 import ./receipts { Line, Number, Receipt }
 import ./statements { Statement }
-
-const offer_to_put_right = "If this seems wrong, please let us know and we will put it right."
 
 pub fn receipt_number(number: Number) -> Text { number.zero_pad(6) }
 
 pub fn statement_number(number: Number) -> Text { "S{number.zero_pad(6)}" }
+
+pub fn paper_number(form: Form, number: Number) -> Text {
+  match form {
+    :receipt => receipt_number(number)
+    :statement(_) => statement_number(number)
+  }
+}
 
 pub fn statement_numbers(numbers: [Number]) -> Text {
   numbers.map(number => statement_number(number)).join(" ")
@@ -50,24 +56,32 @@ fn gift_table(gifts: [Line], total: Money, charity: Charity) -> Text {
 }
 
 pub fn cancellation_text(notice: Cancellation, charity: Charity, today: Date) -> Text {
-  reason = if notice.replaced_by.is_empty() {
-    "Our records no longer show a completed payment for it."
-  } else {
-    numbers = in_words(notice.replaced_by.map(number => receipt_number(number)))
-    corrected = match notice.kind {
-      :to_holder | :copy_to_printed => "our record of who gave"
-      :replaced_elsewhere => "our records"
-    }
-
-    "We have corrected {corrected}, and issued {numbers} in its place."
+  number = paper_number(notice.form, notice.number)
+  news = match notice.form {
+    :receipt =>
+      "We have cancelled receipt {number}, so please don't use it. {receipt_reason(notice)}"
+    // It names no replacement, since that may be someone else's statement.
+    :statement(year) => "We have cancelled statement {number} for {year}, so please don't use it. It no longer matches our records."
   }
 
   letter(charity, today, notice.to, [
-    paragraph(
-      "We have cancelled receipt {receipt_number(notice.number)}, so please don't use it. {reason}"
-    ),
-    offer_to_put_right,
+    paragraph(news),
+    "If this seems wrong, please let us know and we will put it right.",
   ])
+}
+
+fn receipt_reason(notice: Cancellation) -> Text {
+  if notice.replaced_by.is_empty() {
+    return "Our records no longer show a completed payment for it."
+  }
+
+  numbers = in_words(notice.replaced_by.map(number => receipt_number(number)))
+  corrected = match notice.kind {
+    :to_holder | :copy_to_printed => "our record of who gave"
+    :replaced_elsewhere => "our records"
+  }
+
+  "We have corrected {corrected}, and issued {numbers} in its place."
 }
 
 pub fn statement_text(statement: Statement, charity: Charity) -> Text {
@@ -105,21 +119,6 @@ fn statement_table(statement: Statement, charity: Charity) -> Text {
 
   rows.push(["Total", "", charity.show(statement.total()), ""])
   unicode.format_table(rows, [:left, :left, :right, :left]).trim_end()
-}
-
-// It names no replacement, since that would be someone else's statement.
-pub fn statement_cancellation_text(
-  cancellation: StatementCancellation,
-  charity: Charity,
-  today: Date,
-) -> Text {
-  number = statement_number(cancellation.notice.number)
-  letter(charity, today, cancellation.notice.to, [
-    paragraph(
-      "We have cancelled statement {number} for {cancellation.year}, so please don't use it. It no longer matches our records."
-    ),
-    offer_to_put_right,
-  ])
 }
 
 pub fn thanks_text(thanks: Letter, contact: Contact, charity: Charity, today: Date) -> Text {

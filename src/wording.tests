@@ -52,7 +52,7 @@ test "a replacement receipt gives every cent, and names the one that it cancels"
 }
 
 test "a cancellation names the receipt, and any that took its place" {
-  notice = Cancellation { number: 7, to: ann(), replaced_by: [] }
+  notice = Cancellation { form: :receipt, number: 7, to: ann(), replaced_by: [] }
   expect cancellation_text(notice, shelter(), day(9)) == """
     Harbor Shelter
     1 Quay St
@@ -136,9 +136,8 @@ test "a statement gives each gift and its receipt, and says that it isn't one" {
 }
 
 test "a statement's cancellation names it and its year, and nothing of anyone else's" {
-  notice = Cancellation { number: 7, to: ann(), replaced_by: [8] }
-  cancellation = StatementCancellation { year: 2025, notice }
-  expect statement_cancellation_text(cancellation, shelter(), day(41)) == """
+  notice = Cancellation { form: :statement(2025), number: 7, to: ann(), replaced_by: [8] }
+  expect cancellation_text(notice, shelter(), day(41)) == """
     Harbor Shelter
     1 Quay St
     EIN 12-345
