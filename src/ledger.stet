@@ -360,7 +360,7 @@ pub fn Ledger.advance(self, export: [Gift], charity: Charity, day: Day) -> Outco
   contacts = Contacts(export)
   gifts = @split(export, charity)
   var all = receipts.reconcile(@receipts, gifts.appeal, contacts, charity.combine_days, day.today)
-  no_mail.keep_receipts(@receipts, edit all, contacts)
+  no_mail.keep_papers(@receipts, edit all, contacts)
   if not audit.passes(@receipts, all, gifts.appeal) { fail Refusal.failed_audit }
 
   var memory = @letters, families_told = @families_told
@@ -655,7 +655,7 @@ fn audited_statements(
   if not statement_audit.keeps_history(earlier, earlier) { fail Refusal.failed_statement_audit }
 
   var all = statements.reconcile(earlier, open_years, export, all_receipts, contacts, today)
-  no_mail.keep_statements(earlier, edit all, contacts)
+  no_mail.keep_papers(earlier, edit all, contacts)
   if not statement_audit.passes(earlier, all, open_years, export, all_receipts) {
     fail Refusal.failed_statement_audit
   }

@@ -11,9 +11,10 @@ pub type Form = receipt | statement(Year)
 pub data Header { form: Form, number: Number, donor: DonorId, addressee: Addressee, is_kept: Bool }
 
 pub trait Paper {
-  header(self) -> Header uses nothing
-  is_cancelled(self) -> Bool uses nothing
-  numbers_replaced(self) -> List<Number> uses nothing
+  header(self) -> Header
+  is_cancelled(self) -> Bool
+  numbers_replaced(self) -> List<Number>
+  set_kept(edit self, is_kept: Bool)
 }
 
 pub Receipt is Paper {
@@ -32,6 +33,8 @@ pub Receipt is Paper {
   fn numbers_replaced(self) -> List<Number> {
     if @replaces is some(number) { [number] } else { [] }
   }
+
+  fn set_kept(edit self, is_kept: Bool) { @is_kept = is_kept }
 }
 
 pub Statement is Paper {
@@ -48,6 +51,8 @@ pub Statement is Paper {
   fn is_cancelled(self) -> Bool { not @is_valid() }
 
   fn numbers_replaced(self) -> List<Number> { @replaces }
+
+  fn set_kept(edit self, is_kept: Bool) { @is_kept = is_kept }
 }
 
 // A claim about any Paper reads it just as the code does, so a slip above would fool both. These
