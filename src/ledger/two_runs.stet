@@ -92,6 +92,14 @@ pub proof fn anonymity_outlasts_its_row(
 
   if ledger.advance(monday, charity, one) returns first
       and first.ledger.advance(tuesday, charity, next) returns second {
+    prove every notice in second.work.notices {
+      every name in notice.givers {
+        any gift in tuesday {
+          gift.addressee.name == name and not second.ledger.is_unnamed(gift.donor, tuesday)
+        }
+      }
+    }
+
     prove every asked in monday {
       every gift in tuesday {
         if is_same_donor(asked.donor, monday, gift.donor, tuesday) {
