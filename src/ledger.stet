@@ -111,85 +111,81 @@ pub fn Ledger.advance(self, export: [Gift], charity: Charity, day: Day) -> Outco
   if not missing.is_empty() and not day.missing_are_void { fail Refusal.missing_gifts(missing) }
 
   contacts = Contacts(export)
-  gifts = @split(export, charity)
-  var all = receipts.reconcile(@receipts, gifts.appeal, contacts, charity.combine_days, day.today)
-  no_mail.keep_papers(@receipts, edit all, contacts)
-  if not audit.passes(@receipts, all, gifts.appeal) { fail Refusal.failed_audit }
+  rows = @split(export, charity)
+  all_receipts = audited_receipts(@receipts, rows.appeal, contacts, charity.combine_days, day.today)
 
-  var memory = @letters, families_told = @families_told
+  var memory = @letters
   linked = memory.follow_merges(export, @links)
-  owed = memory.take_owed(gifts, linked, charity, day.today, day.may_wait)
+  thanks = memory.take_owed(rows, linked, charity, day.today, day.may_wait)
+
+  var families_told = @families_told
   wishes = @anonymity.after(export)
-  tributes = memorials.tributes(gifts.appeal, export, wishes.for_good, linked)
-  prove identical(
-    tributes[..],
-    export
-      .filter(gift => @is_in_appeal(gift, charity))
-      .filter_map(gift => memorials.tribute_in(export, wishes.for_good, linked, gift)),
-  )
-
-  prove every tribute in tributes {
-    any gift in export {
-      memorials.tribute_in(export, wishes.for_good, linked, gift) == tribute
-    }
-  }
-
-  prove if has_distinct_ids(export) { memorials.has_one_for_each_gift(tributes) } by {
-    id_picks_one(export)
-  }
-
+  tributes = memorials.tributes(rows.appeal, export, wishes.for_good, linked)
   notices = memorials.take_notices(tributes, edit families_told)
 
-  prove if has_distinct_ids(export) {
-    every gift in export { memory.owner_of(gift.id) == gift.donor }
-  }
-
-  prove every gift in export {
-    if has_distinct_ids(export) and @is_in_appeal(gift, charity) and gift.stands() {
-      letters.times_standing(gift.id, gifts.appeal) == 1
-    }
-  } by {
-    prove letters.times_standing(gift.id, gifts.appeal) <= times_listed(gift.id, export)
-  }
-
   open_years = @open_years.union(Set.of(day.years_to_open))
-  stated = audited_statements(@statements, open_years, export, all, contacts, day.today)
+  all_statements =
+    audited_statements(@statements, open_years, export, all_receipts, contacts, day.today)
 
-  new = all[@receipts.size..]
+  ledger = Ledger {
+    ..self,
+    receipts: all_receipts,
+    letters: memory,
+    families_told,
+    anonymity: wishes,
+    seen_pending: @seen_pending.union(pending_ids(export)),
+    open_years,
+    statements: all_statements,
+    links: linked,
+  }
+
+  new_receipts = ledger.receipts[@receipts.size..]
   work = Work {
-    receipts: copy new,
-    cancellations: cancellations.owed(@receipts, all, contacts),
-    letters: owed.letters,
-    waiting: owed.waiting,
+    receipts: copy new_receipts,
+    cancellations: cancellations.owed(@receipts, ledger.receipts, contacts),
+    letters: thanks.letters,
+    waiting: thanks.waiting,
     notices,
-    statements: copy stated[@statements.size..],
-    statement_cancellations: cancellations.owed(@statements, stated, contacts),
+    statements: copy ledger.statements[@statements.size..],
+    statement_cancellations: cancellations.owed(@statements, ledger.statements, contacts),
     thanks_to_check: corrections.to_check(
       @receipts,
-      new,
+      new_receipts,
       @letters.thanked_ids(),
       charity.call_from,
     ),
-    memorials_without_family: memorials.without_family(gifts.appeal),
-    gifts_before_appeal: gifts.earlier.size,
+    memorials_without_family: memorials.without_family(rows.appeal),
+    gifts_before_appeal: rows.earlier.size,
     contacts,
   }
 
-  pending = export.filter(gift => gift.status == :pending).map(gift => gift.id)
-  Outcome {
-    ledger: Ledger {
-      ..self,
-      receipts: all,
-      letters: memory,
-      families_told,
-      anonymity: wishes,
-      seen_pending: @seen_pending.union(Set.of(pending)),
-      open_years,
-      statements: stated,
-      links: linked,
-    },
-    work,
+  proof standing_gifts_count_once(self, export, charity, rows.appeal)
+  proof tributes_come_from_export(self, export, charity, ledger)
+  prove identical(tributes[..], @tributes(export, charity, ledger))
+
+  Outcome { ledger, work }
+}
+
+fn audited_receipts(
+  earlier: [Receipt],
+  appeal: [Gift],
+  contacts: Contacts,
+  combine_days: Size,
+  today: Date,
+) -> List<Receipt> {
+  claim if succeeds { audit.passes(earlier, result, appeal) }
+
+  claim if succeeds {
+    every new in result[earlier.size..] {
+      if new.is_kept { contacts.wants_no_mail(new.donor) }
+    }
   }
+
+  var all = receipts.reconcile(earlier, appeal, contacts, combine_days, today)
+  no_mail.keep_papers(earlier, edit all, contacts)
+  if not audit.passes(earlier, all, appeal) { fail Refusal.failed_audit }
+
+  all
 }
 
 fn audited_statements(
@@ -220,6 +216,14 @@ fn audited_statements(
   }
 
   all
+}
+
+fn pending_ids(export: [Gift]) -> Set<GiftId> {
+  claim every id: GiftId {
+    result.has(id) == any gift in export { gift.id == id and gift.status == :pending }
+  }
+
+  Set.of(export.filter(gift => gift.status == :pending).map(gift => gift.id))
 }
 
 // The gifts that are on a valid receipt or statement, but not in the export.

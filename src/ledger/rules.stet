@@ -308,3 +308,38 @@ spec fn Ledger.tributes(self, export: [Gift], charity: Charity, after: Ledger) -
     .filter(gift => @is_in_appeal(gift, charity))
     .filter_map(gift => after.tribute_in(export, gift))
 }
+
+// This and the next are steps in the proof of `Ledger.advance`.
+proof fn standing_gifts_count_once(
+  before: Ledger,
+  export: [Gift],
+  charity: Charity,
+  appeal: [Gift],
+) {
+  require appeal == export.filter(gift => before.is_in_appeal(gift, charity))
+
+  claim every gift in export {
+    if has_distinct_ids(export) and before.is_in_appeal(gift, charity) and gift.stands() {
+      letters.times_standing(gift.id, appeal) == 1
+    }
+  } by {
+    prove letters.times_standing(gift.id, appeal) <= times_listed(gift.id, export)
+  }
+}
+
+proof fn tributes_come_from_export(
+  before: Ledger,
+  export: [Gift],
+  charity: Charity,
+  after: Ledger,
+) {
+  spec tributes = before.tributes(export, charity, after)
+
+  claim every tribute in tributes {
+    any gift in export { after.tribute_in(export, gift) == tribute }
+  }
+
+  claim if has_distinct_ids(export) { memorials.has_one_for_each_gift(tributes) } by {
+    id_picks_one(export)
+  }
+}
