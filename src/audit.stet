@@ -145,7 +145,11 @@ pub fn tally<T: Key + Copy>(entries: [T]) -> Map<T, Int> {
   times
 }
 
-pub fn keeps_history(before: [Receipt], after: [Receipt]) -> Bool {
+pub fn is_numbered_in_order(all: [Receipt]) -> Bool {
+  every at, receipt in all { receipt.number == at + 1 }
+}
+
+fn keeps_history(before: [Receipt], after: [Receipt]) -> Bool {
   // Receipts are numbered from 1, with no gap and no repeat.
   claim if result {
     every at, receipt in after { receipt.number == at + 1 }
@@ -159,9 +163,8 @@ pub fn keeps_history(before: [Receipt], after: [Receipt]) -> Bool {
     }
   }
 
-  if after.size < before.size { return false }
+  if after.size < before.size or not is_numbered_in_order(after) { return false }
   for at, receipt in after {
-    if receipt.number != at + 1 { return false }
     if before.get(at) is some(was) and not is_same_or_cancelled(was, receipt) { return false }
   }
 

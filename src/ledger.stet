@@ -105,7 +105,7 @@ pub fn Ledger.advance(self, export: [Gift], charity: Charity, day: Day) -> Outco
   claim if succeeds { no_mail_rules_hold(export, result.work) }
 
   // Receipts are looked up by number, so a ledger that has had one cut out can't be used.
-  if not audit.keeps_history([], @receipts) { fail Refusal.failed_audit }
+  if not audit.is_numbered_in_order(@receipts) { fail Refusal.failed_audit }
 
   missing = @missing_from(export)
   if not missing.is_empty() and not day.missing_are_void { fail Refusal.missing_gifts(missing) }
@@ -207,7 +207,7 @@ fn audited_statements(
   }
 
   // Statements are looked up by number too.
-  if not statement_audit.keeps_history(earlier, earlier) { fail Refusal.failed_statement_audit }
+  if not statement_audit.is_numbered_in_order(earlier) { fail Refusal.failed_statement_audit }
 
   var all = statements.reconcile(earlier, open_years, export, all_receipts, contacts, today)
   no_mail.keep_papers(earlier, edit all, contacts)

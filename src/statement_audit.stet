@@ -168,7 +168,11 @@ fn cites_only_valid(all: [Statement], receipts: [Receipt]) -> Bool {
   })
 }
 
-pub fn keeps_history(before: [Statement], after: [Statement]) -> Bool {
+pub fn is_numbered_in_order(all: [Statement]) -> Bool {
+  every at, statement in all { statement.number == at + 1 }
+}
+
+fn keeps_history(before: [Statement], after: [Statement]) -> Bool {
   // Statements are numbered from 1, with no gap and no repeat.
   claim if result {
     every at, statement in after { statement.number == at + 1 }
@@ -187,9 +191,8 @@ pub fn keeps_history(before: [Statement], after: [Statement]) -> Bool {
     every statement in after[before.size..] { statement.cancelled is none }
   }
 
-  if after.size < before.size { return false }
+  if after.size < before.size or not is_numbered_in_order(after) { return false }
   for at, statement in after {
-    if statement.number != at + 1 { return false }
     if before.get(at) is some(was) and not is_same_or_cancelled(was, statement) { return false }
   }
 
