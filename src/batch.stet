@@ -5,7 +5,7 @@ import ./charity { Charity }
 import ./corrections { Correction }
 import ./gifts
 import ./ledger { Work }
-import ./memorials { Notice }
+import ./memorials { MemorialNotice }
 import ./wording { receipt_number, statement_number, statement_numbers }
 
 // File names hold nothing from the export. The label is the document's line in the summary.
@@ -30,7 +30,7 @@ pub fn prepare(work: Work, charity: Charity, today: Date) -> Batch {
     == work.receipts.size
       + work.cancellations.size
       + work.letters.size
-      + work.notices.size
+      + work.memorial_notices.size
       + work.statements.size
       + work.statement_cancellations.size
 
@@ -42,14 +42,14 @@ pub fn prepare(work: Work, charity: Charity, today: Date) -> Batch {
       + work.letters.map(
         letter => letter.kind != :call and work.contacts.wants_no_mail(letter.donor)
       )
-      + work.notices.map(_ => false)
+      + work.memorial_notices.map(_ => false)
       + work.statements.map(statement => statement.is_kept)
       + work.statement_cancellations.map(notice => notice.is_kept)
 
   documents = receipt_documents(work, charity)
     + cancellation_documents(work.cancellations, charity, today)
     + thanks_documents(work, charity, today)
-    + notice_documents(work.notices, charity, today)
+    + memorial_documents(work.memorial_notices, charity, today)
     + statement_documents(work, charity)
     + cancellation_documents(work.statement_cancellations, charity, today)
 
@@ -127,13 +127,13 @@ fn thanks_documents(work: Work, charity: Charity, today: Date) -> List<Document>
 }
 
 // This is given the notices alone, so that it has no amount or hidden name to print.
-fn notice_documents(notices: [Notice], charity: Charity, today: Date) -> List<Document> {
+fn memorial_documents(notices: [MemorialNotice], charity: Charity, today: Date) -> List<Document> {
   var documents = List<Document>()
   for at, notice in notices {
     documents.push(Document {
       file_name: "memorial-{(at + 1).zero_pad(3)}.txt",
       label: "{notice.family.name}, in memory of {notice.honoree}",
-      text: wording.notice_text(notice, charity, today),
+      text: wording.memorial_text(notice, charity, today),
       needs_address: notice.family.address.is_empty(),
     })
   }

@@ -16,7 +16,7 @@ fn second_batch(first: [Gift], second: [Gift]) -> Batch {
   prepare(ledger.advance(second, shelter, Day { today: day(10) }).work, shelter, day(10))
 }
 
-fn notices_in(batch: Batch) -> List<Document> {
+fn memorial_pages(batch: Batch) -> List<Document> {
   batch.documents.filter(document => document.file_name.starts_with("memorial"))
 }
 
@@ -66,7 +66,7 @@ test "memorial gifts bring a notice for the family, and thanks that name the hon
 }
 
 test "each family's notice is a file of its own, with just its own givers" {
-  notices = notices_in(first_batch([
+  notices = memorial_pages(first_batch([
     in_memory("Joe", gift("a", "ann", 1, 10)),
     Gift { ..in_memory("Kim", gift("b", "bob", 1, 20), family: "Tom"), is_anonymous: true },
   ]))
@@ -255,7 +255,7 @@ test "every kind of letter is kept, but not a call sheet or a memorial notice" {
     Counted only as history: 1 gift from before the appeal
 
     """)
-  expect notices_in(batch)[0].text.contains("Name of ann")
+  expect memorial_pages(batch)[0].text.contains("Name of ann")
 }
 
 // Every address in a story is one of these, in some capitals.
@@ -313,7 +313,7 @@ test "the printed notices don't depend on amounts, or on who the anonymous donor
     other.push(given)
   }
 
-  notices = notices_in(first_batch(one))
-  expect notices == notices_in(first_batch(other))
+  notices = memorial_pages(first_batch(one))
+  expect notices == memorial_pages(first_batch(other))
   expect notices.size == Int(rows.any(row => row.is_memorial))
 }

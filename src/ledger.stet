@@ -13,7 +13,7 @@ import ./gifts {
 }
 import ./letters { Letter, Memory, Rows, times_in }
 import ./links { Links }
-import ./memorials { Notice, Told, Tribute }
+import ./memorials { MemorialNotice, Told, Tribute }
 import ./no_mail
 import ./receipts { Receipt }
 import ./statement_audit
@@ -72,7 +72,7 @@ pub data Work {
   cancellations: List<Cancellation>,
   letters: List<Letter>,
   waiting: List<List<Gift>>,
-  notices: List<Notice>,
+  memorial_notices: List<MemorialNotice>,
   statements: List<Statement>,
   statement_cancellations: List<Cancellation>,
   thanks_to_check: List<Correction>,
@@ -121,7 +121,7 @@ pub fn Ledger.advance(self, export: [Gift], charity: Charity, day: Day) -> Outco
   var families_told = @families_told
   wishes = @anonymity.after(export)
   tributes = memorials.tributes(rows.appeal, export, wishes.for_good, linked)
-  notices = memorials.take_notices(tributes, edit families_told)
+  memorial_notices = memorials.take_notices(tributes, edit families_told)
 
   open_years = @open_years.union(Set.of(day.years_to_open))
   all_statements =
@@ -145,7 +145,7 @@ pub fn Ledger.advance(self, export: [Gift], charity: Charity, day: Day) -> Outco
     cancellations: cancellations.owed(@receipts, ledger.receipts, contacts),
     letters: thanks.letters,
     waiting: thanks.waiting,
-    notices,
+    memorial_notices,
     statements: copy ledger.statements[@statements.size..],
     statement_cancellations: cancellations.owed(@statements, ledger.statements, contacts),
     thanks_to_check: corrections.to_check(

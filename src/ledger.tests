@@ -130,7 +130,7 @@ test "a check that clears during the appeal is receipted, thanked and told, unde
   expect work.receipts.map(receipt => receipt.lines.map(line => line.date)) == [[day(-1)]]
   expect work.letters.map(letter => (letter.kind, letter.gifts))
     == [(letters.Kind.welcome, [check])]
-  expect work.notices.map(notice => notice.givers) == [["Name of ann"]]
+  expect work.memorial_notices.map(notice => notice.givers) == [["Name of ann"]]
   expect work.gifts_before_appeal == 0
 }
 
@@ -191,7 +191,7 @@ test "a ledger that has lost a statement, or has one twice, stops the run" {
 fn anonymous_bounce() -> Gift { Gift { ..anns(), status: :bounced, is_anonymous: true } }
 
 fn names_told(exports: [List<Gift>]) -> List<List<Text>> {
-  last_work(exports).notices.map(notice => notice.givers)
+  last_work(exports).memorial_notices.map(notice => notice.givers)
 }
 
 test "a donor isn't named once their anonymous row has left the export" {
@@ -269,5 +269,5 @@ test "a ledger from before links still knows who was welcomed, and who asked not
   work = json.decode_saved<Ledger>(saved).advance(rows, shelter(), Day { today: day(20) }).work
   expect work.letters.filter(letter => letter.kind == :welcome).map(letter => letter.donor)
     == ["d3", "d4"]
-  expect work.notices.map(notice => notice.givers) == [["Name of d4"]]
+  expect work.memorial_notices.map(notice => notice.givers) == [["Name of d4"]]
 }

@@ -8,7 +8,12 @@ import ./money { Money }
 // All that a family may learn from one gift. `giver` is none for an anonymous donor.
 pub data Tribute { gift: GiftId, honoree: Text, family: Addressee, giver: Text? }
 
-pub data Notice { honoree: Text, family: Addressee, givers: List<Text>, has_anonymous: Bool }
+pub data MemorialNotice {
+  honoree: Text,
+  family: Addressee,
+  givers: List<Text>,
+  has_anonymous: Bool,
+}
 
 // Who is told about whom, whatever capitals the donors used.
 pub data Audience { honoree: Text, name: Text, address: Text }
@@ -61,7 +66,7 @@ spec fn readers(honoree: Text, family: Addressee) -> Audience? {
 }
 
 // The notice is about the tribute's honoree, and goes to its family at their address.
-pub spec fn Notice.is_for(self, tribute: Tribute) -> Bool {
+pub spec fn MemorialNotice.is_for(self, tribute: Tribute) -> Bool {
   readers(@honoree, @family) is some(audience)
     and readers(tribute.honoree, tribute.family) == audience
 }
@@ -74,7 +79,7 @@ pub spec fn Tribute.is_in(self, told: Set<Told>) -> Bool {
   readers(@honoree, @family) is some(audience) and told.has(Told { gift: @gift, audience })
 }
 
-pub spec fn Notice.tells_of(self, tribute: Tribute) -> Bool {
+pub spec fn MemorialNotice.tells_of(self, tribute: Tribute) -> Bool {
   @is_for(tribute) and if tribute.giver is some(name) { @givers.has(name) } else { @has_anonymous }
 }
 
@@ -137,7 +142,7 @@ pub proof fn anonymous_donors_are_hidden(one: Gift, other: Gift) {
 }
 
 // Returns one notice for each family that has news, and adds that news to `told`.
-pub fn take_notices(all: [Tribute], edit told: Set<Told>) -> List<Notice> {
+pub fn take_notices(all: [Tribute], edit told: Set<Told>) -> List<MemorialNotice> {
   // A notice has no names but those on its own family's tributes.
   claim every notice in result {
     every name in notice.givers {
@@ -188,7 +193,7 @@ pub fn take_notices(all: [Tribute], edit told: Set<Told>) -> List<Notice> {
     }
   }
 
-  var notices = List<Notice>()
+  var notices = List<MemorialNotice>()
   for _, group in news {
     invariant every done, listed in news {
       every each in listed {
@@ -203,7 +208,7 @@ pub fn take_notices(all: [Tribute], edit told: Set<Told>) -> List<Notice> {
 }
 
 // The notices that `take_notices` would return. A claim can't call that, since it edits `told`.
-pub fn notices_owed(all: [Tribute], told: Set<Told>) -> List<Notice> {
+pub fn notices_owed(all: [Tribute], told: Set<Told>) -> List<MemorialNotice> {
   var scratch = copy told
   take_notices(all, edit scratch)
 }
@@ -216,7 +221,7 @@ pub spec fn has_one_for_each_gift(all: [Tribute]) -> Bool {
   }
 }
 
-fn notice_for(group: [Tribute]) -> Notice {
+fn notice_for(group: [Tribute]) -> MemorialNotice {
   require group.size > 0
   claim result.honoree == group[0].honoree and result.family == group[0].family
   claim every tribute in group {
@@ -227,7 +232,7 @@ fn notice_for(group: [Tribute]) -> Notice {
     any tribute in group { tribute.giver == name }
   }
 
-  Notice {
+  MemorialNotice {
     honoree: group[0].honoree,
     family: group[0].family,
     givers: Set.of(group.filter_map(tribute => tribute.giver)).keys(),

@@ -93,7 +93,7 @@ test "whoever has asked not to be named, and hasn't taken it back, is named unde
       }
     }
 
-    notices = ledger.advance(now.gifts + from_everyone, shelter, run).work.notices
+    notices = ledger.advance(now.gifts + from_everyone, shelter, run).work.memorial_notices
     willing =
       from_everyone.filter(row => not merges.records_of(row.donor).any(id => wishes.has(id)))
     expect notices.map(notice => notice.givers) == [willing.map(row => row.addressee.name)]

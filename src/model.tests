@@ -339,7 +339,7 @@ fn Model.follow_wishes(edit self, rows: [Gift]) {
 }
 
 // For each family that has news, the givers, with "?" for any who are anonymous.
-fn Model.notices(edit self, rows: [Gift]) -> List<(Text, List<Text>)> {
+fn Model.memorial_notices(edit self, rows: [Gift]) -> List<(Text, List<Text>)> {
   @follow_wishes(rows)
   var givers = Map<Text, List<Text>>()
   for row in @take_in(rows) {
@@ -366,13 +366,13 @@ test "the memorial notices are those of a plain model" (settings: Settings, even
     rows = before_the_appeal() + export.rows
     outcome = ledger.advance(rows, shelter, Day { today: day(export.day), missing_are_void: true })
     ledger = outcome.ledger
-    written = outcome.work.notices.map(notice => {
+    written = outcome.work.memorial_notices.map(notice => {
       var givers = copy notice.givers
       if notice.has_anonymous { givers.push("?") }
       (heading(notice.honoree, notice.family), givers.sorted())
     })
 
-    expect written.sorted() == model.notices(rows).sorted()
+    expect written.sorted() == model.memorial_notices(rows).sorted()
   }
 }
 

@@ -7,7 +7,7 @@ import ./contacts { Contact }
 import ./gifts { Addressee, Gift }
 import ./layout { address_block, in_words, long_date, page, paragraph }
 import ./letters { Letter }
-import ./memorials { Notice }
+import ./memorials { MemorialNotice }
 import ./money { Money }
 import ./papers { Form }
 import ./receipts { Line, Number, Receipt }
@@ -179,7 +179,7 @@ fn describe(given: [Gift], charity: Charity) -> Text {
   "your gifts of {each_gift}, which come to {charity.show(gifts.total(given))}"
 }
 
-pub fn notice_text(notice: Notice, charity: Charity, today: Date) -> Text {
+pub fn memorial_text(notice: MemorialNotice, charity: Charity, today: Date) -> Text {
   var givers = notice.givers.map(name => "  {name}")
   if notice.has_anonymous {
     givers.push("  One or more friends who asked not to be named")

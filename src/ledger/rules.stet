@@ -177,7 +177,7 @@ spec fn privacy_rules_hold(
   wishes_are_remembered = after.anonymity == before.anonymity.after(export)
 
   // A notice names only donors who gave for its own family, and aren't anonymous.
-  name_only_the_willing = every notice in work.notices {
+  name_only_the_willing = every notice in work.memorial_notices {
     every name in notice.givers {
       any gift in export {
         gift.addressee.name == name
@@ -190,7 +190,7 @@ spec fn privacy_rules_hold(
 
   // The notices are made from the tributes alone, which have no amounts.
   come_from_tributes = memorials.notices_owed(tributes, before.families_told) returns _
-    and work.notices == memorials.notices_owed(tributes, before.families_told)
+    and work.memorial_notices == memorials.notices_owed(tributes, before.families_told)
 
   wishes_are_remembered and name_only_the_willing and come_from_tributes
 }
@@ -207,11 +207,12 @@ spec fn memorial_rules_hold(
   // A family is told of each gift that's news to them, and gets no notice without some news.
   tell_all_news = if has_distinct_ids(export) {
     every tribute in tributes {
-      tribute.is_in(before.families_told) or any notice in work.notices { notice.tells_of(tribute) }
+      tribute.is_in(before.families_told)
+        or any notice in work.memorial_notices { notice.tells_of(tribute) }
     }
   }
 
-  each_has_news = every notice in work.notices {
+  each_has_news = every notice in work.memorial_notices {
     any tribute in tributes {
       notice.tells_of(tribute) and not tribute.is_in(before.families_told)
     }

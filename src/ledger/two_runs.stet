@@ -75,7 +75,7 @@ pub proof fn anonymity_outlasts_its_row(
 
   claim if ledger.advance(monday, charity, one) returns first
       and first.ledger.advance(tuesday, charity, next) returns second {
-    every notice in second.work.notices {
+    every notice in second.work.memorial_notices {
       every name in notice.givers {
         any gift in tuesday {
           gift.addressee.name == name and every asked in monday {
@@ -92,7 +92,7 @@ pub proof fn anonymity_outlasts_its_row(
 
   if ledger.advance(monday, charity, one) returns first
       and first.ledger.advance(tuesday, charity, next) returns second {
-    prove every notice in second.work.notices {
+    prove every notice in second.work.memorial_notices {
       every name in notice.givers {
         any gift in tuesday {
           gift.addressee.name == name and not second.ledger.is_unnamed(gift.donor, tuesday)
@@ -165,7 +165,7 @@ pub proof fn notices_hide_amounts_and_anonymous_donors(
   claim if ledger.advance(one, charity, day) returns first
       and ledger.advance(other, charity, day) returns second
       and name_the_same_donors(first.ledger, one, second.ledger, other) {
-    first.work.notices == second.work.notices
+    first.work.memorial_notices == second.work.memorial_notices
   }
 
   if ledger.advance(one, charity, day) returns first
