@@ -12,7 +12,7 @@ pub data Anonymity {
 
 pub fn Anonymity.after(self, export: [Gift]) -> Anonymity {
   claim every gift in export {
-    if gift.is_anonymous == true { result.marks.has(Mark { gift: gift.id, donor: gift.donor }) }
+    if gift.anonymous == :yes { result.marks.has(Mark { gift: gift.id, donor: gift.donor }) }
   }
 
   // A donor is anonymous for good just if they already were, or have lost a mark today.
@@ -22,10 +22,10 @@ pub fn Anonymity.after(self, export: [Gift]) -> Anonymity {
         or any mark in @marks { mark.donor == donor and mark.is_lost(export) })
   }
 
-  marks = export.filter(gift => gift.is_anonymous == true).map(gift => mark_on(gift))
+  marks = export.filter(gift => gift.anonymous == :yes).map(gift => mark_on(gift))
   still_marked = Set.of(marks.map(mark => mark.gift))
   gone = Set.of(@marks.filter(mark => not still_marked.has(mark.gift)).map(mark => mark.gift))
-  blanked = export.filter(gift => gift.is_anonymous == false and gone.has(gift.id))
+  blanked = export.filter(gift => gift.anonymous == :no and gone.has(gift.id))
   corrected = Set.of(blanked.map(gift => mark_on(gift)))
   prove every mark in @marks {
     mark.is_lost(export) == (gone.has(mark.gift) and not corrected.has(mark))
@@ -41,6 +41,6 @@ fn mark_on(gift: Gift) -> Mark { Mark { gift: gift.id, donor: gift.donor } }
 pub spec fn Mark.is_lost(self, export: [Gift]) -> Bool {
   not any gift in export {
     gift.id == @gift
-      and (gift.is_anonymous == true or (gift.is_anonymous == false and gift.donor == @donor))
+      and (gift.anonymous == :yes or (gift.anonymous == :no and gift.donor == @donor))
   }
 }

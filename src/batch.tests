@@ -25,7 +25,7 @@ test "memorial gifts bring a notice for the family, and thanks that name the hon
     in_memory("Joe", gift("a", "ann", 1, 10)),
     in_memory("Joe", gift("b", "bob", 8, 20)),
     Gift { ..gift("c", "cat", 8, 30), memorial: Memorial { honoree: "Kim", family: none } },
-    Gift { ..in_memory("Joe", gift("d", "bob", 0, 40)), is_anonymous: true },
+    Gift { ..in_memory("Joe", gift("d", "bob", 0, 40)), anonymous: :yes },
   ])
 
   expect batch.summary == """
@@ -68,7 +68,7 @@ test "memorial gifts bring a notice for the family, and thanks that name the hon
 test "each family's notice is a file of its own, with just its own givers" {
   notices = memorial_pages(first_batch([
     in_memory("Joe", gift("a", "ann", 1, 10)),
-    Gift { ..in_memory("Kim", gift("b", "bob", 1, 20), family: "Tom"), is_anonymous: true },
+    Gift { ..in_memory("Kim", gift("b", "bob", 1, 20), family: "Tom"), anonymous: :yes },
   ]))
 
   expect notices.map(notice => notice.file_name) == ["memorial-001.txt", "memorial-002.txt"]
@@ -298,7 +298,7 @@ test "the printed notices don't depend on amounts, or on who the anonymous donor
     plain = Gift {
       ..gift("g{at}", row.donor.name, 1, 0),
       amount: Money.units(row.cents),
-      is_anonymous: row.is_anonymous,
+      anonymous: if row.is_anonymous { :yes } else { :no },
     }
 
     var given = if row.is_memorial { in_memory("Joe", plain) } else { plain }

@@ -3,7 +3,7 @@
 import csv
 import time { Date }
 import unicode
-import ./gifts { Addressee, Gift, GiftId, Memorial, Status }
+import ./gifts { Addressee, AnonymousCell, Gift, GiftId, Memorial, Status }
 import ./money { Money }
 
 // Every mistake that was found, so that they can all be mended at once.
@@ -103,11 +103,7 @@ fn read_gift(row: Row, currency: Str, today: Date) -> Gift {
     donor: filled_cell(row, "donor_id"),
     addressee: Addressee { name: filled_cell(row, "name"), address: address_cell(row, "address") },
     phone: cell(row, "phone"),
-    is_anonymous: if row.columns.has("anonymous") {
-      some(yes_or_no_cell(row, "anonymous"))
-    } else {
-      none
-    },
+    anonymous: anonymous_cell(row),
     wants_no_mail: yes_or_no_cell(row, "no_mail"),
     memorial: read_memorial(row),
   }
@@ -158,6 +154,11 @@ fn yes_or_no_cell(row: Row, column: Str) -> Bool {
     "no" | "n" | "false" | "0" | "" => false
     else => fail expected(column, "yes or no")
   }
+}
+
+fn anonymous_cell(row: Row) -> AnonymousCell {
+  if not row.columns.has("anonymous") { return :no_column }
+  if yes_or_no_cell(row, "anonymous") { :yes } else { :no }
 }
 
 fn address_cell(row: Row, column: Str) -> Text {

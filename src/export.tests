@@ -20,7 +20,7 @@ test "columns are found by name, and cells are tidied" {
       amount: Money.units(125_050),
       donor: "d1",
       addressee: Addressee { name: "Ann Lee", address: "1 Elm St\nSalem" },
-      is_anonymous: none,
+      anonymous: :no_column,
     },
   ]
 }
@@ -105,10 +105,10 @@ test "a memorial may give the family's name, their address, both or neither" {
 }
 
 test "anonymity is never guessed" {
-  expect parse(with_memorial("{each("Yes", "y", "TRUE", "1")},,,"), "$", day(10))[0].is_anonymous
-    == true
-  expect parse(with_memorial("{each("No", "")},,,"), "$", day(10))[0].is_anonymous == false
-  expect parse(header + "g1,2026-12-01,5,paid,d1,Ann", "$", day(10))[0].is_anonymous is none
+  expect parse(with_memorial("{each("Yes", "y", "TRUE", "1")},,,"), "$", day(10))[0].anonymous
+    == :yes
+  expect parse(with_memorial("{each("No", "")},,,"), "$", day(10))[0].anonymous == :no
+  expect parse(header + "g1,2026-12-01,5,paid,d1,Ann", "$", day(10))[0].anonymous == :no_column
   expect mistakes_in(with_memorial("x,,,")) == ["line 2: anonymous must be yes or no"]
   expect mistakes_in(memorial_header.replace("anonymous", "anon"))
     == ["there's no column called anonymous"]

@@ -19,6 +19,9 @@ pub fn Addressee.has_same_name(self, other: Addressee) -> Bool {
 // `family` is none if the donor gave nobody to notify.
 pub data Memorial { honoree: Text, family: Addressee? }
 
+// A blank cell is a `no`. That can correct an earlier `yes`, which a missing column can't.
+pub type AnonymousCell = yes | no | no_column
+
 pub data Gift {
   id: GiftId,
   date: Date,
@@ -27,7 +30,7 @@ pub data Gift {
   donor: DonorId,
   addressee: Addressee,
   phone: Text = "",
-  is_anonymous: Bool? = false,  // None if the export has no such column.
+  anonymous: AnonymousCell = :no,
   wants_no_mail: Bool = false,
   memorial: Memorial? = none,
 }

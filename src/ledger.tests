@@ -188,7 +188,7 @@ test "a ledger that has lost a statement, or has one twice, stops the run" {
   expect ledger.advance(rows, shelter(), opening_2026()) fails :failed_statement_audit
 }
 
-fn anonymous_bounce() -> Gift { Gift { ..anns(), status: :bounced, is_anonymous: true } }
+fn anonymous_bounce() -> Gift { Gift { ..anns(), status: :bounced, anonymous: :yes } }
 
 fn names_told(exports: [List<Gift>]) -> List<List<Text>> {
   last_work(exports).memorial_notices.map(notice => notice.givers)
@@ -206,7 +206,7 @@ test "a donor isn't named once their anonymous row has left the export" {
 }
 
 test "a row that was marked anonymous by mistake can be corrected while it's listed" {
-  unmarked = Gift { ..anonymous_bounce(), is_anonymous: false }
+  unmarked = Gift { ..anonymous_bounce(), anonymous: :no }
   for_joe = in_memory("Joe", gift("b", "ann", 2, 10))
   expect names_told([[anonymous_bounce()], [unmarked], [for_joe]]) == [["Name of ann"]]
 }
@@ -214,11 +214,8 @@ test "a row that was marked anonymous by mistake can be corrected while it's lis
 test "a mark that survives a merge can be corrected later, for both records" {
   moved = Gift { ..anonymous_bounce(), donor: "ann2" }
   for_joe = in_memory("Joe", gift("b", each("ann", "ann2"), 2, 10))
-  expect names_told([
-    [anonymous_bounce()],
-    [moved],
-    [Gift { ..moved, is_anonymous: false }, for_joe],
-  ]) == [[for_joe.addressee.name]]
+  expect names_told([[anonymous_bounce()], [moved], [Gift { ..moved, anonymous: :no }, for_joe]])
+    == [[for_joe.addressee.name]]
 }
 
 fn kinds_sent(exports: [List<Gift>]) -> List<Text> {

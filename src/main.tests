@@ -1082,7 +1082,7 @@ fn to_csv(rows: [Gift]) -> Text {
       row.donor,
       row.addressee.name,
       row.addressee.address,
-      "{row.is_anonymous == true}",
+      "{row.anonymous == :yes}",
       row.memorial?.honoree else "",
       family?.name else "",
       family?.address else "",

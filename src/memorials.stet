@@ -28,7 +28,7 @@ pub spec fn is_unnamed(
   links: Links,
 ) -> Bool {
   (any other in for_good { links.joins(other, donor) })
-    or any row in export { links.joins(row.donor, donor) and row.is_anonymous == true }
+    or any row in export { links.joins(row.donor, donor) and row.anonymous == :yes }
 }
 
 // What a family may learn from a gift in this export, or none if there's nothing to tell them.
@@ -95,7 +95,7 @@ pub fn tributes(
     if tribute.giver is some(name) {
       any gift in appeal {
         gift.id == tribute.gift and gift.addressee.name == name and every row in export {
-          if links.joins(row.donor, gift.donor) { row.is_anonymous != true }
+          if links.joins(row.donor, gift.donor) { row.anonymous != :yes }
         }
       }
     }
@@ -104,7 +104,7 @@ pub fn tributes(
   // The tributes are those of the standing gifts that have a family to notify, in order.
   claim result == appeal.filter_map(gift => tribute_in(export, for_good, links, gift))
 
-  asked = for_good.keys() + export.filter(row => row.is_anonymous == true).map(row => row.donor)
+  asked = for_good.keys() + export.filter(row => row.anonymous == :yes).map(row => row.donor)
   anonymous = Set.of(asked.map(donor => links.person(donor)))
   prove every gift in appeal {
     anonymous.has(links.person(gift.donor)) == is_unnamed(gift.donor, export, for_good, links)

@@ -67,7 +67,7 @@ test "a donor who is anonymous on any row isn't named" {
   rows = [
     in_memory("Joe", gift("a", "ann", 1, 10)),
     in_memory("Joe", gift("b", "bob", 1, 10)),
-    Gift { ..gift("c", "ann", 1, 10), is_anonymous: true, status: :bounced },
+    Gift { ..gift("c", "ann", 1, 10), anonymous: :yes, status: :bounced },
   ]
 
   expect news(rows, edit told) == ["Sue on Joe: Name of bob+?"]

@@ -330,8 +330,8 @@ fn heading(honoree: Str, family: Addressee) -> Text {
 fn Model.follow_wishes(edit self, rows: [Gift]) {
   for was in Map.of(@seen, row => (row.id, row)).values() {
     is_answered =
-      rows.any(row => row.id == was.id and (row.donor == was.donor or row.is_anonymous == true))
-    if was.is_anonymous == true and not is_answered { @never_named.push(was.donor) }
+      rows.any(row => row.id == was.id and (row.donor == was.donor or row.anonymous == :yes))
+    if was.anonymous == :yes and not is_answered { @never_named.push(was.donor) }
   }
 
   @seen.extend(rows)
@@ -349,8 +349,7 @@ fn Model.memorial_notices(edit self, rows: [Gift]) -> List<(Text, List<Text>)> {
     if @told.has((row.id, to)) { continue }
     @told.push((row.id, to))
     is_anonymous = @merges.records_of(row.donor).any(record => {
-      @never_named.has(record)
-        or rows.any(each => each.donor == record and each.is_anonymous == true)
+      @never_named.has(record) or rows.any(each => each.donor == record and each.anonymous == :yes)
     })
 
     givers.get_or_insert(to, []).push_unique(if is_anonymous { "?" } else { row.addressee.name })

@@ -133,7 +133,7 @@ pub fn exports(events: [Event]) -> List<Export> {
       }
       :toggle_anonymous(pick) => {
         edit row = rows[pick % rows.size]
-        row.is_anonymous = row.is_anonymous != true
+        row.anonymous = if row.anonymous == :yes { :no } else { :yes }
       }
       :toggle_no_mail(pick) => {
         edit row = rows[pick % rows.size]

@@ -79,7 +79,7 @@ pub proof fn anonymity_outlasts_its_row(
       every name in notice.givers {
         any gift in tuesday {
           gift.addressee.name == name and every asked in monday {
-            if asked.is_anonymous == true
+            if asked.anonymous == :yes
                 and (is_same_donor(asked.donor, monday, gift.donor, tuesday)
                   or second.ledger.links.joins(asked.donor, gift.donor)) {
               is_corrected(asked, tuesday)
@@ -109,8 +109,7 @@ pub proof fn anonymity_outlasts_its_row(
     }
 
     prove every asked in monday {
-      if asked.is_anonymous == true
-          and Mark { gift: asked.id, donor: asked.donor }.is_lost(tuesday) {
+      if asked.anonymous == :yes and Mark { gift: asked.id, donor: asked.donor }.is_lost(tuesday) {
         second.ledger.anonymity.for_good.has(asked.donor)
       }
     }
@@ -123,7 +122,7 @@ pub proof fn anonymity_outlasts_its_row(
 
     prove every asked in monday {
       every gift in tuesday {
-        if asked.is_anonymous == true and second.ledger.links.joins(asked.donor, gift.donor) {
+        if asked.anonymous == :yes and second.ledger.links.joins(asked.donor, gift.donor) {
           second.ledger.is_unnamed(gift.donor, tuesday) or is_corrected(asked, tuesday)
         }
       }
@@ -133,7 +132,7 @@ pub proof fn anonymity_outlasts_its_row(
 
 spec fn is_corrected(asked: Gift, after: [Gift]) -> Bool {
   any row in after {
-    row.id == asked.id and row.donor == asked.donor and row.is_anonymous == false
+    row.id == asked.id and row.donor == asked.donor and row.anonymous == :no
   }
 }
 
