@@ -35,7 +35,8 @@ pub data Gift {
   memorial: Memorial? = none,
 }
 
-// A gift stands if the charity has the money.
+// A gift stands if the charity has the money. Most claims spell out "paid and above zero" instead
+// of calling this, because the code calls it, and a slip here would then change both.
 pub fn Gift.stands(self) -> Bool { @status == :paid and @amount > 0 }
 
 pub fn total(gifts: [Gift]) -> Money { gifts.sum(gift => gift.amount) }

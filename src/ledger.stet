@@ -276,8 +276,8 @@ fn Ledger.split(self, export: [Gift], charity: Charity) -> Rows {
   receipted = receipts.latest_numbers(@receipts)
   var split = Rows { appeal: [], earlier: [] }
   for gift in export {
-    is_kept = gift.status == :pending or @seen_pending.has(gift.id) or receipted.has(gift.id)
-    is_earlier = charity.appeal_start is some(start) and gift.date < start and not is_kept
+    ignores_date = gift.status == :pending or @seen_pending.has(gift.id) or receipted.has(gift.id)
+    is_earlier = charity.appeal_start is some(start) and gift.date < start and not ignores_date
     if is_earlier { split.earlier.push(gift) } else { split.appeal.push(gift) }
   }
 

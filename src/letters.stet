@@ -462,8 +462,9 @@ fn latest_dates(rows: [Gift], links: Links) -> Map<Person, Date> {
   dates
 }
 
-fn note_date(edit latest: Map<DonorId, Date>, donor: DonorId, date: Date) {
-  if not (latest.get(donor) is some(noted) and noted >= date) { latest[donor] = date }
+// Keeps the latest date for each id, which may be a person's or a record's.
+fn note_date(edit latest: Map<Text, Date>, id: Text, date: Date) {
+  if not (latest.get(id) is some(noted) and noted >= date) { latest[id] = date }
 }
 
 fn later(one: Date?, other: Date?) -> Date? {

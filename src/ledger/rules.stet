@@ -1,5 +1,6 @@
 // The rules that `Ledger.advance` claims of every run that succeeds. Nothing here is ever run.
 // `before` is the ledger that the run began with, and `after` is the one that it leaves.
+// The rules don't call `Gift.stands`, so that they also check it.
 part of ledger
 
 // The export still lists every gift that's on a valid receipt or statement.
