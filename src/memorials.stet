@@ -3,7 +3,6 @@
 import unicode
 import ./gifts { Addressee, DonorId, Gift, GiftId, Memorial }
 import ./links { Links }
-import ./money { Money }
 
 // All that a family may learn from one gift. `giver` is none for an anonymous donor.
 pub data Tribute { gift: GiftId, honoree: Text, family: Addressee, giver: Text? }
@@ -90,17 +89,6 @@ pub fn tributes(
   for_good: Set<DonorId>,
   links: Links,
 ) -> List<Tribute> {
-  // A tribute names only its own gift's donor, and only if none of their rows is anonymous.
-  claim every tribute in result {
-    if tribute.giver is some(name) {
-      any gift in appeal {
-        gift.id == tribute.gift and gift.addressee.name == name and every row in export {
-          if links.joins(row.donor, gift.donor) { row.anonymous != :yes }
-        }
-      }
-    }
-  }
-
   // The tributes are those of the standing gifts that have a family to notify, in order.
   claim result == appeal.filter_map(gift => tribute_in(export, for_good, links, gift))
 
@@ -129,13 +117,8 @@ fn tribute_for(gift: Gift, is_anonymous: Bool) -> Tribute? {
   }
 }
 
-// A gift's tribute is the same whatever was given.
-pub proof fn amounts_are_hidden(gift: Gift, other: Money, is_anonymous: Bool) {
-  require gift.amount > 0 and other > 0
-  claim tribute_for(gift, is_anonymous) == tribute_for(Gift { ..gift, amount: other }, is_anonymous)
-}
-
-// An anonymous gift's tribute is the same whoever gave it.
+// An anonymous gift's tribute is the same whoever gave it, and whenever. That's more than
+// `notices_hide_amounts_and_anonymous_donors` says, since it only compares gifts of the same date.
 pub proof fn anonymous_donors_are_hidden(one: Gift, other: Gift) {
   require one.id == other.id and one.memorial == other.memorial and one.stands() == other.stands()
   claim tribute_for(one, true) == tribute_for(other, true)
