@@ -1,7 +1,7 @@
 import ./gifts { Addressee, Gift, Memorial }
 import ./ledger { Day, Ledger }
 import ./money { Money }
-import ./samples { day, gift, in_memory }
+import ./samples { bounced, day, gift, in_memory, readdressed }
 import ./story { Donor, Event, Settings }
 
 fn first_batch(rows: [Gift]) -> Batch {
@@ -81,11 +81,8 @@ test "each family's notice is a file of its own, with just its own givers" {
 test "a letter goes to the latest name and address, and a call sheet has the donor's history" {
   batch = first_batch([
     gift("a", "ann", 1, 10),
-    Gift {
-      ..gift("b", "ann", 7, 20),
-      addressee: Addressee { name: "Ann Roy", address: "New Road" },
-    },
-    Gift { ..gift("c", "ann", 8, 30), addressee: Addressee { name: "Ann Roy" } },
+    readdressed(gift("b", "ann", 7, 20), "New Road", name: "Ann Roy"),
+    readdressed(gift("c", "ann", 8, 30), "", name: "Ann Roy"),
     gift("d", "bob", 0, 5),
     gift("e", "bob", 1, 1000),
     Gift {
@@ -114,7 +111,7 @@ test "a call sheet doesn't count a bounced payment as a gift" {
   shelter = Charity { name: "Shelter" }
   check = gift("a", "ann", 1, 5000)
   called = Ledger().advance([check], shelter, Day { today: day(5) }).ledger
-  rows = [Gift { ..check, status: :bounced }, gift("b", "ann", 10, 5000)]
+  rows = [bounced(check), gift("b", "ann", 10, 5000)]
   batch = prepare(called.advance(rows, shelter, Day { today: day(20) }).work, shelter, day(20))
 
   [.., call] = batch.documents else panic("the thanks come last")
@@ -124,10 +121,7 @@ test "a call sheet doesn't count a bounced payment as a gift" {
 }
 
 test "a cancellation goes to the receipt's address too, if the export now has another" {
-  long_ago = Gift {
-    ..gift("old", "ann", -2000, 20),
-    addressee: Addressee { name: "Name of ann", address: "Old Road" },
-  }
+  long_ago = readdressed(gift("old", "ann", -2000, 20), "Old Road")
 
   given = gift("a", "ann", 1, 500)
   batch = second_batch([long_ago, given], [long_ago, Gift { ..given, status: :void }])
@@ -144,11 +138,8 @@ test "a cancellation goes to the receipt's address too, if the export now has an
 test "a holder is told at the receipt's address, if the replacement goes to another" {
   at_home = gift("a", "bob", 1, 100)
   others: List<Gift> = [
-    Gift {
-      ..gift("old", "bob", -2000, 10),
-      addressee: Addressee { name: "Bob", address: "Old Road" },
-    },
-    Gift { ..gift("b", "bob", 1, 25), addressee: Addressee { name: "Name of bob" } },
+    readdressed(gift("old", "bob", -2000, 10), "Old Road", name: "Bob"),
+    readdressed(gift("b", "bob", 1, 25), ""),
   ]
 
   voided = Gift { ..at_home, status: :void, wants_no_mail: each(false, true) }

@@ -1,16 +1,12 @@
-import ./samples { gift }
+import ./samples { gift, readdressed }
 import ./story { Event }
-
-fn from(name: Str, address: Str, on: Int) -> Gift {
-  Gift { ..gift("g{on}", "ann", on, 5), addressee: Addressee { name, address } }
-}
 
 test "mail goes to the latest address that came with a standing gift" {
   rows = [
-    from("Ann B. Lee", "", 3),
-    from("Ann Lee", "New Road", 2),
-    from("A. Lee", "Old Road", 1),
-    Gift { ..from("Oops", "Wrong Road", 4), status: :void },
+    readdressed(gift("g3", "ann", 3, 5), "", name: "Ann B. Lee"),
+    readdressed(gift("g2", "ann", 2, 5), "New Road", name: "Ann Lee"),
+    readdressed(gift("g1", "ann", 1, 5), "Old Road", name: "A. Lee"),
+    Gift { ..readdressed(gift("g4", "ann", 4, 5), "Wrong Road", name: "Oops"), status: :void },
   ]
 
   expect Contacts(rows).of_giver(rows[2]).addressee
@@ -19,9 +15,9 @@ test "mail goes to the latest address that came with a standing gift" {
 
 test "a call goes to the latest phone number that was given" {
   rows = [
-    Gift { ..from("Ann", "", 2), phone: "555-0102" },
-    from("Ann", "", 3),
-    Gift { ..from("Ann", "", 1), phone: "555-0101" },
+    Gift { ..readdressed(gift("g2", "ann", 2, 5), "", name: "Ann"), phone: "555-0102" },
+    readdressed(gift("g3", "ann", 3, 5), "", name: "Ann"),
+    Gift { ..readdressed(gift("g1", "ann", 1, 5), "", name: "Ann"), phone: "555-0101" },
   ]
 
   expect Contacts(rows).of_giver(rows[1]).phone == "555-0102"
@@ -40,14 +36,18 @@ test "a bounce or a refund doesn't change where anyone is reached" (events: List
 }
 
 test "any one row asks for no mail, and only for its own donor" {
+  on = each(-2000, 9)
   asked = Gift {
-    ..from("Ann", "Elm St", each(-2000, 9)),
+    ..readdressed(gift("g{on}", "ann", on, 5), "Elm St", name: "Ann"),
     status: each(gifts.Status.all),
     wants_no_mail: true,
   }
 
-  contacts =
-    Contacts([from("Ann", "Elm St", 1), asked, Gift { ..from("Ann", "Elm St", 2), donor: "bob" }])
+  contacts = Contacts([
+    readdressed(gift("g1", "ann", 1, 5), "Elm St", name: "Ann"),
+    asked,
+    Gift { ..readdressed(gift("g2", "ann", 2, 5), "Elm St", name: "Ann"), donor: "bob" },
+  ])
   expect contacts.wants_no_mail("ann")
   expect not contacts.wants_no_mail("bob") and not contacts.wants_no_mail("cat")
 }

@@ -1,5 +1,5 @@
 import ./gifts { Addressee }
-import ./samples { day, gift, in_memory }
+import ./samples { bounced, day, gift, in_memory, readdressed }
 
 fn shelter() -> Charity { Charity { name: "Shelter", appeal_start: day(1) } }
 
@@ -23,33 +23,28 @@ fn told_to_ann(replaced_by: List<receipts.Number>) -> List<Cancellation> {
 }
 
 test "the holder is told once of a receipt that has no replacement" {
-  bounced = Gift { ..anns(), status: :bounced }
-  expect last_work([[anns()], [bounced]]).cancellations == told_to_ann([])
-  expect last_work([[anns()], [bounced], [bounced]]).cancellations.is_empty()
+  expect last_work([[anns()], [bounced(anns())]]).cancellations == told_to_ann([])
+  expect last_work([[anns()], [bounced(anns())], [bounced(anns())]]).cancellations.is_empty()
 }
 
 test "the holder is told of a replacement that goes to someone else" {
   expect last_work([[anns()], [gift("a", "bob", 1, 10)]]).cancellations == told_to_ann([2])
 }
 
-fn at_address(address: Str, row: Gift) -> Gift {
-  Gift { ..row, addressee: Addressee { ..row.addressee, address } }
-}
-
 test "a housemate's replacement isn't notice to the holder" {
-  housemates = at_address("Home of ann", gift("a", "bob", 1, 10))
+  housemates = readdressed(gift("a", "bob", 1, 10), "Home of ann")
   expect last_work([[anns()], [housemates]]).cancellations == told_to_ann([2])
 }
 
 test "nor is a namesake's, at another address or at none" {
   (held_at, sent_to) = each(("Elm St", "Oak Ave"), ("", ""))
-  given = at_address(held_at, anns())
-  work = last_work([[given], [Gift { ..at_address(sent_to, anns()), donor: "ann2" }]])
+  given = readdressed(anns(), held_at)
+  work = last_work([[given], [Gift { ..readdressed(anns(), sent_to), donor: "ann2" }]])
   expect work.cancellations.map(notice => notice.to) == [given.addressee]
 }
 
 test "two donors with no address aren't taken to live together" {
-  work = last_work([[at_address("", anns())], [at_address("", gift("a", "bob", 1, 10))]])
+  work = last_work([[readdressed(anns(), "")], [readdressed(gift("a", "bob", 1, 10), "")]])
   expect work.cancellations == [
     Cancellation {
       form: :receipt,
@@ -61,28 +56,27 @@ test "two donors with no address aren't taken to live together" {
 }
 
 test "a holder who has moved is told at their new address, and at the receipt's" {
-  later = at_address("New Road", gift("b", "ann", 2, 10))
-  bounced = Gift { ..anns(), status: :bounced }
-  given_by_next_tenant = at_address("Home of ann", gift("a", "bob", 1, 10))
-  work = last_work([[anns()], [each(bounced, given_by_next_tenant), later]])
+  later = readdressed(gift("b", "ann", 2, 10), "New Road")
+  given_by_next_tenant = readdressed(gift("a", "bob", 1, 10), "Home of ann")
+  work = last_work([[anns()], [each(bounced(anns()), given_by_next_tenant), later]])
   expect work.cancellations.map(notice => notice.to) == [later.addressee, anns().addressee]
 }
 
 test "a notice has no copy if the receipt's address is blank, or differs only in capitals" {
-  given = at_address(each("", "NEW ROAD"), anns())
-  later = at_address("New Road", gift("b", "ann", 2, 10))
+  given = readdressed(anns(), each("", "NEW ROAD"))
+  later = readdressed(gift("b", "ann", 2, 10), "New Road")
   work = last_work([[given], [Gift { ..given, status: :void }, later]])
   expect work.cancellations.map(notice => notice.to) == [later.addressee]
 }
 
 test "a holder whose payment fails isn't told at an address that they had left" {
-  long_ago = at_address("Old Road", gift("b", "ann", -2000, 10))
+  long_ago = readdressed(gift("b", "ann", -2000, 10), "Old Road")
   failed = Gift { ..anns(), status: each(gifts.Status.bounced, gifts.Status.refunded) }
   expect last_work([[long_ago, anns()], [long_ago, failed]]).cancellations == told_to_ann([])
 }
 
 test "a holder whose remaining gifts have no address is told at the receipt's" {
-  unaddressed = at_address("", gift("b", "ann", 9, 10))
+  unaddressed = readdressed(gift("b", "ann", 9, 10), "")
   work = last_work([[anns(), unaddressed], [gift("a", "bob", 1, 10), unaddressed]])
   expect work.cancellations == told_to_ann([3])
 }
@@ -99,14 +93,14 @@ test "a replacement that reaches the holder is notice enough" {
 }
 
 test "a replacement at the receipt's address is word enough only if it's mailed, and to the holder" {
-  stays = at_address("", gift("b", "ann", 1, 5))
+  stays = readdressed(gift("b", "ann", 1, 5), "")
   (moved, is_told) = each(
     (Gift { ..anns(), donor: "ann2" }, false),
     (Gift { ..anns(), donor: "ann2", wants_no_mail: true }, true),
-    (at_address("Home of ann", gift("a", "bob", 1, 10)), true),
+    (readdressed(gift("a", "bob", 1, 10), "Home of ann"), true),
   )
 
-  work = last_work([[anns(), stays], [moved, at_address("New Road", stays)]])
+  work = last_work([[anns(), stays], [moved, readdressed(stays, "New Road")]])
   notice = Cancellation { ..told_to_ann([2, 3])[0], kind: :replaced_elsewhere }
   expect work.cancellations == if is_told { [notice] } else { [] }
 }

@@ -1,4 +1,4 @@
-import ./samples { date, day, gift }
+import ./samples { bounced, date, day, gift }
 
 data Remembered { memory: Memory = Memory(), links: Links = Links() }
 
@@ -67,7 +67,7 @@ test "gifts that together reach the threshold get a call, which takes the welcom
 }
 
 test "a payment that never stood is neither thanked nor counted as history" {
-  rows: List<Gift> = [Gift { ..gift("a", "ann", 1, 10), status: :bounced }, gift("b", "ann", 2, 10)]
+  rows: List<Gift> = [bounced(gift("a", "ann", 1, 10)), gift("b", "ann", 2, 10)]
   expect Remembered {}.run(9, rows, [Gift { ..long_ago("ann", "2026-01-01"), status: :refunded }])
     == ["welcome ann b"]
 }

@@ -4,7 +4,7 @@ import ./gifts { Addressee, Gift }
 import ./ledger { Day, Ledger, Work }
 import ./model { wants_no_mail }
 import ./register
-import ./samples { day, gift }
+import ./samples { bounced, day, gift, readdressed }
 import ./story { Donor, Event, Settings }
 
 // Runs on each export in turn, and returns where the last run puts each page that isn't a letter.
@@ -25,8 +25,6 @@ fn last_paths(exports: [List<Gift>]) -> List<Text> {
 fn anns(dollars: Int = 10) -> Gift { gift("a", "ann", 32, dollars) }
 
 fn marked(row: Gift) -> Gift { Gift { ..row, wants_no_mail: true } }
-
-fn bounced(row: Gift) -> Gift { Gift { ..row, status: :bounced } }
 
 test "a receipt that was kept is replaced or cancelled in the files" {
   expect last_paths([[marked(anns())]]) == ["keep/receipt-000001.txt"]
@@ -60,14 +58,14 @@ test "once they've been told, a later replacement is kept" {
 }
 
 test "a notice's copy goes where the notice does" {
-  moved = Gift { ..marked(bounced(anns())), addressee: Addressee { name: "Ann", address: "Oak" } }
+  moved = readdressed(marked(bounced(anns())), "Oak", name: "Ann")
   expect last_paths([[anns()], [moved]]) == ["cancelled-000001.txt", "cancelled-000001-copy.txt"]
   expect last_paths([[marked(anns())], [moved]])
     == ["keep/cancelled-000001.txt", "keep/cancelled-000001-copy.txt"]
 }
 
 test "a replacement to another address brings a notice only if the receipt was mailed" {
-  moved = Gift { ..marked(anns(15)), addressee: Addressee { name: "Ann", address: "Oak" } }
+  moved = readdressed(marked(anns(15)), "Oak", name: "Ann")
   expect last_paths([[anns()], [moved]]) == ["receipt-000002.txt", "cancelled-000001.txt"]
   expect last_paths([[marked(anns())], [moved]]) == ["keep/receipt-000002.txt"]
 }

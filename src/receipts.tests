@@ -1,4 +1,4 @@
-import ./samples { day, gift }
+import ./samples { bounced, day, gift, readdressed }
 
 // Runs on each export in turn, and describes every receipt at the end.
 fn after(exports: [List<Gift>]) -> List<Text> {
@@ -18,7 +18,6 @@ fn after(exports: [List<Gift>]) -> List<Text> {
 
 fn a() -> Gift { gift("a", "ann", 1, 10) }
 fn b() -> Gift { gift("b", "ann", 2, 20) }
-fn bounced(paid: Gift) -> Gift { Gift { ..paid, status: :bounced } }
 
 test "a donor's close gifts share a receipt, and a second run adds nothing" {
   rows: List<Gift> = [a(), gift("c", "bob", 1, 5), b(), gift("d", "ann", 9, 7)]
@@ -59,7 +58,7 @@ test "a receipt whose gifts part ways gets a replacement for each donor" {
 
 test "a corrected name or date replaces a receipt, and a new address doesn't" {
   renamed = Gift { ..a(), addressee: Addressee { ..a().addressee, name: "Anne" } }
-  moved = Gift { ..a(), addressee: Addressee { ..a().addressee, address: "Elsewhere" } }
+  moved = readdressed(a(), "Elsewhere")
   expect after([[a()], [each(renamed, Gift { ..a(), date: day(2) })]])
     == ["1 ann a 10.00 cancelled", "2 ann a 10.00 replaces 1"]
   expect after([[a()], [moved]]) == ["1 ann a 10.00"]

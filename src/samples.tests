@@ -28,3 +28,10 @@ pub fn in_memory(of: Str, plain: Gift, family: Str = "Sue") -> Gift {
     memorial: Memorial { honoree: of, family: Addressee { name: family, address: "Elm St" } },
   }
 }
+
+pub fn bounced(paid: Gift) -> Gift { Gift { ..paid, status: :bounced } }
+
+// The same gift from another address, and under another name if one is given.
+pub fn readdressed(row: Gift, address: Str, name: Str? = none) -> Gift {
+  Gift { ..row, addressee: Addressee { name: name else row.addressee.name, address } }
+}

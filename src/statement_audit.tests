@@ -1,5 +1,5 @@
 import ./contacts { Contacts }
-import ./samples { day, gift }
+import ./samples { bounced, day, gift }
 import ./story { Event }
 
 fn open_years() -> Set<Year> { Set.of([2026, 2027]) }
@@ -52,7 +52,7 @@ test "the audit catches each kind of slip" {
     gift("b", "bob", 1, 20),
     gift("c", "cat", 32, 30),
     gift("d", "cat", 33, 40),
-    Gift { ..gift("e", "cat", 34, 50), status: :bounced },
+    bounced(gift("e", "cat", 34, 50)),
     gift("f", "cat", -400, 60),
   ]
 

@@ -1,4 +1,4 @@
-import ./samples { day, gift }
+import ./samples { bounced, day, gift, readdressed }
 
 // Runs on each export in turn with 2026 and 2027 open. Gifts from before December get no receipt.
 fn issued_after(exports: [List<Gift>]) -> List<Statement> {
@@ -24,11 +24,6 @@ fn after(exports: [List<Gift>]) -> List<Text> {
 
 fn a() -> Gift { gift("a", "ann", 1, 10) }
 fn b() -> Gift { gift("b", "ann", 2, 20) }
-fn bounced(paid: Gift) -> Gift { Gift { ..paid, status: :bounced } }
-
-fn sent_to(name: Str, address: Str, row: Gift) -> Gift {
-  Gift { ..row, addressee: Addressee { name, address } }
-}
 
 test "statements go by year and donor, their lines by date and gift, and ids are text" {
   rows: List<Gift> = [
@@ -63,15 +58,15 @@ test "a line cites its gift's valid receipt, if it has one" {
 }
 
 test "a statement is replaced if only a receipt that it cites has changed" {
-  expect after([[a(), b()], [sent_to("Annie", "", a()), b()]])
+  expect after([[a(), b()], [readdressed(a(), "", name: "Annie"), b()]])
     == ["1 2026 ann a+b 30.00 cancelled", "2 2026 ann a+b 30.00 replaces [1]"]
 }
 
 test "it has its last line's name, and the donor's latest address" {
   rows = [
-    sent_to("Ann Roy", "", b()),
-    sent_to("Ann Lee", "Old Road", a()),
-    sent_to("A. Roy", "New Road", gift("c", "ann", 40, 5)),
+    readdressed(b(), "", name: "Ann Roy"),
+    readdressed(a(), "Old Road", name: "Ann Lee"),
+    readdressed(gift("c", "ann", 40, 5), "New Road", name: "A. Roy"),
   ]
 
   expect issued_after([rows])[0].addressee == Addressee { name: "Ann Roy", address: "New Road" }
@@ -80,9 +75,10 @@ test "it has its last line's name, and the donor's latest address" {
 test "a new name on its last line replaces it, but not one on another line, or a new address" {
   first = gift("a", "ann", -9, 10)
   last = gift("b", "ann", -8, 20)
-  moved = sent_to("Name of ann", "New Road", last)
-  expect after([[first, last], [sent_to("Annie", "", first), moved]]) == ["1 2026 ann a+b 30.00"]
-  expect after([[first, last], [first, sent_to("NAME OF ANN", "", last)]])
+  moved = readdressed(last, "New Road", name: "Name of ann")
+  expect after([[first, last], [readdressed(first, "", name: "Annie"), moved]])
+    == ["1 2026 ann a+b 30.00"]
+  expect after([[first, last], [first, readdressed(last, "", name: "NAME OF ANN")]])
     == ["1 2026 ann a+b 30.00 cancelled", "2 2026 ann a+b 30.00 replaces [1]"]
 }
 
