@@ -1,17 +1,18 @@
 import ./gifts { Addressee, Gift, Memorial }
 import ./ledger { Day, Ledger }
 import ./money { Money }
+import ./playback { play }
 import ./samples { bounced, day, gift, in_memory, readdressed }
 import ./story { Donor, Event, Settings }
 
 fn first_batch(rows: [Gift]) -> Batch {
-  shelter = Charity { name: "Shelter", appeal_start: day(1) }
+  shelter = samples.shelter()
   prepare(Ledger().advance(rows, shelter, Day { today: day(9) }).work, shelter, day(9))
 }
 
 // The mail that a changed export brings, once the gifts of the first have been thanked.
 fn second_batch(first: [Gift], second: [Gift]) -> Batch {
-  shelter = Charity { name: "Shelter", appeal_start: day(1) }
+  shelter = samples.shelter()
   ledger = Ledger().advance(first, shelter, Day { today: day(9) }).ledger
   prepare(ledger.advance(second, shelter, Day { today: day(10) }).work, shelter, day(10))
 }
@@ -207,7 +208,7 @@ test "a merge, a corrected name or a change to a call-sized gift needs no check"
 }
 
 test "statements and their cancellations follow the memorial notices, and precede the notes" {
-  shelter = Charity { name: "Shelter", appeal_start: day(1) }
+  shelter = samples.shelter()
   first = [gift("a", "ann", 1, 10), gift("b", "bob", 0, 20)]
   ledger = Ledger().advance(first, shelter, Day { today: day(40), years_to_open: [2026] }).ledger
   second = [in_memory("Joe", gift("a", "cat", 1, 10)), gift("b", "bob", 0, 25)]
@@ -259,14 +260,8 @@ test "the summary marks just the pages that are to be mailed, and show no addres
   events: List<Event>,
 ) {
   shelter = settings.charity()
-  var ledger = Ledger()
-  for export in story.exports(events) {
-    today = day(export.day)
-    run = Day { today, missing_are_void: true, years_to_open: export.opens }
-    outcome = ledger.advance(export.rows, shelter, run)
-    ledger = outcome.ledger
-
-    batch = prepare(outcome.work, shelter, today)
+  for step in play(story.runs(events, :as_told), shelter) {
+    batch = prepare(step.work, shelter, step.day.today)
     for at, line in batch.summary.lines() {
       is_stuck = batch.documents.get(at) is some(page)
         and not line.starts_with("keep/")

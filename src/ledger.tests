@@ -1,20 +1,6 @@
 import ./gifts { Addressee }
-import ./samples { bounced, day, gift, in_memory, readdressed }
-
-fn shelter() -> Charity { Charity { name: "Shelter", appeal_start: day(1) } }
-
-// Runs on each export in turn, ten days apart, and returns the last run's work.
-fn last_work(exports: [List<Gift>], missing_are_void: Bool = false) -> Work {
-  var ledger = Ledger(), work: Work? = none
-  for index, rows in exports {
-    outcome =
-      ledger.advance(rows, shelter(), Day { today: day(10 * (index + 1)), missing_are_void })
-    ledger = outcome.ledger
-    work = outcome.work
-  }
-
-  work else panic("there's at least one export")
-}
+import ./playback { last_work }
+import ./samples { bounced, day, gift, in_memory, readdressed, shelter }
 
 fn anns() -> Gift { gift("a", "ann", 1, 10) }
 

@@ -4,10 +4,9 @@ import ./batch
 import ./cancellations { Cancellation }
 import ./charity { Charity }
 import ./gifts { Addressee, Gift }
-import ./ledger { Day, Ledger }
 import ./letters { Kind }
+import ./playback { play }
 import ./receipts { Line, Receipt }
-import ./samples { day }
 import ./story { Event, Settings, before_the_appeal }
 
 pub fn is_paid(row: Gift) -> Bool { row.status == :paid and row.amount.units > 0 }
@@ -110,13 +109,9 @@ fn Model.letters(edit self, rows: [Gift], today: Date) -> List<(Text, Kind, List
 
 test "the letters are those of a plain model" (settings: Settings, events: List<Event>) {
   shelter = settings.charity()
-  var ledger = Ledger(), model = Model { charity: shelter }
-  for export in story.exports(events) {
-    today = day(export.day)
-    rows = before_the_appeal() + export.rows
-    outcome = ledger.advance(rows, shelter, Day { today, missing_are_void: true })
-    ledger = outcome.ledger
-    written = outcome.work.letters.map(
+  var model = Model { charity: shelter }
+  for step in play(story.runs(events, :unopened, before_the_appeal()), shelter) {
+    written = step.work.letters.map(
       letter => (
         letter.donor,
         letter.kind,
@@ -124,7 +119,8 @@ test "the letters are those of a plain model" (settings: Settings, events: List<
         letter.previous,
       )
     )
-    expect written.sorted_by(each => each.2) == model.letters(rows, today).sorted_by(each => each.2)
+    expect written.sorted_by(each => each.2)
+      == model.letters(step.rows, step.day.today).sorted_by(each => each.2)
   }
 }
 
@@ -269,18 +265,15 @@ test "the receipts and cancellations are those of a plain model" (
   events: List<Event>,
 ) {
   shelter = settings.charity()
-  var ledger = Ledger(), model = Model { charity: shelter }
-  for export in story.exports(events) {
-    today = day(export.day)
-    rows = before_the_appeal() + export.rows
-    outcome = ledger.advance(rows, shelter, Day { today, missing_are_void: true })
-    new = outcome.work.receipts
+  var model = Model { charity: shelter }
+  for step in play(story.runs(events, :unopened, before_the_appeal()), shelter) {
+    new = step.work.receipts
     expect new
         .map(receipt => Receipt { ..receipt, number: 1 })
         .sorted_by(each => each.lines[0].gift[..])
-      == model.new_receipts(ledger.receipts, rows, today).sorted_by(each => each.lines[0].gift[..])
-    expect outcome.work.cancellations == cancellations_for(ledger.receipts, new, rows)
-    ledger = outcome.ledger
+      == model.new_receipts(step.before.receipts, step.rows, step.day.today)
+        .sorted_by(each => each.lines[0].gift[..])
+    expect step.work.cancellations == cancellations_for(step.before.receipts, new, step.rows)
   }
 }
 
@@ -299,26 +292,22 @@ test "the staff hear once of each correction that may leave a donor unthanked, a
   events: List<Event>,
 ) {
   shelter = settings.charity()
-  var ledger = Ledger(), last_stood = Map<Text, Gift>(), thanked = Set<Text>()
-  for export in story.exports(events) {
-    today = day(export.day)
-    outcome = ledger.advance(export.rows, shelter, Day { today, missing_are_void: true })
-    ledger = outcome.ledger
-
-    order = outcome.work.receipts.flat_map(receipt => receipt.lines.map(line => line.gift))
-    standing = export.rows.filter(row => is_paid(row))
+  var last_stood = Map<Text, Gift>(), thanked = Set<Text>()
+  for step in play(story.runs(events, :unopened), shelter) {
+    order = step.work.receipts.flat_map(receipt => receipt.lines.map(line => line.gift))
+    standing = step.rows.filter(row => is_paid(row))
     expected = standing
       .filter(row => thanked.has(row.id))
       .sorted_by(row => order.find(row.id) else -1)
       .filter_map(row => check_line(try last_stood.get(row.id), row, shelter))
 
-    mail = batch.prepare(outcome.work, shelter, today)
+    mail = batch.prepare(step.work, shelter, step.day.today)
     notes = mail.summary.lines()[mail.documents.size..].map(line => "{line}")
     expect notes.first_items(expected.size) == expected
     expect notes.count(line => line.starts_with("Check")) == expected.size
 
     for row in standing { last_stood[row.id] = row }
-    for letter in outcome.work.letters { thanked.extend(letter.gifts.map(row => row.id)) }
+    for letter in step.work.letters { thanked.extend(letter.gifts.map(row => row.id)) }
   }
 }
 
@@ -360,18 +349,15 @@ fn Model.memorial_notices(edit self, rows: [Gift]) -> List<(Text, List<Text>)> {
 
 test "the memorial notices are those of a plain model" (settings: Settings, events: List<Event>) {
   shelter = settings.charity()
-  var ledger = Ledger(), model = Model { charity: shelter }
-  for export in story.exports(events) {
-    rows = before_the_appeal() + export.rows
-    outcome = ledger.advance(rows, shelter, Day { today: day(export.day), missing_are_void: true })
-    ledger = outcome.ledger
-    written = outcome.work.memorial_notices.map(notice => {
+  var model = Model { charity: shelter }
+  for step in play(story.runs(events, :unopened, before_the_appeal()), shelter) {
+    written = step.work.memorial_notices.map(notice => {
       var givers = copy notice.givers
       if notice.has_anonymous { givers.push("?") }
       (heading(notice.honoree, notice.family), givers.sorted())
     })
 
-    expect written.sorted() == model.memorial_notices(rows).sorted()
+    expect written.sorted() == model.memorial_notices(step.rows).sorted()
   }
 }
 
@@ -380,21 +366,18 @@ test "the mail alone tells each donor what they have given, and thanks them once
   events: List<Event>,
 ) {
   shelter = Charity { ..settings.charity(), appeal_start: none }
-  var ledger = Ledger()
+  var runs = story.runs(events, :unopened)
+  runs[runs.size - 1].day.may_wait = false
+
   var held = Map<Int, Receipt>()
   var thanked = List<Text>()
   var greeted = Set<Text>()
-  exports = story.exports(events)
-  for at, export in exports {
-    run = Day { today: day(export.day), may_wait: at < exports.size - 1, missing_are_void: true }
-    outcome = ledger.advance(export.rows, shelter, run)
-    ledger = outcome.ledger
-
-    for notice in outcome.work.cancellations { _ = held.swap_remove(notice.number) }
-    for receipt in outcome.work.receipts {
+  for step in play(runs, shelter) {
+    for notice in step.work.cancellations { _ = held.swap_remove(notice.number) }
+    for receipt in step.work.receipts {
       if receipt.replaces is some(number)
           and held.get(number) is some(was)
-          and reaches_holder(receipt, was, export.rows) {
+          and reaches_holder(receipt, was, step.rows) {
         _ = held.swap_remove(number)
       }
 
@@ -402,23 +385,23 @@ test "the mail alone tells each donor what they have given, and thanks them once
     }
 
     for donor in story.Donor.all {
-      given = export.rows.filter(row => row.donor == donor.name and row.status == :paid)
+      given = step.rows.filter(row => row.donor == donor.name and row.status == :paid)
       expect held.values().filter(each => each.donor == donor.name).sum(each => each.total().units)
         == given.sum(row => row.amount.units)
     }
 
-    for letter in outcome.work.letters {
-      was_thanked = export.rows.any(row => row.donor == letter.donor and thanked.has(row.id))
+    for letter in step.work.letters {
+      was_thanked = step.rows.any(row => row.donor == letter.donor and thanked.has(row.id))
       is_first = greeted.add(letter.donor) and not was_thanked
       expect is_first or letter.kind != :welcome
       for row in letter.gifts { thanked.push(row.id) }
     }
 
-    for row in export.rows {
+    for row in step.rows {
       times = thanked.count(id => id == row.id)
-      expect times <= 1 and (times == 1 or run.may_wait or not is_paid(row))
+      expect times <= 1 and (times == 1 or step.day.may_wait or not is_paid(row))
     }
 
-    expect ledger.advance(export.rows, shelter, run).ledger == ledger
+    expect step.after.advance(step.rows, shelter, step.day).ledger == step.after
   }
 }

@@ -1,8 +1,9 @@
 import ./batch { Document }
 import ./charity { Charity }
 import ./gifts { Addressee, Gift }
-import ./ledger { Day, Ledger, Work }
+import ./ledger { Day, Work }
 import ./model { wants_no_mail }
+import ./playback { Run, Step, play }
 import ./register
 import ./samples { bounced, day, gift, readdressed }
 import ./story { Donor, Event, Settings }
@@ -12,13 +13,9 @@ import ./story { Donor, Event, Settings }
 // one of January only a receipt.
 fn last_paths(exports: [List<Gift>]) -> List<Text> {
   shelter = Charity { name: "Shelter", appeal_start: day(32) }
-  var ledger = Ledger(), paths = List<Text>()
-  for rows in exports {
-    outcome = ledger.advance(rows, shelter, Day { today: day(40), years_to_open: [2026] })
-    ledger = outcome.ledger
-    paths = batch.prepare(outcome.work, shelter, day(40)).documents.map(page => page.path())
-  }
-
+  runs = exports.map(rows => Run { rows, day: Day { today: day(40), years_to_open: [2026] } })
+  last = play(runs, shelter)[runs.size - 1]
+  paths = batch.prepare(last.work, shelter, day(40)).documents.map(page => page.path())
   paths.filter(path => not path.contains("thanks-"))
 }
 
@@ -112,20 +109,15 @@ test "a statement that also replaces someone else's is kept, and its holder gets
 // Something happens, and the command is run with these donors marked.
 data Turn { event: Event, asking: List<Donor> }
 
-fn runs(turns: [Turn]) -> List<(List<Gift>, Day)> {
+fn marked_runs(turns: [Turn]) -> List<Run> {
   events = turns.filter(turn => turn.event is not :run_after(_))
-  exports = story.exports(events.flat_map(turn => [turn.event, Event.run_after(2)]))
-
-  var found = List<(List<Gift>, Day)>()
-  for at, export in exports {
+  var runs = story.runs(events.flat_map(turn => [turn.event, Event.run_after(2)]), :just(2026))
+  for at, edit run in runs {
     asking = (events.get(at)?.asking else []).map(donor => "{donor.name}")
-    rows = export.rows.map(row => Gift { ..row, wants_no_mail: asking.has(row.donor) })
-    found.push(
-      (rows, Day { today: day(export.day), missing_are_void: true, years_to_open: [2026] })
-    )
+    for edit row in run.rows { row.wants_no_mail = asking.has(row.donor) }
   }
 
-  found
+  runs
 }
 
 // Leaves out the notices to addresses that replacements miss, since those depend on what's mailed.
@@ -140,22 +132,18 @@ test "marks change only where pages go, and only those of the donors who asked" 
   turns: List<Turn>,
 ) {
   shelter = settings.charity()
-  var ledger = Ledger(), never_marked = Ledger(), kept = Set<Text>()
-  for (rows, run) in runs(turns) {
-    one = ledger.advance(rows, shelter, run)
-    other =
-      never_marked.advance(rows.map(row => Gift { ..row, wants_no_mail: false }), shelter, run)
-    ledger = one.ledger
-    never_marked = other.ledger
+  never_marked = play(marked_runs(turns.map(turn => Turn { ..turn, asking: [] })), shelter)
+  var kept = Set<Text>()
+  for at, one in play(marked_runs(turns), shelter) {
+    other = never_marked[at]
+    expect usual_pages(one.work, shelter, one.day).map(page => Document { ..page, is_kept: false })
+      == usual_pages(other.work, shelter, one.day)
+    expect register.receipts_csv(one.after.receipts) == register.receipts_csv(other.after.receipts)
+    expect register.statements_csv(one.after.statements)
+      == register.statements_csv(other.after.statements)
 
-    expect usual_pages(one.work, shelter, run).map(page => Document { ..page, is_kept: false })
-      == usual_pages(other.work, shelter, run)
-    expect register.receipts_csv(ledger.receipts) == register.receipts_csv(never_marked.receipts)
-    expect register.statements_csv(ledger.statements)
-      == register.statements_csv(never_marked.statements)
-
-    for page in batch.prepare(one.work, shelter, run.today).documents {
-      asked = donor_of(page, one) is some(donor) and wants_no_mail(donor, rows)
+    for page in batch.prepare(one.work, shelter, one.day.today).documents {
+      asked = donor_of(page, one) is some(donor) and wants_no_mail(donor, one.rows)
       [kind, number, ..] =
         page.file_name.trim_suffix(".txt").split('-').list() else panic("every page has a number")
       match kind {
@@ -171,15 +159,15 @@ test "marks change only where pages go, and only those of the donors who asked" 
 }
 
 // Returns none for a page that isn't to a donor.
-fn donor_of(page: Document, outcome: ledger.Outcome) -> Text? {
+fn donor_of(page: Document, step: Step) -> Text? {
   if page.file_name.ends_with("-call.txt") { return none }
   parts = page.file_name.trim_suffix(".txt").split('-').list()
   number = parts[1].trim_prefix("S").to_int() else panic("every page has a number")
   match parts[0] {
     "memorial" => none
-    "thanks" => outcome.work.letters.first_where(letter => letter.number == number)?.donor
-    _ if parts[1].starts_with("S") => outcome.ledger.statements[number - 1].donor
-    else => outcome.ledger.receipts[number - 1].donor
+    "thanks" => step.work.letters.first_where(letter => letter.number == number)?.donor
+    _ if parts[1].starts_with("S") => step.after.statements[number - 1].donor
+    else => step.after.receipts[number - 1].donor
   }
 }
 
@@ -188,13 +176,10 @@ test "whoever reads only what's mailed never trusts a cancelled paper, or is wri
   turns: List<Turn>,
 ) {
   shelter = settings.charity()
-  var ledger = Ledger(), trusted = Set<Text>()
-  for (rows, run) in runs(turns) {
-    outcome = ledger.advance(rows, shelter, run)
-    ledger = outcome.ledger
-
+  var trusted = Set<Text>()
+  for step in play(marked_runs(turns), shelter) {
     held = trusted.keys()
-    for page in batch.prepare(outcome.work, shelter, run.today).documents {
+    for page in batch.prepare(step.work, shelter, step.day.today).documents {
       if page.path().starts_with("keep/") { continue }
       (kind, some(rest)) = page.file_name.trim_suffix(".txt").cut('-') else continue
       number = rest.trim_suffix("-copy")
@@ -203,7 +188,7 @@ test "whoever reads only what's mailed never trusts a cancelled paper, or is wri
         each => replaced.split(' ').has(each) or (kind == "cancelled" and each == number)
       )
 
-      if donor_of(page, outcome) is some(donor) and wants_no_mail(donor, rows) {
+      if donor_of(page, step) is some(donor) and wants_no_mail(donor, step.rows) {
         expect not withdrawn.is_empty()
       }
 
@@ -214,9 +199,9 @@ test "whoever reads only what's mailed never trusts a cancelled paper, or is wri
     for each in trusted {
       at = (each.trim_prefix("S").to_int() else panic("every paper has a number")) - 1
       expect if each.starts_with("S") {
-        ledger.statements[at].is_valid()
+        step.after.statements[at].is_valid()
       } else {
-        ledger.receipts[at].is_valid()
+        step.after.receipts[at].is_valid()
       }
     }
   }

@@ -1,5 +1,6 @@
 // Sample values that the tests share.
 import time { Date }
+import ./charity { Charity }
 import ./gifts { Addressee, Gift, Memorial }
 import ./money { Money }
 
@@ -9,6 +10,8 @@ pub fn date(text: Str) -> Date { Date.parse(text) else panic("the test's date is
 pub fn day(number: Int) -> Date {
   date("2026-11-30").plus_days(number) else panic("the test's day is in range")
 }
+
+pub fn shelter() -> Charity { Charity { name: "Shelter", appeal_start: day(1) } }
 
 // A paid gift from a donor whose name and address follow from their id.
 pub fn gift(id: Str, donor: Str, on: Int, dollars: Int) -> Gift {

@@ -1,26 +1,15 @@
 // Follows generated appeals through the ledger, beside a slow and obvious account of statements.
+// A year is open from the first run on, so that most events have a statement to disturb.
 import time { Date, Year }
 import ./batch
 import ./cancellations { Cancellation }
 import ./gifts { Addressee, Gift }
-import ./ledger { Day, Ledger, Work }
+import ./ledger { Ledger, Work }
 import ./model { address_of, is_paid, is_passed_by, wants_no_mail }
+import ./playback { play }
 import ./receipts { Receipt }
-import ./samples { day }
 import ./statements { Line, Statement }
 import ./story { Donor, Event, Opening, Settings, before_the_appeal }
-
-// A year is open from the first run on, so that most events have a statement to disturb.
-fn runs(first: Opening, events: [Event]) -> List<(List<Gift>, Day)> {
-  var found = List<(List<Gift>, Day)>()
-  for export in story.exports(events) {
-    years_to_open = if found.is_empty() { [first.year] } else { export.opens }
-    run = Day { today: day(export.day), missing_are_void: true, years_to_open }
-    found.push((before_the_appeal() + export.rows, run))
-  }
-
-  found
-}
 
 fn gifts_of(donor: Str, year: Year, rows: [Gift]) -> List<Gift> {
   own = rows.filter(row => row.donor == donor and row.date.year == year and is_paid(row))
@@ -151,20 +140,17 @@ test "the statements and their cancellations are those of a plain model" (
   events: List<Event>,
 ) {
   shelter = settings.charity()
-  var ledger = Ledger(), plain = Model {}
-  for (rows, run) in runs(:this_year, events) {
-    outcome = ledger.advance(rows, shelter, run)
-    ledger = outcome.ledger
+  var plain = Model {}
+  for step in play(story.runs(events, :starting_with(2026), before_the_appeal()), shelter) {
+    for year in step.day.years_to_open { plain.years.push_unique(year) }
+    cancelled = plain.cancel(step.rows, step.after.receipts, step.day.today)
+    new = plain.issue(step.rows, step.after.receipts, cancelled, step.day.today)
+    expect step.after.statements == plain.all and step.work.statements == new
+    expect step.work.statement_cancellations
+      == cancelled.flat_map(held => notices_for(held, new, step.rows))
 
-    for year in run.years_to_open { plain.years.push_unique(year) }
-    cancelled = plain.cancel(rows, ledger.receipts, run.today)
-    new = plain.issue(rows, ledger.receipts, cancelled, run.today)
-    expect ledger.statements == plain.all and outcome.work.statements == new
-    expect outcome.work.statement_cancellations
-      == cancelled.flat_map(held => notices_for(held, new, rows))
-
-    again = ledger.advance(rows, shelter, run)
-    expect again.ledger == ledger and again.work.statement_cancellations.is_empty()
+    again = step.after.advance(step.rows, shelter, step.day)
+    expect again.ledger == step.after and again.work.statement_cancellations.is_empty()
   }
 }
 
@@ -172,23 +158,23 @@ test "a donor who follows their mail holds one statement for each year, of all t
   settings: Settings,
   events: List<Event>,
 ) {
-  var ledger = Ledger(), held = List<Statement>()
-  for (rows, run) in runs(:this_year, events) {
-    outcome = ledger.advance(rows, settings.charity(), run)
-    ledger = outcome.ledger
-
-    for sent in outcome.work.statement_cancellations {
+  var held = List<Statement>()
+  for step in play(
+    story.runs(events, :starting_with(2026), before_the_appeal()),
+    settings.charity(),
+  ) {
+    for sent in step.work.statement_cancellations {
       held.retain(each => each.number != sent.number)
     }
 
-    for new in outcome.work.statements {
+    for new in step.work.statements {
       held.retain(each => not (new.replaces.has(each.number) and may_be_seen_by(each, new)))
       held.push(new)
     }
 
-    for year in ledger.open_years {
+    for year in step.after.open_years {
       for donor in Donor.all {
-        given = gifts_of(donor.name, year, rows).sum(row => row.amount.units)
+        given = gifts_of(donor.name, year, step.rows).sum(row => row.amount.units)
         theirs = held.filter(each => each.donor == donor.name and each.year == year)
         expect theirs.map(each => each.total().units) == if given > 0 { [given] } else { [] }
       }
@@ -206,16 +192,13 @@ test "opening a year changes no other mail, and nothing else that's remembered" 
   events: List<Event>,
 ) {
   shelter = settings.charity()
-  var opened = Ledger(), never_opened = Ledger()
-  for (rows, run) in runs(first, events) {
-    one = opened.advance(rows, shelter, run)
-    other = never_opened.advance(rows, shelter, Day { ..run, years_to_open: [] })
-    opened = one.ledger
-    never_opened = other.ledger
-
-    expect Ledger { ..opened, open_years: Set(), statements: [] } == never_opened
+  opened = play(story.runs(events, :starting_with(first.year), before_the_appeal()), shelter)
+  never_opened = play(story.runs(events, :unopened, before_the_appeal()), shelter)
+  for at, one in opened {
+    other = never_opened[at]
+    expect Ledger { ..one.after, open_years: Set(), statements: [] } == other.after
     others = Work { ..one.work, statements: [], statement_cancellations: [] }
-    expect batch.prepare(others, shelter, run.today)
-      == batch.prepare(other.work, shelter, run.today)
+    expect batch.prepare(others, shelter, one.day.today)
+      == batch.prepare(other.work, shelter, one.day.today)
   }
 }

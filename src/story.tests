@@ -2,7 +2,9 @@
 import time { Year }
 import ./charity { Charity }
 import ./gifts { Addressee, Gift, Memorial, Status }
+import ./ledger { Day }
 import ./money { Money }
+import ./playback { Run }
 import ./samples { date, day, gift, in_memory }
 
 pub type Donor = ann | bob | cat
@@ -144,6 +146,33 @@ pub fn exports(events: [Event]) -> List<Export> {
         if not vanished.add(id) { _ = vanished.swap_remove(id) }
       }
     }
+  }
+
+  found
+}
+
+// The years that a story's runs open.
+pub type Years =
+  | unopened
+  | as_told              // Those that its events open.
+  | starting_with(Year)  // Those, and this one on the first run.
+  | just(Year)           // This one, on every run.
+
+// A run for each of the story's exports, which all begin with the rows of `history`.
+pub fn runs(events: [Event], years: Years, history: [Gift] = []) -> List<Run> {
+  var found = List<Run>()
+  for at, export in exports(events) {
+    years_to_open: List<Year> = match years {
+      :unopened => []
+      :starting_with(year) if at == 0 => [year]
+      :as_told | :starting_with(_) => export.opens
+      :just(year) => [year]
+    }
+
+    found.push(Run {
+      rows: history + export.rows,
+      day: Day { today: day(export.day), missing_are_void: true, years_to_open },
+    })
   }
 
   found
