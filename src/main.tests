@@ -318,13 +318,17 @@ test "the register lists valid and cancelled receipts, and can't run a formula" 
   })
 }
 
-// Corrects the export, and returns what that day's run prints.
-fn run_at_desk(day: Int, corrections: [(Str, Str)]) -> Text {
-  var rows = text_of("november.csv")
+// Corrects gifts.csv, and runs on it in the office called desk. Options may follow the date.
+fn try_at_desk(today: Str, corrections: [(Str, Str)]) -> CommandResult {
+  var rows = text_of("gifts.csv")
   for (was, now) in corrections { rows = rows.replace(was, now) }
-  write_file("november.csv", rows)
+  write_file("gifts.csv", rows)
+  run_command("--office desk run gifts.csv --today {today}")
+}
 
-  result = run_command("--office desk run november.csv --today 2026-11-{day}")
+// The same, for a run that has to succeed. Returns what it prints.
+fn run_at_desk(today: Str, corrections: [(Str, Str)]) -> Text {
+  result = try_at_desk(today, corrections)
   expect result.exit_code == 0
   result.stdout
 }
@@ -340,7 +344,7 @@ test "a week of corrections is kept in the office that --office names" with scen
       }
 
     write_file(
-      "november.csv",
+      "gifts.csv",
       """
         gift_id,date,amount,status,donor_id,name,address
         g0,2019-05-01,20,paid,d1,Ann Lee,9 Old Rd
@@ -353,7 +357,7 @@ test "a week of corrections is kept in the office that --office names" with scen
         """,
     )
 
-    expect run_at_desk(10, []) == """
+    expect run_at_desk("2026-11-10", []) == """
       receipt-000001.txt: Ann Lee, $500.00
       receipt-000002.txt: Bob Roe, $300.00
       receipt-000003.txt: Di Fox, $10.00
@@ -366,14 +370,14 @@ test "a week of corrections is kept in the office that --office names" with scen
       Wrote 8 documents to outbox/0001
 
       """
-    expect run_at_desk(11, [("75,pending", "75,paid")]) == """
+    expect run_at_desk("2026-11-11", [("75,pending", "75,paid")]) == """
       receipt-000005.txt: Cy Poe, $75.00
       thanks-000005-welcome.txt: Cy Poe, $75.00
       Counted only as history: 1 gift from before the appeal
       Wrote 2 documents to outbox/0002
 
       """
-    expect run_at_desk(12, [("500,paid", "500,void"), ("40,paid", "40,bounced")]) == """
+    expect run_at_desk("2026-11-12", [("500,paid", "500,void"), ("40,paid", "40,bounced")]) == """
       cancelled-000001.txt: Ann Lee
       cancelled-000001-copy.txt: Ann Lee
       cancelled-000004.txt: Ed Kim (no address)
@@ -381,7 +385,7 @@ test "a week of corrections is kept in the office that --office names" with scen
       Wrote 3 documents to outbox/0003
 
       """
-    expect run_at_desk(13, [("d2,Bob Roe", "d6,Flo Roe")]) == """
+    expect run_at_desk("2026-11-13", [("d2,Bob Roe", "d6,Flo Roe")]) == """
       receipt-000006.txt: Flo Roe, $300.00, replaces 000002
       cancelled-000002.txt: Bob Roe
       Check the thanks for g2: was Bob Roe, $300.00; now Flo Roe, $300.00
@@ -389,7 +393,7 @@ test "a week of corrections is kept in the office that --office names" with scen
       Wrote 2 documents to outbox/0004
 
       """
-    expect run_at_desk(14, [
+    expect run_at_desk("2026-11-14", [
       ("d3,Cy Poe,3 Ash St", "d7,CY POE,3 ASH ST"),
       (",10,paid", ",10000,paid"),
     ]) == """
@@ -400,7 +404,7 @@ test "a week of corrections is kept in the office that --office names" with scen
       Wrote 2 documents to outbox/0005
 
       """
-    expect run_at_desk(15, []) == """
+    expect run_at_desk("2026-11-15", []) == """
       Counted only as history: 1 gift from before the appeal
       Nothing to send
 
@@ -574,14 +578,6 @@ test "statements that fail their audit are reported, and nothing is written" wit
   })
 }
 
-// Corrects the export, and runs on it with these options.
-fn run_at_year_end(options: Str, corrections: [(Str, Str)]) -> CommandResult {
-  var rows = text_of("gifts.csv")
-  for (was, now) in corrections { rows = rows.replace(was, now) }
-  write_file("gifts.csv", rows)
-  run_command("--office desk run gifts.csv --today {options}")
-}
-
 test "statements stay true through a January of corrections" with scenarios {
   in_new_office(() => {
     _ = run_command(`--office desk init "Harbor Shelter" --appeal-start 2026-11-01`)
@@ -601,9 +597,9 @@ test "statements stay true through a January of corrections" with scenarios {
         """,
     )
 
-    expect run_at_year_end("2026-12-31 --statements 2026", [])
+    expect try_at_desk("2026-12-31 --statements 2026", [])
       == refused(2, "--statements needs a year that's over, and on 2026-12-31, 2026 isn't one")
-    expect run_at_year_end("2027-01-10 --statements 2026", []).stdout == """
+    expect run_at_desk("2027-01-10 --statements 2026", []) == """
       receipt-000001.txt: Bob Roe, $300.00
       receipt-000002.txt: Ann Lee, $500.00
       receipt-000003.txt: CY POE, $75.50
@@ -622,7 +618,7 @@ test "statements stay true through a January of corrections" with scenarios {
 
     with_roberts = "Ed Kim,\ng9,2027-01-03,25,paid,d2,Robert Roe,8 New Rd\n"
     clear_and_give: List<(Str, Str)> = [("600,pending", "600,paid"), ("Ed Kim,\n", with_roberts)]
-    expect run_at_year_end("2027-01-11", clear_and_give).stdout == """
+    expect run_at_desk("2027-01-11", clear_and_give) == """
       receipt-000004.txt: Ann Lee, $600.00
       receipt-000005.txt: Robert Roe, $25.00
       thanks-000004-thank-you.txt: Ann Lee, $600.00
@@ -634,7 +630,7 @@ test "statements stay true through a January of corrections" with scenarios {
       """
 
     bounce_and_merge = [("300,paid", "300,bounced"), ("d3,Cy Poe", "d4,Cy Poe")]
-    expect run_at_year_end("2027-01-12", bounce_and_merge).stdout == """
+    expect run_at_desk("2027-01-12", bounce_and_merge) == """
       cancelled-000001.txt: Bob Roe
       cancelled-000001-copy.txt: Bob Roe
       statement-S000007.txt: CY POE, 2026, $95.50, replaces S000003 S000004
@@ -645,7 +641,7 @@ test "statements stay true through a January of corrections" with scenarios {
 
       """
 
-    expect run_at_year_end("2027-01-13", [("g8,2026-04-01,15,paid,d5,Ed Kim,\n", "")])
+    expect try_at_desk("2027-01-13", [("g8,2026-04-01,15,paid,d5,Ed Kim,\n", "")])
       == CommandResult {
         exit_code: 1,
         stderr: """
@@ -655,7 +651,7 @@ test "statements stay true through a January of corrections" with scenarios {
           """,
       }
 
-    expect run_at_year_end("2027-01-13 --missing-are-void --statements 2025", []).stdout == """
+    expect run_at_desk("2027-01-13 --missing-are-void --statements 2025", []) == """
       statement-S000008.txt: Ann Lee, 2025, $30.00
       cancelled-S000005.txt: Ed Kim (no address)
       Counted only as history: 3 gifts from before the appeal
@@ -741,7 +737,7 @@ test "pages are kept or mailed as marks come and go through an appeal" with scen
         """,
     )
 
-    expect run_at_year_end("2026-12-02", []).stdout == """
+    expect run_at_desk("2026-12-02", []) == """
       receipt-000001.txt: Ann Lee, $50.00
       keep/receipt-000002.txt: Bob Roe, $300.00
       keep/receipt-000003.txt: Cat Ito, $2,500.00
@@ -755,7 +751,7 @@ test "pages are kept or mailed as marks come and go through an appeal" with scen
       Wrote 5 documents to outbox/0001
 
       """
-    expect run_at_year_end("2026-12-08", [("Dee Lee,1 Elm St,", "Dee Lee,1 Elm St,maybe")])
+    expect try_at_desk("2026-12-08", [("Dee Lee,1 Elm St,", "Dee Lee,1 Elm St,maybe")])
       == refused(1, "line 5: no_mail must be yes or no")
 
     letters = """
@@ -766,14 +762,14 @@ test "pages are kept or mailed as marks come and go through an appeal" with scen
       Counted only as history: 1 gift from before the appeal
 
       """
-    expect run_at_year_end("2026-12-08 --dry-run", [("maybe", "yes")]).stdout
+    expect run_at_desk("2026-12-08 --dry-run", [("maybe", "yes")])
       == "{letters}Would write 4 documents\n"
-    expect run_at_year_end("2026-12-08", []).stdout == "{letters}Wrote 4 documents to outbox/0002\n"
+    expect run_at_desk("2026-12-08", []) == "{letters}Wrote 4 documents to outbox/0002\n"
 
-    expect run_at_year_end("2026-12-15", [
+    expect run_at_desk("2026-12-15", [
       ("Ann Lee,1 Elm St,no", "Ann Lee,1 Elm St,yes"),
       ("2 Oak St,yes,,,,\n", "2 Oak St,,,,,\ng5,2026-12-10,40,paid,d2,Bob Roe,2 Oak St,,,,,\n"),
-    ]).stdout == """
+    ]) == """
       receipt-000005.txt: Bob Roe, $40.00
       thanks-000005-thank-you.txt: Bob Roe, $40.00
       Counted only as history: 1 gift from before the appeal
@@ -783,14 +779,14 @@ test "pages are kept or mailed as marks come and go through an appeal" with scen
 
     dee_gives_again = "g6,2026-12-16,15,paid,d4,Dee Lee,1 Elm St,no,,,,\n"
     write_file("gifts.csv", text_of("gifts.csv") + dee_gives_again)
-    expect run_at_year_end("2026-12-21", []).stdout == """
+    expect run_at_desk("2026-12-21", []) == """
       keep/receipt-000006.txt: Dee Lee, $15.00
       keep/thanks-000006-thank-you.txt: Dee Lee, $15.00
       Counted only as history: 1 gift from before the appeal
       Wrote 2 documents to outbox/0004
 
       """
-    expect run_at_year_end("2027-01-06 --statements 2026", []).stdout == """
+    expect run_at_desk("2027-01-06 --statements 2026", []) == """
       keep/statement-S000001.txt: Ann Lee, 2026, $50.00
       statement-S000002.txt: Bob Roe, 2026, $340.00
       keep/statement-S000003.txt: Cat Ito, 2026, $2,500.00
@@ -882,7 +878,7 @@ test "an appeal goes right through partial merges, cancellations and mistyped da
         """,
     )
 
-    expect run_at_year_end("2026-12-02", []).stdout == """
+    expect run_at_desk("2026-12-02", []) == """
       receipt-000001.txt: Ann Lee, $50.00
       receipt-000002.txt: Bob Roe, $125.00
       receipt-000003.txt: Cat Ito, $60.00
@@ -895,12 +891,12 @@ test "an appeal goes right through partial merges, cancellations and mistyped da
       Wrote 4 documents to outbox/0001
 
       """
-    expect run_at_year_end("2026-12-05", [
+    expect run_at_desk("2026-12-05", [
       ("50,paid,d1", "50,paid,d2"),
       ("100,paid", "100,void"),
       ("60,paid,d4", "60,paid,d5"),
       ("d6,Eve Fox", "d7,Eve M. Fox"),
-    ]).stdout == """
+    ]) == """
       receipt-000005.txt: Ann Lee, $50.00, replaces 000001
       receipt-000006.txt: Bob Roe, $25.00, replaces 000002
       receipt-000007.txt: Cat Ito, $60.00, replaces 000003
@@ -916,16 +912,16 @@ test "an appeal goes right through partial merges, cancellations and mistyped da
 
       """
 
-    too_early = run_at_year_end("2026-12-04", [("60,paid", "65,paid")])
+    too_early = try_at_desk("2026-12-04", [("60,paid", "65,paid")])
     expect too_early.exit_code == 2 and too_early.stdout == ""
     expect too_early.stderr.contains("2026-12-05")
 
     for_joe = "a3,2026-12-10,30,paid,d2,Ann Lee,1 Elm St,,,Joe,Sue Poe,4 Bay Rd\n"
     write_file("gifts.csv", text_of("gifts.csv") + for_joe)
-    expect run_at_year_end("2026-12-15", [
+    expect run_at_desk("2026-12-15", [
       ("65,paid", "60,paid"),
       ("a1,2026-12-01,20,bounced,d1,Ann Lee,1 Elm St,,yes,,,\n", ""),
-    ]).stdout == """
+    ]) == """
       receipt-000009.txt: Ann Lee, $30.00
       thanks-000005-thank-you.txt: Ann Lee, $30.00
       memorial-001.txt: Sue Poe, in memory of Joe
@@ -935,9 +931,9 @@ test "an appeal goes right through partial merges, cancellations and mistyped da
       """
     expect text_of("desk/outbox/0003/memorial-001.txt").contains(from_nobody_named)
 
-    expect run_at_year_end("2027-01-06 --statements 26", [])
+    expect try_at_desk("2027-01-06 --statements 26", [])
       == refused(2, "--statements needs four digits, as in 2026, and not 26")
-    expect run_at_year_end("2072-01-06 --statements 2026", []).stdout == """
+    expect run_at_desk("2072-01-06 --statements 2026", []) == """
       statement-S000001.txt: Ann Lee, 2026, $80.00
       statement-S000002.txt: Bob Roe, 2026, $25.00
       statement-S000003.txt: Cat Ito, 2026, $40.00
@@ -950,11 +946,11 @@ test "an appeal goes right through partial merges, cancellations and mistyped da
 
     for_kim = "a4,2027-01-02,15,paid,d1,Ann Lee,1 Elm St,,,Kim,Tom Day,6 Bay Rd\n"
     write_file("gifts.csv", text_of("gifts.csv") + for_kim)
-    expect run_at_year_end("2027-01-07 --allow-earlier-date", [
+    expect run_at_desk("2027-01-07 --allow-earlier-date", [
       ("60,paid,d5,Cat Ito,3 Ash St", "60,paid,d5,Cat Ito,8 New Rd"),
       ("40,paid,d4", "40,paid,d5"),
       ("d7,Eve M. Fox", "d8,Evelyn Fox"),
-    ]).stdout == """
+    ]) == """
       keep/receipt-000010.txt: Evelyn Fox, $70.00, replaces 000008
       receipt-000011.txt: Ann Lee, $15.00
       keep/cancelled-000008.txt: Eve M. Fox
