@@ -1,25 +1,22 @@
 // These tests run the real main on a simulated machine.
 import csv
 import json
-import server/scenarios {
-  CommandResult, check_all_or_nothing, check_concurrent, main_host, read_file, remove_file,
-  run_command, write_file,
-}
+import server/scenarios { CommandResult, main_host, read_file, run_command, write_file }
 import ./gifts { Gift }
 import ./ledger { Ledger }
 import ./samples
 import ./story { Event, Settings }
 
-const header = "gift_id,date,amount,status,donor_id,name\n"
-const first_rows = "g1,2026-12-01,10,paid,d1,Ann\ng2,2026-12-01,20,paid,d2,Bob\n"
-const second_rows = "g1,2026-12-01,15,paid,d1,Ann\ng2,2026-12-01,20,bounced,d2,Bob\n"
-const run_first = "run first.csv --today 2026-12-01"
-const run_second = "run second.csv --today 2026-12-02 --no-wait"
-const open_first = "run first.csv --today 2027-01-10 --statements 2026"
-const run_second_in_january = "run second.csv --today 2027-01-11"
+pub const header = "gift_id,date,amount,status,donor_id,name\n"
+pub const first_rows = "g1,2026-12-01,10,paid,d1,Ann\ng2,2026-12-01,20,paid,d2,Bob\n"
+pub const second_rows = "g1,2026-12-01,15,paid,d1,Ann\ng2,2026-12-01,20,bounced,d2,Bob\n"
+pub const run_first = "run first.csv --today 2026-12-01"
+pub const run_second = "run second.csv --today 2026-12-02 --no-wait"
+pub const open_first = "run first.csv --today 2027-01-10 --statements 2026"
+pub const run_second_in_january = "run second.csv --today 2027-01-11"
 
 // Runs a test's commands in an office that has just been set up.
-fn in_new_office(scene: fn()) {
+pub fn in_new_office(scene: fn()) {
   scenarios.run(main, autostart: false, () => {
     write_file("first.csv", header + first_rows)
     write_file("second.csv", header + second_rows)
@@ -28,9 +25,9 @@ fn in_new_office(scene: fn()) {
   })
 }
 
-fn text_of(path: Str) -> Text { read_file(path) else panic("there's no {path}") }
+pub fn text_of(path: Str) -> Text { read_file(path) else panic("there's no {path}") }
 
-fn refused(exit_code: Int, message: Str) -> CommandResult {
+pub fn refused(exit_code: Int, message: Str) -> CommandResult {
   CommandResult { exit_code, stderr: "thanks: {message}\n" }
 }
 
@@ -146,103 +143,6 @@ test "a bad or incomplete export changes nothing" with scenarios {
     expect result.exit_code == 1 and result.stderr.contains("gift g2 has a receipt, but isn't in")
     expect text_of("office/ledger.json") == before
     expect run_command("{run_second} --missing-are-void").stdout.starts_with("cancelled-000002.txt")
-  })
-}
-
-test "a lost, damaged or outdated ledger never restarts the numbering" with scenarios {
-  in_new_office(() => {
-    empty = text_of("office/ledger.json")
-    _ = run_command(run_first)
-    expect run_command("init Shelter") == refused(2, "that office is already set up")
-
-    write_file("office/ledger.json", empty)
-    expect run_command(run_first)
-      == refused(2, "ledger.json is older than outbox/0001, so restore a later one")
-    write_file("office/ledger.json", "\{")
-    expect run_command(run_first).stderr.starts_with("thanks: ledger.json is damaged")
-    remove_file("office/ledger.json")
-    expect run_command(run_first).stderr.starts_with("thanks: the office has no ledger.json")
-    expect run_command("init Shelter").exit_code == 2
-  })
-}
-
-fn clear_outbox() {
-  main_host().edit_disk(disk => {
-    disk.files.retain((path, _) => not path.contains("office/outbox"))
-    disk.folders.retain((path, _) => not path.contains("office/outbox"))
-  })
-}
-
-test "an outdated ledger is refused even when the later mail has been cleared away" with scenarios {
-  in_new_office(() => {
-    _ = run_command(run_first)
-    backup = text_of("office/ledger.json")
-    _ = run_command(run_second)
-    clear_outbox()
-
-    write_file("office/ledger.json", backup)
-    expect run_command(run_second)
-      == refused(2, "ledger.json is older than outbox/0002, so restore a later one")
-  })
-}
-
-test "an office without its note of the last batch still checks the outbox" with scenarios {
-  in_new_office(() => {
-    empty = text_of("office/ledger.json")
-    _ = run_command(run_first)
-    write_file("office/last-batch.txt", each("", "one", "-1"))
-    expect run_command(run_first).stderr.starts_with("thanks: last-batch.txt is damaged")
-
-    remove_file("office/last-batch.txt")
-    expect run_command(run_first).exit_code == 0
-    write_file("office/ledger.json", empty)
-    expect run_command(run_first)
-      == refused(2, "ledger.json is older than outbox/0001, so restore a later one")
-  })
-}
-
-test "mail that's filed by year in the outbox isn't taken for a later run's" with scenarios {
-  in_new_office(() => {
-    _ = run_command(run_first)
-    write_file("office/outbox/2026/0001/summary.txt", "posted")
-    expect run_command(run_second).exit_code == 0
-  })
-}
-
-type Chore = take_gift | post_mail | file_away(under: u8) | restore(runs_ago: story.Pick)
-
-type Chores = List<Chore> where it.size <= 8
-
-test "whatever is posted or restored, no receipt number is used twice" (chores: Chores)
-    with scenarios {
-  in_new_office(() => {
-    var rows = copy header, issued = 0, is_current = true
-    var backups: List<Text> = [text_of("office/ledger.json")]
-    for chore in chores + [Chore.take_gift] {
-      match chore {
-        :post_mail => clear_outbox()
-        :file_away(number) => {
-          write_file("office/outbox/{number}/0001/summary.txt", "posted")
-          write_file("office/outbox/2026{number}", "a note")
-        }
-        :restore(runs_ago) => {
-          write_file("office/ledger.json", backups[max(issued - runs_ago, 0)])
-          is_current = runs_ago == 0 or issued == 0
-        }
-        :take_gift => {
-          row = "g{issued},2026-12-01,10,paid,d1,Ann\n"
-          write_file("first.csv", rows + row)
-          result = run_command(run_first)
-          expect result.exit_code == if is_current { 0 } else { 2 }
-          if not is_current { continue }
-
-          rows += row
-          issued += 1
-          backups.push(text_of("office/ledger.json"))
-          expect result.stdout.starts_with("receipt-{issued.zero_pad(6)}.txt")
-        }
-      }
-    }
   })
 }
 
@@ -565,19 +465,6 @@ test "a refusal names every gift that's lost from a receipt or a statement" with
   })
 }
 
-test "statements that fail their audit are reported, and nothing is written" with scenarios {
-  in_new_office(() => {
-    _ = run_command(open_first)
-    edited = text_of("office/ledger.json").replace(`"number":2,"year"`, `"number":1,"year"`)
-    write_file("office/ledger.json", edited)
-    expect run_command(run_second_in_january) == refused(
-      2,
-      "the statements failed their audit, so nothing was written. Was ledger.json edited?",
-    )
-    expect text_of("office/ledger.json") == edited
-  })
-}
-
 test "statements stay true through a January of corrections" with scenarios {
   in_new_office(() => {
     _ = run_command(`--office desk init "Harbor Shelter" --appeal-start 2026-11-01`)
@@ -687,7 +574,7 @@ test "the register of statements can't run a formula" with scenarios {
   })
 }
 
-const no_mail_header = "gift_id,date,amount,status,donor_id,name,no_mail\n"
+pub const no_mail_header = "gift_id,date,amount,status,donor_id,name,no_mail\n"
 
 fn has_keep_folder(batch_name: Str) -> Bool {
   var found = false
@@ -1121,103 +1008,4 @@ test "files carry a story from run to run just as memory does" (
       }
     }
   })
-}
-
-test "a ledger that fails the audit is reported, and nothing is written" with scenarios {
-  in_new_office(() => {
-    _ = run_command(run_first)
-    edited = text_of("office/ledger.json").replace(`"number":2`, `"number":1`)
-    write_file("office/ledger.json", edited)
-    expect run_command(run_second) == refused(
-      2,
-      "the receipts failed their audit, so nothing was written. Was ledger.json edited?",
-    )
-    expect text_of("office/ledger.json") == edited
-  })
-}
-
-test "mail that a crash left behind is published only if the ledger counts it" with scenarios {
-  in_new_office(() => {
-    _ = run_command(run_first)
-    expect run_command("--office crashed init Shelter").exit_code == 0
-    write_file("crashed/.staging/0001/summary.txt", "left behind")
-    was_saved = each(true, false)
-    if was_saved {
-      write_file("crashed/ledger.json", text_of("office/ledger.json"))
-    }
-
-    _ = run_command("--office crashed {run_second} --dry-run")
-    expect text_of("crashed/.staging/0001/summary.txt") == "left behind"
-
-    // The export has changed since the crash.
-    result = run_command("--office crashed {run_second}")
-    expect result.exit_code == 0
-    expect result.stdout.starts_with("Finished an interrupted run: see outbox/0001") == was_saved
-    expect result.stdout.ends_with(if was_saved { "outbox/0002\n" } else { "outbox/0001\n" })
-    expect (text_of("crashed/outbox/0001/summary.txt") == "left behind") == was_saved
-  })
-}
-
-test "whatever fails in the first run, running again writes the same mail, once" with scenarios {
-  in_new_office(() => check_all_or_nothing(run_first, reads: ["receipts"]))
-}
-
-test "whatever fails on a day with no mail, running again leaves the same ledger" with scenarios {
-  in_new_office(() => {
-    _ = run_command(run_first)
-    write_file("first.csv", header + first_rows + "g3,2026-12-01,5,pending,d3,Cat\n")
-    check_all_or_nothing(run_first, reads: ["receipts"])
-  })
-}
-
-test "whatever fails, running again writes the same mail, once" with scenarios {
-  in_new_office(() => {
-    _ = run_command(run_first)
-    check_all_or_nothing(run_second, reads: ["receipts"])
-  })
-}
-
-test "whatever fails as a year is opened, running again writes each statement once" with scenarios {
-  set_time_limit(120s)
-  in_new_office(() => {
-    _ = run_command("{run_first} --no-wait")
-    check_all_or_nothing(open_first, reads: ["statements"])
-  })
-}
-
-test "whatever fails as statements are corrected, running again tells each holder once"
-    with scenarios {
-  set_time_limit(120s)
-  in_new_office(() => {
-    _ = run_command(open_first)
-    check_all_or_nothing(run_second_in_january, reads: ["receipts", "statements"])
-  })
-}
-
-test "whatever fails, running again keeps and mails the same pages, once" with scenarios {
-  set_time_limit(120s)
-  in_new_office(() => {
-    _ = run_command(run_first)
-    write_file("second.csv", no_mail_header + second_rows.replace("\n", ",yes\n"))
-    check_all_or_nothing(run_second, reads: ["receipts"])
-  })
-}
-
-table Concurrent | arguments: Str {
-  first          | run_first
-  second         | run_second
-  list           | "receipts"
-}
-
-test "two commands at once act as if one ran after the other" with scenarios {
-  set_time_limit(120s)
-  first = each(Concurrent.all)
-  second = each(Concurrent.all)
-  in_new_office(() => check_concurrent(first.arguments, second.arguments))
-}
-
-test "a year is opened once, whatever else runs at the same time" with scenarios {
-  set_time_limit(120s)
-  other = each(open_first, run_second_in_january, "statements")
-  in_new_office(() => check_concurrent(open_first, other))
 }
