@@ -1,7 +1,7 @@
 // These tests run the real main on a simulated machine.
 import csv
 import json
-import server/scenarios { CommandResult, main_host, read_file, run_command, write_file }
+import server/scenarios { CommandResult, read_file, run_command, write_file }
 import ./gifts { Gift }
 import ./ledger { Ledger }
 import ./samples
@@ -195,13 +195,6 @@ test "the settings decide what's combined, who has lapsed and who is called" wit
   })
 }
 
-test "without --today, a run is dated by the clock" with scenarios {
-  in_new_office(() => {
-    expect run_command("run first.csv").exit_code == 0
-    expect text_of("office/outbox/0001/receipt-000001.txt").contains("Issued March 1, 2027")
-  })
-}
-
 test "the register lists valid and cancelled receipts, and can't run a formula" with scenarios {
   in_new_office(() => {
     _ = run_command(run_first)
@@ -338,115 +331,6 @@ test "a dry run says what a real one would write, and writes nothing" with scena
   })
 }
 
-test "a year that isn't over is refused, before anything is touched" with scenarios {
-  in_new_office(() => {
-    before = text_of("office/ledger.json")
-    write_file("office/.staging/0001/summary.txt", "left behind")
-    year = each(2027, 2028, 20266)
-    expect run_command("{open_first} --statements={year}")
-      == refused(2, "--statements needs a year that's over, and on 2027-01-10, {year} isn't one")
-    expect text_of("office/ledger.json") == before
-    expect text_of("office/.staging/0001/summary.txt") == "left behind"
-  })
-}
-
-test "a year under 1000 is refused, before anything is touched" with scenarios {
-  in_new_office(() => {
-    before = text_of("office/ledger.json")
-    write_file("office/.staging/0001/summary.txt", "left behind")
-    year = each(26, 999, 0, -1)
-    expect run_command("{open_first} --statements={year}")
-      == refused(2, "--statements needs four digits, as in 2026, and not {year}")
-    expect text_of("office/ledger.json") == before
-    expect text_of("office/.staging/0001/summary.txt") == "left behind"
-    expect run_command("{open_first} --statements 1000").exit_code == 0
-  })
-}
-
-test "a run that's dated before the latest receipt is refused, before anything is touched"
-    with scenarios {
-  in_new_office(() => {
-    _ = run_command("run first.csv --today 2026-12-05")
-    before = text_of("office/ledger.json")
-    write_file("office/.staging/0002/summary.txt", "left behind")
-
-    // On the second date the gifts are in the future too, but it's the date that's at fault.
-    today = each("2026-12-04", "2025-12-05")
-    expect run_command("run second.csv --today {today}{each("", " --dry-run")}") == refused(
-      2,
-      "this run is dated {today}, but a receipt or statement was issued or cancelled on 2026-12-05. Check the date, or pass --allow-earlier-date",
-    )
-    expect text_of("office/ledger.json") == before
-    expect text_of("office/.staging/0002/summary.txt") == "left behind"
-    expect run_command("run second.csv --today 2026-12-05").exit_code == 0
-  })
-}
-
-test "a cancellation or a statement sets the latest day too, but a letter doesn't" with scenarios {
-  in_new_office(() => {
-    write_file("office/settings.json", `{"name": "Shelter", "appeal_start": "2026-12-01"}`)
-    rows = header + "g0,2025-03-01,5,paid,d1,Ann\ng1,2026-12-01,10,paid,d1,Ann\n"
-    write_file("first.csv", rows)
-    _ = run_command("{run_first} --statements 2025")
-
-    (changed, page, exit_code) = each(
-      (rows.replace("10,paid", "10,void"), "cancelled-000001", 2),
-      (rows.replace("5,paid", "5,void"), "cancelled-S000001", 2),
-      (rows + "g2,2025-03-01,5,paid,d2,Bob\n", "statement-S000002", 2),
-      (rows, "thanks-000001", 0),
-    )
-
-    write_file("second.csv", changed)
-    expect run_command("run second.csv --today 2026-12-09").stdout.contains(page)
-    expect run_command("run second.csv --today 2026-12-08").exit_code == exit_code
-  })
-}
-
-test "--allow-earlier-date lets just its own run through" with scenarios {
-  in_new_office(() => {
-    _ = run_command("run first.csv --today 2062-12-01")
-    expect run_command("{run_second} --allow-earlier-date").exit_code == 0
-    expect text_of("office/outbox/0002/receipt-000003.txt").contains("Issued December 2, 2026")
-
-    again = run_command(run_second)
-    expect again.exit_code == 2 and again.stderr.contains("2062-12-01")
-  })
-}
-
-test "a dry or refused run opens no year" with scenarios {
-  in_new_office(() => {
-    _ = run_command("{run_first} --no-wait")
-    expect run_command("{open_first} --dry-run").stdout == """
-      statement-S000001.txt: Ann, 2026, $10.00 (no address)
-      statement-S000002.txt: Bob, 2026, $20.00 (no address)
-      Would write 2 documents
-
-      """
-    write_file("second.csv", header)
-    expect run_command("{run_second_in_january} --statements 2026").exit_code == 1
-    expect run_command("run first.csv --today 2027-01-11").stdout == "Nothing to send\n"
-  })
-}
-
-test "years that are opened on a day with no mail stay open" with scenarios {
-  in_new_office(() => {
-    write_file("office/settings.json", `{"name": "Shelter", "appeal_start": "2026-12-02"}`)
-    write_file("first.csv", header)
-    expect run_command("{open_first} --statements 2025").stdout == "Nothing to send\n"
-    write_file(
-      "second.csv",
-      header + "g1,2026-12-01,10,paid,d1,Ann\ng2,2025-12-31,20,paid,d2,Bob\n",
-    )
-    expect run_command(run_second_in_january).stdout == """
-      statement-S000001.txt: Bob, 2025, $20.00 (no address)
-      statement-S000002.txt: Ann, 2026, $10.00 (no address)
-      Counted only as history: 2 gifts from before the appeal
-      Wrote 2 documents to outbox/0001
-
-      """
-  })
-}
-
 test "a refusal names every gift that's lost from a receipt or a statement" with scenarios {
   in_new_office(() => {
     write_file("office/settings.json", `{"name": "Shelter", "appeal_start": "2026-12-01"}`)
@@ -566,47 +450,7 @@ test "statements stay true through a January of corrections" with scenarios {
   })
 }
 
-test "the register of statements can't run a formula" with scenarios {
-  in_new_office(() => {
-    write_file("first.csv", header + "g1,2026-12-01,1,paid,d1,=1+1\n")
-    _ = run_command(open_first)
-    expect run_command("statements").stdout.contains(`,"'=1+1",`)
-  })
-}
-
 pub const no_mail_header = "gift_id,date,amount,status,donor_id,name,no_mail\n"
-
-fn has_keep_folder(batch_name: Str) -> Bool {
-  var found = false
-  main_host().edit_disk(disk => {
-    found = disk.folders.any((path, _) => path.ends_with("outbox/{batch_name}/keep"))
-  })
-
-  found
-}
-
-test "a letter that was waiting when its donor asked is kept, in a batch of its own"
-    with scenarios {
-  in_new_office(() => {
-    run = "run gifts.csv --today 2026-12-09"
-    write_file("gifts.csv", no_mail_header + "g1,2026-12-08,10,paid,d1,Ann,\n")
-    _ = run_command(run)
-    expect not has_keep_folder("0001")
-
-    write_file("gifts.csv", no_mail_header + "g1,2026-12-08,10,paid,d1,Ann,yes\n")
-    expect run_command("{run} --no-wait").stdout == """
-      keep/thanks-000001-welcome.txt: Ann, $10.00
-      Wrote 1 document to outbox/0002
-
-      """
-    expect has_keep_folder("0002")
-    expect text_of("office/outbox/0002/keep/thanks-000001-welcome.txt").contains("Dear Ann,")
-    expect read_file("office/outbox/0002/thanks-000001-welcome.txt") is none
-
-    write_file("gifts.csv", no_mail_header + "g1,2026-12-08,10,paid,d1,Ann,no\n")
-    expect run_command("{run} --no-wait").stdout == "Nothing to send\n"
-  })
-}
 
 test "pages are kept or mailed as marks come and go through an appeal" with scenarios {
   in_new_office(() => {
@@ -685,65 +529,7 @@ test "pages are kept or mailed as marks come and go through an appeal" with scen
   })
 }
 
-const memorial_header =
-  "gift_id,date,amount,status,donor_id,name,anonymous,in_memory_of,family_name\n"
-
-// Ann's bounced gift, which is the one that she marks.
-fn bounce_row(donor: Str, mark: Str) -> Text { "a1,2026-12-01,20,bounced,{donor},Ann,{mark},,\n" }
-
-fn paid_row(donor: Str) -> Text { "a2,2026-12-01,50,paid,{donor},Ann,,,\n" }
-
-fn memorial_row(donor: Str) -> Text { "a3,2026-12-10,30,paid,{donor},Ann,,Joe,Sue\n" }
-
-// Ann asks not to be named under d1, and then come these two exports. The last has the usual
-// heading, and this returns its memorial notice.
-fn notice_after(next: Str, last_rows: Str) -> Text {
-  first = memorial_header + bounce_row("d1", "yes") + paid_row("d1")
-  exports: List<Text> = [first, next, memorial_header + last_rows]
-  var printed = ""
-  for listed in exports {
-    write_file("gifts.csv", listed)
-    result = run_command("run gifts.csv --today 2026-12-15")
-    expect result.exit_code == 0
-    printed = result.stdout
-  }
-
-  text_of("office/outbox/{printed.trim().last_bytes(4)}/memorial-001.txt")
-}
-
-const from_nobody_named = "from:\n\n  One or more friends who asked not to be named\n\n"
-
-test "a donor isn't named after a merge that leaves her marked row behind" with scenarios {
-  in_new_office(() => {
-    merged = memorial_header + bounce_row("d1", "yes") + paid_row("d2")
-    last = each("", bounce_row("d1", "yes")) + paid_row("d2") + memorial_row("d2")
-    expect notice_after(merged, last).contains(from_nobody_named)
-  })
-}
-
-test "a donor isn't named when she gives under a record that was merged away" with scenarios {
-  in_new_office(() => {
-    merged = bounce_row("d2", "yes") + paid_row("d2")
-    notice = notice_after(memorial_header + merged, merged + memorial_row("d1"))
-    expect notice.contains(from_nobody_named)
-  })
-}
-
-test "a donor isn't named after a merge that blanks her mark" with scenarios {
-  in_new_office(() => {
-    merged = bounce_row("d2", "") + paid_row("d2")
-    notice = notice_after(memorial_header + merged, merged + memorial_row("d2"))
-    expect notice.contains(from_nobody_named)
-  })
-}
-
-test "a donor isn't named after an export without the anonymous column" with scenarios {
-  in_new_office(() => {
-    narrow = header + "a1,2026-12-01,20,bounced,d1,Ann\na2,2026-12-01,50,paid,d1,Ann\n"
-    last = each("", bounce_row("d1", "")) + paid_row("d1") + memorial_row("d1")
-    expect notice_after(narrow, last).contains(from_nobody_named)
-  })
-}
+pub const from_nobody_named = "from:\n\n  One or more friends who asked not to be named\n\n"
 
 test "an appeal goes right through partial merges, cancellations and mistyped dates"
     with scenarios {
