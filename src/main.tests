@@ -1,4 +1,5 @@
-// These tests run the real main on a simulated machine.
+// These tests run the real main on a simulated machine. They cover an ordinary day, and those in
+// command/ cover the rest by subject, with the helpers that are shared here.
 import csv
 import json
 import server/scenarios { CommandResult, read_file, run_command, write_file }
@@ -8,12 +9,14 @@ import ./samples
 import ./story { Event, Settings }
 
 pub const header = "gift_id,date,amount,status,donor_id,name\n"
+pub const no_mail_header = "gift_id,date,amount,status,donor_id,name,no_mail\n"
 pub const first_rows = "g1,2026-12-01,10,paid,d1,Ann\ng2,2026-12-01,20,paid,d2,Bob\n"
 pub const second_rows = "g1,2026-12-01,15,paid,d1,Ann\ng2,2026-12-01,20,bounced,d2,Bob\n"
 pub const run_first = "run first.csv --today 2026-12-01"
 pub const run_second = "run second.csv --today 2026-12-02 --no-wait"
 pub const open_first = "run first.csv --today 2027-01-10 --statements 2026"
 pub const run_second_in_january = "run second.csv --today 2027-01-11"
+pub const from_nobody_named = "from:\n\n  One or more friends who asked not to be named\n\n"
 
 pub fn on_new_machine(scene: fn()) { scenarios.run(main, autostart: false, scene) }
 
@@ -55,48 +58,15 @@ test "each run writes only what's new" with scenarios {
   })
 }
 
-test "a merge that's seen on a day with no mail is remembered" with scenarios {
+test "a dry run says what a real one would write, and writes nothing" with scenarios {
   in_new_office(() => {
-    run = "run gifts.csv --today 2026-12-09"
-    write_file("gifts.csv", header + "g1,2026-12-01,10,paid,d1,Ann\n")
-    expect run_command(run).stdout.contains("thanks-000001-welcome.txt: Ann")
-    write_file("gifts.csv", header + "g1,2026-12-01,10,bounced,d1,Ann\n")
-    expect run_command(run).stdout.starts_with("cancelled-000001.txt")
+    before = text_of("office/ledger.json")
+    preview = run_command("{run_first} --dry-run").stdout
+    expect text_of("office/ledger.json") == before
+    expect read_file("office/outbox/0001/summary.txt") is none
 
-    // The bounced gift is all that shows the merge, and it's then dropped from the list.
-    write_file("gifts.csv", header + "g1,2026-12-01,10,bounced,d9,Ann\n")
-    expect run_command(run).stdout == "Nothing to send\n"
-    write_file("gifts.csv", header + "g2,2026-12-02,10,paid,d9,Ann\n")
-    expect run_command(run).stdout.contains("thanks-000002-thank-you.txt: Ann")
-  })
-}
-
-fn write_check(status: Str) {
-  write_file("gifts.csv", header + "g1,2026-10-30,75,{status},d1,Cy\n")
-}
-
-test "a check from before the appeal gets its mail, if a real run saw it pending" with scenarios {
-  in_new_office(() => {
-    write_file("office/settings.json", `{"name": "Shelter", "appeal_start": "2026-11-01"}`)
-    run = "run gifts.csv --today 2026-11-10"
-    write_check("pending")
-    expect run_command("{run} --dry-run").stdout == "Would write 0 documents\n"
-    write_check("paid")
-    expect run_command(run).stdout
-      == "Counted only as history: 1 gift from before the appeal\nNothing to send\n"
-
-    for status in ["pending", "bounced"] {
-      write_check(status)
-      expect run_command(run).stdout == "Nothing to send\n"
-    }
-
-    write_check("paid")
-    expect run_command(run).stdout == """
-      receipt-000001.txt: Cy, $75.00 (no address)
-      thanks-000001-welcome.txt: Cy, $75.00 (no address)
-      Wrote 2 documents to outbox/0001
-
-      """
+    _ = run_command(run_first)
+    expect preview == text_of("office/outbox/0001/summary.txt") + "Would write 2 documents\n"
   })
 }
 
@@ -132,19 +102,19 @@ test "mail with no address is still written, and is marked in the summary" with 
   })
 }
 
-test "a bad or incomplete export changes nothing" with scenarios {
+test "the register lists valid and cancelled receipts, and can't run a formula" with scenarios {
   in_new_office(() => {
     _ = run_command(run_first)
-    before = text_of("office/ledger.json")
-    write_file("second.csv", header + "g1,2026-12-01,ten,paid,d1,Ann\n")
-    expect run_command(run_second)
-      == refused(1, "line 2: amount must be an amount such as 25.00 or $1,250.00")
+    write_file("second.csv", header + second_rows + "g3,2026-12-02,1,paid,d3,=1+1\n")
+    _ = run_command(run_second)
+    expect run_command("receipts").stdout == """
+      receipt,issued,donor_id,name,gift_id,date,amount,replaces,cancelled
+      000001,2026-12-01,d1,Ann,g1,2026-12-01,10.00,,2026-12-02
+      000002,2026-12-01,d2,Bob,g2,2026-12-01,20.00,,2026-12-02
+      000003,2026-12-02,d1,Ann,g1,2026-12-01,15.00,000001,
+      "000004","2026-12-02","d3","'=1+1","g3","2026-12-02","1.00","",""
 
-    write_file("second.csv", header + "g1,2026-12-01,10,paid,d1,Ann\n")
-    result = run_command(run_second)
-    expect result.exit_code == 1 and result.stderr.contains("gift g2 has a receipt, but isn't in")
-    expect text_of("office/ledger.json") == before
-    expect run_command("{run_second} --missing-are-void").stdout.starts_with("cancelled-000002.txt")
+      """
   })
 }
 
@@ -197,31 +167,19 @@ test "the settings decide what's combined, who has lapsed and who is called" wit
   })
 }
 
-test "the register lists valid and cancelled receipts, and can't run a formula" with scenarios {
+test "a bad or incomplete export changes nothing" with scenarios {
   in_new_office(() => {
     _ = run_command(run_first)
-    write_file("second.csv", header + second_rows + "g3,2026-12-02,1,paid,d3,=1+1\n")
-    _ = run_command(run_second)
-    expect run_command("receipts").stdout == """
-      receipt,issued,donor_id,name,gift_id,date,amount,replaces,cancelled
-      000001,2026-12-01,d1,Ann,g1,2026-12-01,10.00,,2026-12-02
-      000002,2026-12-01,d2,Bob,g2,2026-12-01,20.00,,2026-12-02
-      000003,2026-12-02,d1,Ann,g1,2026-12-01,15.00,000001,
-      "000004","2026-12-02","d3","'=1+1","g3","2026-12-02","1.00","",""
-
-      """
-  })
-}
-
-test "a dry run says what a real one would write, and writes nothing" with scenarios {
-  in_new_office(() => {
     before = text_of("office/ledger.json")
-    preview = run_command("{run_first} --dry-run").stdout
-    expect text_of("office/ledger.json") == before
-    expect read_file("office/outbox/0001/summary.txt") is none
+    write_file("second.csv", header + "g1,2026-12-01,ten,paid,d1,Ann\n")
+    expect run_command(run_second)
+      == refused(1, "line 2: amount must be an amount such as 25.00 or $1,250.00")
 
-    _ = run_command(run_first)
-    expect preview == text_of("office/outbox/0001/summary.txt") + "Would write 2 documents\n"
+    write_file("second.csv", header + "g1,2026-12-01,10,paid,d1,Ann\n")
+    result = run_command(run_second)
+    expect result.exit_code == 1 and result.stderr.contains("gift g2 has a receipt, but isn't in")
+    expect text_of("office/ledger.json") == before
+    expect run_command("{run_second} --missing-are-void").stdout.starts_with("cancelled-000002.txt")
   })
 }
 
@@ -243,9 +201,50 @@ test "a refusal names every gift that's lost from a receipt or a statement" with
   })
 }
 
-pub const no_mail_header = "gift_id,date,amount,status,donor_id,name,no_mail\n"
+test "a merge that's seen on a day with no mail is remembered" with scenarios {
+  in_new_office(() => {
+    run = "run gifts.csv --today 2026-12-09"
+    write_file("gifts.csv", header + "g1,2026-12-01,10,paid,d1,Ann\n")
+    expect run_command(run).stdout.contains("thanks-000001-welcome.txt: Ann")
+    write_file("gifts.csv", header + "g1,2026-12-01,10,bounced,d1,Ann\n")
+    expect run_command(run).stdout.starts_with("cancelled-000001.txt")
 
-pub const from_nobody_named = "from:\n\n  One or more friends who asked not to be named\n\n"
+    // The bounced gift is all that shows the merge, and it's then dropped from the list.
+    write_file("gifts.csv", header + "g1,2026-12-01,10,bounced,d9,Ann\n")
+    expect run_command(run).stdout == "Nothing to send\n"
+    write_file("gifts.csv", header + "g2,2026-12-02,10,paid,d9,Ann\n")
+    expect run_command(run).stdout.contains("thanks-000002-thank-you.txt: Ann")
+  })
+}
+
+fn write_check(status: Str) {
+  write_file("gifts.csv", header + "g1,2026-10-30,75,{status},d1,Cy\n")
+}
+
+test "a check from before the appeal gets its mail, if a real run saw it pending" with scenarios {
+  in_new_office(() => {
+    write_file("office/settings.json", `{"name": "Shelter", "appeal_start": "2026-11-01"}`)
+    run = "run gifts.csv --today 2026-11-10"
+    write_check("pending")
+    expect run_command("{run} --dry-run").stdout == "Would write 0 documents\n"
+    write_check("paid")
+    expect run_command(run).stdout
+      == "Counted only as history: 1 gift from before the appeal\nNothing to send\n"
+
+    for status in ["pending", "bounced"] {
+      write_check(status)
+      expect run_command(run).stdout == "Nothing to send\n"
+    }
+
+    write_check("paid")
+    expect run_command(run).stdout == """
+      receipt-000001.txt: Cy, $75.00 (no address)
+      thanks-000001-welcome.txt: Cy, $75.00 (no address)
+      Wrote 2 documents to outbox/0001
+
+      """
+  })
+}
 
 fn to_csv(rows: [Gift]) -> Text {
   var out = csv.Writer.for_programs(',')
