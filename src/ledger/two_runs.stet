@@ -35,6 +35,11 @@ pub proof fn nobody_hears_twice(
     } by {
       prove times_in(thanked.id, first.work.letters) > 0
     }
+
+    // Whoever has a thanked gift on Tuesday is linked to this owner, who is known.
+    prove every sent in first.work.letters {
+      every thanked in sent.gifts { first.ledger.letters.owner_of(thanked.id) == sent.donor }
+    }
   }
 }
 
