@@ -1,5 +1,6 @@
 #!/bin/sh
-# Follows the README's example with the built program, $PROGRAM. It runs in an empty folder.
+# Runs the example appeal in a named office whose outbox is cleared midway. It starts in an empty
+# folder, with the built program in $PROGRAM.
 set -eu
 example="$(dirname "$0")/../example"
 
