@@ -70,7 +70,8 @@ These are the ones that neither SPEC.md nor README.md gives.
   The order of the letters still goes by `donor_id`.
 
 ### Merges and memorials
-- A gift of any date or status links two records by moving, even one that left the export in between.
+- A gift of any date or status links two records by moving, even one that left the export in between. A merge
+  can't be seen if none of the old record's gifts is still in the export.
 - A family is told of a gift once. If the honoree, or the family's name or address, is corrected in more than its
   capitals, they're told again.
 - A donor who is anonymous for good stays so, even if the lost mark comes back and is corrected then.

@@ -2,7 +2,7 @@
 
 `thanks` is a command for a charity that's running an appeal. Each day you give it your whole gift list, as a CSV
 export. It remembers what it has already written, and writes only what's still owed, as text files to print and mail:
-- Every gift goes on a numbered receipt, which is cancelled or replaced if the gift bounces or is corrected.
+- Each paid gift goes on a numbered receipt, which is cancelled or replaced if the gift bounces or is corrected.
 - Each donor gets a welcome, a welcome back or a thank-you. For a large gift, the staff get a sheet for a personal call.
 - The family of someone who is remembered with a gift gets a memorial notice, with no amounts and no anonymous donors.
 - Once a year is over, each donor can get a statement of what they gave in it.
